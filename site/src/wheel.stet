@@ -1,0 +1,128 @@
+// The wheel, in whole numbers, so that its energy can be accounted for exactly.
+//
+// It turns a notch at a time, and at most one notch in a tick. So no spoke can jump over a card,
+// however fast it goes. Speeds are in notches a second, and energies are in nanojoules.
+
+pub const spoke_count = 32
+pub const notches_per_gap = 128
+pub const notches_per_turn = spoke_count * notches_per_gap
+pub const ticks_per_second = 48_000
+
+// This is 360 spokes a second, which is as fast as anyone here can turn the wheel.
+pub const top_speed = 360 * notches_per_gap
+
+// The wheel's energy is this times the square of its speed, which is about right for a real one.
+const inertia = 100
+
+// A force is the energy that it gives or takes over one notch.
+const bearing_force = 14_000
+const arm_force = 6_000_000
+const brake_force = 6_000_000
+
+// The air takes one part in this many of the wheel's energy at each notch.
+const air_divisor = 60_000
+
+// A wheel that has stopped still tries to move this many times a second, one way and then the
+// other. That's how a hand or a bent card gets it going.
+const creep_speed = 60
+
+pub type Spoke = Int where 0 <= it < spoke_count
+pub type Speed = Int where -top_speed <= it <= top_speed
+
+// Whether each spoke is in the wheel.
+pub type Lacing = [Bool; spoke_count]
+
+pub const full_lacing: Lacing = [true; spoke_count]
+
+pub table Way | sign: Int {
+  forward     | 1
+  backward    | -1
+}
+
+pub fn Way.opposite(self) -> Way {
+  if self == :forward { :backward } else { :forward }
+}
+
+// What a person is doing to the wheel. The pedals work through a freewheel, so they can only push
+// it forward. A hand on the tyre can push it or hold it back, either way.
+pub type Drive = coast | brake | pedal(Speed) | hand(Speed)
+
+pub type Wheel {
+  pub lacing: Lacing = full_lacing,
+  // How many notches it has turned, less those that it has turned back.
+  pub readonly travel: Int = 0,
+  pub readonly way: Way = :forward,
+  pub readonly energy: Int = 0,
+  // How near it is to the next notch, out of ticks_per_second.
+  progress: Int = 0,
+}
+  claim @energy >= 0
+
+pub fn Wheel.new(lacing: Lacing) -> Wheel { Wheel { lacing } }
+
+// This is negative while the wheel turns backward.
+pub fn Wheel.speed(self) -> Int { @way.sign * (@energy / inertia).isqrt() }
+
+// Notches are counted round the frame, and a spoke stands between two of them. This is the notch
+// that's just in front of `spoke`.
+pub fn Wheel.notch_ahead_of(self, spoke: Spoke) -> Int {
+  (@travel - spoke * notches_per_gap).floor_mod(notches_per_turn)
+}
+
+// The spoke that stands right beside `notch`, on the given side of it.
+pub fn Wheel.spoke_beside(self, notch: Int, side: Way) -> Spoke? {
+  spec ahead = (if side == :forward { notch + 1 } else { notch }).floor_mod(notches_per_turn)
+  claim every spoke: Spoke {
+    (result == some(spoke)) == (@lacing[spoke] and @notch_ahead_of(spoke) == ahead)
+  }
+
+  edge = if side == :forward { notch + 1 } else { notch }
+  behind_first = (@travel - edge).floor_mod(notches_per_turn)
+  if behind_first % notches_per_gap != 0 { return none }
+  spoke = behind_first / notches_per_gap
+  if @lacing[spoke] { spoke } else { none }
+}
+
+// Lets a tick pass, and returns whether the wheel is now due to `roll`.
+pub fn Wheel.tick(edit self) -> Bool {
+  @progress += @speed().abs().clamp(creep_speed, ticks_per_second)
+  if @progress < ticks_per_second { return false }
+  @progress -= ticks_per_second
+  true
+}
+
+// Turns one notch and pays `load` for it, which is negative if the cards are pushing. A wheel that
+// can't pay stays where it is and faces the other way, and then this returns false.
+pub fn Wheel.roll(edit self, load: Int, drive: Drive) -> Bool {
+  claim if result { @travel == old @travel + (old @way).sign } else { @travel == old @travel }
+  claim if not result { @energy == 0 }
+  claim if result and drive is :coast | :brake { @energy < old @energy - load }
+
+  unaided = @energy - load - bearing_force - @energy / air_divisor
+  energy = unaided + drive.push(@way, unaided)
+  if energy <= 0 {
+    @energy = 0
+    @way = @way.opposite()
+    return false
+  }
+
+  @energy = energy
+  @travel += @way.sign
+  true
+}
+
+// The energy that this adds over one notch, to a wheel that would otherwise be left with `unaided`.
+fn Drive.push(self, way: Way, unaided: Int) -> Int {
+  match self {
+    :coast => 0
+    :brake => -brake_force
+    :hand(speed) => force_to_reach(speed * way.sign, unaided)
+    :pedal(speed) if way == :forward => max(force_to_reach(speed, unaided), 0)
+    :pedal(speed) => min(force_to_reach(-speed, unaided), 0)
+  }
+}
+
+// A negative `speed` is against the way that the wheel is turning.
+fn force_to_reach(speed: Int, energy: Int) -> Int {
+  (inertia * speed * speed.abs() - energy).clamp(-arm_force, arm_force)
+}
