@@ -110,6 +110,8 @@ pub fn Card.meet(edit self, wheel: Wheel) -> Contact {
   spec was_in_reach = old @pose is not :flung(_)
   spec was_fully_bent = old @bend == wheel.way.sign * slip_bend(old @depth)
 
+  claim result == old @contact(wheel) and @peg == old @peg
+
   // A snap is that one spoke letting go of a card that it has bent all the way. The card is then
   // out of reach, so it can't snap again until it has sprung back.
   claim every spoke: Spoke {

@@ -16,11 +16,11 @@ fn Bench.new(depth: Depth) -> Bench {
 // Returns the snaps and the skips.
 fn Bench.turn(edit self, notches: Int) -> List<Contact> {
   drive = Drive.hand(100 * notches.sign())
-  while @wheel.way.sign != notches.sign() { _ = @wheel.roll(0, drive) }
+  while @wheel.way.sign != notches.sign() { @wheel.roll(0, drive) }
   var contacts = List<Contact>()
   for _ in 0..notches.abs() {
     contacts.push(@card.meet(@wheel))
-    _ = @wheel.roll(0, drive)
+    @wheel.roll(0, drive)
   }
 
   contacts.filter(contact => contact is :snapped(_) | :skipped(_))

@@ -91,24 +91,24 @@ pub fn Wheel.tick(edit self) -> Bool {
   true
 }
 
-// Turns one notch and pays `load` for it, which is negative if the cards are pushing. A wheel that
-// can't pay stays where it is and faces the other way, and then this returns false.
-pub fn Wheel.roll(edit self, load: Int, drive: Drive) -> Bool {
-  claim if result { @travel == old @travel + (old @way).sign } else { @travel == old @travel }
-  claim if not result { @energy == 0 }
-  claim if result and drive is :coast | :brake { @energy < old @energy - load }
+// Whether it can pay `load` for its next notch. The load is negative if the cards are pushing.
+pub fn Wheel.can_roll(self, load: Int, drive: Drive) -> Bool { @energy_after(load, drive) > 0 }
 
+// Turns one notch and pays for it. A wheel that can't pay stops where it is, and faces the other
+// way.
+pub fn Wheel.roll(edit self, load: Int, drive: Drive) {
+  spec can_pay = old @can_roll(load, drive)
+  claim @travel == old @travel + if can_pay { (old @way).sign } else { 0 }
+  claim if not can_pay { @energy == 0 }
+  claim if can_pay and drive is :coast | :brake { @energy < old @energy - load }
+
+  @energy = max(@energy_after(load, drive), 0)
+  if @energy > 0 { @travel += @way.sign } else { @way = @way.opposite() }
+}
+
+fn Wheel.energy_after(self, load: Int, drive: Drive) -> Int {
   unaided = @energy - load - bearing_force - @energy / air_divisor
-  energy = unaided + drive.push(@way, unaided)
-  if energy <= 0 {
-    @energy = 0
-    @way = @way.opposite()
-    return false
-  }
-
-  @energy = energy
-  @travel += @way.sign
-  true
+  unaided + drive.push(@way, unaided)
 }
 
 // The energy that this adds over one notch, to a wheel that would otherwise be left with `unaided`.

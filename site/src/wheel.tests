@@ -1,6 +1,6 @@
 fn spin(edit wheel: Wheel, drive: Drive, seconds: Int) {
   for _ in 0..seconds * ticks_per_second {
-    if wheel.tick() { _ = wheel.roll(0, drive) }
+    if wheel.tick() { wheel.roll(0, drive) }
   }
 }
 
@@ -54,7 +54,7 @@ test "spokes come past in order, and a missing one isn't there" {
   wheel.lacing[2] = false
   while wheel.travel <= 4 * notches_per_gap {
     if wheel.spoke_beside(0, :backward) is some(spoke) { seen.push(spoke) }
-    _ = wheel.roll(0, :pedal(1000))
+    wheel.roll(0, :pedal(1000))
   }
 
   expect seen == [0, 1, 3, 4]

@@ -1,0 +1,136 @@
+// The wheel and its cards together. All that the page shows and plays comes from running this.
+import ./card { Card, Contact, Depth, Folds, Peg }
+import ./wheel { Drive, Lacing, Spoke, Wheel }
+
+pub type Happening = snap(Spoke) | skip(Spoke) | slap
+
+// `tick` is counted from the start of the run that it happened in.
+pub data Event { tick: Int, peg: Peg, what: Happening }
+
+pub type Bike { pub readonly wheel: Wheel, pub readonly cards: List<Card> = [] }
+
+pub fn Bike.new(lacing: Lacing) -> Bike { Bike { wheel: Wheel(lacing) } }
+
+pub fn Bike.card_at(self, peg: Peg) -> Card? { @cards.first_where(card => card.peg == peg) }
+
+spec fn stored_in(cards: [Card]) -> Int { cards.sum(card => card.stored) }
+
+spec fn kept_by(cards: [Card]) -> Int { cards.sum(card => card.taken - card.returned) }
+
+// The energy that's in the wheel's spin and in the cards' bends.
+spec fn Bike.energy(self) -> Int { @wheel.energy + stored_in(@cards) }
+
+// What the wheel has, and what the cards' books say that they've kept of it.
+spec fn Bike.books(self) -> Int { @wheel.energy + kept_by(@cards) }
+
+// Every snap among `events` names a spoke that's in the wheel.
+spec fn snaps_are_of(events: [Event], lacing: Lacing) -> Bool {
+  every event in events {
+    if event.what is :snap(spoke) { lacing[spoke] }
+  }
+}
+
+// Lets `ticks` pass, and returns what happened.
+pub fn Bike.run(edit self, ticks: Size, drive: Drive) -> List<Event> {
+  // Unless someone drives it, the bike never gains energy, and the wheel gets no more from the
+  // cards than their books show.
+  claim if drive is :coast | :brake { @energy() <= old @energy() and @books() <= old @books() }
+
+  // A missing spoke leaves a gap.
+  claim snaps_are_of(result, old @wheel.lacing)
+
+  var events = List<Event>()
+  for tick in 0..ticks {
+    invariant if drive is :coast | :brake {
+      @energy() <= old @energy() and @books() <= old @books()
+    }
+
+    invariant @wheel.lacing == old @wheel.lacing and snaps_are_of(events, @wheel.lacing)
+
+    if @wheel.tick() { @turn(drive, tick, edit events) }
+    @spring(tick, edit events)
+  }
+
+  events
+}
+
+// Turns the wheel one notch, if it can get past the cards.
+fn Bike.turn(edit self, drive: Drive, tick: Int, edit events: List<Event>) {
+  claim if drive is :coast | :brake { @energy() <= old @energy() and @books() <= old @books() }
+  claim @wheel.lacing == old @wheel.lacing
+  claim if snaps_are_of(old events, @wheel.lacing) { snaps_are_of(events, @wheel.lacing) }
+
+  load = @cards.sum(card => card.toll(@wheel))
+  if @wheel.can_roll(load, drive) { meet_all(edit @cards, @wheel, tick, edit events) }
+  @wheel.roll(load, drive)
+}
+
+spec fn tolls_of(cards: [Card], wheel: Wheel) -> Int { cards.sum(card => card.toll(wheel)) }
+
+fn meet_all(edit cards: List<Card>, wheel: Wheel, tick: Int, edit events: List<Event>) {
+  // Each card's snap or skip is reported once, and nothing else is.
+  claim events == old events + events_for(old cards, wheel, tick)
+  claim if snaps_are_of(old events, wheel.lacing) { snaps_are_of(events, wheel.lacing) }
+  claim stored_in(cards) <= stored_in(old cards) + tolls_of(old cards, wheel)
+  claim kept_by(cards) == kept_by(old cards) + tolls_of(old cards, wheel)
+
+  for i, edit card in cards {
+    invariant stored_in(cards[..i])
+      <= stored_in((old cards)[..i]) + tolls_of((old cards)[..i], wheel)
+    invariant kept_by(cards[..i]) == kept_by((old cards)[..i]) + tolls_of((old cards)[..i], wheel)
+    invariant events == old events + events_for((old cards)[..i], wheel, tick)
+
+    if event_for(card.meet(wheel), card.peg, tick) is some(event) { events.push(event) }
+  }
+}
+
+spec fn events_for(cards: [Card], wheel: Wheel, tick: Int) -> [Event] {
+  cards.filter_map(card => event_for(card.contact(wheel), card.peg, tick))
+}
+
+fn event_for(contact: Contact, peg: Peg, tick: Int) -> Event? {
+  match contact {
+    :snapped(spoke) => Event { tick, peg, what: :snap(spoke) }
+    :skipped(spoke) => Event { tick, peg, what: :skip(spoke) }
+    :untouched | :bent | :eased => none
+  }
+}
+
+fn Bike.spring(edit self, tick: Int, edit events: List<Event>) {
+  claim @energy() <= old @energy() and @books() == old @books()
+  claim events.size >= old events.size and events[..old events.size] == old events
+  claim every event in events[old events.size..] { event.what == :slap }
+
+  for edit card in @cards {
+    if card.spring(@wheel) { events.push(Event { tick, peg: card.peg, what: :slap }) }
+  }
+}
+
+// This takes the place of any card that's on the same peg.
+pub fn Bike.clip(edit self, take card: Card) {
+  require card.stored == 0
+  claim @energy() <= old @energy()
+
+  @unclip(card.peg)
+  @cards.push(card)
+}
+
+pub fn Bike.unclip(edit self, peg: Peg) {
+  claim @energy() <= old @energy()
+
+  @cards.retain(card => card.peg != peg)
+}
+
+pub fn Bike.adjust(edit self, peg: Peg, depth: Depth, folds: Folds) {
+  claim @energy() <= old @energy()
+
+  for edit card in @cards {
+    if card.peg == peg { card.adjust(depth, folds) }
+  }
+}
+
+pub fn Bike.lace(edit self, lacing: Lacing) {
+  claim @energy() == old @energy()
+
+  @wheel.lacing = lacing
+}

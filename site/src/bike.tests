@@ -1,0 +1,127 @@
+import ./deck { ace_of_spades }
+import ./wheel { Speed, full_lacing, notches_per_gap, ticks_per_second }
+
+const second = ticks_per_second
+
+fn bike_with(depth: Depth, folds: Folds = 0) -> Bike {
+  var bike = Bike(full_lacing)
+  bike.clip(Card(:chain_stay, ace_of_spades, depth, folds))
+  bike
+}
+
+fn spokes_a_second(rate: Int) -> Drive { :pedal(rate * notches_per_gap) }
+
+fn snaps(events: [Event]) -> List<Event> { events.filter(event => event.what is :snap(_)) }
+
+fn skips(events: [Event]) -> Int { events.count(event => event.what is :skip(_)) }
+
+test "each spoke snaps each card once in a turn" {
+  var bike = bike_with(each(1, 6, 10))
+  bike.clip(Card(:rack_back, ace_of_spades, 10, 3))
+  _ = bike.run(second, spokes_a_second(32))
+  events = snaps(bike.run(second, spokes_a_second(32)))
+  expect events.size == 64
+  for spoke in 0..32 {
+    for peg in [Peg.chain_stay, Peg.rack_back] {
+      expect events.count(event => event.peg == peg and event.what == :snap(spoke)) == 1
+    }
+  }
+}
+
+test "a missing spoke leaves a gap just as long as its turn" {
+  var bike = bike_with(each(1, 6, 10))
+  var lacing = full_lacing
+  for spoke in 0..32 by 4 { lacing[spoke] = false }
+  bike.lace(lacing)
+  _ = bike.run(second, spokes_a_second(32))
+  events = snaps(bike.run(second, spokes_a_second(32)))
+  expect events.size == 24
+  for i in 1..events.size {
+    :snap(spoke) = events[i].what else panic("these are all snaps")
+    expect events[i].tick - events[i - 1].tick == if spoke % 4 == 1 { 3000 } else { 1500 }
+  }
+}
+
+test "a card that can't spring back in time skips every other spoke, until it's folded" {
+  var bike = bike_with(10)
+  _ = bike.run(3 * second, spokes_a_second(300))
+  flat = bike.run(second, spokes_a_second(300))
+  expect snaps(flat).size == 150 and skips(flat) == 150
+
+  bike.adjust(:chain_stay, 10, 1)
+  _ = bike.run(second / 10, spokes_a_second(300))
+  folded = bike.run(second, spokes_a_second(300))
+  expect snaps(folded).size == 300 and skips(folded) == 0
+}
+
+fn distance_coasted(take bike: Bike) -> Int {
+  _ = bike.run(second, spokes_a_second(12))
+  before = bike.wheel.travel
+  _ = bike.run(2 * second, :coast)
+  bike.wheel.travel - before
+}
+
+test "a card slows the wheel, and a deeper or stiffer one slows it more" {
+  bare = distance_coasted(Bike(full_lacing))
+  shallow = distance_coasted(bike_with(2))
+  deep = distance_coasted(bike_with(6))
+  stiff = distance_coasted(bike_with(6, folds: 2))
+  expect bare > shallow > deep > stiff > 0
+}
+
+test "at the very end the card rocks the wheel backward, and then all is still" {
+  var bike = bike_with(6)
+  _ = bike.run(second, spokes_a_second(8))
+  while bike.wheel.speed() >= 0 { _ = bike.run(100, :coast) }
+  furthest = bike.wheel.travel
+  expect snaps(bike.run(second / 2, :coast)).is_empty()
+  expect bike.wheel.travel < furthest - 20
+  expect snaps(bike.run(8 * second, :coast)).is_empty()
+
+  at_rest = bike.wheel.travel
+  _ = bike.run(second, :coast)
+  expect bike.wheel.travel == at_rest and bike.wheel.energy == 0
+}
+
+test "a new card replaces the one on its peg" {
+  var bike = bike_with(6)
+  bike.clip(Card(:seat_stay, ace_of_spades, 1, 0))
+  bike.clip(Card(:chain_stay, ace_of_spades, 2, 0))
+  expect bike.cards.size == 2 and bike.card_at(:chain_stay)?.depth == 2
+  bike.unclip(:seat_stay)
+  expect bike.cards.map(card => card.peg) == [:chain_stay]
+}
+
+type Legs = List<Speed> where it.size <= 4
+
+// This model only knows that a fully bent card's tip is a line on the frame, which spokes cross.
+test "each spoke that gets past a card is one snap or one skip" (
+  lacing: Lacing,
+  depth: Depth,
+  folds: Folds,
+  legs: Legs,
+) {
+  var bike = bike_with(depth, folds: folds), events = List<Event>()
+  bike.lace(lacing)
+  for speed in legs {
+    events.extend(bike.run(second / 4, :pedal(max(speed.abs(), 1000))))
+  }
+
+  line = Peg.chain_stay.notch + 40 + 16 * depth
+  start = Peg.chain_stay.notch
+  var expected = List<Int>()
+  for travel in 0..bike.wheel.travel {
+    for spoke in 0..32 {
+      has_come_from_behind = travel >= line - start
+      is_at_line = (travel - spoke * 128 - line) % 4096 == 0
+      if lacing[spoke] and is_at_line and has_come_from_behind { expected.push(spoke) }
+    }
+  }
+
+  passed = events.filter_map(event => match event.what {
+    :snap(spoke) | :skip(spoke) => some(Int(spoke))
+    :slap => none
+  })
+
+  expect passed == expected
+}
