@@ -7,8 +7,8 @@ import ./wheel { Spoke, Way, Wheel }
 
 // The notches are a quarter of a gap out of step, so that no two cards snap together.
 pub table Peg | label: Str   | notch: Int {
-  chain_stay  | "Chain stay" | 2144
   seat_stay   | "Seat stay"  | 1440
+  chain_stay  | "Chain stay" | 2144
   rack_front  | "Rack front" | 960
   rack_back   | "Rack back"  | 512
 }

@@ -1,0 +1,47 @@
+// The page's state, and the loop that moves it on.
+import ./bike { Bike }
+import ./card { Card }
+import ./deck { ace_of_spades }
+import ./rider { PaceStep, Rider }
+import ./wheel { full_lacing, ticks_per_second }
+
+// A hidden tab gets no frames, so a long gap counts as a short one.
+const longest_frame_ms = 100.0
+
+pub var bike = first_bike()
+pub var rider = Rider()
+
+fn first_bike() -> Bike {
+  var first = Bike(full_lacing)
+  first.clip(Card(:seat_stay, ace_of_spades, 6, 0))
+  first
+}
+
+task run_frames {
+  var last_frame = await Window.next_frame()
+  loop {
+    now = await Window.next_frame()
+    advance((now - last_frame).clamp(0.0, longest_frame_ms) / 1000.0)
+    last_frame = now
+  }
+}
+
+fn advance(seconds: F64) {
+  ticks = (seconds * F64(ticks_per_second)).round().to_int_clamped(0, ticks_per_second)
+  drive = @rider.drive(@bike.wheel.speed(), seconds)
+  _ = @bike.run(ticks, drive)
+}
+
+// A key or a button that's let go in another window is never reported.
+task let_go_on_leaving {
+  loop {
+    await Window.wait_for(["blur"])
+    @rider.let_go()
+  }
+}
+
+pub fn set_pedalling(is_pedalling: Bool) { @rider.set_pedalling(is_pedalling) }
+
+pub fn set_braking(is_braking: Bool) { @rider.is_braking = is_braking }
+
+pub fn set_pace(step: PaceStep) { @rider.pace_step = step }

@@ -1,0 +1,25 @@
+.smear { fill: var(--steel) }
+.spoke { stroke: #eef6f5; stroke-width: 2 }
+.nipple { stroke: #d9b45f; stroke-width: 4 }
+.knobs { fill: none; stroke: #14171a; stroke-width: 5; stroke-dasharray: 1 }
+.label { fill: none; stroke: var(--paint); stroke-width: 6 }
+.hub { fill: #8b9a9e; stroke: var(--steel); stroke-width: 4 }
+
+.chain { fill: none; stroke: #1b2326; stroke-width: 7 }
+.links { fill: none; stroke: #97a5a8; stroke-width: 4; stroke-dasharray: 7 5 }
+.chainring { fill: none; stroke: var(--steel); stroke-width: 10 }
+.spider { stroke: #b3c1c4; stroke-width: 8 }
+.crank { stroke: #eef6f5; stroke-width: 13; stroke-linecap: round }
+.bolt { fill: var(--steel); stroke: #55666b; stroke-width: 2 }
+.pedal { fill: #191d20; stroke: #55666b; stroke-width: 2 }
+.pedal-lamp { stroke: var(--amber); stroke-width: 7 }
+.near .pedal { stroke: var(--amber); stroke-width: 3 }
+.far .crank { stroke: #6d8589 }
+.far .pedal-lamp { stroke: #8a6a2c }
+
+.card { fill: var(--paper); stroke: #b9ab8c }
+.card-shadow { fill: #06171d; fill-opacity: 0.35 }
+.ink { fill: var(--ink); font-family: var(--font-heading); font-weight: 700 }
+.ink.red { fill: var(--red-ink) }
+.peg { fill: var(--wood); stroke: #8a6230; stroke-width: 1.5 }
+.peg-spring { stroke: #55666b; stroke-width: 2.5 }

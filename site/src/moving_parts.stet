@@ -1,0 +1,109 @@
+// The rear wheel, the pedals and the cards, as they're seen from the side.
+import math { tau }
+import ./card { Card, slip_bend }
+import ./layout { crank_axle, crank_length, degrees, rear_hub, rim_radius }
+import ./scenery
+import ./wheel { Wheel, notches_per_gap, notches_per_turn, spoke_count }
+
+const chainring_radius = 56.0
+
+// Each spoke is smeared over the angle that it sweeps in one frame, as it would be on film. That
+// keeps a fast wheel from seeming to stand still or run backward.
+pub view RearWheel(wheel: Wheel, speed: F64) {
+  live sweep = (speed * 6.0 / F64(notches_per_turn)).clamp(-80.0, 80.0)
+  live sharpness = (1.25 - @sweep.abs() / 4.5).clamp(0.0, 1.0)
+  live smear = wedge(rim_radius, @sweep)
+
+  <g transform={rear_hub.as_origin()}>
+    <g class="rear-wheel" transform="rotate({degrees(wheel.travel)})">
+      for spoke in 0..spoke_count {
+        <g transform="rotate({degrees(-spoke * notches_per_gap)})">
+          if wheel.lacing[spoke] {
+            <path class="smear" d={@smear} fill-opacity={min(0.3, 1.9 / (@sweep.abs() + 1.0))}/>
+            <line class="spoke" x2={rim_radius} stroke-opacity={@sharpness}/>
+          }
+          <line class="nipple" x1={rim_radius - 8.0} x2={rim_radius} stroke-opacity={@sharpness}/>
+        </g>
+      }
+    </g>
+    <scenery.Tyre/>
+    <g transform="rotate({degrees(wheel.travel)})">
+      <circle class="knobs" r="201" pathLength="128" stroke-opacity={@sharpness}/>
+      <path
+        class="label"
+        d={arc(184.0, 16.0 + @sweep.abs())}
+        stroke-opacity={16.0 / (16.0 + @sweep.abs())}
+      />
+      <circle class="hub" r="24"/>
+    </g>
+  </g>
+}
+
+// The end of an SVG path that goes round the origin from three o'clock, `angle` degrees back.
+fn arc_to(radius: F64, angle: F64) -> Text {
+  (x, y) = (radius * angle.to_radians().cos(), -radius * angle.to_radians().sin())
+  "A {radius} {radius} 0 0 {if angle > 0.0 { 0 } else { 1 }} {x.to_fixed(1)} {y.to_fixed(1)}"
+}
+
+fn arc(radius: F64, angle: F64) -> Text { "M {radius} 0 {arc_to(radius, angle)}" }
+
+fn wedge(radius: F64, angle: F64) -> Text { "M 0 0 H {radius} {arc_to(radius, angle)} Z" }
+
+// `crank` is in turns. This is the arm on the far side, which the frame hides in part.
+pub view FarCrank(crank: F64) {
+  <g class="far" transform={crank_axle.as_origin()}><Arm angle={crank * 360.0 + 180.0}/></g>
+}
+
+pub view Chain(crank: F64) {
+  chain = "M 633 132 L 882 211 A 14 14 0 0 1 881 239 L 629 244 A 56 56 0 1 1 633 132"
+
+  <path class="chain" d={chain}/>
+  <path class="links" d={chain} stroke-dashoffset={-crank * tau * chainring_radius}/>
+  <circle class="bolt" cx={rear_hub.x} cy={rear_hub.y} r="9"/>
+}
+
+pub view NearCrank(crank: F64) {
+  <g class="near" transform={crank_axle.as_origin()}>
+    <g transform="rotate({crank * 360.0})">
+      <circle class="chainring" r="48"/>
+      for arm in 0..5 {
+        <line class="spider" x2="46" transform="rotate({arm * 72 + 36})"/>
+      }
+    </g>
+    <Arm angle={crank * 360.0}/>
+    <circle class="bolt" r="11"/>
+  </g>
+}
+
+view Arm(angle: F64) {
+  <g class="arm" transform="rotate({angle})">
+    <line class="crank" x2={crank_length}/>
+    <g transform="translate({crank_length} 0) rotate({-angle})">
+      <rect class="pedal" x="-30" y="-11" width="60" height="22" rx="6"/>
+      <path class="pedal-lamp" d="M -22 0 h 10 M 12 0 h 10"/>
+      <circle class="bolt" r="5"/>
+    </g>
+  </g>
+}
+
+// A card points into the wheel, away from us, so more of it shows as the spokes bend it over.
+pub view PeggedCard(card: Card) {
+  live lean = F64(card.bend) / F64(slip_bend(card.depth))
+  live length = 0.7 + 0.02 * F64(card.depth) + 0.2 * @lean
+
+  <g
+    class="pegged"
+    transform="{rear_hub.as_origin()} rotate({degrees(card.peg.notch)}) translate(130 0)"
+  >
+    <g transform="skewX({-9.0 * @lean}) scale(1 {@length}) translate(0 36) rotate(180)">
+      <rect class="card-shadow" x="-33" y="-50" width="64" height="90" rx="6"/>
+      <rect class="card" x="-32" y="-45" width="64" height="90" rx="6"/>
+      <g class="ink" class.red={card.face.suit.is_red}>
+        <text x="-27" y="-27" font-size="18">{card.face.rank.symbol}</text>
+        <text y="12" font-size="44" text-anchor="middle">{card.face.suit.symbol}</text>
+      </g>
+    </g>
+    <rect class="peg" x="-7" y="-38" width="14" height="54" rx="3"/>
+    <path class="peg-spring" d="M -8 -14 h 16 M -8 -10 h 16"/>
+  </g>
+}

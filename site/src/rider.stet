@@ -1,0 +1,62 @@
+// Turns what a person is holding down into what the wheel feels.
+import ./wheel { Drive, Speed, notches_per_gap, notches_per_turn, top_speed }
+
+// The wheel goes round this many times for each turn of the pedals.
+pub const gear = 4.0
+
+// The steady paces to choose from, in spokes a second. They're closer together at the slow end,
+// where a rhythm can be heard.
+pub const paces: List<Int> = [
+  0, 1, 2, 4, 6, 8, 10, 12, 16, 20, 24, 32, 40, 48, 64, 80, 100, 130, 160, 200, 250, 300, 360,
+]
+
+pub type PaceStep = Int where 0 <= it < paces.size
+
+// Even the quickest press of the pedal is a shove that starts at this speed and lasts this long.
+const shove_speed = 1000.0
+const shove_seconds = 0.4
+
+pub type Rider {
+  pub pace_step: PaceStep = 0,
+  pub is_braking: Bool = false,
+  pub readonly is_pedalling: Bool = false,
+  // How far the pedals have gone round, in turns.
+  pub readonly crank: F64 = 0.1,
+  shove_left: F64 = 0.0,
+}
+
+pub fn Rider.new() -> Rider { Rider {} }
+
+pub fn Rider.pace(self) -> Int { paces[@pace_step] }
+
+pub fn Rider.set_pedalling(edit self, is_pedalling: Bool) {
+  if is_pedalling and not @is_pedalling { @shove_left = shove_seconds }
+  @is_pedalling = is_pedalling
+}
+
+pub fn Rider.let_go(edit self) {
+  @is_pedalling = false
+  @is_braking = false
+}
+
+// What to do to a wheel that's going at `speed`, for the next `seconds`. The pedals move to match.
+pub fn Rider.drive(edit self, speed: Int, seconds: F64) -> Drive {
+  effort = @effort(F64(speed), seconds)
+  @shove_left = max(@shove_left - seconds, 0.0)
+  pedal_speed = if @is_braking { 0.0 } else { effort }
+
+  // The pedals can't outrun the chain, and a wheel that rolls backward takes them with it.
+  @crank += min(pedal_speed, F64(speed)) * seconds / (gear * F64(notches_per_turn))
+  if @is_braking { return :brake }
+  if effort > 0.0 { :pedal(to_speed(effort)) } else { :coast }
+}
+
+// Hard pedalling adds to the speed in proportion, so that the pitch climbs evenly.
+fn Rider.effort(self, speed: F64, seconds: F64) -> F64 {
+  steady = F64(@pace() * notches_per_gap)
+  if not @is_pedalling and @shove_left == 0.0 { return steady }
+  from = max(speed, shove_speed)
+  max(from + (from + shove_speed) * 0.8 * seconds, steady)
+}
+
+fn to_speed(speed: F64) -> Speed { speed.round().to_int_clamped(-top_speed, top_speed) }

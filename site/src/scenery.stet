@@ -1,0 +1,70 @@
+// The parts of the picture that never move.
+import ./layout { front_hub, rim_radius }
+
+pub view Backdrop() {
+  <defs>
+    <radialGradient id="lamplight" cx="0.68" cy="0.3" r="0.72">
+      <stop offset="0" stop-color="#2f7a78"/>
+      <stop offset="0.55" stop-color="#1b4f55"/>
+      <stop offset="1" stop-color="#112f39"/>
+    </radialGradient>
+    <linearGradient id="concrete" x2="0" y2="1">
+      <stop offset="0" stop-color="#6d6558"/>
+      <stop offset="1" stop-color="#9a8a70"/>
+    </linearGradient>
+  </defs>
+  <rect width={layout.width} height={layout.height} fill="url(#lamplight)"/>
+  for row in 0..4 {
+    <path class="door-seam" d="M 0 {row * 132 + 128} H {layout.width}"/>
+    for column in 0..5 {
+      <rect
+        class="door-panel"
+        x={column * 232 + 20}
+        y={row * 132 + 18}
+        width="192"
+        height="88"
+        rx="4"
+      />
+    }
+  }
+  <rect y="524" width={layout.width} height="76" fill="url(#concrete)"/>
+  <path class="shadow" d="M 150 572 Q 400 548 760 552 T 1110 574 Q 900 592 600 586 T 150 572"/>
+  <g transform={front_hub.as_origin()}>
+    for spoke in 0..32 {
+      <line class="idle-spoke" x2={rim_radius} transform="rotate({F64(spoke) * 11.25 + 4.0})"/>
+    }
+    <Tyre/>
+    <circle class="steel" r="13"/>
+  </g>
+}
+
+pub view Tyre() {
+  <circle class="tread" r="194"/>
+  <circle class="whitewall" r="184"/>
+  <circle class="rim" r="176"/>
+}
+
+// The stays and the rack's struts run at the angles of the pegs that they carry.
+pub view Frame() {
+  tubes = "M 880 225 L 628 188 L 710 454 L 880 225 M 628 188 L 341 442 M 710 454 L 353 476"
+  fork = "M 262 225 Q 290 262 306 335 L 357 490"
+
+  <path
+    class="rack"
+    d="M 880 225 L 902 449 M 880 225 L 1098 443 M 722 449 H 1092 q 12 0 12 12 v 8"
+  />
+  <rect class="reflector" x="1099" y="464" width="11" height="24" rx="3"/>
+  <path
+    class="chrome"
+    d="M 710 454 L 733 530 M 357 490 L 368 524 Q 338 532 352 550 Q 364 564 420 560"
+  />
+  <path class="grip" d="M 412 561 L 462 558"/>
+  <path
+    class="saddle"
+    d="M 655 548 Q 654 537 672 536 Q 720 536 746 522 Q 790 516 794 542 Q 794 566 762 566 Q 716 558 668 557 Q 656 556 655 548"
+  />
+  <path class="tube" d="{tubes} {fork}"/>
+  <path class="tube-shine" d="{tubes} {fork}" transform="translate(-1 -3)"/>
+  <path class="tube-band" d="M 672 331 L 684 370 M 337 429 L 355 484"/>
+  <circle class="steel" cx={front_hub.x} cy={front_hub.y} r="7"/>
+}
