@@ -2,7 +2,7 @@
 import ./bike { Bike }
 import ./card { Card }
 import ./deck { ace_of_spades }
-import ./rider { PaceStep, Rider }
+import ./rider { PaceStep, Part, Rider }
 import ./wheel { full_lacing, ticks_per_second }
 
 // A hidden tab gets no frames, so a long gap counts as a short one.
@@ -28,6 +28,7 @@ task run_frames {
 
 fn advance(seconds: F64) {
   ticks = (seconds * F64(ticks_per_second)).round().to_int_clamped(0, ticks_per_second)
+  if ticks == 0 { return }
   drive = @rider.drive(@bike.wheel.speed(), seconds)
   _ = @bike.run(ticks, drive)
 }
@@ -45,3 +46,9 @@ pub fn set_pedalling(is_pedalling: Bool) { @rider.set_pedalling(is_pedalling) }
 pub fn set_braking(is_braking: Bool) { @rider.is_braking = is_braking }
 
 pub fn set_pace(step: PaceStep) { @rider.pace_step = step }
+
+pub fn grab(part: Part) { @rider.grab(part) }
+
+pub fn drag(turns: F64) { @rider.drag(turns) }
+
+pub fn release() { @rider.release() }

@@ -1,5 +1,7 @@
 // Where things are in the picture of the bike. Angles go clockwise from three o'clock, which is
 // the way that the wheel turns.
+import math { tau }
+import ./rider { Part }
 import ./wheel { notches_per_turn }
 
 pub data Point { x: F64, y: F64 }
@@ -21,3 +23,38 @@ pub fn degrees(notches: Int) -> F64 {
 
 // An SVG transform that puts the origin here.
 pub fn Point.as_origin(self) -> Text { "translate({@x} {@y})" }
+
+fn Point.distance_to(self, other: Point) -> F64 { (@x - other.x).hypot(@y - other.y) }
+
+// The pedal passes in front of the wheel, and there it comes first. `crank` is in turns.
+pub fn part_at(point: Point, crank: F64) -> Part? {
+  pedal = Point {
+    x: crank_axle.x + crank_length * (crank * tau).cos(),
+    y: crank_axle.y + crank_length * (crank * tau).sin(),
+  }
+
+  if point.distance_to(pedal) < 55.0 { return :pedal }
+  if point.distance_to(rear_hub) < tyre_radius + 15.0 { return :tyre }
+  if point.distance_to(crank_axle) < crank_length + 70.0 { :pedal } else { none }
+}
+
+// How many turns a move of the pointer makes round a part's axle, by the shorter way. Right over
+// the axle, where the least twitch would be half a turn, it makes none.
+pub fn turns_round(part: Part, from: Point, to: Point) -> F64 {
+  axle = if part == :pedal { crank_axle } else { rear_hub }
+  if min(from.distance_to(axle), to.distance_to(axle)) < 12.0 { return 0.0 }
+  angle = (to.y - axle.y).atan2(to.x - axle.x) - (from.y - axle.y).atan2(from.x - axle.x)
+  (angle / tau + 0.5).floor_mod(1.0) - 0.5
+}
+
+test "a move across nine o'clock is a small one" {
+  (below, above) = (Point { x: 780.0, y: 325.0 }, Point { x: 780.0, y: 125.0 })
+  expect turns_round(:tyre, below, above).is_near(0.25, 1e-9)
+  expect turns_round(:tyre, above, below).is_near(-0.25, 1e-9)
+}
+
+test "the pedal can be picked up while it's over the wheel" {
+  over_wheel = Point { x: 732.0, y: 188.0 }
+  expect part_at(over_wheel, 0.0) == :pedal and part_at(over_wheel, 0.5) == :tyre
+  expect part_at(front_hub, 0.0) is none
+}

@@ -16,13 +16,23 @@ pub type PaceStep = Int where 0 <= it < paces.size
 const shove_speed = 1000.0
 const shove_seconds = 0.4
 
+// A part that's being dragged closes on the pointer at this rate a second, which smooths out the
+// jerks between one pointer event and the next.
+const follow_rate = 12.0
+
+pub type Part = pedal | tyre
+
+// `lead` is how many turns the pointer is ahead of the part.
+data Grip { part: Part, lead: F64 = 0.0 }
+
 pub type Rider {
   pub pace_step: PaceStep = 0,
   pub is_braking: Bool = false,
   pub readonly is_pedalling: Bool = false,
   // How far the pedals have gone round, in turns.
-  pub readonly crank: F64 = 0.1,
+  pub readonly crank: F64 = 0.6,
   shove_left: F64 = 0.0,
+  grip: Grip? = none,
 }
 
 pub fn Rider.new() -> Rider { Rider {} }
@@ -34,21 +44,55 @@ pub fn Rider.set_pedalling(edit self, is_pedalling: Bool) {
   @is_pedalling = is_pedalling
 }
 
+pub fn Rider.held_part(self) -> Part? { @grip?.part }
+
+pub fn Rider.grab(edit self, part: Part) { @grip = Grip { part } }
+
+pub fn Rider.drag(edit self, turns: F64) {
+  if edit @grip is some(grip) { grip.lead = (grip.lead + turns).clamp(-0.5, 0.5) }
+}
+
+pub fn Rider.release(edit self) { @grip = none }
+
 pub fn Rider.let_go(edit self) {
   @is_pedalling = false
   @is_braking = false
+  @release()
 }
 
 // What to do to a wheel that's going at `speed`, for the next `seconds`. The pedals move to match.
 pub fn Rider.drive(edit self, speed: Int, seconds: F64) -> Drive {
-  effort = @effort(F64(speed), seconds)
-  @shove_left = max(@shove_left - seconds, 0.0)
-  pedal_speed = if @is_braking { 0.0 } else { effort }
+  require seconds > 0.0
 
-  // The pedals can't outrun the chain, and a wheel that rolls backward takes them with it.
-  @crank += min(pedal_speed, F64(speed)) * seconds / (gear * F64(notches_per_turn))
+  dragged = @follow_pointer(seconds)
+  drive = @choose(F64(speed), dragged * F64(notches_per_turn) / seconds, seconds)
+  @shove_left = max(@shove_left - seconds, 0.0)
+  @crank += if @held_part() == :pedal { dragged } else { crank_speed(drive, speed) * seconds }
+  drive
+}
+
+// Returns how many turns the held part moves. It ignores the last hair's breadth, which is less
+// than the wheel can creep.
+fn Rider.follow_pointer(edit self, seconds: F64) -> F64 {
+  edit grip = @grip else return 0.0
+  if grip.lead.abs() < 0.001 { return 0.0 }
+  turns = grip.lead * (1.0 - (-follow_rate * seconds).exp())
+  grip.lead -= turns
+  turns
+}
+
+fn Rider.choose(self, speed: F64, drag_speed: F64, seconds: F64) -> Drive {
   if @is_braking { return :brake }
+  if @held_part() == :tyre { return :hand(to_speed(drag_speed)) }
+  effort = max(@effort(speed, seconds), drag_speed * gear)
   if effort > 0.0 { :pedal(to_speed(effort)) } else { :coast }
+}
+
+// In turns a second. The pedals can't outrun the chain, and a wheel that rolls backward takes them
+// with it.
+fn crank_speed(drive: Drive, wheel_speed: Int) -> F64 {
+  wanted = if drive is :pedal(speed) { speed } else { 0 }
+  F64(min(wanted, wheel_speed)) / (gear * F64(notches_per_turn))
 }
 
 // Hard pedalling adds to the speed in proportion, so that the pitch climbs evenly.

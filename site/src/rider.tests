@@ -25,3 +25,27 @@ test "the pedals rest while the wheel coasts forward, and follow it backward" {
   expect rider.drive(4096, 1.0) == :coast and rider.crank == 0.0
   expect rider.drive(-4096, 1.0) == :coast and rider.crank == -0.25
 }
+
+test "a pedal that's dragged at one turn a second drives the wheel at four" {
+  var rider = Rider(), drive = Drive.coast
+  rider.grab(:pedal)
+  for _ in 0..120 {
+    rider.drag(1.0 / 60.0)
+    drive = rider.drive(0, 1.0 / 60.0)
+  }
+
+  expect drive == :pedal(4 * notches_per_turn)
+}
+
+test "pedalling backward freewheels" {
+  var rider = Rider { crank: 0.0 }
+  rider.grab(:pedal)
+  rider.drag(-0.25)
+  expect rider.drive(1000, 1.0) == :coast and rider.crank.is_near(-0.25, 0.001)
+}
+
+test "a hand on the tyre wins over a steady pace" {
+  var rider = Rider { pace_step: 11 }
+  rider.grab(:tyre)
+  expect rider.drive(4096, 0.1) == :hand(0)
+}

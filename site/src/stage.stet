@@ -1,10 +1,42 @@
 // The picture of the bike.
 import ./garage
-import ./layout
+import ./layout { Point, crank_axle, part_at, turns_round }
 import ./moving_parts { Chain, FarCrank, NearCrank, PeggedCard, RearWheel }
 import ./scenery { Backdrop, Frame }
 
+// The pointer that's holding a part, and where it last was.
+data Hold { pointer: Int, at: Point }
+
 pub view Stage() {
+  var hold: Hold? = none
+  var is_over_part = false
+  var has_cranked = false
+
+  fn press(event: PointerEvent) {
+    if event.button != 0 or garage.rider.held_part() is not none { return }
+    part = part_at(point_of(event), garage.rider.crank) else return
+    @hold = Hold { pointer: event.id, at: point_of(event) }
+    garage.grab(part)
+  }
+
+  fn move(event: PointerEvent) {
+    at = point_of(event)
+    @is_over_part = part_at(at, garage.rider.crank) is not none
+    last = @hold else return
+    part = garage.rider.held_part() else return
+    if event.id != last.pointer { return }
+    turns = turns_round(part, last.at, at)
+    garage.drag(turns)
+    @hold = Hold { pointer: event.id, at }
+    if part == :pedal and turns > 0.0 { @has_cranked = true }
+  }
+
+  fn lift(event: PointerEvent) {
+    if @hold?.pointer != event.id { return }
+    @hold = none
+    garage.release()
+  }
+
   <div class="stage">
     <svg class="backdrop" viewBox="0 0 {layout.width} {layout.height}" aria-hidden="true">
       <Backdrop/>
@@ -14,7 +46,14 @@ pub view Stage() {
       viewBox="0 0 {layout.width} {layout.height}"
       role="img"
       aria-label="An upturned bicycle"
+      class.can-grab={@is_over_part}
+      class.grabbed={garage.rider.held_part() is not none}
+      on.pointerdown={press(event)}
+      on.pointermove={move(event)}
+      on.pointerup={lift(event)}
+      on.pointercancel={lift(event)}
     >
+      <g class="chalk" class.gone={@has_cranked}><CrankHint/></g>
       <FarCrank crank={garage.rider.crank}/>
       <RearWheel wheel={garage.bike.wheel} speed={F64(garage.bike.wheel.speed())}/>
       <Frame/>
@@ -23,4 +62,17 @@ pub view Stage() {
       <NearCrank crank={garage.rider.crank}/>
     </svg>
   </div>
+}
+
+view CrankHint() {
+  <g transform={crank_axle.as_origin()}>
+    <path d="M -118 -92 A 150 150 0 0 1 58 -138 m -12 -20 l 12 20 l -23 3"/>
+    <text transform="translate(-58 -156) rotate(-5)" text-anchor="middle">"crank me round"</text>
+  </g>
+}
+
+// The event gives pixels on the screen, and the picture may be drawn at any size.
+fn point_of(event: PointerEvent) -> Point {
+  scale = layout.width / event.width
+  Point { x: event.x * scale, y: event.y * scale }
 }

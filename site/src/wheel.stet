@@ -16,15 +16,19 @@ const inertia = 100
 
 // A force is the energy that it gives or takes over one notch.
 const bearing_force = 14_000
-const arm_force = 6_000_000
+const pedal_force = 6_000_000
 const brake_force = 6_000_000
+const hand_force = 80_000_000
 
 // The air takes one part in this many of the wheel's energy at each notch.
 const air_divisor = 60_000
 
 // A wheel that has stopped still tries to move this many times a second, one way and then the
 // other. That's how a hand or a bent card gets it going.
-const creep_speed = 60
+const tries_when_stopped = 2000
+
+// A wheel with any energy at all goes at least this fast, so that it doesn't hang between notches.
+const creep_speed = 40
 
 pub type Spoke = Int where 0 <= it < spoke_count
 pub type Speed = Int where -top_speed <= it <= top_speed
@@ -85,7 +89,8 @@ pub fn Wheel.spoke_beside(self, notch: Int, side: Way) -> Spoke? {
 
 // Lets a tick pass, and returns whether the wheel is now due to `roll`.
 pub fn Wheel.tick(edit self) -> Bool {
-  @progress += @speed().abs().clamp(creep_speed, ticks_per_second)
+  rate = if @energy == 0 { tries_when_stopped } else { @speed().abs() }
+  @progress += rate.clamp(creep_speed, ticks_per_second)
   if @progress < ticks_per_second { return false }
   @progress -= ticks_per_second
   true
@@ -116,13 +121,11 @@ fn Drive.push(self, way: Way, unaided: Int) -> Int {
   match self {
     :coast => 0
     :brake => -brake_force
-    :hand(speed) => force_to_reach(speed * way.sign, unaided)
-    :pedal(speed) if way == :forward => max(force_to_reach(speed, unaided), 0)
-    :pedal(speed) => min(force_to_reach(-speed, unaided), 0)
+    :hand(speed) => shortfall(unaided, speed * way.sign).clamp(-hand_force, hand_force)
+    :pedal(speed) if way == :forward => shortfall(unaided, speed).clamp(0, pedal_force)
+    :pedal(speed) => shortfall(unaided, -speed).clamp(-pedal_force, 0)
   }
 }
 
-// A negative `speed` is against the way that the wheel is turning.
-fn force_to_reach(speed: Int, energy: Int) -> Int {
-  (inertia * speed * speed.abs() - energy).clamp(-arm_force, arm_force)
-}
+// How far `energy` falls short of `speed`. A negative speed is against the way that it's turning.
+fn shortfall(energy: Int, speed: Int) -> Int { inertia * speed * speed.abs() - energy }

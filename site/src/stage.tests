@@ -1,0 +1,57 @@
+import math { tau }
+import test_tabs { BrowserTab, css, wait }
+import ./helpers { is_turning, open_page, rotation, wheel_angle }
+
+with test_tabs
+
+const picture = css(".bike")
+
+// Takes the pedal from where it starts, and turns it in tenths of a turn, ten to the second.
+fn crank(tab: BrowserTab, tenths: Int) {
+  for step in 0..=tenths.abs() {
+    angle = (0.6 + F64(step * tenths.sign()) / 10.0) * tau
+    tab.point_at(picture, 628.0 + 104.0 * angle.cos(), 188.0 + 104.0 * angle.sin())
+    if step == 0 { tab.pointer_down() }
+    wait(100ms)
+  }
+}
+
+test "cranking spins the wheel, which runs on when the pedal is let go" {
+  tab = open_page()
+  expect tab.count(css(".chalk.gone")) == 0
+  crank(tab, 10)
+  wait(500ms)
+  tab.pointer_up()
+  expect rotation(tab, ".near .arm").is_near(216.0 + 360.0, 1.0)
+  expect is_turning(tab) and tab.count(css(".chalk.gone")) == 1
+}
+
+test "cranking backward moves only the pedals" {
+  tab = open_page()
+  crank(tab, -5)
+  wait(500ms)
+  expect rotation(tab, ".near .arm").is_near(216.0 - 180.0, 1.0) and wheel_angle(tab) == 0.0
+}
+
+test "the wheel follows a hand that drags it, either way" {
+  tab = open_page()
+  (y, expected) = each((375.0, 45.0), (75.0, 315.0))
+  tab.point_at(picture, 1030.0, 225.0)
+  tab.pointer_down()
+  tab.point_at(picture, 1030.0, y)
+  wait(1s)
+  expect wheel_angle(tab).is_near(expected, 3.0) and not is_turning(tab)
+}
+
+test "a finger stops the wheel until it's interrupted, whatever a second finger does" {
+  tab = open_page()
+  tab.type("Steady pace", "5")
+  tab.finger_down(picture, 1030.0, 225.0)
+  tab.finger_down(picture, 544.0, 127.0, finger: 2)
+  tab.finger_move(picture, 700.0, 100.0, finger: 2)
+  tab.finger_up(finger: 2)
+  wait(300ms)
+  expect not is_turning(tab)
+  tab.cancel_touch()
+  expect is_turning(tab)
+}
