@@ -1,0 +1,121 @@
+// These run the real bike into the real synth, and listen to the samples.
+import ./bike { Bike }
+import ./card { Card, Depth, Folds }
+import ./deck { ace_of_spades }
+import ./hits { clip_of }
+import ./wheel { Lacing, full_lacing }
+
+const rate = 48_000
+
+fn bike_with(lacing: Lacing, depth: Depth, folds: Folds = 0) -> Bike {
+  var bike = Bike(lacing)
+  bike.clip(Card(:seat_stay, ace_of_spades, depth, folds))
+  bike
+}
+
+// The left channel, for `count` samples.
+fn listen(edit synth: Synth, count: Int) -> List<F64> {
+  var block = List.filled(2 * count, F32(0.0))
+  synth.fill(edit block)
+  List.filled_by(count, frame => F64(block[2 * frame]))
+}
+
+// One second of a steady pace, which reaches the synth in frames of uneven length.
+fn record(take bike: Bike, spokes_a_second: Int) -> List<F64> {
+  _ = bike.run(3 * rate, :pedal(spokes_a_second * 128))
+  var synth = Synth(F64(rate)), samples = List<F64>()
+  for frame in 0..90 {
+    ticks = [800, 500, 1100][frame % 3]
+    events = bike.run(ticks, :pedal(spokes_a_second * 128))
+    synth.feed(clip_of(bike, events, ticks, F64(ticks) / F64(rate)))
+    samples.extend(listen(edit synth, 800))
+  }
+
+  samples[samples.size - rate..].list()
+}
+
+// The samples at which a loud sound begins, after 10 ms without one.
+fn onsets(samples: [F64]) -> List<Int> {
+  var found = List<Int>(), last_loud = 0
+  for at, sample in samples {
+    if sample.abs() < 0.1 { continue }
+    if at - last_loud > 480 { found.push(at) }
+    last_loud = at
+  }
+
+  found
+}
+
+// How alike the sound is to itself `period` samples later, where 1 is exactly.
+fn likeness(samples: [F64], period: Int) -> F64 {
+  var shared = 0.0, total = 0.0
+  for at in period..samples.size {
+    shared += samples[at] * samples[at - period]
+    total += samples[at] * samples[at]
+  }
+
+  shared / total
+}
+
+test "a slow wheel is one tick for each spoke, evenly spaced though the frames aren't" {
+  ticks = onsets(record(bike_with(full_lacing, each(1, 6, 10)), 16))
+  expect ticks.size == 16
+  for i in 1..ticks.size { expect (ticks[i] - ticks[i - 1] - 3000).abs() <= 2 }
+}
+
+test "missing spokes are heard as gaps" {
+  var lacing = full_lacing
+  for spoke in 8..16 { lacing[spoke] = false }
+  ticks = onsets(record(bike_with(lacing, 6), 32))
+  expect ticks.size == 24
+  gaps = List.filled_by(23, i => ticks[i + 1] - ticks[i])
+  expect gaps.count(gap => (gap - 9 * 1500).abs() <= 2) == 1
+}
+
+test "a wheel with no spokes is silent" {
+  expect record(bike_with([false; 32], 10), 100).all(sample => sample == 0.0)
+}
+
+test "a fast wheel buzzes at the rate of its spokes, or an octave lower if the card skips" {
+  keeping_up = record(bike_with(full_lacing, 10, folds: 2), 300)
+  expect likeness(keeping_up, rate / 300) > 0.95
+
+  skipping = record(bike_with(full_lacing, 10), 300)
+  expect likeness(skipping, rate / 150) > 0.95 and likeness(skipping, rate / 300) < 0.6
+}
+
+test "four stiff cards at top speed stay within the speaker's range" {
+  var bike = Bike(full_lacing)
+  for peg in Peg.all { bike.clip(Card(peg, ace_of_spades, 10, 3)) }
+  samples = record(bike, 360)
+  expect samples.all(sample => sample.abs() <= 1.0) and samples.any(sample => sample.abs() > 0.3)
+}
+
+fn clip_with_a_hit(seconds: F64) -> Clip {
+  hit = Hit {
+    at: seconds / 2.0,
+    peg: :seat_stay,
+    force: 1.0,
+    pitch: 800.0,
+    crispness: 1.0,
+    ping: 1500.0,
+  }
+
+  Clip { seconds, hits: [hit] }
+}
+
+test "no hit is lost when the page is late" {
+  var synth = Synth(F64(rate)), samples = List<F64>()
+  for _ in 0..5 {
+    for _ in 0..3 { synth.feed(clip_with_a_hit(0.1)) }
+    samples.extend(listen(edit synth, rate / 2))
+  }
+
+  expect onsets(samples).size == 15
+}
+
+test "clips that pile up while the sound is suspended are dropped, and not played late" {
+  var synth = Synth(F64(rate))
+  for _ in 0..100 { synth.feed(clip_with_a_hit(0.1)) }
+  expect onsets(listen(edit synth, 2 * rate)).size <= 4
+}
