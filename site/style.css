@@ -13,7 +13,10 @@
   --amber: #f4b43e;
   --wood: #dcb273;
   --skip: #7fd6e8;
+}
 
+/* The page is always dark, in the colors of the garage door. */
+body {
   --background: #0b1c22;
   --foreground: #f6eedb;
   --card: #122a32;
@@ -25,9 +28,9 @@
   --border: #25464f;
   --primary: var(--amber);
   --primary-foreground: #241703;
+  background: var(--background);
+  color: var(--foreground);
 }
-
-body { background: var(--background) }
 
 main {
   display: grid;
@@ -61,4 +64,5 @@ h2 { margin: 0; font-size: 1.15rem }
   main { padding-inline: 0.6rem }
   main > header p { display: none }
   h1 { font-size: 1.5rem }
+  .button-words { position: absolute; width: 1px; overflow: hidden; clip-path: inset(50%) }
 }

@@ -1,20 +1,45 @@
+import icons { Icon }
 import ./controls { Controls }
 import ./garage
+import ./speaker
 import ./stage { Stage }
 
 view Page() {
-  <main class="dark" on.keydown={hold_key(event, true)} on.keyup={hold_key(event, false)}>
+  <main
+    class="dark"
+    on.keydown={
+      speaker.wake()
+      hold_key(event, true)
+    }
+    on.keyup={hold_key(event, false)}
+    on.pointerdown={speaker.wake()}
+    on.pointerup={speaker.wake()}
+  >
     <header>
       <hgroup>
         <h1>"Card in the Spokes"</h1>
         <p>"One clothes peg away from a motorbike."</p>
       </hgroup>
+      <SoundButton/>
     </header>
     <section class="panel ride" aria-label="The bike">
       <Stage/>
       <Controls/>
     </section>
   </main>
+}
+
+view SoundButton() {
+  if speaker.is_unavailable {
+    <span class="badge warning" role="alert">"This browser won't play the sound"</span>
+  } else {
+    <button class="ghost sound" on.click={speaker.toggle_mute()}>
+      <Icon name={if speaker.is_muted { icons.volume_x } else { icons.volume_2 }}/>
+      <span class="button-words">
+        if speaker.is_muted { "Unmute" } else { "Mute" }
+      </span>
+    </button>
+  }
 }
 
 // A shortcut such as Ctrl+P is the browser's.

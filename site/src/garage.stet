@@ -2,7 +2,9 @@
 import ./bike { Bike }
 import ./card { Card }
 import ./deck { ace_of_spades }
+import ./hits { clip_of }
 import ./rider { PaceStep, Part, Rider }
+import ./speaker
 import ./wheel { full_lacing, ticks_per_second }
 
 // A hidden tab gets no frames, so a long gap counts as a short one.
@@ -30,7 +32,8 @@ fn advance(seconds: F64) {
   ticks = (seconds * F64(ticks_per_second)).round().to_int_clamped(0, ticks_per_second)
   if ticks == 0 { return }
   drive = @rider.drive(@bike.wheel.speed(), seconds)
-  _ = @bike.run(ticks, drive)
+  events = @bike.run(ticks, drive)
+  speaker.play(clip_of(@bike, events, ticks, seconds))
 }
 
 // A key or a button that's let go in another window is never reported.
@@ -41,11 +44,18 @@ task let_go_on_leaving {
   }
 }
 
-pub fn set_pedalling(is_pedalling: Bool) { @rider.set_pedalling(is_pedalling) }
+// A screen reader sends no key or pointer event, so the two ways to start the wheel wake the sound.
+pub fn set_pedalling(is_pedalling: Bool) {
+  speaker.wake()
+  @rider.set_pedalling(is_pedalling)
+}
 
 pub fn set_braking(is_braking: Bool) { @rider.is_braking = is_braking }
 
-pub fn set_pace(step: PaceStep) { @rider.pace_step = step }
+pub fn set_pace(step: PaceStep) {
+  speaker.wake()
+  @rider.pace_step = step
+}
 
 pub fn grab(part: Part) { @rider.grab(part) }
 
