@@ -36,6 +36,7 @@ main {
   display: grid;
   grid-template: "header header" auto "ride cards" auto "board cards" 1fr / minmax(0, 1fr) 22rem;
   gap: 0.75rem;
+  min-height: min(100dvh, 60rem);
   max-width: 96rem;
   margin: 0 auto;
   padding: 0.75rem 1.25rem 1.25rem;

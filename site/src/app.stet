@@ -1,4 +1,5 @@
 import icons { Icon }
+import ./board { Board }
 import ./controls { Controls }
 import ./garage
 import ./speaker
@@ -26,6 +27,7 @@ view Page() {
       <Stage/>
       <Controls/>
     </section>
+    <Board/>
   </main>
 }
 

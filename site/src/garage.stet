@@ -3,15 +3,18 @@ import ./bike { Bike }
 import ./card { Card }
 import ./deck { ace_of_spades }
 import ./hits { clip_of }
-import ./rider { PaceStep, Part, Rider }
+import ./patterns { Pattern }
+import ./rider { PaceStep, Part, Rider, paces }
 import ./speaker
-import ./wheel { full_lacing, ticks_per_second }
+import ./tally { Tally }
+import ./wheel { Lacing, Spoke, full_lacing, ticks_per_second }
 
 // A hidden tab gets no frames, so a long gap counts as a short one.
 const longest_frame_ms = 100.0
 
 pub var bike = first_bike()
 pub var rider = Rider()
+pub var tally = Tally()
 
 fn first_bike() -> Bike {
   var first = Bike(full_lacing)
@@ -33,6 +36,7 @@ fn advance(seconds: F64) {
   if ticks == 0 { return }
   drive = @rider.drive(@bike.wheel.speed(), seconds)
   events = @bike.run(ticks, drive)
+  @tally.record(events)
   speaker.play(clip_of(@bike, events, ticks, seconds))
 }
 
@@ -62,3 +66,25 @@ pub fn grab(part: Part) { @rider.grab(part) }
 pub fn drag(turns: F64) { @rider.drag(turns) }
 
 pub fn release() { @rider.release() }
+
+pub fn lace(lacing: Lacing) {
+  @bike.lace(lacing)
+  @tally.forget_missing(lacing)
+}
+
+pub fn toggle_spoke(spoke: Spoke) {
+  var lacing = copy @bike.wheel.lacing
+  lacing[spoke] = not lacing[spoke]
+  lace(lacing)
+}
+
+pub fn lace_at_random() {
+  var lacing = full_lacing
+  for edit is_in in lacing { is_in = Random.below(5) < 3 }
+  lace(lacing)
+}
+
+pub fn play_pattern(pattern: Pattern) {
+  lace(pattern.lacing())
+  set_pace(paces.find(pattern.pace) else panic("each pattern's pace is on the slider"))
+}
