@@ -1,5 +1,6 @@
 import icons { Icon }
 import ./board { Board }
+import ./card_panel { CardPanel }
 import ./controls { Controls }
 import ./garage
 import ./speaker
@@ -28,6 +29,7 @@ view Page() {
       <Controls/>
     </section>
     <Board/>
+    <CardPanel/>
   </main>
 }
 

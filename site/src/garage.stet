@@ -1,7 +1,7 @@
 // The page's state, and the loop that moves it on.
 import ./bike { Bike }
-import ./card { Card }
-import ./deck { ace_of_spades }
+import ./card { Card, Depth, Folds, Peg }
+import ./deck { Deck }
 import ./hits { clip_of }
 import ./patterns { Pattern }
 import ./rider { PaceStep, Part, Rider, paces }
@@ -12,17 +12,16 @@ import ./wheel { Lacing, Spoke, full_lacing, ticks_per_second }
 // A hidden tab gets no frames, so a long gap counts as a short one.
 const longest_frame_ms = 100.0
 
-pub var bike = first_bike()
+const usual_depth = 6
+
+pub var bike = Bike(full_lacing)
+pub var deck = Deck(Random.below(1_000_000_000))
+pub var chosen_peg = Peg.seat_stay
 pub var rider = Rider()
 pub var tally = Tally()
 
-fn first_bike() -> Bike {
-  var first = Bike(full_lacing)
-  first.clip(Card(:seat_stay, ace_of_spades, 6, 0))
-  first
-}
-
 task run_frames {
+  deal_card()
   var last_frame = await Window.next_frame()
   loop {
     now = await Window.next_frame()
@@ -87,4 +86,25 @@ pub fn lace_at_random() {
 pub fn play_pattern(pattern: Pattern) {
   lace(pattern.lacing())
   set_pace(paces.find(pattern.pace) else panic("each pattern's pace is on the slider"))
+}
+
+pub fn choose_peg(peg: Peg) { @chosen_peg = peg }
+
+// A fresh card goes in as deep as the one that it replaces, and is folded in the same way.
+pub fn deal_card() {
+  worn = @bike.card_at(@chosen_peg)
+  @bike.clip(Card(@chosen_peg, @deck.draw(), worn?.depth else usual_depth, worn?.folds else 0))
+  @tally.forget(@chosen_peg)
+}
+
+pub fn remove_card() { @bike.unclip(@chosen_peg) }
+
+pub fn slide_card(depth: Depth) {
+  card = @bike.card_at(@chosen_peg) else return
+  @bike.adjust(@chosen_peg, depth, card.folds)
+}
+
+pub fn fold_card(folds: Folds) {
+  card = @bike.card_at(@chosen_peg) else return
+  @bike.adjust(@chosen_peg, card.depth, folds)
 }

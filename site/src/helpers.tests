@@ -21,3 +21,14 @@ pub fn is_turning(tab: BrowserTab) -> Bool {
   wait(150ms)
   wheel_angle(tab) != before
 }
+
+pub fn text_of(tab: BrowserTab, selector: Str) -> Text { tab.texts(css(selector)).join("|") }
+
+// The number that an element's text begins with.
+pub fn number_in(tab: BrowserTab, selector: Str) -> F64 {
+  text = text_of(tab, selector).replace("%", "")
+  (number, _) = text.cut(' ')
+  number.to_float() else panic("the text doesn't begin with a number")
+}
+
+pub fn choose_peg(tab: BrowserTab, name: Str) { tab.click(css(".peg-name", text: name)) }

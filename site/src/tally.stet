@@ -33,6 +33,8 @@ fn Track.mark(edit self, spoke: Spoke, mark: Mark) {
   @latest = spoke
 }
 
+pub fn Tally.forget(edit self, peg: Peg) { @tracks[Int(peg)] = Track {} }
+
 pub fn Tally.forget_missing(edit self, lacing: Lacing) {
   for edit track in @tracks {
     for spoke in 0..spoke_count {

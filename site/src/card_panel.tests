@@ -1,0 +1,49 @@
+import test_tabs { css, wait }
+import ./helpers { choose_peg, number_in, open_page, text_of }
+
+test "the page starts with a new ace of spades" with test_tabs {
+  tab = open_page()
+  expect text_of(tab, ".pegged") == "A♠" and text_of(tab, ".deck-size") == "51 left in the deck"
+  expect text_of(tab, "dl dd").ends_with("0%|350 spokes a second|0.0 mJ|0.0 mJ")
+}
+
+test "each peg has a card and settings of its own" with test_tabs {
+  tab = open_page()
+  choose_peg(tab, "Rack back")
+  expect tab.is_visible("Nothing is pegged here.")
+  tab.click("Peg a card here")
+  tab.type("Slide it deeper", "10")
+  tab.type("Fold it stiffer", "2")
+  expect text_of(tab, ".depth, .folds, .limit") == "10 mm|2 folds|444 spokes a second"
+  expect tab.count(css(".pegged")) == 2 and tab.count(css(".mark")) == 64
+
+  choose_peg(tab, "Seat stay")
+  expect text_of(tab, ".depth, .folds") == "6 mm|flat" and tab.value("Slide it deeper") == "6"
+  tab.click("Take it off")
+  expect tab.count(css(".pegged")) == 1 and tab.is_focused("Peg a card here")
+  expect text_of(tab, ".deck-size") == "50 left in the deck"
+}
+
+test "a card wears, and a fresh one keeps its settings but not its wear" with test_tabs {
+  tab = open_page()
+  tab.type("Slide it deeper", "10")
+  tab.type("Steady pace", "16")
+  expect text_of(tab, ".limit") == "275 spokes a second"
+
+  // That's about 1,020 snaps of 200 notches each.
+  wait(10500ms)
+  expect text_of(tab, ".wear") == "5%" and text_of(tab, ".limit") == "271 spokes a second"
+  tab.click("Fresh card")
+  expect text_of(tab, ".depth, .wear, .limit") == "10 mm|0%|275 spokes a second"
+  expect text_of(tab, ".pegged") != "A♠" and tab.count(css(".mark.snap")) == 0
+}
+
+test "a card gives back a little as it rocks the wheel, and less than it took" with test_tabs {
+  tab = open_page()
+  tab.press("p")
+  wait(1s)
+  expect text_of(tab, ".returned") == "0.0 mJ"
+  wait(10s)
+  expect text_of(tab, ".returned").ends_with("mJ") and text_of(tab, ".taken").ends_with("mJ")
+  expect 0.0 < number_in(tab, ".returned") < number_in(tab, ".taken") / 10.0
+}
