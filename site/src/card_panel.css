@@ -22,10 +22,11 @@ header { display: flex; align-items: baseline; justify-content: space-between }
 :global([aria-selected="true"]) .mini { rotate: -6deg; outline: 2px solid var(--amber); outline-offset: 2px }
 
 .chosen { display: flex; flex: 1; flex-direction: column; gap: 0.7rem; margin: 0; padding: 0 }
+.under-picture { display: flex; align-items: center; justify-content: space-between; margin-top: -0.2rem }
 .bare p { margin: 0 0 0.3rem }
 
 dl { display: grid; grid-template-columns: 1fr; gap: 0.35rem; margin: 0 }
-dl > div { display: flex; justify-content: space-between; gap: 1rem }
+dl > div { display: flex; align-items: baseline; justify-content: space-between; gap: 1rem }
 dt { color: var(--muted-foreground) }
 dd { margin: 0; font-variant-numeric: tabular-nums }
 .wear { display: flex; align-items: center; justify-content: space-between; width: 10rem }

@@ -2,6 +2,7 @@
 import icons { Icon }
 import widgets/tabs
 import ./card { Card, Peg, max_depth_mm, max_folds, worn_out }
+import ./close_up { CloseUp }
 import ./garage
 import ./wheel { ticks_per_second }
 
@@ -22,6 +23,8 @@ pub view CardPanel() {
       view label(peg) { <PegLabel peg={peg}/> }
     </tabs.Tabs>
     <tabs.Panel id="pegs" class="chosen">
+      <CloseUp peg={garage.chosen_peg}/>
+      <SlowMotion/>
       if garage.bike.card_at(garage.chosen_peg) is some(card) {
         <Settings card={card}/>
         <Condition card={card}/>
@@ -49,6 +52,21 @@ view PegLabel(peg: Peg) {
     <span class="mini vacant" role="img" aria-label="empty"><Icon name={icons.plus}/></span>
   }
   <span class="peg-name">{peg.label}</span>
+}
+
+view SlowMotion() {
+  <div class="under-picture">
+    <small class="muted">"Drag the spokes past it."</small>
+    <label>
+      <input
+        type="checkbox"
+        role="switch"
+        checked={garage.is_slow_motion}
+        on.change={garage.set_slow_motion(checked)}
+      />
+      "Slow motion"
+    </label>
+  </div>
 }
 
 view Settings(card: Card) {

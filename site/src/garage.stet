@@ -14,11 +14,19 @@ const longest_frame_ms = 100.0
 
 const usual_depth = 6
 
+pub const slow_motion_factor = 40.0
+
 pub var bike = Bike(full_lacing)
 pub var deck = Deck(Random.below(1_000_000_000))
 pub var chosen_peg = Peg.seat_stay
 pub var rider = Rider()
 pub var tally = Tally()
+pub var is_slow_motion = false
+
+live time_scale = if @is_slow_motion { 1.0 / slow_motion_factor } else { 1.0 }
+
+// How fast the wheel looks, in notches a second.
+pub live shown_speed = F64(@bike.wheel.speed()) * @time_scale
 
 task run_frames {
   deal_card()
@@ -31,10 +39,12 @@ task run_frames {
 }
 
 fn advance(seconds: F64) {
-  ticks = (seconds * F64(ticks_per_second)).round().to_int_clamped(0, ticks_per_second)
+  bike_seconds = seconds * @time_scale
+  ticks = (bike_seconds * F64(ticks_per_second)).round().to_int_clamped(0, ticks_per_second)
   if ticks == 0 { return }
-  drive = @rider.drive(@bike.wheel.speed(), seconds)
+  drive = @rider.drive(@bike.wheel.speed(), bike_seconds)
   events = @bike.run(ticks, drive)
+  @tally.fade(seconds)
   @tally.record(events)
   speaker.play(clip_of(@bike, events, ticks, seconds))
 }
@@ -60,11 +70,13 @@ pub fn set_pace(step: PaceStep) {
   @rider.pace_step = step
 }
 
-pub fn grab(part: Part) { @rider.grab(part) }
+pub fn set_slow_motion(is_on: Bool) { @is_slow_motion = is_on }
 
-pub fn drag(turns: F64) { @rider.drag(turns) }
+pub fn grab(pointer: Int, part: Part) { @rider.grab(pointer, part) }
 
-pub fn release() { @rider.release() }
+pub fn drag(pointer: Int, turns: F64) { @rider.drag(pointer, turns) }
+
+pub fn release(pointer: Int) { @rider.release(pointer) }
 
 pub fn lace(lacing: Lacing) {
   @bike.lace(lacing)

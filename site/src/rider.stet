@@ -23,7 +23,7 @@ const follow_rate = 12.0
 pub type Part = pedal | tyre
 
 // `lead` is how many turns the pointer is ahead of the part.
-data Grip { part: Part, lead: F64 = 0.0 }
+data Grip { pointer: Int, part: Part, lead: F64 = 0.0 }
 
 pub type Rider {
   pub pace_step: PaceStep = 0,
@@ -46,18 +46,28 @@ pub fn Rider.set_pedalling(edit self, is_pedalling: Bool) {
 
 pub fn Rider.held_part(self) -> Part? { @grip?.part }
 
-pub fn Rider.grab(edit self, part: Part) { @grip = Grip { part } }
-
-pub fn Rider.drag(edit self, turns: F64) {
-  if edit @grip is some(grip) { grip.lead = (grip.lead + turns).clamp(-0.5, 0.5) }
+pub fn Rider.part_held_by(self, pointer: Int) -> Part? {
+  if @grip?.pointer == pointer { @held_part() } else { none }
 }
 
-pub fn Rider.release(edit self) { @grip = none }
+// The first pointer to take hold keeps it, and the others are ignored until it lets go.
+pub fn Rider.grab(edit self, pointer: Int, part: Part) {
+  if @grip is none { @grip = Grip { pointer, part } }
+}
+
+pub fn Rider.drag(edit self, pointer: Int, turns: F64) {
+  edit grip = @grip else return
+  if grip.pointer == pointer { grip.lead = (grip.lead + turns).clamp(-0.5, 0.5) }
+}
+
+pub fn Rider.release(edit self, pointer: Int) {
+  if @grip?.pointer == pointer { @grip = none }
+}
 
 pub fn Rider.let_go(edit self) {
   @is_pedalling = false
   @is_braking = false
-  @release()
+  @grip = none
 }
 
 // What to do to a wheel that's going at `speed`, for the next `seconds`. The pedals move to match.

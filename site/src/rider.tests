@@ -28,9 +28,9 @@ test "the pedals rest while the wheel coasts forward, and follow it backward" {
 
 test "a pedal that's dragged at one turn a second drives the wheel at four" {
   var rider = Rider(), drive = Drive.coast
-  rider.grab(:pedal)
+  rider.grab(1, :pedal)
   for _ in 0..120 {
-    rider.drag(1.0 / 60.0)
+    rider.drag(1, 1.0 / 60.0)
     drive = rider.drive(0, 1.0 / 60.0)
   }
 
@@ -39,13 +39,24 @@ test "a pedal that's dragged at one turn a second drives the wheel at four" {
 
 test "pedalling backward freewheels" {
   var rider = Rider { crank: 0.0 }
-  rider.grab(:pedal)
-  rider.drag(-0.25)
+  rider.grab(1, :pedal)
+  rider.drag(1, -0.25)
   expect rider.drive(1000, 1.0) == :coast and rider.crank.is_near(-0.25, 0.001)
 }
 
 test "a hand on the tyre wins over a steady pace" {
   var rider = Rider { pace_step: 11 }
-  rider.grab(:tyre)
+  rider.grab(1, :tyre)
   expect rider.drive(4096, 0.1) == :hand(0)
+}
+
+test "a second pointer can't take, move or release what the first is holding" {
+  var rider = Rider()
+  rider.grab(1, :tyre)
+  rider.grab(2, :pedal)
+  rider.drag(2, 0.25)
+  rider.release(2)
+  expect rider.drive(0, 0.1) == :hand(0)
+  rider.release(1)
+  expect rider.drive(0, 0.1) == :coast
 }

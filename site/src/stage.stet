@@ -4,37 +4,26 @@ import ./layout { Point, crank_axle, part_at, turns_round }
 import ./moving_parts { Chain, FarCrank, NearCrank, PeggedCard, RearWheel }
 import ./scenery { Backdrop, Frame }
 
-// The pointer that's holding a part, and where it last was.
-data Hold { pointer: Int, at: Point }
-
 pub view Stage() {
-  var hold: Hold? = none
+  // This is where the pointer that's holding a part last was.
+  var held_at = crank_axle
   var is_over_part = false
   var has_cranked = false
 
   fn press(event: PointerEvent) {
     if event.button != 0 or garage.rider.held_part() is not none { return }
-    part = part_at(point_of(event), garage.rider.crank) else return
-    @hold = Hold { pointer: event.id, at: point_of(event) }
-    garage.grab(part)
+    @held_at = point_of(event)
+    if part_at(@held_at, garage.rider.crank) is some(part) { garage.grab(event.id, part) }
   }
 
   fn move(event: PointerEvent) {
     at = point_of(event)
     @is_over_part = part_at(at, garage.rider.crank) is not none
-    last = @hold else return
-    part = garage.rider.held_part() else return
-    if event.id != last.pointer { return }
-    turns = turns_round(part, last.at, at)
-    garage.drag(turns)
-    @hold = Hold { pointer: event.id, at }
+    part = garage.rider.part_held_by(event.id) else return
+    turns = turns_round(part, @held_at, at)
+    garage.drag(event.id, turns)
+    @held_at = at
     if part == :pedal and turns > 0.0 { @has_cranked = true }
-  }
-
-  fn lift(event: PointerEvent) {
-    if @hold?.pointer != event.id { return }
-    @hold = none
-    garage.release()
   }
 
   <div class="stage">
@@ -50,12 +39,12 @@ pub view Stage() {
       class.grabbed={garage.rider.held_part() is not none}
       on.pointerdown={press(event)}
       on.pointermove={move(event)}
-      on.pointerup={lift(event)}
-      on.pointercancel={lift(event)}
+      on.pointerup={garage.release(event.id)}
+      on.pointercancel={garage.release(event.id)}
     >
       <g class="chalk" class.gone={@has_cranked}><CrankHint/></g>
       <FarCrank crank={garage.rider.crank}/>
-      <RearWheel wheel={garage.bike.wheel} speed={F64(garage.bike.wheel.speed())}/>
+      <RearWheel wheel={garage.bike.wheel} speed={garage.shown_speed}/>
       <Frame/>
       <Chain crank={garage.rider.crank}/>
       for card in garage.bike.cards key card.peg { <PeggedCard card={card}/> }

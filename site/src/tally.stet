@@ -3,12 +3,16 @@ import ./bike { Event }
 import ./card { Peg }
 import ./wheel { Lacing, Spoke, spoke_count }
 
+const flash_seconds = 0.15
+
 pub type Mark = blank | snap | skip
 
 pub data Track {
   // What each spoke did to the card when it last came by.
   marks: [Mark; spoke_count] = [Mark.blank; spoke_count],
   latest: Spoke? = none,
+  // This is 1 at a snap, and fades to 0.
+  flash: F64 = 0.0,
 }
 
 pub type Tally { tracks: List<Track> }
@@ -31,6 +35,13 @@ pub fn Tally.record(edit self, events: [Event]) {
 fn Track.mark(edit self, spoke: Spoke, mark: Mark) {
   @marks[spoke] = mark
   @latest = spoke
+  if mark == :snap { @flash = 1.0 }
+}
+
+pub fn Tally.fade(edit self, seconds: F64) {
+  for edit track in @tracks {
+    track.flash = max(track.flash - seconds / flash_seconds, 0.0)
+  }
 }
 
 pub fn Tally.forget(edit self, peg: Peg) { @tracks[Int(peg)] = Track {} }

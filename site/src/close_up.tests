@@ -1,0 +1,39 @@
+import test_tabs { css, wait }
+import ./helpers { choose_peg, open_page, text_of, wheel_angle }
+
+with test_tabs
+
+test "the close-up shows the spokes by the chosen peg, and which are missing" {
+  tab = open_page()
+
+  // Those that haven't reached the card are drawn first, since they go under it.
+  expect text_of(tab, ".passing text") == "22|23|24|19|20|21"
+  choose_peg(tab, "Rack back")
+  tab.click("Spoke 29")
+  expect text_of(tab, ".passing text") == "29|30|31|32|26|27|28"
+  expect text_of(tab, ".passing:has(.hole) text") == "29" and tab.count(css(".stock")) == 0
+}
+
+test "dragging a spoke past the card bends it, and then snaps it once" {
+  tab = open_page()
+  straight = tab.attribute(css(".edge"), "d")
+  tab.point_at(css(".close-up"), -80.0, 128.0)
+  tab.pointer_down()
+  tab.point_at(css(".close-up"), 0.0, 128.0)
+  wait(1s)
+  expect tab.attribute(css(".edge"), "d") != straight and tab.count(css(".mark.snap")) == 0
+  tab.point_at(css(".close-up"), 50.0, 128.0)
+  wait(1s)
+  expect tab.count(css(".mark.snap")) == 1
+}
+
+test "slow motion is forty times slower" {
+  tab = open_page()
+  tab.type("Steady pace", "11")
+  wait(1s)
+  tab.click("Slow motion")
+  wait(100ms)
+  before = wheel_angle(tab)
+  wait(2s)
+  expect (wheel_angle(tab) - before).floor_mod(360.0).is_near(18.0, 0.2)
+}
