@@ -45,7 +45,8 @@ fn advance(seconds: F64) {
   drive = @rider.drive(@bike.wheel.speed(), bike_seconds)
   events = @bike.run(ticks, drive)
   @tally.fade(seconds)
-  @tally.record(events)
+  @tally.record(events, ticks)
+  @tally.watch_wheel(@bike.wheel.speed(), drive == :coast)
   speaker.play(clip_of(@bike, events, ticks, seconds))
 }
 

@@ -16,5 +16,5 @@ path, line { fill: none; stroke-linecap: round; stroke-linejoin: round }
 .chrome { stroke: var(--steel); stroke-width: 10 }
 .rack { stroke: #9fb0b4; stroke-width: 6 }
 .grip { stroke: var(--paper); stroke-width: 16 }
-.saddle { fill: #5a3220; stroke: #38200f; stroke-width: 2 }
+.saddle { fill: #9a5a30; stroke: #4a2812; stroke-width: 2 }
 .reflector { fill: #ff5a3c }

@@ -9,8 +9,8 @@ pub view Backdrop() {
       <stop offset="1" stop-color="#112f39"/>
     </radialGradient>
     <linearGradient id="concrete" x2="0" y2="1">
-      <stop offset="0" stop-color="#6d6558"/>
-      <stop offset="1" stop-color="#9a8a70"/>
+      <stop offset="0" stop-color="#4f493f"/>
+      <stop offset="1" stop-color="#37332c"/>
     </linearGradient>
   </defs>
   <rect width={layout.width} height={layout.height} fill="url(#lamplight)"/>

@@ -2,6 +2,7 @@
 import ./garage
 import ./layout { Point, crank_axle, part_at, turns_round }
 import ./moving_parts { Chain, FarCrank, NearCrank, PeggedCard, RearWheel }
+import ./readout { Readout }
 import ./scenery { Backdrop, Frame }
 
 pub view Stage() {
@@ -50,6 +51,7 @@ pub view Stage() {
       for card in garage.bike.cards key card.peg { <PeggedCard card={card}/> }
       <NearCrank crank={garage.rider.crank}/>
     </svg>
+    <Readout/>
   </div>
 }
 

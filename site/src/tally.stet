@@ -1,7 +1,7 @@
 // Remembers what has just happened to each card, for the page to show.
 import ./bike { Event }
 import ./card { Peg }
-import ./wheel { Lacing, Spoke, spoke_count }
+import ./wheel { Lacing, Spoke, spoke_count, ticks_per_second }
 
 const flash_seconds = 0.15
 
@@ -15,21 +15,51 @@ pub data Track {
   flash: F64 = 0.0,
 }
 
-pub type Tally { tracks: List<Track> }
+pub type Tally {
+  tracks: List<Track>,
+  // The bike's time in ticks, and the times of the snaps and skips in its latest second.
+  now: Int = 0,
+  snaps: Deque<Int> = Deque(),
+  skips: Deque<Int> = Deque(),
+  // Whether the wheel has turned round by itself, and not yet stopped.
+  pub readonly is_rocking: Bool = false,
+  last_speed: Int = 0,
+}
 
 pub fn Tally.new() -> Tally { Tally { tracks: Peg.all.map(_ => Track {}) } }
 
 pub fn Tally.track(self, peg: Peg) -> read Track { @tracks[Int(peg)] }
 
-pub fn Tally.record(edit self, events: [Event]) {
+pub fn Tally.recent_snaps(self) -> Size { @snaps.size }
+
+pub fn Tally.recent_skips(self) -> Size { @skips.size }
+
+// `events` are from a run of `ticks`.
+pub fn Tally.record(edit self, events: [Event], ticks: Int) {
   for event in events {
-    edit track = @tracks[Int(event.peg)]
     match event.what {
-      :snap(spoke) => track.mark(spoke, :snap)
-      :skip(spoke) => track.mark(spoke, :skip)
+      :snap(spoke) => {
+        @tracks[Int(event.peg)].mark(spoke, :snap)
+        @snaps.push_back(@now + event.tick)
+      }
+      :skip(spoke) => {
+        @tracks[Int(event.peg)].mark(spoke, :skip)
+        @skips.push_back(@now + event.tick)
+      }
       :slap => {}
     }
   }
+
+  @now += ticks
+  second_ago = @now - ticks_per_second
+  @snaps.retain(tick => tick >= second_ago)
+  @skips.retain(tick => tick >= second_ago)
+}
+
+pub fn Tally.watch_wheel(edit self, speed: Int, is_coasting: Bool) {
+  has_turned_round = speed.sign() * @last_speed.sign() < 0
+  @is_rocking = is_coasting and speed != 0 and (@is_rocking or has_turned_round)
+  @last_speed = speed
 }
 
 fn Track.mark(edit self, spoke: Spoke, mark: Mark) {

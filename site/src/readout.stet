@@ -1,0 +1,62 @@
+// Says in words and figures what the bike is doing.
+import ./bike { Bike }
+import ./garage
+import ./tally { Tally }
+import ./wheel { notches_per_turn }
+
+const tyre_meters = 2.1
+
+table Mood | word: Str      | remark: Str {
+  still    | "Still"        | "Crank the pedal, or flick the tyre."
+  no_card  | "Silent"       | "Peg a card on, to hear it."
+  no_spoke | "Silent"       | "Put a spoke back, to hear it."
+  rocking  | "Rocking back" | "Too slow to get past the card."
+  skipping | "Skipping"     | "Too fast for a card. Fold it stiffer."
+  ticking  | "Ticking"      | "One spoke, one snap."
+  flutter  | "Fluttering"   | "The snaps are running together."
+  buzzing  | "Buzzing"      | "That's a motorbike."
+}
+
+fn mood_of(bike: Bike, tally: Tally) -> Mood {
+  if bike.cards.is_empty() { return :no_card }
+  if not bike.wheel.lacing.has(true) { return :no_spoke }
+  if bike.wheel.speed() == 0 { return :still }
+  if tally.is_rocking { return :rocking }
+  if tally.recent_skips() > 0 { return :skipping }
+  match tally.recent_snaps() {
+    0..=19 => :ticking
+    20..=54 => :flutter
+    else => :buzzing
+  }
+}
+
+fn kilometers_an_hour(speed: Int) -> F64 {
+  F64(speed.abs()) / F64(notches_per_turn) * tyre_meters * 3.6
+}
+
+pub view Readout() {
+  live mood = mood_of(garage.bike, garage.tally)
+
+  <div class="readout">
+    <p>
+      <strong class="mood" role="status">{@mood.word}</strong>
+      <span class="remark">
+        if garage.is_slow_motion {
+          "In slow motion, {garage.slow_motion_factor.to_fixed(0)} times slower."
+        } else {
+          {@mood.remark}
+        }
+      </span>
+    </p>
+    <p class="figure">
+      <strong class="road-speed">
+        {kilometers_an_hour(garage.bike.wheel.speed()).to_fixed(1)}
+      </strong>
+      <span>"km/h"</span>
+    </p>
+    <p class="figure">
+      <strong class="snap-rate">"{garage.tally.recent_snaps()}"</strong>
+      <span>"snaps a second"</span>
+    </p>
+  </div>
+}

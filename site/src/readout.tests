@@ -1,0 +1,50 @@
+import test_tabs { becomes_true, css, wait }
+import ./helpers { choose_peg, open_page, text_of }
+
+with test_tabs
+
+const figures = ".mood, .road-speed, .snap-rate"
+
+test "one turn a second is 7.6 km/h, and a snap for each spoke on each card" {
+  tab = open_page()
+  expect text_of(tab, figures) == "Still|0.0|0"
+  tab.type("Steady pace", "11")
+  wait(2s)
+  expect text_of(tab, figures) == "Fluttering|7.6|32"
+
+  tab.click("Spoke 3")
+  choose_peg(tab, "Chain stay")
+  tab.click("Peg a card here")
+  wait(1500ms)
+  expect text_of(tab, figures) == "Buzzing|7.6|62"
+}
+
+test "a card that's skipping says so, and folding it does what the page says" {
+  tab = open_page()
+  tab.type("Slide it deeper", "10")
+  tab.type("Steady pace", "21")
+  wait(3500ms)
+  expect text_of(tab, figures) == "Skipping|70.9|150"
+  tab.type("Fold it stiffer", "1")
+  wait(1500ms)
+  expect text_of(tab, figures) == "Buzzing|70.9|300"
+}
+
+test "a buzz that's left alone slows into ticks, rocks back and stops" {
+  tab = open_page()
+  tab.key_down("p")
+  wait(3s)
+  tab.key_up("p")
+  for word in ["Buzzing", "Fluttering", "Ticking", "Rocking back", "Still"] {
+    expect becomes_true(20s, () => text_of(tab, ".mood") == word)
+  }
+}
+
+test "a bike with no card says why it's silent" {
+  tab = open_page()
+  tab.click("Take it off")
+  tab.type("Steady pace", "11")
+  wait(2s)
+  expect text_of(tab, figures) == "Silent|7.6|0"
+  expect tab.is_visible(css(".remark", text: "Peg a card on, to hear it."))
+}
