@@ -3,6 +3,7 @@ import ./board { Board }
 import ./card_panel { CardPanel }
 import ./controls { Controls }
 import ./garage
+import ./sharing { ShareButton }
 import ./speaker
 import ./stage { Stage }
 
@@ -22,6 +23,7 @@ view Page() {
         <h1>"Card in the Spokes"</h1>
         <p>"One clothes peg away from a motorbike."</p>
       </hgroup>
+      <ShareButton/>
       <SoundButton/>
     </header>
     <section class="panel ride" aria-label="The bike">

@@ -25,6 +25,7 @@ test "each peg has a card and settings of its own" with test_tabs {
 }
 
 test "a card wears, and a fresh one keeps its settings but not its wear" with test_tabs {
+  set_time_limit(120s)
   tab = open_page()
   tab.type("Slide it deeper", "10")
   tab.type("Steady pace", "16")

@@ -5,14 +5,13 @@ import ./deck { Deck }
 import ./hits { clip_of }
 import ./patterns { Pattern }
 import ./rider { PaceStep, Part, Rider, paces }
+import ./setup { Setup, usual_depth }
 import ./speaker
 import ./tally { Tally }
 import ./wheel { Lacing, Spoke, full_lacing, ticks_per_second }
 
 // A hidden tab gets no frames, so a long gap counts as a short one.
 const longest_frame_ms = 100.0
-
-const usual_depth = 6
 
 pub const slow_motion_factor = 40.0
 
@@ -29,7 +28,6 @@ live time_scale = if @is_slow_motion { 1.0 / slow_motion_factor } else { 1.0 }
 pub live shown_speed = F64(@bike.wheel.speed()) * @time_scale
 
 task run_frames {
-  deal_card()
   var last_frame = await Window.next_frame()
   loop {
     now = await Window.next_frame()
@@ -99,6 +97,12 @@ pub fn lace_at_random() {
 pub fn play_pattern(pattern: Pattern) {
   lace(pattern.lacing())
   set_pace(paces.find(pattern.pace) else panic("each pattern's pace is on the slider"))
+}
+
+pub fn set_up(setup: Setup) {
+  @bike = Bike(setup.lacing)
+  for it in setup.clippings { @bike.clip(Card(it.peg, @deck.draw(), it.depth, it.folds)) }
+  @chosen_peg = setup.clippings.first()?.peg else :seat_stay
 }
 
 pub fn choose_peg(peg: Peg) { @chosen_peg = peg }

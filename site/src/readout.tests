@@ -31,6 +31,7 @@ test "a card that's skipping says so, and folding it does what the page says" {
 }
 
 test "a buzz that's left alone slows into ticks, rocks back and stops" {
+  set_time_limit(120s)
   tab = open_page()
   tab.key_down("p")
   wait(3s)

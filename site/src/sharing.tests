@@ -1,0 +1,38 @@
+import test_tabs { css, wait }
+import ./helpers { choose_peg, open_page, text_of }
+
+with test_tabs
+
+const clave = "x..x..x...x.x...x..x..x...x.x..."
+
+test "the spokes and the cards last through a reload" {
+  tab = open_page()
+  tab.click("Spoke 2")
+  tab.type("Fold it stiffer", "3")
+  wait(400ms)
+  tab.reload()
+  expect text_of(tab, ".count, .depth, .folds") == "31 of 32|6 mm|3 folds"
+  expect tab.attribute("Spoke 2", "aria-pressed") == "false"
+}
+
+test "a link that's copied right after a change has that change" {
+  tab = open_page()
+  tab.click("Clave")
+  choose_peg(tab, "Rack back")
+  tab.click("Peg a card here")
+  tab.click("Copy link")
+  expect (tab.copied() else "").ends_with("/?bike={clave}_0.6.0_3.6.0")
+}
+
+test "a link opens with its own spokes and cards" {
+  tab = open_page(address: "/?bike={clave}_2.10.1")
+  expect text_of(tab, ".count, .depth, .folds") == "10 of 32|10 mm|1 fold"
+  expect text_of(tab, "[aria-selected=true] .peg-name") == "Rack front"
+  expect tab.count(css(".pegged")) == 1
+}
+
+test "a damaged link says so, and gives the usual bike" {
+  tab = open_page(address: "/?bike={clave}_2.99.1")
+  expect tab.is_visible("That link is damaged, so here's a new bike.")
+  expect text_of(tab, ".count, .depth") == "32 of 32|6 mm"
+}
