@@ -79,6 +79,7 @@ test "a wheel with no spokes is silent" {
 test "a fast wheel buzzes at the rate of its spokes, or an octave lower if the card skips" {
   keeping_up = record(bike_with(full_lacing, 10, folds: 2), 300)
   expect likeness(keeping_up, rate / 300) > 0.95
+  expect (keeping_up.sum() / F64(rate)).abs() < 0.02
 
   skipping = record(bike_with(full_lacing, 10), 300)
   expect likeness(skipping, rate / 150) > 0.95 and likeness(skipping, rate / 300) < 0.6

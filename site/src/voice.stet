@@ -34,6 +34,7 @@ pub type Voice {
   tones: [Resonance; 5] = [Resonance {}; 5],
   crack: F64 = 0.0,
   crack_fade: F64 = 0.0,
+  drift: F64 = 0.0,
   noise: Int = 1,
   samples_left: Int = 0,
 }
@@ -64,5 +65,8 @@ pub fn Voice.next(edit self) -> F64 {
   @crack *= @crack_fade
   var sample = @crack * (F64(@noise) / 32_768.0 - 1.0)
   for edit tone in @tones { sample += tone.next() }
-  sample
+
+  // Quick hits all push the same way, which would hold a speaker off center.
+  @drift += (sample - @drift) * 120.0 / @sample_rate
+  sample - @drift
 }
