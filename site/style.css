@@ -28,6 +28,7 @@ body {
   --border: #25464f;
   --primary: var(--amber);
   --primary-foreground: #241703;
+  min-height: 100dvh;
   background: var(--background);
   color: var(--foreground);
 }

@@ -62,3 +62,32 @@ test "a held button lets go when the pointer is lifted somewhere else" {
   tab.pointer_up()
   expect tab.count(css(".held")) == 0
 }
+
+test "the page fits a phone" {
+  tab = open_page()
+  tab.resize(360, 740)
+  expect not tab.overflows_horizontally(css("html"))
+}
+
+test "a hidden tab pauses the wheel" {
+  tab = open_page()
+  tab.press("p")
+  wait(500ms)
+  tab.hide()
+  wait(1m)
+  tab.show()
+  wait(100ms)
+  expect is_turning(tab)
+}
+
+test "the sound can be muted and unmuted" {
+  tab = open_page()
+  tab.click("Mute")
+  tab.click("Unmute")
+  expect tab.is_visible("Mute")
+}
+
+test "clicking about at random breaks nothing" {
+  set_time_limit(120s)
+  open_page().run_random_steps(40)
+}

@@ -5,7 +5,7 @@
 import ./deck { Face }
 import ./wheel { Spoke, Way, Wheel }
 
-// The notches are a quarter of a gap out of step, so that no two cards snap together.
+// The notches are a quarter of a gap out of step, so that cards of one depth take turns to snap.
 pub table Peg | label: Str   | notch: Int {
   seat_stay   | "Seat stay"  | 1440
   chain_stay  | "Chain stay" | 2144

@@ -35,3 +35,9 @@ dd { margin: 0; font-variant-numeric: tabular-nums }
 
 .dealing { display: flex; gap: 0.5rem }
 .dealing button { flex: 1; min-height: 2.5rem }
+
+/* On a tablet the panel is as wide as the page, so the close-up goes beside the rest. */
+@media (640px < width <= 1000px) {
+  .chosen { position: relative; min-height: 17rem; padding-left: 23rem }
+  .chosen :global(.close-up) { position: absolute; left: 0; width: 22rem }
+}

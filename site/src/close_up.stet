@@ -56,7 +56,7 @@ pub view CloseUp(peg: Peg) {
     <circle class="stay-end" cx="-14" r="12"/>
     if @card is some(card) {
       <Ribbon card={card}/>
-      <Burst card={card}/>
+      if garage.tally.track(peg).flash > 0.0 { <Burst card={card}/> }
     }
     <g opacity={1.0 - 0.85 * @blur}>
       for passing in @nearby {
@@ -103,11 +103,12 @@ view Ribbon(card: Card) {
 
 // This flashes where the card slips off.
 view Burst(card: Card) {
-  x = F64(slip_bend(card.depth) * garage.bike.wheel.way.sign) * pixels_per_notch + 30.0
+  side = if garage.shown_speed < 0.0 { -1.0 } else { 1.0 }
+  x = side * F64(slip_bend(card.depth)) * pixels_per_notch + 30.0
 
   <g
     class="burst"
-    transform="translate({x} {spoke_line - 8.0})"
+    transform="translate({x} {spoke_line - 8.0}) scale({side} 1)"
     opacity={garage.tally.track(card.peg).flash}
   >
     for ray in 0..5 { <path d="M 22 0 H 38" transform="rotate({ray * 32 - 90})"/> }

@@ -16,10 +16,3 @@
 .near .pedal { stroke: var(--amber); stroke-width: 3 }
 .far .crank { stroke: #6d8589 }
 .far .pedal-lamp { stroke: #8a6a2c }
-
-.card { fill: var(--paper); stroke: #b9ab8c }
-.card-shadow { fill: #06171d; fill-opacity: 0.35 }
-.ink { fill: var(--ink); font-family: var(--font-heading); font-weight: 700 }
-.ink.red { fill: var(--red-ink) }
-.peg { fill: var(--wood); stroke: #8a6230; stroke-width: 1.5 }
-.peg-spring { stroke: #55666b; stroke-width: 2.5 }

@@ -1,6 +1,5 @@
-// The rear wheel, the pedals and the cards, as they're seen from the side.
+// The rear wheel, the chain and the pedals, as they're seen from the side.
 import math { tau }
-import ./card { Card, slip_bend }
 import ./layout { crank_axle, crank_length, degrees, rear_hub, rim_radius }
 import ./scenery
 import ./wheel { Wheel, notches_per_gap, notches_per_turn, spoke_count }
@@ -83,27 +82,5 @@ view Arm(angle: F64) {
       <path class="pedal-lamp" d="M -22 0 h 10 M 12 0 h 10"/>
       <circle class="bolt" r="5"/>
     </g>
-  </g>
-}
-
-// A card points into the wheel, away from us, so more of it shows as the spokes bend it over.
-pub view PeggedCard(card: Card) {
-  live lean = F64(card.bend) / F64(slip_bend(card.depth))
-  live length = 0.7 + 0.02 * F64(card.depth) + 0.2 * @lean
-
-  <g
-    class="pegged"
-    transform="{rear_hub.as_origin()} rotate({degrees(card.peg.notch)}) translate(130 0)"
-  >
-    <g transform="skewX({-9.0 * @lean}) scale(1 {@length}) translate(0 36) rotate(180)">
-      <rect class="card-shadow" x="-33" y="-50" width="64" height="90" rx="6"/>
-      <rect class="card" x="-32" y="-45" width="64" height="90" rx="6"/>
-      <g class="ink" class.red={card.face.suit.is_red}>
-        <text x="-27" y="-27" font-size="18">{card.face.rank.symbol}</text>
-        <text y="12" font-size="44" text-anchor="middle">{card.face.suit.symbol}</text>
-      </g>
-    </g>
-    <rect class="peg" x="-7" y="-38" width="14" height="54" rx="3"/>
-    <path class="peg-spring" d="M -8 -14 h 16 M -8 -10 h 16"/>
   </g>
 }

@@ -11,7 +11,7 @@ table Mood | word: Str      | remark: Str {
   no_card  | "Silent"       | "Peg a card on, to hear it."
   no_spoke | "Silent"       | "Put a spoke back, to hear it."
   rocking  | "Rocking back" | "Too slow to get past the card."
-  skipping | "Skipping"     | "Too fast for a card. Fold it stiffer."
+  skipping | "Skipping"     | "Too fast. Fold the card, or replace it."
   ticking  | "Ticking"      | "One spoke, one snap."
   flutter  | "Fluttering"   | "The snaps are running together."
   buzzing  | "Buzzing"      | "That's a motorbike."

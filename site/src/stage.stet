@@ -1,7 +1,8 @@
 // The picture of the bike.
 import ./garage
 import ./layout { Point, crank_axle, part_at, turns_round }
-import ./moving_parts { Chain, FarCrank, NearCrank, PeggedCard, RearWheel }
+import ./moving_parts { Chain, FarCrank, NearCrank, RearWheel }
+import ./pegged_card { PeggedCard }
 import ./readout { Readout }
 import ./scenery { Backdrop, Frame }
 
@@ -48,7 +49,10 @@ pub view Stage() {
       <RearWheel wheel={garage.bike.wheel} speed={garage.shown_speed}/>
       <Frame/>
       <Chain crank={garage.rider.crank}/>
-      for card in garage.bike.cards key card.peg { <PeggedCard card={card}/> }
+      // In this order, a card's tip goes under the next peg.
+      for card in garage.bike.cards.sorted_by(card => card.peg.notch) key card.peg {
+        <PeggedCard card={card} flash={garage.tally.track(card.peg).flash}/>
+      }
       <NearCrank crank={garage.rider.crank}/>
     </svg>
     <Readout/>

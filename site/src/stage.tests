@@ -55,3 +55,12 @@ test "a finger stops the wheel until it's interrupted, whatever a second finger 
   tab.cancel_touch()
   expect is_turning(tab)
 }
+
+test "the card on the bike shows its folds, and a flash while it's snapping" {
+  tab = open_page()
+  tab.type("Fold it stiffer", "2")
+  expect tab.count(css(".pegged .crease")) == 2 and tab.count(css(".pegged .sound")) == 0
+  tab.type("Steady pace", "11")
+  wait(500ms)
+  expect tab.count(css(".pegged .sound")) == 1
+}
