@@ -63,3 +63,12 @@ test "Random gives another pattern each time" {
   expect first.contains("x") and first.contains(".")
   expect read_row(tab, "[aria-pressed=true]") != first
 }
+
+test "a slow pattern after a fast one is soon at its own pace" {
+  tab = open_page()
+  tab.click("V-twin")
+  wait(1500ms)
+  tab.click("Heartbeat")
+  wait(1500ms)
+  expect tab.texts(css(".road-speed")) == ["2.4"]
+}

@@ -66,7 +66,7 @@ pub fn set_braking(is_braking: Bool) { @rider.is_braking = is_braking }
 
 pub fn set_pace(step: PaceStep) {
   speaker.wake()
-  @rider.pace_step = step
+  @rider.set_pace(step)
 }
 
 pub fn set_slow_motion(is_on: Bool) { @is_slow_motion = is_on }

@@ -26,18 +26,27 @@ pub type Part = pedal | tyre
 data Grip { pointer: Int, part: Part, lead: F64 = 0.0 }
 
 pub type Rider {
-  pub pace_step: PaceStep = 0,
+  pub readonly pace_step: PaceStep = 0,
   pub is_braking: Bool = false,
   pub readonly is_pedalling: Bool = false,
   // How far the pedals have gone round, in turns.
   pub readonly crank: F64 = 0.6,
   shove_left: F64 = 0.0,
   grip: Grip? = none,
+  // Whether the wheel has yet to come down to a pace that has just been chosen.
+  is_settling: Bool = false,
 }
 
 pub fn Rider.new() -> Rider { Rider {} }
 
 pub fn Rider.pace(self) -> Int { paces[@pace_step] }
+
+// A light wheel would take half a minute to coast down to a slow pace, so it's braked to it. With
+// the pace off, it's left to coast.
+pub fn Rider.set_pace(edit self, step: PaceStep) {
+  @pace_step = step
+  @is_settling = @pace() > 0
+}
 
 pub fn Rider.set_pedalling(edit self, is_pedalling: Bool) {
   if is_pedalling and not @is_pedalling { @shove_left = shove_seconds }
@@ -74,6 +83,8 @@ pub fn Rider.let_go(edit self) {
 pub fn Rider.drive(edit self, speed: Int, seconds: F64) -> Drive {
   require seconds > 0.0
 
+  is_pushed = @is_pedalling or @grip is not none
+  if is_pushed or speed <= @pace() * notches_per_gap { @is_settling = false }
   dragged = @follow_pointer(seconds)
   drive = @choose(F64(speed), dragged * F64(notches_per_turn) / seconds, seconds)
   @shove_left = max(@shove_left - seconds, 0.0)
@@ -92,7 +103,7 @@ fn Rider.follow_pointer(edit self, seconds: F64) -> F64 {
 }
 
 fn Rider.choose(self, speed: F64, drag_speed: F64, seconds: F64) -> Drive {
-  if @is_braking { return :brake }
+  if @is_braking or @is_settling { return :brake }
   if @held_part() == :tyre { return :hand(to_speed(drag_speed)) }
   effort = max(@effort(speed, seconds), drag_speed * gear)
   if effort > 0.0 { :pedal(to_speed(effort)) } else { :coast }

@@ -60,3 +60,13 @@ test "a second pointer can't take, move or release what the first is holding" {
   rider.release(1)
   expect rider.drive(0, 0.1) == :coast
 }
+
+test "a slower pace is braked down to, but a later burst of speed is left to run down" {
+  var rider = Rider()
+  rider.set_pace(11)
+  expect rider.drive(20_000, 0.1) == :brake
+  expect rider.drive(4000, 0.1) == :pedal(4096)
+  expect rider.drive(20_000, 0.1) == :pedal(4096)
+  rider.set_pace(0)
+  expect rider.drive(20_000, 0.1) == :coast
+}
