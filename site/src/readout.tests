@@ -49,3 +49,15 @@ test "a bike with no card says why it's silent" {
   expect text_of(tab, figures) == "Silent|7.6|0"
   expect tab.is_visible(css(".remark", text: "Peg a card on, to hear it."))
 }
+
+test "a card that's bent by hand and let go rocks the wheel back" {
+  tab = open_page()
+  tab.point_at(css(".close-up"), -80.0, 128.0)
+  tab.pointer_down()
+  tab.point_at(css(".close-up"), 0.0, 128.0)
+  wait(1s)
+  expect text_of(tab, ".mood") == "Still"
+  tab.pointer_up()
+  wait(200ms)
+  expect text_of(tab, ".mood") == "Rocking back"
+}

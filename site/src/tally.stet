@@ -21,7 +21,7 @@ pub type Tally {
   now: Int = 0,
   snaps: Deque<Int> = Deque(),
   skips: Deque<Int> = Deque(),
-  // Whether the wheel has turned round by itself, and not yet stopped.
+  // Whether the wheel has started or turned round by itself, and not yet stopped.
   pub readonly is_rocking: Bool = false,
   last_speed: Int = 0,
 }
@@ -57,7 +57,7 @@ pub fn Tally.record(edit self, events: [Event], ticks: Int) {
 }
 
 pub fn Tally.watch_wheel(edit self, speed: Int, is_coasting: Bool) {
-  has_turned_round = speed.sign() * @last_speed.sign() < 0
+  has_turned_round = speed.sign() != @last_speed.sign()
   @is_rocking = is_coasting and speed != 0 and (@is_rocking or has_turned_round)
   @last_speed = speed
 }
