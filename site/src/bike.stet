@@ -89,6 +89,12 @@ spec fn events_for(cards: [Card], wheel: Wheel, tick: Int) -> [Event] {
 }
 
 fn event_for(contact: Contact, peg: Peg, tick: Int) -> Event? {
+  claim every spoke: Spoke {
+    (result == Event { tick, peg, what: :snap(spoke) }) == (contact == :snapped(spoke))
+  }
+
+  claim (result is none) == (contact is :untouched | :bent | :eased)
+
   match contact {
     :snapped(spoke) => Event { tick, peg, what: :snap(spoke) }
     :skipped(spoke) => Event { tick, peg, what: :skip(spoke) }

@@ -125,3 +125,29 @@ test "each spoke that gets past a card is one snap or one skip" (
 
   expect passed == expected
 }
+
+type Step = drive(Drive) | lace(Lacing) | clip(Peg, Depth) | adjust(Peg, Depth, Folds) | unclip(Peg)
+type Steps = List<Step> where it.size <= 12
+
+// The claims say that no energy appears. This also sees that nothing panics or jams on the way.
+test "after any tinkering, a slow wheel that's left alone comes to rest" (steps: Steps) {
+  var bike = bike_with(10, folds: 3), drive = Drive.pedal(1000)
+  for step in steps {
+    match step {
+      :drive(next) => drive = next
+      :lace(lacing) => bike.lace(lacing)
+      :clip(peg, depth) => bike.clip(Card(peg, ace_of_spades, depth, 0))
+      :adjust(peg, depth, folds) => bike.adjust(peg, depth, folds)
+      :unclip(peg) => bike.unclip(peg)
+    }
+
+    _ = bike.run(second / 20, drive)
+  }
+
+  _ = bike.run(second / 20, :hand(200))
+  while bike.wheel.energy > 0 or bike.run(second / 10, :coast).size > 0 {
+    _ = bike.run(100, :coast)
+  }
+
+  expect bike.cards.all(card => card.returned <= card.taken * 7 / 10)
+}
