@@ -91,3 +91,15 @@ test "clicking about at random breaks nothing" {
   set_time_limit(120s)
   open_page().run_random_steps(40)
 }
+
+test "the brake turns the steady pace off" {
+  tab = open_page()
+  tab.click("Gallop")
+  wait(500ms)
+  tab.key_down("b")
+  wait(300ms)
+  tab.key_up("b")
+  expect tab.texts(css(".pace")) == ["off"] and tab.value("Steady pace") == "0"
+  wait(5s)
+  expect not is_turning(tab)
+}

@@ -62,7 +62,7 @@ pub fn set_pedalling(is_pedalling: Bool) {
   @rider.set_pedalling(is_pedalling)
 }
 
-pub fn set_braking(is_braking: Bool) { @rider.is_braking = is_braking }
+pub fn set_braking(is_braking: Bool) { @rider.set_braking(is_braking) }
 
 pub fn set_pace(step: PaceStep) {
   speaker.wake()

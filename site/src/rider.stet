@@ -27,7 +27,7 @@ data Grip { pointer: Int, part: Part, lead: F64 = 0.0 }
 
 pub type Rider {
   pub readonly pace_step: PaceStep = 0,
-  pub is_braking: Bool = false,
+  pub readonly is_braking: Bool = false,
   pub readonly is_pedalling: Bool = false,
   // How far the pedals have gone round, in turns.
   pub readonly crank: F64 = 0.6,
@@ -51,6 +51,12 @@ pub fn Rider.set_pace(edit self, step: PaceStep) {
 pub fn Rider.set_pedalling(edit self, is_pedalling: Bool) {
   if is_pedalling and not @is_pedalling { @shove_left = shove_seconds }
   @is_pedalling = is_pedalling
+}
+
+// The brake also turns the steady pace off, since whoever brakes wants the wheel to stop.
+pub fn Rider.set_braking(edit self, is_braking: Bool) {
+  if is_braking { @set_pace(0) }
+  @is_braking = is_braking
 }
 
 pub fn Rider.held_part(self) -> Part? { @grip?.part }

@@ -13,7 +13,7 @@ test "pedalling never asks for more than the top speed" {
   expect rider.drive(top_speed, 0.1) == :pedal(top_speed)
 }
 
-test "the brake wins over a steady pace, which comes back afterward" {
+test "a pace that's chosen while the brake is on waits until it's off" {
   var rider = Rider { pace_step: 11, is_braking: true, crank: 0.0 }
   expect rider.drive(4096, 1.0) == :brake and rider.crank == 0.0
   rider.let_go()
