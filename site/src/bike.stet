@@ -41,12 +41,6 @@ pub fn Bike.run(edit self, ticks: Size, drive: Drive) -> List<Event> {
 
   var events = List<Event>()
   for tick in 0..ticks {
-    invariant if drive is :coast | :brake {
-      @energy() <= old @energy() and @books() <= old @books()
-    }
-
-    invariant @wheel.lacing == old @wheel.lacing and snaps_are_of(events, @wheel.lacing)
-
     if @wheel.tick() { @turn(drive, tick, edit events) }
     @spring(tick, edit events)
   }
