@@ -72,3 +72,14 @@ test "a slow pattern after a fast one is soon at its own pace" {
   wait(1500ms)
   expect tab.texts(css(".road-speed")) == ["2.4"]
 }
+
+test "each card has its own row, which lights the spoke that it met last" {
+  tab = open_page(address: "/?bike={"x".repeat(32)}_0.6.0_3.1.0")
+  tab.type("Steady pace", "3")
+
+  // That's about 450 notches. The seat stay is just past spoke 22, and the rack is at spoke 29.
+  wait(900ms)
+  expect read_row(tab, " .snap:nth-of-type(1)") == ".....................xxx........"
+  expect read_row(tab, " .snap:nth-of-type(2)") == "............................xxxx"
+  expect read_row(tab, " .latest") == ".......................x.......x"
+}

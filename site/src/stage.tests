@@ -64,3 +64,10 @@ test "the card on the bike shows its folds, and a flash while it's snapping" {
   wait(500ms)
   expect tab.count(css(".pegged .sound")) == 1
 }
+
+test "the spoke that's about to meet the card is drawn just behind it" {
+  tab = open_page()
+  card = tab.attribute(css(".pegged"), "transform") else ""
+  expect card.contains("rotate(126.5625)")
+  expect rotation(tab, ".rear-wheel > :nth-child(22)") == 123.75
+}
