@@ -8,6 +8,22 @@ pub type Happening = snap(Spoke) | skip(Spoke) | slap
 pub data Event { tick: Int, peg: Peg, what: Happening }
 
 pub type Bike { pub readonly wheel: Wheel, pub readonly cards: List<Card> = [] }
+  // A peg holds one card, so an event's peg says which card it was.
+  claim every later in 0..@cards.size {
+    every earlier in 0..later { @cards[earlier].peg != @cards[later].peg }
+  }
+  // Tinkering doesn't move the wheel, or add energy.
+  claim every pub method except [run] {
+    @wheel.travel == old @wheel.travel
+      and @wheel.energy == old @wheel.energy
+      and @energy() <= old @energy()
+  }
+  // Nor does it fling a card or bring one back, short of putting another card in its place.
+  claim every pub method except [run, clip] {
+    every card in @cards {
+      any was in old @cards { was.peg == card.peg and was.pose == card.pose }
+    }
+  }
 
 pub fn Bike.new(lacing: Lacing) -> Bike { Bike { wheel: Wheel(lacing) } }
 
@@ -109,20 +125,27 @@ fn Bike.spring(edit self, tick: Int, edit events: List<Event>) {
 // This takes the place of any card that's on the same peg.
 pub fn Bike.clip(edit self, take card: Card) {
   require card.stored == 0
-  claim @energy() <= old @energy()
+  claim @cards == (old @cards).filter(other => other.peg != card.peg) + [card]
 
   @unclip(card.peg)
   @cards.push(card)
 }
 
 pub fn Bike.unclip(edit self, peg: Peg) {
-  claim @energy() <= old @energy()
+  claim @cards == (old @cards).filter(card => card.peg != peg)
 
   @cards.retain(card => card.peg != peg)
 }
 
 pub fn Bike.adjust(edit self, peg: Peg, depth: Depth, folds: Folds) {
-  claim @energy() <= old @energy()
+  claim @cards.size == old @cards.size
+  claim every i, was in old @cards {
+    if was.peg == peg {
+      @cards[i].depth == depth and @cards[i].folds == folds
+    } else {
+      @cards[i] == was
+    }
+  }
 
   for edit card in @cards {
     if card.peg == peg { card.adjust(depth, folds) }
@@ -130,7 +153,7 @@ pub fn Bike.adjust(edit self, peg: Peg, depth: Depth, folds: Folds) {
 }
 
 pub fn Bike.lace(edit self, lacing: Lacing) {
-  claim @energy() == old @energy()
+  claim @wheel.lacing == lacing and @cards == old @cards
 
   @wheel.lacing = lacing
 }

@@ -54,6 +54,12 @@ pub type Card {
   // A card never returns more energy than the wheel gave it.
   claim 0 <= @returned and 0 <= @stored and @returned + @stored <= @taken
   claim @bend.abs() <= slip_bend(@depth)
+  // Only a spoke flings a card, and only time brings it back.
+  claim every pub method except [meet, spring] { @pose == old @pose }
+  // Only a spoke wears it or trades energy with it.
+  claim every pub method except [meet] {
+    @wear == old @wear and @taken == old @taken and @returned == old @returned
+  }
 
 pub fn Card.new(peg: Peg, face: Face, depth: Depth, folds: Folds) -> Card {
   Card { peg, face, depth, folds }
@@ -190,8 +196,10 @@ pub fn Card.spring(edit self, wheel: Wheel) -> Bool {
 // Slides the card in or out and folds it. Neither adds to the energy that it holds, even if it's
 // bent at the time, so a stiffer card can't push back harder than it was pushed.
 pub fn Card.adjust(edit self, depth: Depth, folds: Folds) {
-  claim @depth == depth and @folds == folds and @wear == old @wear
-  claim @stored <= old @stored and @taken == old @taken and @returned == old @returned
+  claim @depth == depth and @folds == folds and @peg == old @peg and @stored <= old @stored
+
+  // The tip stays where it is, unless the card no longer reaches that far.
+  claim @bend == (old @bend).clamp(-slip_bend(depth), slip_bend(depth))
 
   while @bend.abs() > slip_bend(depth) { @straighten() }
   @depth = depth

@@ -70,6 +70,17 @@ test "the next spoke is skipped if it's one tick too soon" {
   expect bench.turn(128) == [second]
 }
 
+test "sliding or folding a flung card doesn't change when it's back" {
+  (ticks, second) = each((89, Contact.skipped(1)), (90, Contact.snapped(1)))
+  var bench = Bench(1)
+  bench.wheel.lacing[1] = true
+  expect bench.turn(57) == [:snapped(0)]
+  bench.card.adjust(5, 0)
+  bench.card.adjust(1, each(0, 3))
+  _ = bench.wait(ticks)
+  expect bench.turn(128) == [second]
+}
+
 test "a card that's let back gives seven tenths of what it took, even if it's folded meanwhile" {
   var bench = Bench(5)
   _ = bench.turn(100)
