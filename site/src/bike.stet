@@ -1,5 +1,6 @@
 // The wheel and its cards together. All that the page shows and plays comes from running this.
-import ./card { Card, Contact, Depth, Folds, Peg }
+import ./card { Card, Contact, Depth, Folds, Peg, notices_each_crossing }
+import ./history { adds_each_crossing, passes, reports_each_crossing, snaps_are_of }
 import ./wheel { Drive, Lacing, Spoke, Wheel }
 
 pub type Happening = snap(Spoke) | skip(Spoke) | slap
@@ -9,9 +10,7 @@ pub data Event { tick: Int, peg: Peg, what: Happening }
 
 pub type Bike { pub readonly wheel: Wheel, pub readonly cards: List<Card> = [] }
   // A peg holds one card, so an event's peg says which card it was.
-  claim every later in 0..@cards.size {
-    every earlier in 0..later { @cards[earlier].peg != @cards[later].peg }
-  }
+  claim are_on_own_pegs(@cards)
   // Tinkering doesn't move the wheel, or add energy.
   claim every pub method except [run] {
     @wheel.travel == old @wheel.travel
@@ -29,6 +28,12 @@ pub fn Bike.new(lacing: Lacing) -> Bike { Bike { wheel: Wheel(lacing) } }
 
 pub fn Bike.card_at(self, peg: Peg) -> Card? { @cards.first_where(card => card.peg == peg) }
 
+spec fn are_on_own_pegs(cards: [Card]) -> Bool {
+  every later in 0..cards.size {
+    every earlier in 0..later { cards[earlier].peg != cards[later].peg }
+  }
+}
+
 spec fn stored_in(cards: [Card]) -> Int { cards.sum(card => card.stored) }
 
 spec fn kept_by(cards: [Card]) -> Int { cards.sum(card => card.taken - card.returned) }
@@ -39,13 +44,6 @@ spec fn Bike.energy(self) -> Int { @wheel.energy + stored_in(@cards) }
 // What the wheel has, and what the cards' books say that they've kept of it.
 spec fn Bike.books(self) -> Int { @wheel.energy + kept_by(@cards) }
 
-// Every snap among `events` names a spoke that's in the wheel.
-spec fn snaps_are_of(events: [Event], lacing: Lacing) -> Bool {
-  every event in events {
-    if event.what is :snap(spoke) { lacing[spoke] }
-  }
-}
-
 // Lets `ticks` pass, and returns what happened.
 pub fn Bike.run(edit self, ticks: Size, drive: Drive) -> List<Event> {
   // Unless someone drives it, the bike never gains energy, and the wheel gets no more from the
@@ -55,8 +53,13 @@ pub fn Bike.run(edit self, ticks: Size, drive: Drive) -> List<Event> {
   // A missing spoke leaves a gap.
   claim snaps_are_of(result, old @wheel.lacing)
 
+  // No spoke goes through a card unreported, whichever way the wheel turns and whatever drives it.
+  claim reports_each_crossing(result, old self, self)
+
   var events = List<Event>()
   for tick in 0..ticks {
+    invariant reports_each_crossing(events, old self, self)
+
     if @wheel.tick() { @turn(drive, tick, edit events) }
     @spring(tick, edit events)
   }
@@ -67,7 +70,7 @@ pub fn Bike.run(edit self, ticks: Size, drive: Drive) -> List<Event> {
 // Turns the wheel one notch, if it can get past the cards.
 fn Bike.turn(edit self, drive: Drive, tick: Int, edit events: List<Event>) {
   claim if drive is :coast | :brake { @energy() <= old @energy() and @books() <= old @books() }
-  claim @wheel.lacing == old @wheel.lacing
+  claim adds_each_crossing(old events, events, old self, self)
   claim if snaps_are_of(old events, @wheel.lacing) { snaps_are_of(events, @wheel.lacing) }
 
   load = @cards.sum(card => card.toll(@wheel))
@@ -78,20 +81,56 @@ fn Bike.turn(edit self, drive: Drive, tick: Int, edit events: List<Event>) {
 spec fn tolls_of(cards: [Card], wheel: Wheel) -> Int { cards.sum(card => card.toll(wheel)) }
 
 fn meet_all(edit cards: List<Card>, wheel: Wheel, tick: Int, edit events: List<Event>) {
+  proved require are_on_own_pegs(cards)
+
   // Each card's snap or skip is reported once, and nothing else is.
   claim events == old events + events_for(old cards, wheel, tick)
   claim if snaps_are_of(old events, wheel.lacing) { snaps_are_of(events, wheel.lacing) }
   claim stored_in(cards) <= stored_in(old cards) + tolls_of(old cards, wheel)
   claim kept_by(cards) == kept_by(old cards) + tolls_of(old cards, wheel)
+  claim cards.size == old cards.size
+  claim every i, card in cards { has_met((old cards)[i], card, wheel) }
+  claim every card in old cards {
+    every spoke: Spoke {
+      passes(events, card.peg, spoke)
+        == passes(old events, card.peg, spoke) + card.contact(wheel).passes(spoke)
+    }
+  }
 
+  proof counts_each(cards, wheel, tick)
   for i, edit card in cards {
     invariant stored_in(cards[..i])
       <= stored_in((old cards)[..i]) + tolls_of((old cards)[..i], wheel)
     invariant kept_by(cards[..i]) == kept_by((old cards)[..i]) + tolls_of((old cards)[..i], wheel)
     invariant events == old events + events_for((old cards)[..i], wheel, tick)
+    invariant every done in 0..i { has_met((old cards)[done], cards[done], wheel) }
 
     if event_for(card.meet(wheel), card.peg, tick) is some(event) { events.push(event) }
   }
+}
+
+spec fn has_met(was: Card, now: Card, wheel: Wheel) -> Bool {
+  now.peg == was.peg and notices_each_crossing(was, now, wheel)
+}
+
+// One card's events are never counted as another's.
+proof fn counts_each(cards: [Card], wheel: Wheel, tick: Int) {
+  require are_on_own_pegs(cards)
+
+  spec events = events_for(cards, wheel, tick)
+  claim every peg: Peg {
+    if cards.all(card => card.peg != peg) {
+      every spoke: Spoke { passes(events, peg, spoke) == 0 }
+    }
+  }
+
+  claim every card in cards {
+    every spoke: Spoke {
+      passes(events, card.peg, spoke) == card.contact(wheel).passes(spoke)
+    }
+  }
+
+  if cards.size > 0 { counts_each(cards[..cards.size - 1], wheel, tick) }
 }
 
 spec fn events_for(cards: [Card], wheel: Wheel, tick: Int) -> [Event] {
@@ -116,6 +155,7 @@ fn Bike.spring(edit self, tick: Int, edit events: List<Event>) {
   claim @energy() <= old @energy() and @books() == old @books()
   claim events.size >= old events.size and events[..old events.size] == old events
   claim every event in events[old events.size..] { event.what == :slap }
+  claim adds_each_crossing(old events, events, old self, self)
 
   for edit card in @cards {
     if card.spring(@wheel) { events.push(Event { tick, peg: card.peg, what: :slap }) }

@@ -28,6 +28,18 @@ test "each spoke snaps each card once in a turn" {
   }
 }
 
+test "a hand that turns the wheel either way gets a snap from each spoke in turn" {
+  way = each(1, -1)
+  var bike = bike_with(each(1, 6, 10))
+  _ = bike.run(second, :hand(way * 32 * notches_per_gap))
+  spokes = bike.run(2 * second, :hand(way * 32 * notches_per_gap)).filter_map(event => {
+    if event.what is :snap(spoke) { some(Int(spoke)) } else { none }
+  })
+
+  expect spokes.size == 64
+  for i in 1..spokes.size { expect spokes[i] == (spokes[i - 1] + way).floor_mod(32) }
+}
+
 test "a missing spoke leaves a gap just as long as its turn" {
   var bike = bike_with(each(1, 6, 10))
   var lacing = full_lacing
@@ -150,4 +162,24 @@ test "after any tinkering, a slow wheel that's left alone comes to rest" (steps:
   }
 
   expect bike.cards.all(card => card.returned <= card.taken * 7 / 10)
+}
+
+type Frames = List<u8> where it.size <= 40
+
+test "how the time is cut into frames makes no difference" (
+  depth: Depth,
+  speed: Speed,
+  drive: Drive,
+  frames: Frames,
+) {
+  var whole = bike_with(depth)
+  _ = whole.run(second / 2, :hand(speed))
+  var cut = copy whole, events = List<Event>(), ticks = 0
+  for frame in frames {
+    events.extend(cut.run(frame, drive).map(event => Event { ..event, tick: ticks + event.tick }))
+    ticks += frame
+  }
+
+  expect events == whole.run(ticks, drive)
+  expect cut == whole
 }

@@ -3,7 +3,7 @@
 // The tip moves in the wheel's notches. A spoke carries it along until it has bent as far as it
 // can, and then it slips off with a snap, and is flung out of the spokes' reach for a moment.
 import ./deck { Face }
-import ./wheel { Spoke, Way, Wheel }
+import ./wheel { Spoke, Way, Wheel, notches_per_gap, notches_per_turn }
 
 // The notches are a quarter of a gap out of step, so that cards of one depth take turns to snap.
 pub table Peg | label: Str   | notch: Int {
@@ -71,6 +71,12 @@ pub fn slip_bend(depth: Depth) -> Int { 40 + 16 * depth }
 
 pub fn Card.tip(self) -> Int { @peg.notch + @bend }
 
+// This goes up by one when `spoke` gets to the far side of the tip, and down by one when it gets
+// back, whichever of the two moved. It only looks at where they are, and not at how they meet.
+pub spec fn Card.laps(self, spoke: Spoke, travel: Int) -> Int {
+  (travel - spoke * notches_per_gap - (@peg.notch + @bend) - 1).floor_div(notches_per_turn)
+}
+
 // Each fold adds four fifths, and a card that's worn out has lost seven tenths.
 pub fn Card.stiffness(self) -> Int {
   claim 0 < result <= 4 * flat_stiffness
@@ -137,6 +143,8 @@ pub fn Card.meet(edit self, wheel: Wheel) -> Contact {
     @bend == old @bend + wheel.way.sign
   }
 
+  claim notices_each_crossing(old self, self, wheel)
+
   // The toll is what goes in the card's books, and the card holds no more than it's paid.
   claim (@taken - @returned) - old (@taken - @returned) == old @toll(wheel)
   claim @stored - old @stored <= old @toll(wheel)
@@ -166,6 +174,19 @@ pub fn Card.meet(edit self, wheel: Wheel) -> Contact {
   contact
 }
 
+// No spoke goes through the card unnoticed as `wheel` rolls on, and none is noticed that didn't get
+// past it.
+pub spec fn notices_each_crossing(was: Card, now: Card, wheel: Wheel) -> Bool {
+  every spoke: Spoke {
+    gained = now.laps(spoke, wheel.travel + wheel.way.sign) - was.laps(spoke, wheel.travel)
+    if wheel.lacing[spoke] { gained == wheel.way.sign * was.contact(wheel).passes(spoke) }
+  }
+}
+
+pub spec fn Contact.passes(self, spoke: Spoke) -> Int {
+  if self == :snapped(spoke) or self == :skipped(spoke) { 1 } else { 0 }
+}
+
 // Lets a tick pass, in which a card that no spoke is holding springs back. Returns true if it has
 // just swung into a spoke, which is the slap that follows a snap.
 pub fn Card.spring(edit self, wheel: Wheel) -> Bool {
@@ -175,7 +196,16 @@ pub fn Card.spring(edit self, wheel: Wheel) -> Bool {
     @pose is not :flung(_)
   }
 
-  claim @stored <= old @stored and @taken == old @taken and @returned == old @returned
+  claim @stored <= old @stored and @peg == old @peg
+
+  // It never swings through a spoke.
+  claim every spoke: Spoke {
+    if wheel.lacing[spoke] { @laps(spoke, wheel.travel) == old @laps(spoke, wheel.travel) }
+  }
+
+  // A snap has at most one slap.
+  claim if result { old @pose == :swinging and @pose == :settled }
+  claim if old @pose == :settled { @pose == :settled }
 
   if @pose is :flung(ticks) {
     @pose = if ticks > 1 { :flung(ticks - 1) } else { :swinging }

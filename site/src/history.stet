@@ -1,0 +1,53 @@
+// What a list of events has to say about a bike that `was` one way before them, and is `now`
+// another. These are only for bike.stet's claims, and none of them looks at how the bike is run.
+import ./bike { Bike, Event }
+import ./card { Peg }
+import ./wheel { Lacing, Spoke }
+
+// Every snap among `events` names a spoke that's in the wheel.
+pub spec fn snaps_are_of(events: [Event], lacing: Lacing) -> Bool {
+  every event in events {
+    if event.what is :snap(spoke) { lacing[spoke] }
+  }
+}
+
+pub spec fn have_same_parts(was: Bike, now: Bike) -> Bool {
+  now.wheel.lacing == was.wheel.lacing
+    and now.cards.size == was.cards.size
+    and every i, card in now.cards { card.peg == was.cards[i].peg }
+}
+
+// How many snaps and skips of the card on `peg` name `spoke`.
+pub spec fn passes(events: [Event], peg: Peg, spoke: Spoke) -> Int {
+  events.count(
+    event => event.peg == peg and (event.what == :snap(spoke) or event.what == :skip(spoke))
+  )
+}
+
+// How many times `spoke` must have got past card `i`, going by where the two have ended up.
+pub spec fn crossings(was: Bike, now: Bike, i: Int, spoke: Spoke) -> Int {
+  require 0 <= i < was.cards.size, i < now.cards.size
+
+  (now.cards[i].laps(spoke, now.wheel.travel) - was.cards[i].laps(spoke, was.wheel.travel)).abs()
+}
+
+// Each crossing has a snap or a skip. Any others come in pairs, as when a spoke goes past and then
+// comes back.
+pub spec fn reports_each_crossing(events: [Event], was: Bike, now: Bike) -> Bool {
+  have_same_parts(was, now) and every i, card in now.cards {
+    every spoke: Spoke {
+      spare = passes(events, card.peg, spoke) - crossings(was, now, i, spoke)
+      if now.wheel.lacing[spoke] { spare >= 0 and spare % 2 == 0 }
+    }
+  }
+}
+
+// Between `before` and `after`, there's exactly one new snap or skip for each crossing.
+pub spec fn adds_each_crossing(before: [Event], after: [Event], was: Bike, now: Bike) -> Bool {
+  have_same_parts(was, now) and every i, card in now.cards {
+    every spoke: Spoke {
+      added = passes(after, card.peg, spoke) - passes(before, card.peg, spoke)
+      if now.wheel.lacing[spoke] { added == crossings(was, now, i, spoke) }
+    }
+  }
+}
