@@ -1,6 +1,7 @@
 // The wheel and its cards together. All that the page shows and plays comes from running this.
 import ./card { Card, Contact, Depth, Folds, Peg, notices_each_crossing }
 import ./history { adds_each_crossing, passes, reports_each_crossing, snaps_are_of }
+import ./timing { are_in_order, keep_time }
 import ./wheel { Drive, Lacing, Spoke, Wheel }
 
 pub type Happening = snap(Spoke) | skip(Spoke) | slap
@@ -56,12 +57,24 @@ pub fn Bike.run(edit self, ticks: Size, drive: Drive) -> List<Event> {
   // No spoke goes through a card unreported, whichever way the wheel turns and whatever drives it.
   claim reports_each_crossing(result, old self, self)
 
+  // A card skips the spokes that come during its recovery, and no others.
+  claim keep_time(result, old @cards, @cards, ticks) and are_in_order(result, ticks)
+
   var events = List<Event>()
   for tick in 0..ticks {
     invariant reports_each_crossing(events, old self, self)
+    invariant keep_time(events, old @cards, @cards, tick) and are_in_order(events, tick)
 
+    spec (before, was) = (events, self)
     if @wheel.tick() { @turn(drive, tick, edit events) }
+    spec (between, met) = (events, self)
     @spring(tick, edit events)
+    proof {
+      history.crossings_add_up(old self, before, between, was, met)
+      history.crossings_add_up(old self, between, events, met, self)
+      timing.meeting_keeps_time(old @cards, before, between, was.cards, met.cards, tick)
+      timing.springing_keeps_time(old @cards, between, events, met.cards, @cards, tick)
+    }
   }
 
   events
@@ -72,6 +85,7 @@ fn Bike.turn(edit self, drive: Drive, tick: Int, edit events: List<Event>) {
   claim if drive is :coast | :brake { @energy() <= old @energy() and @books() <= old @books() }
   claim adds_each_crossing(old events, events, old self, self)
   claim if snaps_are_of(old events, @wheel.lacing) { snaps_are_of(events, @wheel.lacing) }
+  claim timing.are_met(old events, events, old @cards, @cards, tick)
 
   load = @cards.sum(card => card.toll(@wheel))
   if @wheel.can_roll(load, drive) { meet_all(edit @cards, @wheel, tick, edit events) }
@@ -88,7 +102,7 @@ fn meet_all(edit cards: List<Card>, wheel: Wheel, tick: Int, edit events: List<E
   claim if snaps_are_of(old events, wheel.lacing) { snaps_are_of(events, wheel.lacing) }
   claim stored_in(cards) <= stored_in(old cards) + tolls_of(old cards, wheel)
   claim kept_by(cards) == kept_by(old cards) + tolls_of(old cards, wheel)
-  claim cards.size == old cards.size
+  claim timing.are_met(old events, events, old cards, cards, tick)
   claim every i, card in cards { has_met((old cards)[i], card, wheel) }
   claim every card in old cards {
     every spoke: Spoke {
@@ -110,7 +124,11 @@ fn meet_all(edit cards: List<Card>, wheel: Wheel, tick: Int, edit events: List<E
 }
 
 spec fn has_met(was: Card, now: Card, wheel: Wheel) -> Bool {
-  now.peg == was.peg and notices_each_crossing(was, now, wheel)
+  has_snapped = was.contact(wheel) is :snapped(_)
+  now.peg == was.peg
+    and notices_each_crossing(was, now, wheel)
+    and now.recovery() >= was.recovery()
+    and now.ticks_away() == if has_snapped { now.recovery() } else { was.ticks_away() }
 }
 
 // One card's events are never counted as another's.
@@ -153,8 +171,7 @@ fn event_for(contact: Contact, peg: Peg, tick: Int) -> Event? {
 
 fn Bike.spring(edit self, tick: Int, edit events: List<Event>) {
   claim @energy() <= old @energy() and @books() == old @books()
-  claim events.size >= old events.size and events[..old events.size] == old events
-  claim every event in events[old events.size..] { event.what == :slap }
+  claim timing.are_sprung(old events, events, old @cards, @cards, tick)
   claim adds_each_crossing(old events, events, old self, self)
 
   for edit card in @cards {

@@ -66,6 +66,16 @@ test "a card that can't spring back in time skips every other spoke, until it's 
   expect snaps(folded).size == 300 and skips(folded) == 0
 }
 
+// The page shows 275 as this card's limit. The wheel is brought up to speed before it's pegged on,
+// so that it has no wear to speak of.
+test "a card begins to skip just above the rate that its recovery allows" {
+  (rate, skips_any) = each((275, false), (277, true))
+  var bike = Bike(full_lacing)
+  _ = bike.run(3 * second, spokes_a_second(rate))
+  bike.clip(Card(:chain_stay, ace_of_spades, 10, 0))
+  expect (skips(bike.run(second / 10, spokes_a_second(rate))) > 0) == skips_any
+}
+
 fn distance_coasted(take bike: Bike) -> Int {
   _ = bike.run(second, spokes_a_second(12))
   before = bike.wheel.travel

@@ -54,6 +54,7 @@ pub type Card {
   // A card never returns more energy than the wheel gave it.
   claim 0 <= @returned and 0 <= @stored and @returned + @stored <= @taken
   claim @bend.abs() <= slip_bend(@depth)
+  claim if @pose is :flung(ticks) { ticks > 0 }
   // Only a spoke flings a card, and only time brings it back.
   claim every pub method except [meet, spring] { @pose == old @pose }
   // Only a spoke wears it or trades energy with it.
@@ -93,6 +94,18 @@ pub fn Card.recovery(self) -> Int {
   (slip_bend(@depth) + 100) * 225 / (100 * @stiffness()).isqrt()
 }
 
+// How many more ticks it's out of reach for.
+pub spec fn Card.ticks_away(self) -> Int {
+  if @pose is :flung(ticks) { ticks } else { 0 }
+}
+
+// A card that's softer never comes back sooner.
+pub proof fn wear_slows(fresh: Card, worn: Card) {
+  require worn.depth == fresh.depth and worn.folds == fresh.folds and worn.wear >= fresh.wear
+  claim worn.stiffness() <= fresh.stiffness()
+  claim worn.recovery() >= fresh.recovery()
+}
+
 // What the wheel's next notch will do to this card.
 pub fn Card.contact(self, wheel: Wheel) -> Contact {
   outward_bend = @bend * wheel.way.sign
@@ -123,6 +136,8 @@ pub fn Card.meet(edit self, wheel: Wheel) -> Contact {
   spec was_fully_bent = old @bend == wheel.way.sign * slip_bend(old @depth)
 
   claim result == old @contact(wheel) and @peg == old @peg
+  claim if result is not :snapped(_) { @pose == old @pose }
+  claim @recovery() >= old @recovery()
 
   // A snap is that one spoke letting go of a card that it has bent all the way. The card is then
   // out of reach, so it can't snap again until it has sprung back.
@@ -165,7 +180,9 @@ pub fn Card.meet(edit self, wheel: Wheel) -> Contact {
       @returned -= toll
     }
     :snapped(_) => {
+      spec fresh = self
       @wear = min(@wear + slip_bend(@depth), worn_out)
+      proof wear_slows(fresh, self)
       @pose = :flung(@recovery())
     }
     :skipped(_) | :untouched => {}
@@ -196,7 +213,7 @@ pub fn Card.spring(edit self, wheel: Wheel) -> Bool {
     @pose is not :flung(_)
   }
 
-  claim @stored <= old @stored and @peg == old @peg
+  claim @stored <= old @stored and @peg == old @peg and @recovery() == old @recovery()
 
   // It never swings through a spoke.
   claim every spoke: Spoke {

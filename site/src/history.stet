@@ -51,3 +51,8 @@ pub spec fn adds_each_crossing(before: [Event], after: [Event], was: Bike, now: 
     }
   }
 }
+
+pub proof fn crossings_add_up(first: Bike, before: [Event], after: [Event], was: Bike, now: Bike) {
+  require reports_each_crossing(before, first, was), adds_each_crossing(before, after, was, now)
+  claim reports_each_crossing(after, first, now)
+}
