@@ -83,6 +83,10 @@ pub fn Bike.run(edit self, ticks: Size, drive: Drive) -> List<Event> {
 // Turns the wheel one notch, if it can get past the cards.
 fn Bike.turn(edit self, drive: Drive, tick: Int, edit events: List<Event>) {
   claim if drive is :coast | :brake { @energy() <= old @energy() and @books() <= old @books() }
+
+  // A driven wheel gets no more from the cards either. Any extra is the person's, so it goes no
+  // faster for it than they're turning.
+  claim @books() <= old @books() or @wheel.energy <= drive.aim()
   claim adds_each_crossing(old events, events, old self, self)
   claim if snaps_are_of(old events, @wheel.lacing) { snaps_are_of(events, @wheel.lacing) }
   claim timing.are_met(old events, events, old @cards, @cards, tick)

@@ -161,7 +161,8 @@ pub fn Card.meet(edit self, wheel: Wheel) -> Contact {
   claim notices_each_crossing(old self, self, wheel)
 
   // The toll is what goes in the card's books, and the card holds no more than it's paid.
-  claim (@taken - @returned) - old (@taken - @returned) == old @toll(wheel)
+  claim @taken == old @taken + max(old @toll(wheel), 0)
+  claim @returned == old @returned + max(-(old @toll(wheel)), 0)
   claim @stored - old @stored <= old @toll(wheel)
 
   claim @wear

@@ -51,6 +51,14 @@ pub fn Way.opposite(self) -> Way {
 // it forward. A hand on the tyre can push it or hold it back, either way.
 pub type Drive = coast | brake | pedal(Speed) | hand(Speed)
 
+// The energy of a wheel that's going as fast as the person is trying to turn it.
+pub spec fn Drive.aim(self) -> Int {
+  match self {
+    :coast | :brake => 0
+    :pedal(speed) | :hand(speed) => inertia * speed * speed
+  }
+}
+
 pub type Wheel {
   pub lacing: Lacing = full_lacing,
   // How many notches it has turned, less those that it has turned back.
@@ -106,6 +114,7 @@ pub fn Wheel.roll(edit self, load: Int, drive: Drive) {
   claim @travel == old @travel + if can_pay { (old @way).sign } else { 0 }
   claim if not can_pay { @energy == 0 }
   claim if can_pay and drive is :coast | :brake { @energy < old @energy - load }
+  claim @energy <= max(old @energy - load, drive.aim())
 
   @energy = max(@energy_after(load, drive), 0)
   if @energy > 0 { @travel += @way.sign } else { @way = @way.opposite() }
