@@ -1,4 +1,5 @@
 import icons { Icon }
+import ./bike { Bike }
 import ./board { Board }
 import ./card_panel { CardPanel }
 import ./controls { Controls }
@@ -6,6 +7,10 @@ import ./garage
 import ./sharing { ShareButton }
 import ./speaker
 import ./stage { Stage }
+
+// Only the frame loop runs the bike or makes a sound.
+claim never uses speaker.play except [garage.advance]
+claim never uses Bike.run except [garage.advance]
 
 view Page() {
   <main

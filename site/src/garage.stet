@@ -37,6 +37,15 @@ task run_frames {
 }
 
 fn advance(seconds: F64) {
+  // The bike runs once, and what happened goes to the speaker once, just as it was.
+  claim Bike.run.calls.size <= 1 and speaker.play.calls.size <= 1
+  claim after Bike.run returned _ { speaker.play called }
+  claim before clip_of(_, events, ticks) {
+    last Bike.run(ticks: ticks) returned run and run == events
+  }
+
+  claim before speaker.play(clip) { last clip_of returned made and identical(made, clip) }
+
   bike_seconds = seconds * @time_scale
   ticks = (bike_seconds * F64(ticks_per_second)).round().to_int_clamped(0, ticks_per_second)
   if ticks == 0 { return }

@@ -11,6 +11,13 @@ pub data Clip { seconds: F64, hits: List<Hit> }
 
 // `events` are from a run of `ticks`, which are spread over `seconds` of the listener's time.
 pub fn clip_of(bike: Bike, events: [Event], ticks: Int, seconds: F64) -> Clip {
+  // Each snap and slap is one hit on its own card, in order, and only a snap pings a spoke.
+  spec heard =
+    events.filter(event => event.what is not :skip(_) and bike.card_at(event.peg) is not none)
+  claim result.hits.map(hit => (hit.peg, hit.ping is not none))
+    == heard.map(event => (event.peg, event.what is :snap(_)))
+  claim identical(result.seconds, seconds)
+
   hits = events.filter_map(event => {
     hit_for(event, try bike.card_at(event.peg), seconds * F64(event.tick) / F64(ticks))
   })
@@ -21,6 +28,11 @@ pub fn clip_of(bike: Bike, events: [Event], ticks: Int, seconds: F64) -> Clip {
 fn hit_for(event: Event, card: Card, at: F64) -> Hit? {
   // A skipped spoke makes no sound.
   claim (result is none) == (event.what is :skip(_))
+  claim if result is some(hit) {
+    hit.peg == card.peg
+      and (hit.ping is not none) == (event.what is :snap(_))
+      and identical(hit.at, at)
+  }
 
   stiffness = F64(card.stiffness()) / 1500.0
   bend = F64(slip_bend(card.depth)) / 136.0
