@@ -1,6 +1,8 @@
 import ./deck { ace_of_spades }
 import ./wheel { Drive, full_lacing }
 
+pub fn worn_card(wear: Wear) -> Card { Card { ..Card(:seat_stay, ace_of_spades, 6, 0), wear } }
+
 // A card on a wheel that's turned one notch at a time, with no time passing unless a test says so.
 data Bench { card: Card, wheel: Wheel }
 
