@@ -7,9 +7,9 @@ import ./wheel { Lacing, full_lacing }
 
 const rate = 48_000
 
-fn bike_with(lacing: Lacing, depth: Depth, folds: Folds = 0) -> Bike {
+fn bike_with(lacing: Lacing, depth: Depth, folds: Folds = 0, peg: Peg = :seat_stay) -> Bike {
   var bike = Bike(lacing)
-  bike.clip(Card(:seat_stay, ace_of_spades, depth, folds))
+  bike.clip(Card(peg, ace_of_spades, depth, folds))
   bike
 }
 
@@ -34,12 +34,12 @@ fn record(take bike: Bike, spokes_a_second: Int) -> List<F64> {
   samples[samples.size - rate..].list()
 }
 
-// The samples at which a loud sound begins, after 10 ms without one.
+// The samples at which a loud sound begins, first of all or after 10 ms without one.
 fn onsets(samples: [F64]) -> List<Int> {
   var found = List<Int>(), last_loud = 0
   for at, sample in samples {
     if sample.abs() < 0.1 { continue }
-    if at - last_loud > 480 { found.push(at) }
+    if found.is_empty() or at - last_loud > 480 { found.push(at) }
     last_loud = at
   }
 
@@ -61,6 +61,18 @@ test "a slow wheel is one tick for each spoke, evenly spaced though the frames a
   ticks = onsets(record(bike_with(full_lacing, each(1, 6, 10)), 16))
   expect ticks.size == 16
   for i in 1..ticks.size { expect (ticks[i] - ticks[i - 1] - 3000).abs() <= 2 }
+}
+
+test "a card is heard on any peg" {
+  expect onsets(record(bike_with(full_lacing, 6, peg: each(Peg.all)), 16)).size == 16
+}
+
+test "four cards of one depth take turns, and make four ticks for each spoke" {
+  var bike = Bike(full_lacing)
+  for peg in Peg.all { bike.clip(Card(peg, ace_of_spades, 6, 0)) }
+  ticks = onsets(record(bike, 8))
+  expect ticks.size == 32
+  for i in 1..ticks.size { expect (ticks[i] - ticks[i - 1] - 1500).abs() <= 4 }
 }
 
 test "missing spokes are heard as gaps" {
@@ -119,4 +131,62 @@ test "clips that pile up while the sound is suspended are dropped, and not playe
   var synth = Synth(F64(rate))
   for _ in 0..100 { synth.feed(clip_with_a_hit(0.1)) }
   expect onsets(listen(edit synth, 2 * rate)).size <= 4
+}
+
+test "after a long silence it catches up, and doesn't lose the next hit" {
+  var synth = Synth(F64(rate))
+  synth.feed(Clip { seconds: 0.3, hits: [] })
+  for _ in 0..20 {
+    synth.feed(Clip { seconds: 0.1, hits: [] })
+    _ = listen(edit synth, rate / 10)
+  }
+
+  // The hit is 50 ms into its clip, and the synth stays 50 ms behind.
+  synth.feed(clip_with_a_hit(0.1))
+  ticks = onsets(listen(edit synth, rate / 2))
+  expect ticks.size == 1 and (ticks[0] - rate / 10).abs() <= 4
+}
+
+// A frame of the page, with the hits that come at its start, in its middle and at its last sample.
+data Frame { samples: u8, first: Peg?, middle: Pair, last: Peg? }
+type Pair = List<Peg> where it.size <= 2
+type Frames = List<Frame> where it.size <= 6
+
+// This is the plain way to play them: each card has a voice, which is struck at each of its hits.
+test "every hit is struck once, on its own card, at its own sample" (frames: Frames) {
+  sample_rate = each(44_100.0, 48_000.0)
+  blow = clip_with_a_hit(0.0).hits[0]
+  var synth = Synth(sample_rate), strikes = List<(Int, Peg)>(), start = 0
+  for frame in frames {
+    size = Int(frame.samples) + 1
+    var due = List<(Int, Peg)>()
+    if frame.first is some(peg) { due.push((0, peg)) }
+    for peg in frame.middle { due.push((size / 2, peg)) }
+    if frame.last is some(peg) { due.push((size - 1, peg)) }
+    hits = due.map(((at, peg)) => Hit { ..blow, at: (F64(at) + 0.5) / sample_rate, peg })
+    synth.feed(Clip { seconds: F64(size) / sample_rate, hits })
+    strikes.extend(due.map(((at, peg)) => (start + at, peg)))
+    start += size
+  }
+
+  synth.feed(Clip { seconds: 0.1, hits: [] })
+  var block = List.filled(2 * (start + 50), F32(0.0))
+  synth.fill(edit block)
+
+  var voices = List.filled(4, Voice(sample_rate))
+  for at in 0..start + 50 {
+    for (when, peg) in strikes {
+      if when == at { voices[Int(peg)].strike(blow) }
+    }
+
+    var left = 0.0, right = 0.0
+    for i, share in [0.5, 0.3, 0.6, 0.75] {
+      sample = 1.4 * voices[i].next()
+      left += sample * (1.0 - share)
+      right += sample * share
+    }
+
+    expect F64(block[2 * at]).is_near(left.tanh(), 1e-6)
+    expect F64(block[2 * at + 1]).is_near(right.tanh(), 1e-6)
+  }
 }
