@@ -1,0 +1,100 @@
+// Serves the built page and opens it in Chromium, for the scripts beside this file.
+import { spawn } from "node:child_process";
+import { mkdtempSync, readFileSync, rmSync } from "node:fs";
+import { createServer } from "node:http";
+import { tmpdir } from "node:os";
+import { extname, join } from "node:path";
+import { setTimeout as sleep } from "node:timers/promises";
+
+const types = { ".html": "text/html", ".js": "text/javascript", ".css": "text/css" };
+
+function serve(request, response) {
+  const path = new URL(request.url, "http://localhost").pathname.replace(/\/$/, "/index.html");
+  try {
+    const body = readFileSync(join(process.env.SITE, path));
+    response.writeHead(200, { "content-type": types[extname(path)] ?? "text/plain" }).end(body);
+  } catch {
+    response.writeHead(404).end();
+  }
+}
+
+// Chromium's debugging protocol is JSON, with a zero byte after each message. This returns a
+// function that sends one and gives its reply, or throws if Chromium has gone.
+function connect(chromium, gone) {
+  const replies = new Map();
+  let unread = "";
+  chromium.stdio[4].on("data", (bytes) => {
+    const messages = (unread + bytes).split("\0");
+    unread = messages.pop();
+    for (const reply of messages.map((text) => JSON.parse(text))) replies.get(reply.id)?.(reply);
+  });
+
+  // A broken pipe is reported by way of `gone`.
+  for (const pipe of chromium.stdio.slice(3)) pipe.on("error", () => {});
+  const noReply = gone.then(() => ({ error: { message: "Chromium has gone" } }));
+
+  return async (method, params, sessionId) => {
+    const id = replies.size + 1;
+    chromium.stdio[3].write(JSON.stringify({ id, sessionId, method, params }) + "\0");
+    const reply = await Promise.race([new Promise((resolve) => replies.set(id, resolve)), noReply]);
+    if (reply.error) throw new Error(`${method}: ${reply.error.message}`);
+    return reply.result;
+  };
+}
+
+async function openTab(sendToBrowser, url, prepare) {
+  const { targetId } = await sendToBrowser("Target.createTarget", { url: "about:blank" });
+  const { sessionId } = await sendToBrowser("Target.attachToTarget", { targetId, flatten: true });
+  const send = (method, params) => sendToBrowser(method, params, sessionId);
+
+  async function evaluate(expression) {
+    const { result, exceptionDetails } =
+      await send("Runtime.evaluate", { expression, awaitPromise: true, returnByValue: true });
+    if (exceptionDetails) throw new Error(`${expression}: ${result.description}`);
+    return result.value;
+  }
+
+  async function waitUntil(what, expression) {
+    for (let tries = 0; tries < 300; tries++) {
+      if (await evaluate(expression)) return console.log(`ok: ${what}`);
+      await sleep(100);
+    }
+    throw new Error(`It never happened that ${what}.`);
+  }
+
+  await send("Page.enable");
+  await send("Page.addScriptToEvaluateOnNewDocument", { source: `(${prepare})()` });
+  await send("Page.navigate", { url });
+  await waitUntil("the bike is drawn", `document.querySelector(".bike") !== null`);
+  const key = (type, key) => send("Input.dispatchKeyEvent", { type, key, text: key });
+  return { evaluate, waitUntil, key };
+}
+
+// Opens the page at `address`, and gives it to `use`. `prepare` runs in the page before it loads.
+export async function withPage(address, prepare, use) {
+  const server = createServer(serve).listen(0, "127.0.0.1");
+  const profile = mkdtempSync(join(tmpdir(), "listen-"));
+  const chromium = spawn(
+    process.env.CHROME_PATH ?? "chromium",
+    ["--headless", "--no-sandbox", "--remote-debugging-pipe", `--user-data-dir=${profile}`],
+    { stdio: ["ignore", "ignore", "pipe", "pipe", "pipe"], timeout: 180_000 },
+  );
+
+  // Chromium's helpers go on writing to the profile after it has exited. They share its standard
+  // error, so "close", which waits for the end of that, comes only once they've all gone too.
+  chromium.stderr.resume();
+  chromium.on("error", (error) => console.error(error.message));
+  const gone = new Promise((resolve) => chromium.on("close", resolve));
+  const send = connect(chromium, gone);
+
+  try {
+    await send("Browser.getVersion");
+    await use(await openTab(send, `http://127.0.0.1:${server.address().port}${address}`, prepare));
+  } finally {
+    // It may be gone before it replies.
+    await send("Browser.close").catch(() => {});
+    await gone;
+    server.close();
+    rmSync(profile, { recursive: true });
+  }
+}
