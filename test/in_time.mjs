@@ -1,0 +1,109 @@
+#!/usr/bin/env node
+// Records the built page, and checks that each snap on its board is heard once and on time.
+//
+// The page's frames and its sound both go by this script's clock, and not by the real one. So a
+// busy machine takes longer over it, but doesn't change when a snap is heard.
+import assert from "node:assert/strict";
+import { withPage } from "./chromium.mjs";
+
+const spokes = "xxx.x..xxxx.xx..x.xxxxx...x.xx.x";
+
+// These are the notches at which a spoke lets go of a 6 mm card, on each of the four pegs.
+const slips = [1440, 2144, 960, 512].map((notch) => notch + 136);
+
+// At 8 spokes a second, which is step 5 of the slider.
+const samplesPerNotch = 48_000 / (8 * 128);
+
+// This runs in the page. The sound goes to an offline context, which renders only when it's told.
+function holdClocks() {
+  const rate = 48_000;
+  const { suspend, resume } = OfflineAudioContext.prototype;
+  const nextFrame = requestAnimationFrame;
+  let now = 0, audio, recording, unanswered = 0;
+
+  window.requestAnimationFrame = (draw) => nextFrame(() => draw((1000 * now) / rate));
+
+  window.AudioContext = class extends OfflineAudioContext {
+    constructor() {
+      super(2, 4 * rate, rate);
+      audio = this;
+    }
+    get state() { return "running"; }
+  };
+
+  window.AudioWorkletNode = class extends AudioWorkletNode {
+    connect(target) {
+      const post = this.port.postMessage.bind(this.port);
+      this.port.postMessage = (...message) => (unanswered++, post(...message));
+      this.port.addEventListener("message", () => unanswered--);
+      window.isConnected = true;
+      return super.connect(target);
+    }
+  };
+
+  // Runs uneven frames for about `seconds`, and gives the time at which each new snap was shown.
+  const shownAt = [];
+  window.runFor = async (seconds) => {
+    const end = now + seconds * rate;
+    for (let frame = 0; now < end; frame++) {
+      now += [768, 512, 1152][frame % 3];
+      const paused = suspend.call(audio, (now - 1) / rate);
+      if (recording) resume.call(audio); else recording = audio.startRendering();
+      await paused;
+
+      // The second frame has no time in it, and lets the page draw and the synth get its clip.
+      await new Promise(nextFrame);
+      do await new Promise(nextFrame); while (unanswered > 0);
+      while (shownAt.length < document.querySelectorAll(".mark.snap").length) shownAt.push(now);
+    }
+    return shownAt;
+  };
+
+  // Gives the samples at which a loud sound begins, after 10 ms without one.
+  window.finish = async () => {
+    resume.call(audio);
+    const onsets = [];
+    let lastLoud = -Infinity;
+    (await recording).getChannelData(0).forEach((sample, at) => {
+      if (Math.abs(sample) < 0.1) return;
+      if (at - lastLoud > rate / 100) onsets.push(at);
+      lastLoud = at;
+    });
+    return onsets;
+  };
+}
+
+// How far the wheel has turned at each snap. A spoke that starts past a peg doesn't bend its card.
+function snapNotches() {
+  const laced = [...spokes].flatMap((mark, spoke) => (mark === "x" ? [spoke] : []));
+  return slips
+    .flatMap((slip) => laced.map((spoke) => (slip + 128 * spoke) % 4096))
+    .filter((notch) => notch >= 136)
+    .sort((a, b) => a - b);
+}
+
+await withPage(`/?bike=${spokes}_0.6.0_1.6.0_2.6.0_3.6.0`, holdClocks, async (page) => {
+  await page.evaluate(`{
+    const pace = document.querySelector("[aria-label='Steady pace']");
+    pace.value = 5;
+    pace.dispatchEvent(new Event("input", { bubbles: true }));
+  }`);
+  await page.waitUntil("the synth is connected", "window.isConnected");
+
+  // That's less than one turn, so each snap lights a new dot on the board.
+  await page.evaluate("runFor(2)");
+  await page.key("keyDown", "b");
+  const shown = await page.evaluate("runFor(0.3)");
+  const heard = await page.evaluate("finish()");
+
+  const expected = snapNotches().filter((notch) => notch < 2 * 8 * 128);
+  assert.equal(shown.length, expected.length, "the board shows a snap for each spoke on each card");
+  assert.equal(heard.length, expected.length, "each snap is heard once");
+  heard.forEach((at, i) => {
+    const due = heard[0] + (expected[i] - expected[0]) * samplesPerNotch;
+    assert.ok(Math.abs(at - due) <= 6, `snap ${i} is at sample ${at}, and is due at ${due}`);
+    const late = at - shown[i];
+    assert.ok(0 <= late && late <= 4800, `snap ${i} is heard ${late} samples after it's shown`);
+  });
+  console.log(`ok: ${heard.length} snaps are each heard once, in rhythm, and within 0.1 s`);
+});
