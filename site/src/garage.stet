@@ -44,6 +44,8 @@ fn advance(seconds: F64) {
     last Bike.run(ticks: ticks) returned run and run == events
   }
 
+  // The sound lasts as long as the frame did, even in slow motion.
+  claim before clip_of(seconds: heard) { identical(heard, seconds) }
   claim before speaker.play(clip) { last clip_of returned made and identical(made, clip) }
 
   bike_seconds = seconds * @time_scale

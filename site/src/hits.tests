@@ -48,3 +48,8 @@ test "a hit comes as far through the clip as its event did through the run" {
   (deep, usual) = (snap_of(10, 0).pitch, snap_of(6, 0).pitch)
   expect clip.hits.map(hit => (hit.at, hit.pitch)) == [(0.0, deep), (1.0, usual), (1.5, deep)]
 }
+
+test "each spoke has a note of its own" {
+  notes = List.filled_by(32, spoke => hit_of(:snap(spoke), worn_card(0)).ping else 0.0)
+  expect notes.all(note => note > 0.0 and notes.count(other => other == note) == 1)
+}

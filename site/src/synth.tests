@@ -127,6 +127,22 @@ test "no hit is lost when the page is late" {
   expect onsets(samples).size == 15
 }
 
+test "a page that stalls again and again is soon heard evenly" {
+  var synth = Synth(F64(rate)), samples = List<F64>()
+
+  // Four frames come on time, and then four come together, the first of them 75 ms late.
+  for _ in 0..10 {
+    for clips in [1, 1, 1, 1, 0, 0, 0, 4] {
+      for _ in 0..clips { synth.feed(clip_with_a_hit(0.025)) }
+      samples.extend(listen(edit synth, rate / 40))
+    }
+  }
+
+  ticks = onsets(samples)
+  expect ticks.size > 70
+  for i in 40..ticks.size { expect (ticks[i] - ticks[i - 1] - rate / 40).abs() <= 2 }
+}
+
 test "clips that pile up while the sound is suspended are dropped, and not played late" {
   var synth = Synth(F64(rate))
   for _ in 0..100 { synth.feed(clip_with_a_hit(0.1)) }
