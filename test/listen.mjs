@@ -30,4 +30,14 @@ await withPage("/", tapSpeakers, async ({ evaluate, waitUntil, key }) => {
   await key("keyUp", "p");
   await key("keyDown", "b");
   await waitUntil("a stopped wheel is silent", "peak() === 0");
+
+  // A page test has no step for leaving the window, or for a screen reader's bare click.
+  await waitUntil("the brake is held", `document.querySelector(".held") !== null`);
+  await evaluate(`dispatchEvent(new Event("blur"))`);
+  await waitUntil("leaving the window lets it go", `document.querySelector(".held") === null`);
+  await evaluate(`document.querySelector(".controls .primary").click()`);
+  await waitUntil(
+    "a bare click on the pedal is one shove",
+    `peak() > 0.2 && document.querySelector(".held") === null`,
+  );
 });

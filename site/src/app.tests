@@ -80,6 +80,20 @@ test "a hidden tab pauses the wheel" {
   expect is_turning(tab)
 }
 
+test "a tab that's shown again doesn't make up the time that it was hidden" {
+  tab = open_page()
+  tab.type("Steady pace", "3")
+  wait(500ms)
+  before = wheel_angle(tab)
+  tab.hide()
+  wait(10s)
+  tab.show()
+  wait(200ms)
+
+  // It turns 45 degrees a second, and the whole gap counts as at most a tenth of one.
+  expect 0.0 < wheel_angle(tab) - before < 14.0
+}
+
 test "the sound can be muted and unmuted" {
   tab = open_page()
   tab.click("Mute")

@@ -1,4 +1,4 @@
-import test_tabs { css, wait }
+import test_tabs { becomes_true, css, wait }
 import ./helpers { choose_peg, number_in, open_page, text_of }
 
 test "the page starts with a new ace of spades" with test_tabs {
@@ -47,4 +47,25 @@ test "a card gives back a little as it rocks the wheel, and less than it took" w
   wait(10s)
   expect text_of(tab, ".returned").ends_with("mJ") and text_of(tab, ".taken").ends_with("mJ")
   expect 0.0 < number_in(tab, ".returned") < number_in(tab, ".taken") / 10.0
+}
+
+test "sliding a card keeps its folds, and so does a fresh one" with test_tabs {
+  tab = open_page()
+  tab.type("Fold it stiffer", "2")
+  tab.type("Slide it deeper", "3")
+  expect text_of(tab, ".depth, .folds") == "3 mm|2 folds"
+  tab.click("Fresh card")
+  expect text_of(tab, ".depth, .folds") == "3 mm|2 folds"
+}
+
+test "one spoke is one snap, which flashes briefly and costs 14 mJ" with test_tabs {
+  // This is the spoke that starts just behind the card. It slips off after 169 notches.
+  tab = open_page(address: "/?bike={".".repeat(21)}x{".".repeat(10)}_0.6.0")
+  tab.type("Steady pace", "3")
+  expect becomes_true(1s, () => tab.count(css(".burst")) == 1)
+  wait(300ms)
+  expect tab.count(css(".burst")) == 0
+
+  // Its 136 notches cost 1,500 nJ times 1, 2, 3 and so on.
+  expect text_of(tab, ".snap-rate, .taken, .returned") == "1|14.0 mJ|0.0 mJ"
 }

@@ -50,6 +50,14 @@ test "a bike with no card says why it's silent" {
   expect tab.is_visible(css(".remark", text: "Peg a card on, to hear it."))
 }
 
+test "a wheel with no spokes says why it's silent, and leaves its card alone" {
+  tab = open_page(address: "/?bike={".".repeat(32)}_0.10.3")
+  tab.type("Steady pace", "11")
+  wait(1500ms)
+  expect text_of(tab, figures) == "Silent|7.6|0" and text_of(tab, ".taken") == "0.0 mJ"
+  expect tab.is_visible(css(".remark", text: "Put a spoke back, to hear it."))
+}
+
 test "a card that's bent by hand and let go rocks the wheel back" {
   tab = open_page()
   tab.point_at(css(".close-up"), -80.0, 128.0)

@@ -31,6 +31,14 @@ test "a link opens with its own spokes and cards" {
   expect tab.count(css(".pegged")) == 1
 }
 
+test "a bike with no cards still has none after a reload" {
+  tab = open_page()
+  tab.click("Take it off")
+  wait(400ms)
+  tab.reload()
+  expect tab.count(css(".pegged")) == 0 and tab.is_visible("Nothing is pegged here.")
+}
+
 test "a damaged link says so, and gives the usual bike" {
   tab = open_page(address: "/?bike={clave}_2.99.1")
   expect tab.is_visible("That link is damaged, so here's a new bike.")
