@@ -62,6 +62,7 @@ pub fn Bike.run(edit self, ticks: Size, drive: Drive) -> List<Event> {
 
   var events = List<Event>()
   for tick in 0..ticks {
+    // Both rules hold of the run so far.
     invariant reports_each_crossing(events, old self, self)
     invariant keep_time(events, old @cards, @cards, tick) and are_in_order(events, tick)
 
@@ -70,9 +71,14 @@ pub fn Bike.run(edit self, ticks: Size, drive: Drive) -> List<Event> {
     spec (between, met) = (events, self)
     @spring(tick, edit events)
     proof {
+      // The wheel's half of the tick keeps them.
       history.crossings_add_up(old self, before, between, was, met)
-      history.crossings_add_up(old self, between, events, met, self)
       timing.meeting_keeps_time(old @cards, before, between, was.cards, met.cards, tick)
+
+      // So does the cards' half, which reports no crossing and makes none.
+      history.crossings_add_up(old self, between, events, met, self)
+
+      // It's also what moves the time on.
       timing.springing_keeps_time(old @cards, between, events, met.cards, @cards, tick)
     }
   }
