@@ -1,5 +1,5 @@
 // The wheel and its cards together. All that the page shows and plays comes from running this.
-import ./card { Card, Contact, Depth, Folds, Peg, notices_each_crossing }
+import ./card { Card, Contact, Depth, Folds, Peg, notices_each_crossing, slip_bend }
 import ./history { adds_each_crossing, passes, reports_each_crossing, snaps_are_of }
 import ./timing { are_in_order, keep_time }
 import ./wheel { Drive, Lacing, Spoke, Wheel }
@@ -208,7 +208,10 @@ pub fn Bike.adjust(edit self, peg: Peg, depth: Depth, folds: Folds) {
   claim @cards.size == old @cards.size
   claim every i, was in old @cards {
     if was.peg == peg {
-      @cards[i].depth == depth and @cards[i].folds == folds
+      @cards[i].depth == depth
+        and @cards[i].folds == folds
+        and @cards[i].wear == was.wear
+        and @cards[i].bend == was.bend.clamp(-slip_bend(depth), slip_bend(depth))
     } else {
       @cards[i] == was
     }
