@@ -11,6 +11,7 @@ import ./stage { Stage }
 // Only the frame loop runs the bike or makes a sound.
 claim never uses speaker.play except [garage.advance]
 claim never uses Bike.run except [garage.advance]
+claim never uses garage.advance except [garage.run_frames]
 
 view Page() {
   <main

@@ -1,6 +1,6 @@
 // The wheel and its cards together. All that the page shows and plays comes from running this.
 import ./card { Card, Contact, Depth, Folds, Peg, notices_each_crossing, slip_bend }
-import ./history { adds_each_crossing, passes, reports_each_crossing, snaps_are_of }
+import ./history { adds_each_crossing, are_on, passes, reports_each_crossing, snaps_are_of }
 import ./timing { are_in_order, keep_time }
 import ./wheel { Drive, Lacing, Spoke, Wheel }
 
@@ -55,7 +55,7 @@ pub fn Bike.run(edit self, ticks: Size, drive: Drive) -> List<Event> {
   claim snaps_are_of(result, old @wheel.lacing)
 
   // No spoke goes through a card unreported, whichever way the wheel turns and whatever drives it.
-  claim reports_each_crossing(result, old self, self)
+  claim reports_each_crossing(result, old self, self) and are_on(result, @cards)
 
   // A card skips the spokes that come during its recovery, and no others.
   claim keep_time(result, old @cards, @cards, ticks) and are_in_order(result, ticks)
@@ -63,7 +63,7 @@ pub fn Bike.run(edit self, ticks: Size, drive: Drive) -> List<Event> {
   var events = List<Event>()
   for tick in 0..ticks {
     // Both rules hold of the run so far.
-    invariant reports_each_crossing(events, old self, self)
+    invariant reports_each_crossing(events, old self, self) and are_on(events, @cards)
     invariant keep_time(events, old @cards, @cards, tick) and are_in_order(events, tick)
 
     spec (before, was) = (events, self)
@@ -95,6 +95,7 @@ fn Bike.turn(edit self, drive: Drive, tick: Int, edit events: List<Event>) {
   claim @books() <= old @books() or @wheel.energy <= drive.aim()
   claim adds_each_crossing(old events, events, old self, self)
   claim if snaps_are_of(old events, @wheel.lacing) { snaps_are_of(events, @wheel.lacing) }
+  claim if are_on(old events, old @cards) { are_on(events, @cards) }
   claim timing.are_met(old events, events, old @cards, @cards, tick)
 
   load = @cards.sum(card => card.toll(@wheel))
@@ -181,6 +182,7 @@ fn event_for(contact: Contact, peg: Peg, tick: Int) -> Event? {
 
 fn Bike.spring(edit self, tick: Int, edit events: List<Event>) {
   claim @energy() <= old @energy() and @books() == old @books()
+  claim if are_on(old events, old @cards) { are_on(events, @cards) }
   claim timing.are_sprung(old events, events, old @cards, @cards, tick)
   claim adds_each_crossing(old events, events, old self, self)
 

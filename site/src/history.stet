@@ -1,13 +1,20 @@
 // What a list of events has to say about a bike that `was` one way before them, and is `now`
-// another. These are only for bike.stet's claims, and none of them looks at how the bike is run.
+// another. These are only for claims, and none of them looks at how the bike is run.
 import ./bike { Bike, Event }
-import ./card { Peg }
+import ./card { Card, Peg }
 import ./wheel { Lacing, Spoke }
 
 // Every snap among `events` names a spoke that's in the wheel.
 pub spec fn snaps_are_of(events: [Event], lacing: Lacing) -> Bool {
   every event in events {
     if event.what is :snap(spoke) { lacing[spoke] }
+  }
+}
+
+// Every one of `events` happened to one of `cards`.
+pub spec fn are_on(events: [Event], cards: [Card]) -> Bool {
+  every event in events {
+    any card in cards { card.peg == event.peg }
   }
 }
 

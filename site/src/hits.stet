@@ -1,6 +1,7 @@
 // Decides what each thing that happens on the bike should sound like.
 import ./bike { Bike, Event }
 import ./card { Card, Peg, slip_bend, worn_out }
+import ./history { are_on }
 
 // One blow to a card. `at` is in seconds, `pitch` and `ping` are in hertz, and a `force` of 1 is a
 // new card's snap. `crispness` runs from 0 for a rag to 1 for a new card.
@@ -11,9 +12,10 @@ pub data Clip { seconds: F64, hits: List<Hit> }
 
 // `events` are from a run of `ticks`, which are spread over `seconds` of the listener's time.
 pub fn clip_of(bike: Bike, events: [Event], ticks: Int, seconds: F64) -> Clip {
+  proved require are_on(events, bike.cards)
+
   // Each snap and slap is one hit on its own card, in order, and only a snap pings a spoke.
-  spec heard =
-    events.filter(event => event.what is not :skip(_) and bike.card_at(event.peg) is not none)
+  spec heard = events.filter(event => event.what is not :skip(_))
   claim result.hits.map(hit => (hit.peg, hit.ping is not none))
     == heard.map(event => (event.peg, event.what is :snap(_)))
   claim identical(result.seconds, seconds)
