@@ -30,25 +30,45 @@ nanojoules. So the rules are exact. The proofs say nothing about a call that ove
 
 **Each snap comes from exactly one spoke releasing a card, so a missing spoke leaves a gap.**
 It's proved that a card snaps just when it's in reach, fully bent, and a spoke moves on past its
-tip. The snap names that spoke, which is one that's in the wheel, and it puts the card out of reach.
-At each notch, each card's snap is reported once. That a whole run has one snap or skip for each
-spoke that passes, and that each snap is heard once and on time, is only tested.
+tip. The snap names that spoke, which is one that's in the wheel. At each notch, whichever way the
+wheel turns and whatever drives it, there's exactly one snap or skip for each spoke that gets past a
+card, and a card never swings back through a spoke. Over a whole run, it's proved that each spoke
+which ends up past a card was reported, and that any further reports of it come in pairs, as when it
+goes past and comes back. A card that's slid out or replaced gets free without a snap.
 
 **A card skips any spoke that passes before it has sprung back within reach.**
-It's proved that a spoke which passes a card that's out of reach is skipped, and doesn't change the
-card, and that no spoke gets past a card that's in reach without a snap. It's also proved that the
-card stays out of reach for just its recovery time. How long that time is, is only tested.
+It's proved that a skipped spoke doesn't change the card, and that in any run, and from one run to
+the next, a card never snaps during its recovery time and never skips outside it. Wear lengthens
+that time, so the claim about a run allows anything from its length at the start to its length at
+the end. Sliding, folding and changing spokes don't bring a card back early or keep it away longer.
+How long the recovery time is, is only tested.
 
 **Cards never return more energy than the wheel gave them.**
-It's proved that what a card has given back, with what it still holds, is never more than it took,
-and that the wheel gets no more than the cards' books show. The wheel and cards together never gain
-energy unless someone drives them: not by running, and not by folding a bent card, sliding it,
-changing cards or changing spokes.
+It's proved that what a card has given back, with what it still holds, is never more than it took.
+At each notch the wheel gets no more than the cards' books show, except from a person who's driving
+it, and then it ends no faster than they're turning. The wheel and cards together never gain energy
+unless someone drives them: not by running, and not by folding a bent card, sliding it, changing
+cards or changing spokes.
 
-**The rest is tested, and not proved.** That's how much cards slow the wheel, how wear softens them,
-the rocking at the end, the controls, the figures and drawings, and the links. The tests listen to
-the synth's samples for ticks, gaps and pitch, and test/listen.mjs checks that the built page is
-heard in Chromium. No test can say whether it sounds like a real card.
+**Each snap is heard once and on time.**
+It's proved that only the frame loop runs the bike or hands the speaker a clip, and that it hands
+over each run's clip once, with one hit for each snap or slap, in order, and none for a skip. The
+claims about the frame loop rest on Stet's model of a page, which is experimental. The proof stops
+at the speaker, and when each hit comes and how it sounds are only tested:
+
+- The synth is compared with a plain mix, sample by sample. Other tests listen to it for ticks,
+  gaps and pitch, for each of the four pegs, for a slap that's softer than its snap, and for the
+  dullness of a worn card.
+- test/in_time.mjs records the built page in Chromium, with four cards at 8 spokes a second. Each
+  snap has to be heard once, in rhythm, and within a tenth of a second of its dot on the board. That
+  runs on the script's own clock, so it says nothing of a machine that can't keep up.
+- test/listen.mjs checks in real time that the page is heard, and that Mute or the brake ends that.
+
+No test can say whether it sounds like a real card.
+
+**The rest is tested, and not proved.** That's whether and how fast a driven wheel turns, how much
+cards slow it, how much wear softens them, the rocking at the end, the controls, the figures and
+drawings, and the links. The scripts need Node, and `chromium` on the PATH or in CHROME_PATH.
 
     stet prove --thorough
     stet test --thorough --scripts
@@ -60,6 +80,9 @@ heard in Chromium. No test can say whether it sounds like a real card.
 - A slap is the card swinging into the next spoke, just after a snap. It's a quieter sound, and
   isn't counted as a snap.
 - A hidden tab pauses the bike and its sound.
+- A fresh card starts straight and in reach, even if the one that it replaces was flung.
+- If the sound falls more than 0.45 seconds behind, as when the browser holds it up, the snaps that
+  it missed are dropped and not played late.
 - The sizes and forces were chosen to be fun, and weren't measured from a bicycle.
 
 ## The code
@@ -67,6 +90,7 @@ heard in Chromium. No test can say whether it sounds like a real card.
 | In site/src | |
 |-|-|
 | wheel, card, bike | The rules and their claims |
+| history, timing | What a run's events have to say, for the claims alone |
 | rider, deck, patterns, setup, tally | The rest of what has no vars or views |
 | hits, voice, synth, speaker | From snaps to samples, and out to the audio thread |
 | garage | The page's state and its frame loop |
