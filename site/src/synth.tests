@@ -163,6 +163,47 @@ test "after a long silence it catches up, and doesn't lose the next hit" {
   expect ticks.size == 1 and (ticks[0] - rate / 10).abs() <= 4
 }
 
+// A page with 40 frames a second and a snap in every tenth, and what's heard of it. Its sample rate
+// is low, so that it can play for a long time.
+data Show { synth: Synth, frames: Int = 0, samples: List<F64> = [], shown_at: List<Int> = [] }
+
+const show_rate = 8000
+
+fn Show.new() -> Show { Show { synth: Synth(F64(show_rate)) } }
+
+fn Show.draw(edit self, can_snap: Bool = true) {
+  has_snap = can_snap and @frames % 10 == 0
+  @synth.feed(if has_snap { clip_with_a_hit(0.025) } else { Clip { seconds: 0.025, hits: [] } })
+  if has_snap { @shown_at.push(@samples.size) }
+  @frames += 1
+}
+
+fn Show.sound(edit self) { @samples.extend(listen(edit @synth, show_rate / 40)) }
+
+fn Show.play(edit self, frames: Int, can_snap: Bool = true) {
+  for _ in 0..frames {
+    @draw(can_snap: can_snap)
+    @sound()
+  }
+}
+
+// Stops the snaps, and returns how many seconds after its frame the last one is heard.
+fn Show.finish(edit self) -> F64 {
+  @play(30, can_snap: false)
+  heard_at = onsets(@samples).last() else panic("nothing was heard")
+  shown_at = @shown_at.last() else panic("nothing was shown")
+  F64(heard_at - shown_at) / F64(show_rate)
+}
+
+test "a sound that's held up for a moment is soon on time again, and loses no snap" {
+  var show = Show()
+  show.play(40)
+  for _ in 0..12 { show.draw() }
+  show.play(400)
+  expect 0.0 < show.finish() < 0.1
+  expect onsets(show.samples).size == show.shown_at.size
+}
+
 // A frame of the page, with the hits that come at its start, in its middle and at its last sample.
 data Frame { samples: u8, first: Peg?, middle: Pair, last: Peg? }
 type Pair = List<Peg> where it.size <= 2
