@@ -204,6 +204,40 @@ test "a sound that's held up for a moment is soon on time again, and loses no sn
   expect onsets(show.samples).size == show.shown_at.size
 }
 
+type FrameCount = Int where 0 <= it <= 24
+
+// The page stops when its tab is hidden or it's busy, and the sound when the browser holds it up.
+type Spell = both_run(FrameCount) | page_stops(FrameCount) | sound_stops(FrameCount)
+type Spells = List<Spell> where it.size <= 10
+
+test "whatever has held up the page or the sound, snaps are on time ten seconds later" (
+  spells: Spells,
+) {
+  var show = Show()
+  for spell in spells {
+    match spell {
+      :both_run(frames) => show.play(frames)
+      :page_stops(frames) => for _ in 0..frames { show.sound() }
+      :sound_stops(frames) => for _ in 0..frames { show.draw() }
+    }
+  }
+
+  show.play(400)
+  expect 0.0 < show.finish() < 0.1
+}
+
+test "snaps are soon on time after the tab has been hidden again and again, and none is lost" {
+  var show = Show()
+  for _ in 0..5 {
+    show.play(40)
+    for _ in 0..20 { show.sound() }
+  }
+
+  show.play(400)
+  expect 0.0 < show.finish() < 0.1
+  expect onsets(show.samples).size == show.shown_at.size
+}
+
 // A frame of the page, with the hits that come at its start, in its middle and at its last sample.
 data Frame { samples: u8, first: Peg?, middle: Pair, last: Peg? }
 type Pair = List<Peg> where it.size <= 2
