@@ -58,7 +58,7 @@ at the speaker, and when each hit comes and how it sounds are only tested:
 
 - The synth is compared with a plain mix, sample by sample. Other tests listen to it for ticks,
   gaps and pitch, for each of the four pegs, for a slap that's softer than its snap, and for the
-  dullness of a worn card.
+  dullness of a worn card. Others stop the page or the sound at random, and check that it catches up.
 - test/in_time.mjs records the built page in Chromium, with four cards at 8 spokes a second. Each
   snap has to be heard once, in rhythm, and within a tenth of a second of its dot on the board. That
   runs on the script's own clock, so it says nothing of a machine that can't keep up.
@@ -82,7 +82,8 @@ drawings, and the links. The scripts need Node, and `chromium` on the PATH or in
 - A hidden tab pauses the bike and its sound.
 - A fresh card starts straight and in reach, even if the one that it replaces was flung.
 - If the sound falls more than 0.45 seconds behind, as when the browser holds it up, the snaps that
-  it missed are dropped and not played late.
+  it missed are dropped and not played late. A shorter delay loses nothing: the snaps come a little
+  faster until they're on time again, which takes up to ten seconds.
 - The sizes and forces were chosen to be fun, and weren't measured from a bicycle.
 
 ## The code

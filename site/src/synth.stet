@@ -13,6 +13,11 @@ const most_lag = 0.2
 // If it's ever further behind than this, it jumps ahead.
 const most_backlog = 0.45
 
+// Short of that, it hurries to make up any delay that it has had no use for in the latest watch. It
+// goes at the speed that would do that in `catch_up_seconds`, and so eases off as it gets there.
+const watch_seconds = 0.5
+const catch_up_seconds = 3.0
+
 const volume = 0.7
 
 table right_share(peg: Peg) -> F64 {
@@ -33,6 +38,11 @@ pub type Synth {
   last_hit: F64 = 0.0,
   lag: F64 = least_lag,
   is_waiting: Bool = true,
+  // How many seconds of the clips it plays in a second. That moves the hits, and not their tones.
+  speed: F64 = 1.0,
+  // The least that it has been behind in this watch.
+  least_backlog: F64 = most_backlog,
+  watch_ends: F64 = watch_seconds,
 }
 
 pub fn Synth.new(sample_rate: F64) -> Synth {
@@ -50,13 +60,18 @@ pub fn Synth.feed(edit self, clip: Clip) {
   // A long silence is a chance to catch up without being heard.
   if @now - @last_hit > 1.5 {
     @lag = max(0.99 * @lag, least_lag)
-    @now = max(@now, @end - @lag - clip.seconds)
+    @skip_to(@end - @lag - clip.seconds)
   }
 
-  if @end - @now > most_backlog {
-    @now = @end - @lag
-    while @take_due_hit() is not none {}
-  }
+  if @end - @now > most_backlog { @skip_to(@end - @lag) }
+}
+
+// Drops the hits before `time`. That makes up the delay, so there's no more need to hurry.
+fn Synth.skip_to(edit self, time: F64) {
+  if time <= @now { return }
+  @now = time
+  @speed = 1.0
+  while @take_due_hit() is not none {}
 }
 
 // Fills a block of stereo samples, left and right in turn.
@@ -78,10 +93,19 @@ pub fn Synth.fill(edit self, edit block: [F32]) {
 
 fn Synth.advance(edit self) {
   if @is_waiting and @end - @now < @lag { return }
-  @now += 1.0 / @sample_rate
+  @now += @speed / @sample_rate
+  @watch_backlog()
   while @take_due_hit() is some(hit) { @voices[Int(hit.peg)].strike(hit) }
   @is_waiting = @now >= @end
   if @is_waiting { @lag = min(1.5 * @lag, most_lag) }
+}
+
+fn Synth.watch_backlog(edit self) {
+  @least_backlog = min(@least_backlog, @end - @now)
+  if @now < @watch_ends { return }
+  @speed = 1.0 + max(@least_backlog - least_lag, 0.0) / catch_up_seconds
+  @least_backlog = most_backlog
+  @watch_ends = @now + watch_seconds
 }
 
 fn Synth.take_due_hit(edit self) -> Hit? {
