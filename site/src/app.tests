@@ -1,5 +1,5 @@
 import test_tabs { css, wait }
-import ./helpers { is_turning, open_page, rotation, wheel_angle }
+import ./helpers { is_turning, open_page, rotation, text_of, wheel_angle }
 
 with test_tabs
 
@@ -116,4 +116,17 @@ test "the brake turns the steady pace off" {
   expect tab.texts(css(".pace")) == ["off"] and tab.value("Steady pace") == "0"
   wait(5s)
   expect not is_turning(tab)
+}
+
+test "a wheel that's braked just after a tap on the pedal stays stopped" {
+  tab = open_page()
+  tab.click("Slow motion")
+  tab.press("p")
+  wait(500ms)
+  tab.key_down("b")
+  wait(3s)
+  expect text_of(tab, ".road-speed") == "0.0"
+  tab.key_up("b")
+  wait(2s)
+  expect text_of(tab, ".road-speed") == "0.0"
 }
