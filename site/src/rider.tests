@@ -70,3 +70,40 @@ test "a slower pace is braked down to, but a later burst of speed is left to run
   rider.set_pace(0)
   expect rider.drive(20_000, 0.1) == :coast
 }
+
+// A frame lasts from 1 to 256 ticks, so that a shove can outlast many of them.
+type Move =
+  | pedal_key(Bool)
+  | brake_key(Bool)
+  | pace(PaceStep)
+  | grab(Part)
+  | drag(i8)
+  | release
+  | frame(Speed, u8)
+
+fn rider_after(moves: [Move]) -> Rider {
+  var rider = Rider()
+  for move in moves {
+    match move {
+      :pedal_key(is_down) => rider.set_pedalling(is_down)
+      :brake_key(is_down) => rider.set_braking(is_down)
+      :pace(step) => rider.set_pace(step)
+      :grab(part) => rider.grab(1, part)
+      :drag(amount) => rider.drag(1, F64(amount) / 256.0)
+      :release => rider.release(1)
+      :frame(speed, ticks) => _ = rider.drive(speed, (F64(ticks) + 1.0) / 48_000.0)
+    }
+  }
+
+  rider
+}
+
+test "whatever came before, nothing pushes a wheel that has been stopped and left alone" (
+  moves: List<Move>,
+  is_by_hand: Bool,
+) {
+  stop: List<Move> = if is_by_hand { [:release, :grab(:tyre)] } else { [:brake_key(true)] }
+  leave: List<Move> = [:frame(0, 0), :pedal_key(false), :brake_key(false), :release, :pace(0)]
+  var rider = rider_after(moves + stop + leave)
+  for _ in 0..60 { expect rider.drive(0, 1.0 / 60.0) is :coast | :brake }
+}
