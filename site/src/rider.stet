@@ -93,7 +93,9 @@ pub fn Rider.drive(edit self, speed: Int, seconds: F64) -> Drive {
   if is_pushed or speed <= @pace() * notches_per_gap { @is_settling = false }
   dragged = @follow_pointer(seconds)
   drive = @choose(F64(speed), dragged * F64(notches_per_turn) / seconds, seconds)
-  @shove_left = max(@shove_left - seconds, 0.0)
+
+  // Whoever stops the wheel doesn't want the rest of a shove to start it again.
+  @shove_left = if drive is :brake | :hand(_) { 0.0 } else { max(@shove_left - seconds, 0.0) }
   @crank += if @held_part() == :pedal { dragged } else { crank_speed(drive, speed) * seconds }
   drive
 }
