@@ -130,3 +130,15 @@ test "a wheel that's braked just after a tap on the pedal stays stopped" {
   wait(2s)
   expect text_of(tab, ".road-speed") == "0.0"
 }
+
+// A screen reader's click is this quick, and so is a tap on a trackpad.
+test "the quickest press of the brake still slows the wheel" {
+  tab = open_page()
+  tab.click("Take it off")
+  tab.press("p")
+  wait(1s)
+  expect is_turning(tab)
+  tab.fire_event(css(".controls [aria-keyshortcuts=B]"), "click")
+  wait(200ms)
+  expect not is_turning(tab)
+}
