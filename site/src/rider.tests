@@ -107,3 +107,14 @@ test "whatever came before, nothing pushes a wheel that has been stopped and lef
   var rider = rider_after(moves + stop + leave)
   for _ in 0..60 { expect rider.drive(0, 1.0 / 60.0) is :coast | :brake }
 }
+
+test "whatever came before, the wheel feels a press that's over before the next frame" (
+  moves: List<Move>,
+) {
+  hands_off: List<Move> = [:pedal_key(false), :brake_key(false), :release]
+  var braker = rider_after(moves + hands_off + [:brake_key(true), :brake_key(false)])
+  expect braker.drive(10_000, 1.0 / 60.0) == :brake
+
+  var pedaller = rider_after(moves + hands_off + [:pedal_key(true), :pedal_key(false)])
+  expect pedaller.drive(10_000, 1.0 / 60.0) is :pedal(speed) and speed > 10_000
+}
