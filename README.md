@@ -79,6 +79,8 @@ drawings, and the links. The scripts need Node, and `chromium` on the PATH or in
   snap.
 - A slap is the card swinging into the next spoke, just after a snap. It's a quieter sound, and
   isn't counted as a snap.
+- However quick a press is, the pedal pushes for 0.4 seconds of the bike's time, and the brake holds
+  for 0.1. Using the other one, or a hand on the tyre, cuts that short.
 - A hidden tab pauses the bike and its sound.
 - A fresh card starts straight and in reach, even if the one that it replaces was flung.
 - If the sound falls more than 0.45 seconds behind, as when the browser holds it up, the snaps that

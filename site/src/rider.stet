@@ -16,6 +16,9 @@ pub type PaceStep = Int where 0 <= it < paces.size
 const shove_speed = 1000.0
 const shove_seconds = 0.4
 
+// And the quickest press of the brake is a squeeze that lasts this long.
+const squeeze_seconds = 0.1
+
 // A part that's being dragged closes on the pointer at this rate a second, which smooths out the
 // jerks between one pointer event and the next.
 const follow_rate = 12.0
@@ -32,6 +35,7 @@ pub type Rider {
   // How far the pedals have gone round, in turns.
   pub readonly crank: F64 = 0.6,
   shove_left: F64 = 0.0,
+  squeeze_left: F64 = 0.0,
   grip: Grip? = none,
   // Whether the wheel has yet to come down to a pace that has just been chosen.
   is_settling: Bool = false,
@@ -49,13 +53,18 @@ pub fn Rider.set_pace(edit self, step: PaceStep) {
 }
 
 pub fn Rider.set_pedalling(edit self, is_pedalling: Bool) {
-  if is_pedalling and not @is_pedalling { @shove_left = shove_seconds }
+  if is_pedalling and not @is_pedalling {
+    @shove_left = shove_seconds
+    @take_over()
+  }
+
   @is_pedalling = is_pedalling
 }
 
 // The brake also turns the steady pace off, since whoever brakes wants the wheel to stop.
 pub fn Rider.set_braking(edit self, is_braking: Bool) {
   if is_braking { @set_pace(0) }
+  if is_braking and not @is_braking { @squeeze_left = squeeze_seconds }
   @is_braking = is_braking
 }
 
@@ -67,7 +76,15 @@ pub fn Rider.part_held_by(self, pointer: Int) -> Part? {
 
 // The first pointer to take hold keeps it, and the others are ignored until it lets go.
 pub fn Rider.grab(edit self, pointer: Int, part: Part) {
-  if @grip is none { @grip = Grip { pointer, part } }
+  if @grip is not none { return }
+  @grip = Grip { pointer, part }
+  @take_over()
+}
+
+// A new push ends any braking that nobody is holding on.
+fn Rider.take_over(edit self) {
+  @squeeze_left = 0.0
+  @is_settling = false
 }
 
 pub fn Rider.drag(edit self, pointer: Int, turns: F64) {
@@ -93,6 +110,7 @@ pub fn Rider.drive(edit self, speed: Int, seconds: F64) -> Drive {
   if is_pushed or speed <= @pace() * notches_per_gap { @is_settling = false }
   dragged = @follow_pointer(seconds)
   drive = @choose(F64(speed), dragged * F64(notches_per_turn) / seconds, seconds)
+  @squeeze_left = max(@squeeze_left - seconds, 0.0)
 
   // Whoever stops the wheel doesn't want the rest of a shove to start it again.
   @shove_left = if drive is :brake | :hand(_) { 0.0 } else { max(@shove_left - seconds, 0.0) }
@@ -111,7 +129,7 @@ fn Rider.follow_pointer(edit self, seconds: F64) -> F64 {
 }
 
 fn Rider.choose(self, speed: F64, drag_speed: F64, seconds: F64) -> Drive {
-  if @is_braking or @is_settling { return :brake }
+  if @is_braking or @squeeze_left > 0.0 or @is_settling { return :brake }
   if @held_part() == :tyre { return :hand(to_speed(drag_speed)) }
   effort = max(@effort(speed, seconds), drag_speed * gear)
   if effort > 0.0 { :pedal(to_speed(effort)) } else { :coast }
