@@ -142,3 +142,14 @@ test "the quickest press of the brake still slows the wheel" {
   wait(200ms)
   expect not is_turning(tab)
 }
+
+test "a pattern that's picked while B is held plays once B is let go" {
+  tab = open_page()
+  tab.key_down("b")
+  tab.click("Gallop")
+  tab.key_repeat("b")
+  tab.key_up("b")
+  expect text_of(tab, ".pace") == "16 spokes a second"
+  wait(200ms)
+  expect is_turning(tab)
+}
