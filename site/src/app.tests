@@ -138,7 +138,7 @@ test "the quickest press of the brake still slows the wheel" {
   tab.press("p")
   wait(1s)
   expect is_turning(tab)
-  tab.fire_event(css(".controls [aria-keyshortcuts=B]"), "click")
+  tab.click(css(".controls [aria-keyshortcuts=B]"))
   wait(200ms)
   expect not is_turning(tab)
 }
