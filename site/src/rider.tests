@@ -118,3 +118,11 @@ test "whatever came before, the wheel feels a press that's over before the next 
   var pedaller = rider_after(moves + hands_off + [:pedal_key(true), :pedal_key(false)])
   expect pedaller.drive(10_000, 1.0 / 60.0) is :pedal(speed) and speed > 10_000
 }
+
+test "a key's repeats change nothing, and nor does letting go of one that isn't held" (
+  moves: List<Move>,
+) {
+  rider = rider_after(moves)
+  expect rider_after(moves + [:pedal_key(rider.is_pedalling)]) == rider
+  expect rider_after(moves + [:brake_key(rider.is_braking)]) == rider
+}
