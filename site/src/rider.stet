@@ -63,8 +63,11 @@ pub fn Rider.set_pedalling(edit self, is_pedalling: Bool) {
 
 // The brake also turns the steady pace off, since whoever brakes wants the wheel to stop.
 pub fn Rider.set_braking(edit self, is_braking: Bool) {
-  if is_braking { @set_pace(0) }
-  if is_braking and not @is_braking { @squeeze_left = squeeze_seconds }
+  if is_braking and not @is_braking {
+    @squeeze_left = squeeze_seconds
+    @set_pace(0)
+  }
+
   @is_braking = is_braking
 }
 
