@@ -37,3 +37,15 @@ test "slow motion is forty times slower" {
   wait(2s)
   expect (wheel_angle(tab) - before).floor_mod(360.0).is_near(18.0, 0.2)
 }
+
+test "pedalling in slow motion speeds the wheel up on a fast screen too" {
+  tab = open_page()
+  tab.click("Take it off")
+  tab.click("Slow motion")
+  tab.set_frame_rate(120)
+  tab.key_down("p")
+  wait(3s)
+
+  // That's 75 ms for the bike, in which the pedals go from 1,000 notches a second to 1,124.
+  expect text_of(tab, ".road-speed") == "2.1"
+}
