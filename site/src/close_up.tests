@@ -49,3 +49,16 @@ test "pedalling in slow motion speeds the wheel up on a fast screen too" {
   // That's 75 ms for the bike, in which the pedals go from 1,000 notches a second to 1,124.
   expect text_of(tab, ".road-speed") == "2.1"
 }
+
+test "slow motion keeps the same time on any screen" {
+  set_time_limit(120s)
+  tab = open_page()
+  tab.type("Steady pace", "11")
+  wait(1s)
+  tab.click("Slow motion")
+  tab.set_frame_rate(each(75, 144, 165, 240))
+  wait(100ms)
+  before = wheel_angle(tab)
+  wait(1s)
+  expect (wheel_angle(tab) - before).floor_mod(360.0).is_near(9.0, 0.2)
+}

@@ -1,3 +1,6 @@
+import ./bike { Bike }
+import ./wheel { full_lacing }
+
 test "the quickest press is still a shove, and then the wheel coasts" {
   var rider = Rider()
   rider.set_pedalling(true)
@@ -125,4 +128,17 @@ test "a key's repeats change nothing, and nor does letting go of one that isn't 
   rider = rider_after(moves)
   expect rider_after(moves + [:pedal_key(rider.is_pedalling)]) == rider
   expect rider_after(moves + [:brake_key(rider.is_braking)]) == rider
+}
+
+// A tick is the shortest frame that there can be, and 800 is a sixtieth of a second.
+type FrameTicks = Int where 1 <= it <= 800
+
+test "pedalling gains speed at one rate, however long the frames are" (ticks: FrameTicks) {
+  var rider = Rider(), bike = Bike(full_lacing)
+  frames = 12_000 / ticks
+  seconds = F64(ticks) / 48_000.0
+  rider.set_pedalling(true)
+  for _ in 0..frames { _ = bike.run(ticks, rider.drive(bike.wheel.speed(), seconds)) }
+  expected = 2000.0 * (0.8 * F64(frames) * seconds).exp() - 1000.0
+  expect F64(bike.wheel.speed()).is_near(expected, 5.0)
 }
