@@ -22,6 +22,10 @@ pub var rider = Rider()
 pub var tally = Tally()
 pub var is_slow_motion = false
 
+// The part of a tick that's left over from the frames so far. Starting at a half rounds their sum
+// to the nearest tick.
+var spare_ticks = 0.5
+
 live time_scale = if @is_slow_motion { 1.0 / slow_motion_factor } else { 1.0 }
 
 // How fast the wheel looks, in notches a second.
@@ -48,10 +52,11 @@ fn advance(seconds: F64) {
   claim before clip_of(seconds: heard) { identical(heard, seconds) }
   claim before speaker.play(clip) { last clip_of returned made and identical(made, clip) }
 
-  bike_seconds = seconds * @time_scale
-  ticks = (bike_seconds * F64(ticks_per_second)).round().to_int_clamped(0, ticks_per_second)
+  @spare_ticks += seconds * @time_scale * F64(ticks_per_second)
+  ticks = @spare_ticks.floor().to_int_clamped(0, ticks_per_second)
+  @spare_ticks -= F64(ticks)
   if ticks == 0 { return }
-  drive = @rider.drive(@bike.wheel.speed(), bike_seconds)
+  drive = @rider.drive(@bike.wheel.speed(), F64(ticks) / F64(ticks_per_second))
   events = @bike.run(ticks, drive)
   @tally.fade(seconds)
   @tally.record(events, ticks)

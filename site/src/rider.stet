@@ -36,6 +36,9 @@ pub type Rider {
   pub readonly crank: F64 = 0.6,
   shove_left: F64 = 0.0,
   squeeze_left: F64 = 0.0,
+  // The speed that hard pedalling has worked up to. It's kept here, since a short frame adds too
+  // little to show in the wheel's own speed.
+  sprint: F64 = 0.0,
   grip: Grip? = none,
   // Whether the wheel has yet to come down to a pace that has just been chosen.
   is_settling: Bool = false,
@@ -112,11 +115,17 @@ pub fn Rider.drive(edit self, speed: Int, seconds: F64) -> Drive {
   is_pushed = @is_pedalling or @grip is not none
   if is_pushed or speed <= @pace() * notches_per_gap { @is_settling = false }
   dragged = @follow_pointer(seconds)
-  drive = @choose(F64(speed), dragged * F64(notches_per_turn) / seconds, seconds)
+  @sprint = @sprint_after(F64(speed), seconds)
+  drive = @choose(dragged * F64(notches_per_turn) / seconds)
   @squeeze_left = max(@squeeze_left - seconds, 0.0)
+  @shove_left = max(@shove_left - seconds, 0.0)
 
-  // Whoever stops the wheel doesn't want the rest of a shove to start it again.
-  @shove_left = if drive is :brake | :hand(_) { 0.0 } else { max(@shove_left - seconds, 0.0) }
+  // Whoever stops the wheel doesn't want the rest of a push to start it again.
+  if drive is :brake | :hand(_) {
+    @shove_left = 0.0
+    @sprint = 0.0
+  }
+
   @crank += if @held_part() == :pedal { dragged } else { crank_speed(drive, speed) * seconds }
   drive
 }
@@ -131,10 +140,11 @@ fn Rider.follow_pointer(edit self, seconds: F64) -> F64 {
   turns
 }
 
-fn Rider.choose(self, speed: F64, drag_speed: F64, seconds: F64) -> Drive {
+fn Rider.choose(self, drag_speed: F64) -> Drive {
   if @is_braking or @squeeze_left > 0.0 or @is_settling { return :brake }
   if @held_part() == :tyre { return :hand(to_speed(drag_speed)) }
-  effort = max(@effort(speed, seconds), drag_speed * gear)
+  steady = F64(@pace() * notches_per_gap)
+  effort = max(max(@sprint, steady), drag_speed * gear)
   if effort > 0.0 { :pedal(to_speed(effort)) } else { :coast }
 }
 
@@ -146,11 +156,12 @@ fn crank_speed(drive: Drive, wheel_speed: Int) -> F64 {
 }
 
 // Hard pedalling adds to the speed in proportion, so that the pitch climbs evenly.
-fn Rider.effort(self, speed: F64, seconds: F64) -> F64 {
-  steady = F64(@pace() * notches_per_gap)
-  if not @is_pedalling and @shove_left == 0.0 { return steady }
-  from = max(speed, shove_speed)
-  max(from + (from + shove_speed) * 0.8 * seconds, steady)
+fn Rider.sprint_after(self, speed: F64, seconds: F64) -> F64 {
+  if not @is_pedalling and @shove_left == 0.0 { return 0.0 }
+
+  // It goes on from the wheel's speed if that's higher, and not just its own rounded up.
+  from = max(if speed > @sprint.ceil() { speed } else { @sprint }, shove_speed)
+  min(from + (from + shove_speed) * 0.8 * seconds, F64(top_speed))
 }
 
 fn to_speed(speed: F64) -> Speed { speed.round().to_int_clamped(-top_speed, top_speed) }

@@ -138,7 +138,20 @@ test "pedalling gains speed at one rate, however long the frames are" (ticks: Fr
   frames = 12_000 / ticks
   seconds = F64(ticks) / 48_000.0
   rider.set_pedalling(true)
-  for _ in 0..frames { _ = bike.run(ticks, rider.drive(bike.wheel.speed(), seconds)) }
+  for _ in 0..frames {
+    _ = bike.run(ticks, rider.drive(bike.wheel.speed(), seconds))
+  }
+
   expected = 2000.0 * (0.8 * F64(frames) * seconds).exp() - 1000.0
   expect F64(bike.wheel.speed()).is_near(expected, 5.0)
+}
+
+test "a pedal that's held while the brake stops the wheel starts again from a shove" {
+  var rider = Rider()
+  rider.set_pedalling(true)
+  expect rider.drive(20_000, 0.25) == :pedal(24_200)
+  rider.set_braking(true)
+  expect rider.drive(24_200, 1.0) == :brake
+  rider.set_braking(false)
+  expect rider.drive(0, 0.25) == :pedal(1400)
 }
