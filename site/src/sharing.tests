@@ -44,3 +44,15 @@ test "a damaged link says so, and gives the usual bike" {
   expect tab.is_visible("That link is damaged, so here's a new bike.")
   expect text_of(tab, ".count, .depth") == "32 of 32|6 mm"
 }
+
+test "a quick run of changes lasts through a reload" {
+  tab = open_page()
+  wait(1s)
+  for spoke in 1..=8 {
+    tab.click("Spoke {spoke}")
+    wait(250ms)
+  }
+
+  tab.reload()
+  expect text_of(tab, ".count") == "24 of 32"
+}
