@@ -56,3 +56,16 @@ test "a quick run of changes lasts through a reload" {
   tab.reload()
   expect text_of(tab, ".count") == "24 of 32"
 }
+
+test "at any pace, the address lacks no change that's over a third of a second old" {
+  pause_ms = each(50, 120, 200, 290, 310, 400)
+  tab = open_page()
+  for spoke in 1..=10 {
+    tab.click("Spoke {spoke}")
+    wait(Duration.from_ms(pause_ms))
+    old_changes = spoke - 333 / pause_ms
+    if old_changes > 0 {
+      expect tab.address().starts_with("/?bike={".".repeat(old_changes)}")
+    }
+  }
+}
