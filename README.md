@@ -20,8 +20,8 @@ It's written in Stet, whose pages are experimental. It has only been tried in Ch
 - **Look closely.** Drag a spoke past the card in the close-up. Or go fast enough for the card to
   skip, which drops the note by an octave, and turn on *Slow motion* to see why.
 - **Let it run down.** The last spoke can't get past the card, which rocks the wheel back.
-- **Copy link** shares your spokes, and each card's depth and folds. They're kept in the address, so
-  they last through a reload. Wear, speed and the cards' faces aren't kept.
+- **Copy link** shares your spokes, and each card's depth and folds. They reach the address within
+  a third of a second, and so last through a reload. Wear, speed and the cards' faces aren't kept.
 
 ## The rules
 

@@ -10,6 +10,7 @@ import ./setup { Setup, first_setup }
 live setup = Setup.of_bike(garage.bike)
 
 var has_started = false
+var in_address = first_setup
 
 task set_up_from_address {
   code = router.query("bike") else first_setup.code()
@@ -22,16 +23,19 @@ task set_up_from_address {
   @has_started = true
 }
 
-// Browsers limit how often an address may change, so this waits for a slider to settle.
+// Browsers limit how often an address may change, so this rests after each time.
 task follow_in_address {
   run while @has_started
-  restart on @setup
 
-  await sleep(300ms)
-  write_address()
+  loop {
+    write_address()
+    await sleep(300ms)
+    await until @setup != @in_address
+  }
 }
 
 fn write_address() {
+  @in_address = @setup
   if @setup == first_setup { router.replace("?") } else { router.replace("?bike={@setup.code()}") }
 }
 

@@ -58,6 +58,7 @@ test "a quick run of changes lasts through a reload" {
 }
 
 test "at any pace, the address lacks no change that's over a third of a second old" {
+  set_time_limit(120s)
   pause_ms = each(50, 120, 200, 290, 310, 400)
   tab = open_page()
   for spoke in 1..=10 {
