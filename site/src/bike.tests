@@ -193,3 +193,40 @@ test "how the time is cut into frames makes no difference" (
   expect events == whole.run(ticks, drive)
   expect cut == whole
 }
+
+// Which lap of the card's tip each spoke is on, going only by where the two are.
+fn laps_of(bike: Bike) -> List<Int> {
+  List.filled_by(32, spoke => {
+    (bike.wheel.travel - spoke * 128 - bike.cards[0].tip() - 1).floor_div(4096)
+  })
+}
+
+type Swings = List<(Speed, u8)> where it.size <= 8
+
+// The claim about a run would allow two reports too many, for a spoke that went past and came back.
+test "a wheel that's turned to and fro reports just the spokes that cross the card" (
+  lacing: Lacing,
+  depth: Depth,
+  swings: Swings,
+) {
+  var bike = bike_with(depth)
+  bike.lace(lacing)
+  for (speed, length) in swings {
+    ticks = 8 * Int(length)
+    var watched = copy bike, laps = laps_of(bike), crossed = List<(Int, Int)>()
+    for tick in 0..ticks {
+      _ = watched.run(1, :hand(speed))
+      before = replace(edit laps, laps_of(watched))
+      for spoke in 0..32 {
+        if lacing[spoke] and laps[spoke] != before[spoke] { crossed.push((tick, spoke)) }
+      }
+    }
+
+    reported = bike.run(ticks, :hand(speed)).filter_map(event => match event.what {
+      :snap(spoke) | :skip(spoke) => some((event.tick, Int(spoke)))
+      :slap => none
+    })
+
+    expect reported == crossed
+  }
+}
