@@ -58,11 +58,11 @@ test "a quick run of changes lasts through a reload" {
 }
 
 test "at any pace, the address lacks no change that's over a third of a second old" {
-  set_time_limit(120s)
   pause_ms = each(50, 120, 200, 290, 310, 400)
   tab = open_page()
   for spoke in 1..=10 {
-    tab.click("Spoke {spoke}")
+    // A whole click would wake the sound, which takes the test to Chromium and is far slower.
+    tab.fire_event("Spoke {spoke}", "click")
     wait(Duration.from_ms(pause_ms))
     old_changes = spoke - 333 / pause_ms
     if old_changes > 0 {
