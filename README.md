@@ -85,7 +85,7 @@ drawings, and the links. The scripts need Node, and `chromium` on the PATH or in
 - A fresh card starts straight and in reach, even if the one that it replaces was flung.
 - If the sound falls more than 0.45 seconds behind, as when the browser holds it up, the snaps that
   it missed are dropped and not played late. A shorter delay loses nothing: the snaps come a little
-  faster until they're on time again, which takes up to ten seconds.
+  faster until they're on time again, which takes up to twenty seconds.
 - The sizes and forces were chosen to be fun, and weren't measured from a bicycle.
 
 ## The code

@@ -18,6 +18,10 @@ const most_backlog = 0.45
 const watch_seconds = 0.5
 const catch_up_seconds = 3.0
 
+// A page that has been late may soon be late again, so a lag that has grown is kept for this long
+// after it was last needed.
+const wary_seconds = 10.0
+
 const volume = 0.7
 
 table right_share(peg: Peg) -> F64 {
@@ -43,6 +47,7 @@ pub type Synth {
   // The least that it has been behind in this watch.
   least_backlog: F64 = most_backlog,
   watch_ends: F64 = watch_seconds,
+  wary_until: F64 = 0.0,
 }
 
 pub fn Synth.new(sample_rate: F64) -> Synth {
@@ -103,7 +108,9 @@ fn Synth.advance(edit self) {
 fn Synth.watch_backlog(edit self) {
   @least_backlog = min(@least_backlog, @end - @now)
   if @now < @watch_ends { return }
-  @speed = 1.0 + max(@least_backlog - least_lag, 0.0) / catch_up_seconds
+  if @least_backlog < least_lag { @wary_until = @now + wary_seconds }
+  needed = if @now < @wary_until { @lag } else { least_lag }
+  @speed = 1.0 + max(@least_backlog - needed, 0.0) / catch_up_seconds
   @least_backlog = most_backlog
   @watch_ends = @now + watch_seconds
 }

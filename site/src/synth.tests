@@ -204,13 +204,28 @@ test "a sound that's held up for a moment is soon on time again, and loses no sn
   expect onsets(show.samples).size == show.shown_at.size
 }
 
+test "a page that stalls every few seconds keeps the lag that it needs, and is heard evenly" {
+  var show = Show()
+  frames_apart = each(80, 320)
+  for _ in 0..8 {
+    show.play(frames_apart - 4)
+    for _ in 0..4 { show.sound() }
+    for _ in 0..4 { show.draw() }
+  }
+
+  ticks = onsets(show.samples)
+  for i in ticks.size / 2..ticks.size {
+    expect (ticks[i] - ticks[i - 1] - show_rate / 4).abs() <= 2
+  }
+}
+
 type FrameCount = Int where 0 <= it <= 24
 
 // The page stops when its tab is hidden or it's busy, and the sound when the browser holds it up.
 type Spell = both_run(FrameCount) | page_stops(FrameCount) | sound_stops(FrameCount)
 type Spells = List<Spell> where it.size <= 10
 
-test "whatever has held up the page or the sound, snaps are on time ten seconds later" (
+test "whatever has held up the page or the sound, snaps are on time twenty seconds later" (
   spells: Spells,
 ) {
   var show = Show()
@@ -222,7 +237,7 @@ test "whatever has held up the page or the sound, snaps are on time ten seconds 
     }
   }
 
-  show.play(400)
+  show.play(800)
   expect 0.0 < show.finish() < 0.1
 }
 
@@ -233,7 +248,7 @@ test "snaps are soon on time after the tab has been hidden again and again, and 
     for _ in 0..20 { show.sound() }
   }
 
-  show.play(400)
+  show.play(800)
   expect 0.0 < show.finish() < 0.1
   expect onsets(show.samples).size == show.shown_at.size
 }
