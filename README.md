@@ -9,6 +9,21 @@ It's written in Stet, whose pages are experimental. It has only been tried in Ch
     stet run --watch    # serves it at http://127.0.0.1:8080, with Node 22.15 or later
     stet release        # writes the site to site/dist. The sound needs https or localhost.
 
+## Questions for the owner
+
+- **Should a pattern be undoable?** A pattern, *Random* or *All in* replaces spokes that were pulled
+  by hand, and Back doesn't return them. Only a copied link does. Each could add a step to the
+  browser's history instead.
+- **Should the keyboard turn the wheel backward?** Only a pointer can, on the tyre or in the
+  close-up. The arrow keys could do it there.
+- **Should a card that's drawn out from behind its spoke snap?** It's silent, as are one that's
+  replaced and one whose spoke is pulled, so sliding a card out can leave a gap with no spoke
+  missing. A snap there wouldn't come from a spoke letting go.
+- **Is it right to hurry a late sound?** No snap is lost that way, but for a few seconds the buzz is
+  up to two semitones sharp. Dropping the late snaps would put it right at once.
+- **Does it have to sound right below ten frames a second?** There the bike runs slow and the sound
+  has gaps. Four cards at top speed got there on a processor that was slowed sixteen times.
+
 ## How to use it
 
 - **Spin it.** Drag the pedal round, flick the tyre either way, or hold <kbd>P</kbd>. *Steady pace*
@@ -34,7 +49,8 @@ tip. The snap names that spoke, which is one that's in the wheel. At each notch,
 wheel turns and whatever drives it, there's exactly one snap or skip for each spoke that gets past a
 card, and a card never swings back through a spoke. Over a whole run, it's proved that each spoke
 which ends up past a card was reported, and that any further reports of it come in pairs, as when it
-goes past and comes back. A card that's slid out or replaced gets free without a snap.
+goes past and comes back. That there are no false pairs is only tested. A card that's slid out
+or replaced gets free without a snap.
 
 **A card skips any spoke that passes before it has sprung back within reach.**
 It's proved that a skipped spoke doesn't change the card, and that in any run, and from one run to
@@ -48,7 +64,8 @@ It's proved that what a card has given back, with what it still holds, is never 
 At each notch the wheel gets no more than the cards' books show, except from a person who's driving
 it, and then it ends no faster than they're turning. The wheel and cards together never gain energy
 unless someone drives them: not by running, and not by folding a bent card, sliding it, changing
-cards or changing spokes.
+cards or changing spokes. Telling from the keys and the pointer whether someone is driving is only
+tested.
 
 **Each snap is heard once and on time.**
 It's proved that only the frame loop runs the bike or hands the speaker a clip, and that it hands
@@ -58,7 +75,8 @@ at the speaker, and when each hit comes and how it sounds are only tested:
 
 - The synth is compared with a plain mix, sample by sample. Other tests listen to it for ticks,
   gaps and pitch, for each of the four pegs, for a slap that's softer than its snap, and for the
-  dullness of a worn card. Others stop the page or the sound at random, and check that it catches up.
+  dullness of a worn card. Others stop the page or the sound at random, and check that the snaps
+  get back in time.
 - test/in_time.mjs records the built page in Chromium, with four cards at 8 spokes a second. Each
   snap has to be heard once, in rhythm, and within a tenth of a second of its dot on the board. That
   runs on the script's own clock, so it says nothing of a machine that can't keep up.
@@ -81,6 +99,7 @@ drawings, and the links. The scripts need Node, and `chromium` on the PATH or in
   isn't counted as a snap.
 - However quick a press is, the pedal pushes for 0.4 seconds of the bike's time, and the brake holds
   for 0.1. Using the other one, or a hand on the tyre, cuts that short.
+- A pace that's chosen while the brake is held starts when it's let go.
 - A hidden tab pauses the bike and its sound.
 - A fresh card starts straight and in reach, even if the one that it replaces was flung.
 - If the sound falls more than 0.45 seconds behind, as when the browser holds it up, the snaps that
