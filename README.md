@@ -9,27 +9,18 @@ It's written in Stet, whose pages are experimental. It has only been tried in Ch
     stet run --watch    # serves it at http://127.0.0.1:8080, with Node 22.15 or later
     stet release        # writes the site to site/dist. The sound needs https or localhost.
 
-## Questions for the owner
-
-- **Should a pattern be undoable?** A pattern, *Random* or *All in* replaces spokes that were pulled
-  by hand, and Back doesn't return them. Only a copied link does. Each could add a step to the
-  browser's history instead.
-- **Should the keyboard turn the wheel backward?** Only a pointer can, on the tyre or in the
-  close-up. The arrow keys could do it there.
-- **Should a card that's drawn out from behind its spoke snap?** It's silent, as are one that's
-  replaced and one whose spoke is pulled, so sliding a card out can leave a gap with no spoke
-  missing. A snap there wouldn't come from a spoke letting go.
-- **Is it right to hurry a late sound?** No snap is lost that way, but for a few seconds the buzz is
-  up to two semitones sharp. Dropping the late snaps would put it right at once.
-- **Does it have to sound right below ten frames a second?** There the bike runs slow and the sound
-  has gaps. Four cards at top speed got there on a processor that was slowed sixteen times.
-
 ## How to use it
 
 - **Spin it.** Drag the pedal round, flick the tyre either way, or hold <kbd>P</kbd>. *Steady pace*
-  pedals for you. Hold the tyre or <kbd>B</kbd> to stop. The brake also turns the pace off.
+  pedals for you. Hold the tyre or <kbd>B</kbd> to stop. The brake also turns the pace off. The
+  keyboard only drives the wheel forward.
 - **Pull spokes out** on the board, or pick a pattern, which also sets a pace to suit it. The dots
   show what each spoke last did to each card.
+- **Undo** takes back the latest change of spokes: one spoke, a pattern, *Random* or *All in*. So
+  does <kbd>Ctrl</kbd>+<kbd>Z</kbd> or <kbd>Cmd</kbd>+<kbd>Z</kbd>. It reaches back 100 changes, but
+  not past a reload or the opening of a link, and there's no redo. A press that left the spokes as
+  they were isn't a change. Taking back a pattern also brings back the pace from before it, even if
+  that's off, so long as the pace is still the one that the pattern set.
 - **Peg on up to four cards.** Slide each one deeper, fold it stiffer, or deal a fresh one when it
   has gone soft. An empty deck is replaced.
 - **Look closely.** Drag a spoke past the card in the close-up. Or go fast enough for the card to
@@ -67,6 +58,12 @@ unless someone drives them: not by running, and not by folding a bent card, slid
 cards or changing spokes. Telling from the keys and the pointer whether someone is driving is only
 tested.
 
+**Taking back every change, up to 100, gives exactly the spokes that you began with.**
+
+**Nothing but dealing a card or opening the page takes away wear, or brings a flung card back early.**
+Sliding a card, folding it or changing the spokes leaves it the same card. It keeps its wear and its
+record of energy taken and given back, and if it's flung, it stays away just as long.
+
 **Each snap is heard once and on time.**
 It's proved that only the frame loop runs the bike or hands the speaker a clip, and that it hands
 over each run's clip once, with one hit for each snap or slap, in order, and none for a skip. The
@@ -94,7 +91,7 @@ drawings, and the links. The scripts need Node, and `chromium` on the PATH or in
 ## Where the brief is silent
 
 - A card that's drawn out from behind its spoke, or whose spoke is pulled, springs back without a
-  snap.
+  snap, since no spoke let go of it.
 - A slap is the card swinging into the next spoke, just after a snap. It's a quieter sound, and
   isn't counted as a snap.
 - However quick a press is, the pedal pushes for 0.4 seconds of the bike's time, and the brake holds
@@ -102,9 +99,11 @@ drawings, and the links. The scripts need Node, and `chromium` on the PATH or in
 - A pace that's chosen while the brake is held starts when it's let go.
 - A hidden tab pauses the bike and its sound.
 - A fresh card starts straight and in reach, even if the one that it replaces was flung.
-- If the sound falls more than 0.45 seconds behind, as when the browser holds it up, the snaps that
-  it missed are dropped and not played late. A shorter delay loses nothing: the snaps come a little
-  faster until they're on time again, which takes up to twenty seconds.
+- A late sound is hurried, so that no snap is lost. The buzz is up to two semitones sharp until the
+  snaps are on time again, which takes up to twenty seconds. Only if it falls more than 0.45 seconds
+  behind, as when the browser holds it up, are the snaps that it missed dropped.
+- The sound needn't be right below ten frames a second. There the bike runs slow, and the sound has
+  gaps.
 - The sizes and forces were chosen to be fun, and weren't measured from a bicycle.
 
 ## The code
