@@ -1,6 +1,7 @@
 import icons { Icon }
 import ./bike { Bike }
 import ./board { Board }
+import ./card { Card }
 import ./card_panel { CardPanel }
 import ./controls { Controls }
 import ./garage
@@ -12,6 +13,12 @@ import ./stage { Stage }
 claim never uses speaker.play except [garage.advance]
 claim never uses Bike.run except [garage.advance]
 claim never uses garage.advance except [garage.run_frames]
+
+// Only dealing a card and opening the page make a card or peg one on.
+claim never uses Card.new except [garage.deal_card, garage.set_up]
+claim never uses Bike.clip except [garage.deal_card, garage.set_up]
+claim never uses garage.deal_card except [card_panel.Dealing]
+claim never uses garage.set_up except [sharing.set_up_from_address]
 
 view Page() {
   <main

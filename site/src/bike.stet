@@ -18,10 +18,10 @@ pub type Bike { pub readonly wheel: Wheel, pub readonly cards: List<Card> = [] }
       and @wheel.energy == old @wheel.energy
       and @energy() <= old @energy()
   }
-  // Nor does it fling a card or bring one back, short of putting another card in its place.
+  // Nor does it renew a card, fling it or bring it back, short of putting another in its place.
   claim every pub method except [run, clip] {
     every card in @cards {
-      any was in old @cards { was.peg == card.peg and was.pose == card.pose }
+      any was in old @cards { is_same_card(was, card) }
     }
   }
 
@@ -33,6 +33,25 @@ spec fn are_on_own_pegs(cards: [Card]) -> Bool {
   every later in 0..cards.size {
     every earlier in 0..later { cards[earlier].peg != cards[later].peg }
   }
+}
+
+// It may have been slid or folded, but it has the same past, and is away for just as long.
+spec fn is_same_card(was: Card, now: Card) -> Bool {
+  now.peg == was.peg
+    and now.face == was.face
+    and now.wear == was.wear
+    and now.taken == was.taken
+    and now.returned == was.returned
+    and now.pose == was.pose
+}
+
+pub spec fn are_same_cards(was: [Card], now: [Card]) -> Bool {
+  now.size == was.size and every i, card in now { is_same_card(was[i], card) }
+}
+
+pub spec fn keep_wear(was: [Card], now: [Card]) -> Bool {
+  now.size == was.size
+    and every i, card in now { card.peg == was[i].peg and card.wear >= was[i].wear }
 }
 
 spec fn stored_in(cards: [Card]) -> Int { cards.sum(card => card.stored) }
@@ -60,11 +79,15 @@ pub fn Bike.run(edit self, ticks: Size, drive: Drive) -> List<Event> {
   // A card skips the spokes that come during its recovery, and no others.
   claim keep_time(result, old @cards, @cards, ticks) and are_in_order(result, ticks)
 
+  // Running never takes away wear.
+  claim keep_wear(old @cards, @cards)
+
   var events = List<Event>()
   for tick in 0..ticks {
     // Both rules hold of the run so far.
     invariant reports_each_crossing(events, old self, self) and are_on(events, @cards)
     invariant keep_time(events, old @cards, @cards, tick) and are_in_order(events, tick)
+    invariant keep_wear(old @cards, @cards)
 
     spec (before, was) = (events, self)
     if @wheel.tick() { @turn(drive, tick, edit events) }
@@ -97,6 +120,7 @@ fn Bike.turn(edit self, drive: Drive, tick: Int, edit events: List<Event>) {
   claim if snaps_are_of(old events, @wheel.lacing) { snaps_are_of(events, @wheel.lacing) }
   claim if are_on(old events, old @cards) { are_on(events, @cards) }
   claim timing.are_met(old events, events, old @cards, @cards, tick)
+  claim keep_wear(old @cards, @cards)
 
   load = @cards.sum(card => card.toll(@wheel))
   if @wheel.can_roll(load, drive) { meet_all(edit @cards, @wheel, tick, edit events) }
@@ -138,6 +162,7 @@ spec fn has_met(was: Card, now: Card, wheel: Wheel) -> Bool {
   has_snapped = was.contact(wheel) is :snapped(_)
   now.peg == was.peg
     and notices_each_crossing(was, now, wheel)
+    and now.wear >= was.wear
     and now.recovery() >= was.recovery()
     and now.ticks_away() == if has_snapped { now.recovery() } else { was.ticks_away() }
 }
@@ -184,6 +209,7 @@ fn Bike.spring(edit self, tick: Int, edit events: List<Event>) {
   claim @energy() <= old @energy() and @books() == old @books()
   claim if are_on(old events, old @cards) { are_on(events, @cards) }
   claim timing.are_sprung(old events, events, old @cards, @cards, tick)
+  claim keep_wear(old @cards, @cards)
   claim adds_each_crossing(old events, events, old self, self)
 
   for edit card in @cards {
@@ -207,7 +233,7 @@ pub fn Bike.unclip(edit self, peg: Peg) {
 }
 
 pub fn Bike.adjust(edit self, peg: Peg, depth: Depth, folds: Folds) {
-  claim @cards.size == old @cards.size
+  claim are_same_cards(old @cards, @cards)
   claim every i, was in old @cards {
     if was.peg == peg {
       @cards[i].depth == depth

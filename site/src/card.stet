@@ -245,6 +245,7 @@ pub fn Card.spring(edit self, wheel: Wheel) -> Bool {
 // bent at the time, so a stiffer card can't push back harder than it was pushed.
 pub fn Card.adjust(edit self, depth: Depth, folds: Folds) {
   claim @depth == depth and @folds == folds and @peg == old @peg and @stored <= old @stored
+  claim @face == old @face
 
   // The tip stays where it is, unless the card no longer reaches that far.
   claim @bend == (old @bend).clamp(-slip_bend(depth), slip_bend(depth))

@@ -1,5 +1,5 @@
-import test_tabs { becomes_true, css, wait }
-import ./helpers { choose_peg, number_in, open_page, text_of }
+import test_tabs { BrowserTab, becomes_true, css, wait }
+import ./helpers { choose_peg, is_turning, number_in, open_page, text_of }
 
 test "the page starts with a new ace of spades" with test_tabs {
   tab = open_page()
@@ -68,4 +68,55 @@ test "one spoke is one snap, which flashes briefly and costs 14 mJ" with test_ta
 
   // Its 136 notches cost 1,500 nJ times 1, 2, 3 and so on.
   expect text_of(tab, ".snap-rate, .taken, .returned") == "1|14.0 mJ|0.0 mJ"
+}
+
+// Wears the first card at 10 mm and 100 spokes a second, and brakes to a stop.
+fn open_with_worn_card() -> BrowserTab {
+  tab = open_page()
+  tab.type("Slide it deeper", "10")
+  tab.type("Steady pace", "16")
+  wait(10500ms)
+  tab.key_down("b")
+  wait(1s)
+  expect not is_turning(tab) and text_of(tab, ".wear, .limit") == "5%|271 spokes a second"
+  tab.key_up("b")
+  tab
+}
+
+fn expect_worn_card(tab: BrowserTab, joules_taken: F64) {
+  expect text_of(tab, ".depth, .folds, .wear, .limit") == "10 mm|flat|5%|271 spokes a second"
+  expect text_of(tab, ".taken").ends_with(" J") and number_in(tab, ".taken") >= joules_taken
+}
+
+test "a worn card is the same card after sliding, folding and changing spokes" with test_tabs {
+  set_time_limit(120s)
+  tab = open_with_worn_card()
+  taken = number_in(tab, ".taken")
+  tab.type("Slide it deeper", "9")
+  tab.type("Slide it deeper", "10")
+  expect_worn_card(tab, taken)
+
+  tab.type("Fold it stiffer", "1")
+  tab.type("Fold it stiffer", "0")
+  expect_worn_card(tab, taken)
+
+  tab.click("Spoke 7")
+  tab.click("All in")
+  expect_worn_card(tab, taken)
+}
+
+// This finds the controls on the page, so it also tries any that's added later.
+test "no button or switch renews a card, but for the one that deals" with test_tabs {
+  set_time_limit(120s)
+  tab = open_with_worn_card()
+  taken = number_in(tab, ".taken")
+  buttons = tab.texts(css("button:not(.spoke-button)"))
+  expect buttons.has("Random") and buttons.has("Fresh card")
+  others = buttons.filter(text => text != "Fresh card" and text != "Take it off")
+  for target in others.map(text => css("button", text: text)) + ["Spoke 7", "Slow motion"] {
+    tab.click(target)
+    wait(100ms)
+    choose_peg(tab, "Seat stay")
+    expect text_of(tab, ".wear") == "5%" and number_in(tab, ".taken") >= taken
+  }
 }

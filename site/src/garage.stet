@@ -1,5 +1,5 @@
 // The page's state, and the loop that moves it on.
-import ./bike { Bike }
+import ./bike { Bike, are_same_cards, keep_wear }
 import ./card { Card, Depth, Folds, Peg }
 import ./deck { Deck }
 import ./hits { clip_of }
@@ -52,6 +52,8 @@ fn advance(seconds: F64) {
   claim before clip_of(seconds: heard) { identical(heard, seconds) }
   claim before speaker.play(clip) { last clip_of returned made and identical(made, clip) }
 
+  claim keep_wear(old @bike.cards, @bike.cards)
+
   @spare_ticks += seconds * @time_scale * F64(ticks_per_second)
   ticks = @spare_ticks.floor().to_int_clamped(0, ticks_per_second)
   @spare_ticks -= F64(ticks)
@@ -94,6 +96,8 @@ pub fn drag(pointer: Int, turns: F64) { @rider.drag(pointer, turns) }
 pub fn release(pointer: Int) { @rider.release(pointer) }
 
 pub fn lace(lacing: Lacing) {
+  claim @bike.wheel.lacing == lacing and @bike.cards == old @bike.cards
+
   @bike.lace(lacing)
   @tally.forget_missing(lacing)
 }
@@ -125,19 +129,29 @@ pub fn choose_peg(peg: Peg) { @chosen_peg = peg }
 
 // A fresh card goes in as deep as the one that it replaces, and is folded in the same way.
 pub fn deal_card() {
+  claim every card in old @bike.cards { card.peg == @chosen_peg or @bike.cards.has(card) }
+
   worn = @bike.card_at(@chosen_peg)
   @bike.clip(Card(@chosen_peg, @deck.draw(), worn?.depth else usual_depth, worn?.folds else 0))
   @tally.forget(@chosen_peg)
 }
 
-pub fn remove_card() { @bike.unclip(@chosen_peg) }
+pub fn remove_card() {
+  claim @bike.cards == (old @bike.cards).filter(card => card.peg != @chosen_peg)
+
+  @bike.unclip(@chosen_peg)
+}
 
 pub fn slide_card(depth: Depth) {
+  claim are_same_cards(old @bike.cards, @bike.cards)
+
   card = @bike.card_at(@chosen_peg) else return
   @bike.adjust(@chosen_peg, depth, card.folds)
 }
 
 pub fn fold_card(folds: Folds) {
+  claim are_same_cards(old @bike.cards, @bike.cards)
+
   card = @bike.card_at(@chosen_peg) else return
   @bike.adjust(@chosen_peg, card.depth, folds)
 }
