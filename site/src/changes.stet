@@ -1,0 +1,30 @@
+// The changes of spokes that Undo can still take back.
+import ./rider { PaceStep }
+import ./wheel { Lacing }
+
+const most_changes = 100
+
+// What a pattern did to the steady pace.
+pub data PaceChange { before: PaceStep, after: PaceStep }
+
+pub data Change { before: Lacing, pace_change: PaceChange? }
+
+// The latest is last.
+pub type Changes { pub readonly list: List<Change> = [] }
+
+pub fn Changes.new() -> Changes { Changes {} }
+
+// `change` is what has just left the spokes as `now`. It doesn't count if they were so already.
+pub fn Changes.record(edit self, change: Change, now: Lacing) {
+  if change.before == now { return }
+  if @list.size == most_changes { @list.remove(0) }
+  @list.push(change)
+}
+
+pub fn Changes.take_latest(edit self) -> Change? { @list.pop() }
+
+// The pace to go back to as this is taken back, or none to leave it at `now`.
+pub fn Change.pace_to_restore(self, now: PaceStep) -> PaceStep? {
+  change = try @pace_change
+  if change.after == now { change.before } else { none }
+}
