@@ -2,6 +2,7 @@
 header { display: flex; flex-wrap: wrap; align-items: center; gap: 0.5rem 0.75rem }
 .count { flex: 1; white-space: nowrap; font-variant-numeric: tabular-nums }
 .patterns { display: flex; flex-wrap: wrap; gap: 0.35rem }
+.together { display: flex; gap: inherit }
 .patterns [aria-pressed="true"] { background: var(--paper); color: var(--ink) }
 
 .grid { --row: 1.05rem; display: flex; flex: 1; gap: 0.4rem }

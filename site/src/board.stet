@@ -51,9 +51,15 @@ view Patterns() {
         {pattern.label}
       </button>
     }
-    <button class="small" on.click={garage.lace_at_random()}>
-      <Icon name={icons.dices}/>"Random"
-    </button>
+    <div class="together">
+      <button class="small" on.click={garage.lace_at_random()}>
+        <Icon name={icons.dices}/>"Random"
+      </button>
+      // A button that's really disabled would lose the focus when the last change is taken back.
+      <button class="small" aria-disabled={not garage.can_undo} on.click={garage.undo()}>
+        <Icon name={icons.undo_2}/>"Undo"
+      </button>
+    </div>
   </div>
 }
 

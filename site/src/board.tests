@@ -1,7 +1,10 @@
 import test_tabs { BrowserTab, css, wait }
-import ./helpers { open_page }
+import ./helpers { is_turning, open_page, text_of }
 
 with test_tabs
+
+const all_in = "xxxxxxxxxxxxxxxxxxxxxxxxxxxxxxxx"
+const clave = "x..x..x...x.x...x..x..x...x.x..."
 
 // An x for each spoke whose button has something that matches `selector`, and a dot for the rest.
 fn read_row(tab: BrowserTab, selector: Str) -> Text {
@@ -82,4 +85,127 @@ test "each card has its own row, which lights the spoke that it met last" {
   expect read_row(tab, " .snap:nth-of-type(1)") == ".....................xxx........"
   expect read_row(tab, " .snap:nth-of-type(2)") == "............................xxxx"
   expect read_row(tab, " .latest") == ".......................x.......x"
+}
+
+fn spokes_in(tab: BrowserTab) -> Text { read_row(tab, "[aria-pressed=true]") }
+
+fn can_undo(tab: BrowserTab) -> Bool { tab.attribute("Undo", "aria-disabled") != "true" }
+
+test "Undo takes back each pattern with its pace, and then a spoke without one" {
+  tab = open_page()
+  for spoke in [2, 3, 5, 9] { tab.click("Spoke {spoke}") }
+  tab.type("Steady pace", "5")
+  tab.click("Gallop")
+  tab.click("V-twin")
+  tab.click("Undo")
+  expect spokes_in(tab) == "xxx.....xxx.....xxx.....xxx....."
+  expect text_of(tab, ".pace") == "16 spokes a second"
+  tab.click("Undo")
+  expect spokes_in(tab) == "x..x.xxx.xxxxxxxxxxxxxxxxxxxxxxx"
+  expect text_of(tab, ".count, .pace") == "8 spokes a second|28 of 32"
+  tab.click("Undo")
+  expect spokes_in(tab) == "x..x.xxxxxxxxxxxxxxxxxxxxxxxxxxx"
+  expect text_of(tab, ".pace") == "8 spokes a second"
+}
+
+test "taking back a pattern doesn't start a wheel that has been braked" {
+  tab = open_page()
+  tab.type("Steady pace", "3")
+  tab.click("Clave")
+  wait(500ms)
+  tab.key_down("b")
+  wait(500ms)
+  expect not is_turning(tab)
+  tab.key_up("b")
+  tab.click("Undo")
+  expect spokes_in(tab) == all_in and text_of(tab, ".pace") == "off"
+}
+
+test "taking back a pattern turns the pace off again, unless another has been chosen since" {
+  tab = open_page()
+  tab.click("Clave")
+  tab.click("Undo")
+  expect spokes_in(tab) == all_in and text_of(tab, ".pace") == "off"
+  tab.click("Clave")
+  tab.type("Steady pace", "9")
+  tab.click("Undo")
+  expect spokes_in(tab) == all_in and text_of(tab, ".pace") == "20 spokes a second"
+}
+
+test "a pattern whose spokes are already in sets its pace, but leaves nothing to undo" {
+  tab = open_page(address: "/?bike={clave}_0.6.0")
+  tab.click("Clave")
+  expect not can_undo(tab) and text_of(tab, ".pace") == "8 spokes a second"
+}
+
+test "the wheel slows to a pace that Undo brings back" {
+  tab = open_page()
+  tab.click("Heartbeat")
+  tab.click("V-twin")
+  wait(1500ms)
+  tab.click("Undo")
+  wait(1500ms)
+  expect text_of(tab, ".road-speed") == "2.4"
+}
+
+test "Undo leaves a card's settings alone, and clears the dot of a spoke that it pulls" {
+  tab = open_page(address: "/?bike={clave}_0.6.0")
+  tab.click("All in")
+  tab.type("Slide it deeper", "3")
+  tab.type("Fold it stiffer", "2")
+  tab.type("Steady pace", "11")
+  wait(1500ms)
+  expect read_row(tab, " .snap") == all_in
+  tab.click("Undo")
+  expect read_row(tab, " .snap") == clave and text_of(tab, ".depth, .folds") == "3 mm|2 folds"
+}
+
+test "after a link to Clave, 100 presses of Undo take back 100 of Random" {
+  set_time_limit(120s)
+  tab = open_page(address: "/?bike={clave}_0.6.0")
+  expect not can_undo(tab)
+
+  // A whole click would wake the sound, which takes the test to Chromium and is far slower.
+  for _ in 0..100 { tab.fire_event("Random", "click") }
+  for _ in 0..100 {
+    expect can_undo(tab)
+    tab.fire_event("Undo", "click")
+  }
+
+  expect spokes_in(tab) == clave and text_of(tab, ".pace") == "off" and not can_undo(tab)
+}
+
+test "the last Undo keeps the focus, and a press after that does nothing" {
+  tab = open_page()
+  tab.click("Spoke 1")
+  tab.focus("Undo")
+  for _ in 0..2 {
+    tab.press("enter")
+    wait(100ms)
+    expect spokes_in(tab) == all_in and not can_undo(tab) and tab.is_focused("Undo")
+  }
+
+  tab.press("tab")
+  expect tab.is_focused("Spoke 1")
+}
+
+test "there's nothing to undo after a reload" {
+  tab = open_page()
+  tab.click("Spoke 1")
+  wait(400ms)
+  expect can_undo(tab)
+  tab.reload()
+  expect text_of(tab, ".count") == "31 of 32" and not can_undo(tab)
+}
+
+test "Undo is in view beside Random on a narrow screen" {
+  tab = open_page()
+  for width in [360, 320, 580] {
+    tab.resize(width, 740)
+    (random, undo) = (tab.bounding_box("Random"), tab.bounding_box("Undo"))
+    board = tab.bounding_box(css(".board"))
+    expect undo.y == random.y and 0.0 < undo.x - (random.x + random.width) < 10.0
+    expect undo.x + undo.width <= board.x + board.width <= F64(width)
+    expect not tab.overflows_horizontally(css("html"))
+  }
 }

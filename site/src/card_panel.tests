@@ -102,7 +102,10 @@ test "a worn card is the same card after sliding, folding and changing spokes" w
 
   tab.click("Spoke 7")
   tab.click("All in")
+  tab.click("Undo")
+  tab.click("Undo")
   expect_worn_card(tab, taken)
+  expect text_of(tab, ".count") == "32 of 32"
 }
 
 // This finds the controls on the page, so it also tries any that's added later.
@@ -111,7 +114,7 @@ test "no button or switch renews a card, but for the one that deals" with test_t
   tab = open_with_worn_card()
   taken = number_in(tab, ".taken")
   buttons = tab.texts(css("button:not(.spoke-button)"))
-  expect buttons.has("Random") and buttons.has("Fresh card")
+  expect buttons.has("Undo") and buttons.has("Fresh card")
   others = buttons.filter(text => text != "Fresh card" and text != "Take it off")
   for target in others.map(text => css("button", text: text)) + ["Spoke 7", "Slow motion"] {
     tab.click(target)

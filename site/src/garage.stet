@@ -1,6 +1,7 @@
 // The page's state, and the loop that moves it on.
 import ./bike { Bike, are_same_cards, keep_wear }
 import ./card { Card, Depth, Folds, Peg }
+import ./changes { Change, Changes, PaceChange }
 import ./deck { Deck }
 import ./hits { clip_of }
 import ./patterns { Pattern }
@@ -21,6 +22,9 @@ pub var chosen_peg = Peg.seat_stay
 pub var rider = Rider()
 pub var tally = Tally()
 pub var is_slow_motion = false
+
+var changes = Changes()
+pub live can_undo = not @changes.list.is_empty()
 
 // The part of a tick that's left over from the frames so far. Starting at a half rounds their sum
 // to the nearest tick.
@@ -95,9 +99,20 @@ pub fn drag(pointer: Int, turns: F64) { @rider.drag(pointer, turns) }
 
 pub fn release(pointer: Int) { @rider.release(pointer) }
 
-pub fn lace(lacing: Lacing) {
+pub fn lace(lacing: Lacing, pace_change: PaceChange? = none) {
   claim @bike.wheel.lacing == lacing and @bike.cards == old @bike.cards
 
+  @changes.record(Change { before: @bike.wheel.lacing, pace_change }, lacing)
+  fit_spokes(lacing)
+}
+
+pub fn undo() {
+  change = @changes.take_latest() else return
+  fit_spokes(change.before)
+  if change.pace_to_restore(@rider.pace_step) is some(step) { @rider.set_pace(step) }
+}
+
+fn fit_spokes(lacing: Lacing) {
   @bike.lace(lacing)
   @tally.forget_missing(lacing)
 }
@@ -115,8 +130,9 @@ pub fn lace_at_random() {
 }
 
 pub fn play_pattern(pattern: Pattern) {
-  lace(pattern.lacing())
-  set_pace(paces.find(pattern.pace) else panic("each pattern's pace is on the slider"))
+  step = paces.find(pattern.pace) else panic("each pattern's pace is on the slider")
+  lace(pattern.lacing(), pace_change: PaceChange { before: @rider.pace_step, after: step })
+  set_pace(step)
 }
 
 pub fn set_up(setup: Setup) {
