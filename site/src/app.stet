@@ -1,4 +1,5 @@
 import icons { Icon }
+import widgets/shortcuts
 import ./bike { Bike }
 import ./board { Board }
 import ./card { Card }
@@ -20,12 +21,21 @@ claim never uses Bike.clip except [garage.deal_card, garage.set_up]
 claim never uses garage.deal_card except [card_panel.Dealing]
 claim never uses garage.set_up except [sharing.set_up_from_address]
 
+type Command = undo
+
+const commands = [shortcuts.Command { id: Command.undo, label: "Undo", keys: "mod+z" }]
+
 view Page() {
+  var listener = shortcuts.Listener()
+
   <main
     class="dark"
     on.keydown={
       speaker.wake()
       hold_key(event, true)
+
+      // There's no redo, so a key that's held down takes back only one change.
+      if @listener.press(event, commands) == :undo and not event.repeat { garage.undo() }
     }
     on.keyup={hold_key(event, false)}
     on.pointerdown={speaker.wake()}

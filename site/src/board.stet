@@ -56,7 +56,12 @@ view Patterns() {
         <Icon name={icons.dices}/>"Random"
       </button>
       // A button that's really disabled would lose the focus when the last change is taken back.
-      <button class="small" aria-disabled={not garage.can_undo} on.click={garage.undo()}>
+      <button
+        class="small"
+        aria-keyshortcuts="Control+Z Meta+Z"
+        aria-disabled={not garage.can_undo}
+        on.click={garage.undo()}
+      >
         <Icon name={icons.undo_2}/>"Undo"
       </button>
     </div>

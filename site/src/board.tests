@@ -209,3 +209,37 @@ test "Undo is in view beside Random on a narrow screen" {
     expect not tab.overflows_horizontally(css("html"))
   }
 }
+
+test "Ctrl+Z or Cmd+Z takes back a change, and the address follows" {
+  tab = open_page()
+  expect not can_undo(tab)
+  tab.click("All in")
+  expect not can_undo(tab)
+  tab.click("Spoke 1")
+  wait(400ms)
+  expect can_undo(tab) and tab.address().starts_with("/?bike=.x")
+  tab.press(each("ctrl+z", "meta+z"))
+  expect spokes_in(tab) == all_in and not can_undo(tab)
+  wait(1s)
+  tab.reload()
+  expect spokes_in(tab) == all_in
+}
+
+test "Ctrl+Z works from a slider, and Z with other keys does nothing" {
+  tab = open_page()
+  tab.click("Spoke 1")
+  tab.focus("Steady pace")
+  for key in ["z", "ctrl+shift+z", "meta+shift+z", "ctrl+alt+z"] { tab.press(key) }
+  expect text_of(tab, ".count") == "31 of 32"
+  tab.press("ctrl+z")
+  expect text_of(tab, ".count") == "32 of 32"
+}
+
+test "a Ctrl+Z that's held down takes back one change" {
+  tab = open_page()
+  for spoke in 1..=3 { tab.click("Spoke {spoke}") }
+  tab.key_down("ctrl")
+  tab.key_down("z")
+  tab.key_repeat("z")
+  expect text_of(tab, ".count") == "30 of 32"
+}

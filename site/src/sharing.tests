@@ -70,3 +70,16 @@ test "at any pace, the address lacks no change that's over a third of a second o
     }
   }
 }
+
+test "neither a change nor its undoing is a step for Back" {
+  tab = open_page(address: "/?bike={clave}_0.6.0")
+  tab.visit("/")
+  for target in ["Spoke 1", "Spoke 2", "Undo"] {
+    tab.fire_event(target, "click")
+    wait(400ms)
+  }
+
+  expect tab.address() == "/?bike=.{"x".repeat(31)}_0.6.0"
+  tab.back()
+  expect tab.address() == "/?bike={clave}_0.6.0"
+}
