@@ -21,6 +21,9 @@ claim never uses Bike.clip except [garage.deal_card, garage.set_up]
 claim never uses garage.deal_card except [card_panel.Dealing]
 claim never uses garage.set_up except [sharing.set_up_from_address]
 
+// No change of spokes goes around Undo's list.
+claim never uses Bike.lace except [garage.lace, garage.undo]
+
 type Command = undo
 
 const commands = [shortcuts.Command { id: Command.undo, label: "Undo", keys: "mod+z" }]

@@ -24,6 +24,8 @@ pub type Bike { pub readonly wheel: Wheel, pub readonly cards: List<Card> = [] }
       any was in old @cards { is_same_card(was, card) }
     }
   }
+  // Only lacing changes the spokes.
+  claim every pub method except [lace] { @wheel.lacing == old @wheel.lacing }
 
 pub fn Bike.new(lacing: Lacing) -> Bike { Bike { wheel: Wheel(lacing) } }
 

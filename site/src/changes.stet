@@ -11,11 +11,18 @@ pub data Change { before: Lacing, pace_change: PaceChange? }
 
 // The latest is last.
 pub type Changes { pub readonly list: List<Change> = [] }
+  claim @list.size <= 100
 
 pub fn Changes.new() -> Changes { Changes {} }
 
+// The spokes that taking back every change would give, if they're `now` at present.
+pub spec fn Changes.beginning(self, now: Lacing) -> Lacing { @list.first()?.before else now }
+
 // `change` is what has just left the spokes as `now`. It doesn't count if they were so already.
 pub fn Changes.record(edit self, change: Change, now: Lacing) {
+  spec kept = if old @list.size == 100 { (old @list)[1..] } else { old @list }
+  claim @list == if change.before == now { old @list } else { kept + [change] }
+
   if change.before == now { return }
   if @list.size == most_changes { @list.remove(0) }
   @list.push(change)

@@ -102,11 +102,37 @@ pub fn release(pointer: Int) { @rider.release(pointer) }
 pub fn lace(lacing: Lacing, pace_change: PaceChange? = none) {
   claim @bike.wheel.lacing == lacing and @bike.cards == old @bike.cards
 
+  // The next Undo brings back the spokes that this replaces.
+  spec was = old @bike.wheel.lacing
+  claim if lacing == was { @changes == old @changes } else { @changes.list.last()?.before == was }
+
+  // The way back to the beginning is kept for 100 changes.
+  claim if lacing != was and old @changes.list.size < 100 {
+    @changes.list.size == old @changes.list.size + 1
+      and @changes.beginning(lacing) == (old @changes).beginning(was)
+  }
+
   @changes.record(Change { before: @bike.wheel.lacing, pace_change }, lacing)
   fit_spokes(lacing)
 }
 
 pub fn undo() {
+  claim @bike.cards == old @bike.cards
+
+  // It takes back the latest change and no other, so enough presses end at the beginning.
+  spec was = old @bike.wheel.lacing
+  spec list = old @changes.list
+  claim @bike.wheel.lacing == (list.last()?.before else was)
+  claim @changes.list == list[..max(list.size - 1, 0)]
+  claim @changes.beginning(@bike.wheel.lacing) == (old @changes).beginning(was)
+
+  // A pace that the person has chosen or turned off since a pattern is left alone.
+  claim if list.last()?.pace_change is some(paced) and paced.after == old @rider.pace_step {
+    @rider.pace_step == paced.before
+  } else {
+    identical(@rider, old @rider)
+  }
+
   change = @changes.take_latest() else return
   fit_spokes(change.before)
   if change.pace_to_restore(@rider.pace_step) is some(step) { @rider.set_pace(step) }
