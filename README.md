@@ -59,10 +59,22 @@ cards or changing spokes. Telling from the keys and the pointer whether someone 
 tested.
 
 **Taking back every change, up to 100, gives exactly the spokes that you began with.**
+It's proved that the latest 100 changes are kept, that a press which changes no spoke isn't, and
+that each Undo takes back the latest one, so taking them all back ends at the first spokes. With
+none left it leaves the spokes and the pace alone. It's also proved that Undo sets the pace only
+where the change was noted with the pace that's now set, and then to the one noted before it. That a
+pattern notes the right paces is only tested, as are the button and the keys.
 
 **Nothing but dealing a card or opening the page takes away wear, or brings a flung card back early.**
 Sliding a card, folding it or changing the spokes leaves it the same card. It keeps its wear and its
-record of energy taken and given back, and if it's flung, it stays away just as long.
+record of energy taken and given back, and if it's flung, it stays away just as long. It's proved
+that sliding, folding, setting the spokes and Undo keep all of that, that running never lessens wear,
+and that dealing a card or taking one off leaves the other pegs alone. The compiler checks that no
+other control, now or later, makes a card or pegs one on. That none puts back a saved copy of the
+whole bike is only tested, by pressing the page's buttons with a worn card on.
+
+The claims on the page's state, for this rule and the last, rest on Stet's model of a page, which is
+experimental.
 
 **Each snap is heard once and on time.**
 It's proved that only the frame loop runs the bike or hands the speaker a clip, and that it hands
@@ -97,6 +109,10 @@ drawings, and the links. The scripts need Node, and `chromium` on the PATH or in
 - However quick a press is, the pedal pushes for 0.4 seconds of the bike's time, and the brake holds
   for 0.1. Using the other one, or a hand on the tyre, cuts that short.
 - A pace that's chosen while the brake is held starts when it's let go.
+- Holding <kbd>Ctrl</kbd>+<kbd>Z</kbd> down takes back only one change, since there's no redo.
+- Undo goes by what the pace is now, so one that was moved and then moved back still counts as the
+  pattern's. A pattern whose spokes are already in sets its pace, and leaves nothing to undo.
+- A card that's taken off is gone, and Undo doesn't bring it back.
 - A hidden tab pauses the bike and its sound.
 - A fresh card starts straight and in reach, even if the one that it replaces was flung.
 - A late sound is hurried, so that no snap is lost. The buzz is up to two semitones sharp until the
@@ -112,14 +128,16 @@ drawings, and the links. The scripts need Node, and `chromium` on the PATH or in
 |-|-|
 | wheel, card, bike | The rules and their claims |
 | history, timing | What a run's events have to say, for the claims alone |
-| rider, deck, patterns, setup, tally | The rest of what has no vars or views |
+| rider, deck, patterns, changes, setup, tally | The rest of what has no vars or views |
 | hits, voice, synth, speaker | From snaps to samples, and out to the audio thread |
 | garage | The page's state and its frame loop |
 | stage, scenery, moving_parts, pegged_card, layout | The picture of the bike |
 | close_up, curve | The close-up |
 | app, controls, readout, board, card_panel, sharing | The rest of the page |
 
-It uses Stet's look, icons, tabs and toasts. It leaves out widgets/shortcuts, which runs a command
-at a press, where these keys are held. It leaves out extra/gestures, which pans and zooms, where
-these drags go round an axle. And it leaves out extra/data_table, since the board is a row of
+It uses Stet's look, icons, tabs and toasts, and widgets/shortcuts for Undo's keys. That runs a
+command at a press, so it isn't used for P and B, which are held. The page leaves out extra/undo,
+which restores one whole value and keeps its steps private, where this Undo only sometimes restores
+the pace, and its claims have to read the steps. It leaves out extra/gestures, which pans and zooms,
+where these drags go round an axle. And it leaves out extra/data_table, since the board is a row of
 switches with nothing to sort or filter.
