@@ -59,19 +59,19 @@ cards or changing spokes. Telling from the keys and the pointer whether someone 
 tested.
 
 **Taking back every change, up to 100, gives exactly the spokes that you began with.**
-It's proved that the latest 100 changes are kept, that a press which changes no spoke isn't, and
-that each Undo takes back the latest one, so taking them all back ends at the first spokes. With
-none left it leaves the spokes and the pace alone. It's also proved that Undo sets the pace only
-where the change was noted with the pace that's now set, and then to the one noted before it. That a
-pattern notes the right paces is only tested, as are the button and the keys.
+It's proved that the latest 100 changes are remembered, that a press which changes no spoke isn't,
+and that each Undo takes back the latest one, so taking them all back ends at the first spokes. It's
+proved too that Undo changes the pace just when it takes back a pattern whose pace is still set.
+That a pattern remembers the right paces, and that no other control makes Undo forget, are only
+tested. So are the button and the keys.
 
 **Nothing but dealing a card or opening the page takes away wear, or brings a flung card back early.**
 Sliding a card, folding it or changing the spokes leaves it the same card. It keeps its wear and its
 record of energy taken and given back, and if it's flung, it stays away just as long. It's proved
-that sliding, folding, setting the spokes and Undo keep all of that, that running never lessens wear,
-and that dealing a card or taking one off leaves the other pegs alone. The compiler checks that no
-other control, now or later, makes a card or pegs one on. That none puts back a saved copy of the
-whole bike is only tested, by pressing the page's buttons with a worn card on.
+that sliding, folding, setting the spokes and Undo keep all of that, that running never lessens
+wear, and that dealing a card or taking one off leaves the other cards alone. The compiler checks
+that no other control, now or later, makes a card or pegs one on. That none puts back a saved copy
+of the whole bike is only tested, by pressing the page's buttons with a worn card on.
 
 The claims on the page's state, for this rule and the last, rest on Stet's model of a page, which is
 experimental.

@@ -153,6 +153,7 @@ test "Undo leaves a card's settings alone, and clears the dot of a spoke that it
   tab.click("All in")
   tab.type("Slide it deeper", "3")
   tab.type("Fold it stiffer", "2")
+  tab.click("Fresh card")
   tab.type("Steady pace", "11")
   wait(1500ms)
   expect read_row(tab, " .snap") == all_in

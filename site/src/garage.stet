@@ -102,15 +102,17 @@ pub fn release(pointer: Int) { @rider.release(pointer) }
 pub fn lace(lacing: Lacing, pace_change: PaceChange? = none) {
   claim @bike.wheel.lacing == lacing and @bike.cards == old @bike.cards
 
-  // The next Undo brings back the spokes that this replaces.
+  // The next Undo brings back the spokes that this replaces, and 99 more can follow it.
   spec was = old @bike.wheel.lacing
-  claim if lacing == was { @changes == old @changes } else { @changes.list.last()?.before == was }
+  spec list = old @changes.list
+  claim if lacing == was {
+    @changes.list == list
+  } else {
+    @changes.list == list[max(list.size - 99, 0)..] + [Change { before: was, pace_change }]
+  }
 
   // The way back to the beginning is kept for 100 changes.
-  claim if lacing != was and old @changes.list.size < 100 {
-    @changes.list.size == old @changes.list.size + 1
-      and @changes.beginning(lacing) == (old @changes).beginning(was)
-  }
+  claim if list.size < 100 { @changes.beginning(lacing) == (old @changes).beginning(was) }
 
   @changes.record(Change { before: @bike.wheel.lacing, pace_change }, lacing)
   fit_spokes(lacing)
