@@ -11,28 +11,37 @@ It's written in Stet, whose pages are experimental. It has only been tried in Ch
 
 ## How to use it
 
-- **Spin it.** Drag the pedal round, flick the tyre either way, or hold <kbd>P</kbd>. *Steady pace*
-  pedals for you. Hold the tyre or <kbd>B</kbd> to stop. The brake also turns the pace off. The
-  keyboard only drives the wheel forward.
-- **Pull spokes out** on the board, or pick a pattern, which also sets a pace to suit it. The dots
-  show what each spoke last did to each card.
+- **Spin it.** Drag the pedal round, flick either tyre either way, or hold <kbd>P</kbd>. *Steady
+  pace* pedals for you. The pedals drive the back wheel, and *km/h* is its speed. Hold a tyre to stop
+  that wheel, or <kbd>B</kbd> to stop both. The brake also turns the pace off. The keyboard only
+  drives the back wheel, and only forward.
+- **Put the belt on,** and the wheels turn together. At 3:2 the front turns three times for every two
+  of the back. A belt grips at once, so the wheels share their speed, and taking it off leaves each
+  at its own. Neither passes 360 spokes a second, so at 3:2 the back stops at 240.
+- **Pull spokes out** on the board, which shows the *Back* or the *Front* wheel. Or pick a pattern,
+  which on the back also sets a pace to suit it. The dots show what each spoke last did to each card.
 - **Undo** takes back the latest change of spokes: one spoke, a pattern, *Random* or *All in*. So
-  does <kbd>Ctrl</kbd>+<kbd>Z</kbd> or <kbd>Cmd</kbd>+<kbd>Z</kbd>. It reaches back 100 changes, but
-  not past a reload or the opening of a link, and there's no redo. A press that left the spokes as
-  they were isn't a change. Taking back a pattern also brings back the pace from before it, even if
-  that's off, so long as the pace is still the one that the pattern set.
-- **Peg on up to four cards.** Slide each one deeper, fold it stiffer, or deal a fresh one when it
-  has gone soft. An empty deck is replaced.
+  does <kbd>Ctrl</kbd>+<kbd>Z</kbd> or <kbd>Cmd</kbd>+<kbd>Z</kbd>. It reaches back 100 changes over
+  both wheels, and turns the board to the one that it changes. It leaves the belt alone, doesn't reach
+  past a reload or the opening of a link, and has no redo. A press that left the spokes as they were
+  isn't a change. Taking back a pattern on the back wheel also brings back the pace from before it,
+  even if that's off, so long as the pace is still the one that the pattern set.
+- **Peg on up to six cards,** four at the back and two at the front, which are heard further to the
+  left. Slide each one deeper, fold it stiffer, or deal a fresh one when it has gone soft. An empty
+  deck is replaced.
 - **Look closely.** Drag a spoke past the card in the close-up. Or go fast enough for the card to
   skip, which drops the note by an octave, and turn on *Slow motion* to see why.
 - **Let it run down.** The last spoke can't get past the card, which rocks the wheel back.
-- **Copy link** shares your spokes, and each card's depth and folds. They reach the address within
-  a third of a second, and so last through a reload. Wear, speed and the cards' faces aren't kept.
+- **Copy link** shares both wheels' spokes, each card's depth and folds, the belt, and how the belted
+  wheels stand to each other. They reach the address within a third of a second, and so last through
+  a reload. Wear, speed and the cards' faces aren't kept. A link from before there was a belt opens
+  with a full, bare front wheel.
 
 ## The rules
 
-The wheel turns in whole notches, 128 from one spoke to the next, and energy is counted in whole
-nanojoules. So the rules are exact. The proofs say nothing about a call that overflows 64 bits.
+A wheel turns in whole notches, 128 from one spoke to the next, and energy is counted in whole
+nanojoules. So the rules are exact. Each holds on both wheels, belted or not. The proofs say nothing
+about a call that overflows 64 bits.
 
 **Each snap comes from exactly one spoke releasing a card, so a missing spoke leaves a gap.**
 It's proved that a card snaps just when it's in reach, fully bent, and a spoke moves on past its
@@ -57,6 +66,12 @@ it, and then it ends no faster than they're turning. The wheel and cards togethe
 unless someone drives them: not by running, and not by folding a bent card, sliding it, changing
 cards or changing spokes. Telling from the keys and the pointer whether someone is driving is only
 tested.
+
+**The belt never slips, and never adds energy.**
+However long the ride, and whichever way, the front wheel has turned the belt's ratio times as far as
+the back since it gripped, to within a twentieth of the gap between spokes. Unless someone drives
+them, the wheels and cards together never gain energy, whatever is done with the belt. Choosing a
+belt moves neither wheel and changes no card. With the belt off, neither wheel affects the other.
 
 **Taking back every change, up to 100, gives exactly the spokes that you began with.**
 It's proved that the latest 100 changes are remembered, that a press which changes no spoke isn't,
