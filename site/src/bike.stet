@@ -1,22 +1,26 @@
-// The wheel and its cards together. All that the page shows and plays comes from running this.
+// The wheels and their cards together. All that the page shows and plays comes from running this.
 import ./card { Card, Contact, Depth, Folds, Peg, notices_each_crossing, slip_bend }
 import ./history { adds_each_crossing, are_on, passes, reports_each_crossing, snaps_are_of }
+import ./sides { Both, Side, for_both }
 import ./timing { are_in_order, keep_time }
 import ./wheel { Drive, Lacing, Spoke, Wheel }
+import ./wheels { Wheels }
 
 pub type Happening = snap(Spoke) | skip(Spoke) | slap
 
 // `tick` is counted from the start of the run that it happened in.
 pub data Event { tick: Int, peg: Peg, what: Happening }
 
-pub type Bike { pub readonly wheel: Wheel, pub readonly cards: List<Card> = [] }
+pub type Bike { pub readonly wheels: Wheels, pub readonly cards: List<Card> = [] }
   // A peg holds one card, so an event's peg says which card it was.
   claim are_on_own_pegs(@cards)
-  // Tinkering doesn't move the wheel, or add energy.
+  // Tinkering doesn't move a wheel, or add energy.
   claim every pub method except [run] {
-    @wheel.travel == old @wheel.travel
-      and @wheel.energy == old @wheel.energy
-      and @energy() <= old @energy()
+    every side: Side {
+      @wheel(side).travel == old @wheel(side).travel
+        and @wheel(side).energy == old @wheel(side).energy
+        and @energy_on(side) <= old @energy_on(side)
+    }
   }
   // Nor does it renew a card, fling it or bring it back, short of putting another in its place.
   claim every pub method except [run, clip] {
@@ -25,9 +29,13 @@ pub type Bike { pub readonly wheel: Wheel, pub readonly cards: List<Card> = [] }
     }
   }
   // Only lacing changes the spokes.
-  claim every pub method except [lace] { @wheel.lacing == old @wheel.lacing }
+  claim every pub method except [lace] { @lacings() == old @lacings() }
 
-pub fn Bike.new(lacing: Lacing) -> Bike { Bike { wheel: Wheel(lacing) } }
+pub fn Bike.new(lacings: Both<Lacing>) -> Bike { Bike { wheels: Wheels(lacings) } }
+
+pub fn Bike.wheel(self, side: Side) -> read Wheel { @wheels.on(side) }
+
+pub fn Bike.lacings(self) -> Both<Lacing> { for_both(side => @wheel(side).lacing) }
 
 pub fn Bike.card_at(self, peg: Peg) -> Card? { @cards.first_where(card => card.peg == peg) }
 
@@ -56,26 +64,37 @@ pub spec fn keep_wear(was: [Card], now: [Card]) -> Bool {
     and every i, card in now { card.peg == was[i].peg and card.wear >= was[i].wear }
 }
 
-spec fn stored_in(cards: [Card]) -> Int { cards.sum(card => card.stored) }
+spec fn stored_in(cards: [Card], side: Side) -> Int {
+  cards.sum(card => if card.peg.side == side { card.stored } else { 0 })
+}
 
-spec fn kept_by(cards: [Card]) -> Int { cards.sum(card => card.taken - card.returned) }
+spec fn kept_by(cards: [Card], side: Side) -> Int {
+  cards.sum(card => if card.peg.side == side { card.taken - card.returned } else { 0 })
+}
 
-// The energy that's in the wheel's spin and in the cards' bends.
-spec fn Bike.energy(self) -> Int { @wheel.energy + stored_in(@cards) }
+// The energy that's in a wheel's spin and in its cards' bends.
+spec fn Bike.energy_on(self, side: Side) -> Int { @wheel(side).energy + stored_in(@cards, side) }
 
-// What the wheel has, and what the cards' books say that they've kept of it.
-spec fn Bike.books(self) -> Int { @wheel.energy + kept_by(@cards) }
+// What a wheel has, and what its cards' books say that they've kept of it.
+spec fn Bike.books_on(self, side: Side) -> Int { @wheel(side).energy + kept_by(@cards, side) }
+
+// Unless someone drives a wheel, it and its cards gain no energy, and it gets no more from them
+// than their books show.
+spec fn gains_only_if_driven(was: Bike, now: Bike, drives: Both<Drive>) -> Bool {
+  every side: Side {
+    drives.on(side).can_add_energy()
+      or (now.energy_on(side) <= was.energy_on(side) and now.books_on(side) <= was.books_on(side))
+  }
+}
 
 // Lets `ticks` pass, and returns what happened.
-pub fn Bike.run(edit self, ticks: Size, drive: Drive) -> List<Event> {
-  // Unless someone drives it, the bike never gains energy, and the wheel gets no more from the
-  // cards than their books show.
-  claim if drive is :coast | :brake { @energy() <= old @energy() and @books() <= old @books() }
+pub fn Bike.run(edit self, ticks: Size, drives: Both<Drive>) -> List<Event> {
+  claim gains_only_if_driven(old self, self, drives)
 
   // A missing spoke leaves a gap.
-  claim snaps_are_of(result, old @wheel.lacing)
+  claim snaps_are_of(result, old @lacings())
 
-  // No spoke goes through a card unreported, whichever way the wheel turns and whatever drives it.
+  // No spoke goes through a card unreported, whichever way its wheel turns and whatever drives it.
   claim reports_each_crossing(result, old self, self) and are_on(result, @cards)
 
   // A card skips the spokes that come during its recovery, and no others.
@@ -92,11 +111,12 @@ pub fn Bike.run(edit self, ticks: Size, drive: Drive) -> List<Event> {
     invariant keep_wear(old @cards, @cards)
 
     spec (before, was) = (events, self)
-    if @wheel.tick() { @turn(drive, tick, edit events) }
+    due = @wheels.tick()
+    if due.back or due.front { @turn(due, drives, tick, edit events) }
     spec (between, met) = (events, self)
     @spring(tick, edit events)
     proof {
-      // The wheel's half of the tick keeps them.
+      // The wheels' half of the tick keeps them.
       history.crossings_add_up(old self, before, between, was, met)
       timing.meeting_keeps_time(old @cards, before, between, was.cards, met.cards, tick)
 
@@ -111,56 +131,85 @@ pub fn Bike.run(edit self, ticks: Size, drive: Drive) -> List<Event> {
   events
 }
 
-// Turns the wheel one notch, if it can get past the cards.
-fn Bike.turn(edit self, drive: Drive, tick: Int, edit events: List<Event>) {
-  claim if drive is :coast | :brake { @energy() <= old @energy() and @books() <= old @books() }
+// Turns each wheel that's due one notch, if it can get past the cards.
+fn Bike.turn(edit self, due: Both<Bool>, drives: Both<Drive>, tick: Int, edit events: List<Event>) {
+  claim gains_only_if_driven(old self, self, drives)
 
   // A driven wheel gets no more from the cards either. Any extra is the person's, so it goes no
   // faster for it than they're turning.
-  claim @books() <= old @books() or @wheel.energy <= drive.aim()
+  claim every side: Side {
+    @books_on(side) <= old @books_on(side) or @wheel(side).energy <= drives.on(side).aim()
+  }
+
   claim adds_each_crossing(old events, events, old self, self)
-  claim if snaps_are_of(old events, @wheel.lacing) { snaps_are_of(events, @wheel.lacing) }
+  claim if snaps_are_of(old events, @lacings()) { snaps_are_of(events, @lacings()) }
   claim if are_on(old events, old @cards) { are_on(events, @cards) }
   claim timing.are_met(old events, events, old @cards, @cards, tick)
   claim keep_wear(old @cards, @cards)
 
-  load = @cards.sum(card => card.toll(@wheel))
-  if @wheel.can_roll(load, drive) { meet_all(edit @cards, @wheel, tick, edit events) }
-  @wheel.roll(load, drive)
+  loads = for_both(side => if due.on(side) { load_on(@cards, @wheels, side) } else { 0 })
+  meet_all(edit @cards, @wheels, @wheels.rolling(due, loads, drives), tick, edit events)
+  @wheels.roll(due, loads, drives)
 }
 
-spec fn tolls_of(cards: [Card], wheel: Wheel) -> Int { cards.sum(card => card.toll(wheel)) }
+// What the cards ask for a wheel's next notch.
+fn load_on(cards: [Card], wheels: Wheels, side: Side) -> Int {
+  claim result == tolls_of(cards, wheels, side)
 
-fn meet_all(edit cards: List<Card>, wheel: Wheel, tick: Int, edit events: List<Event>) {
+  cards.sum(card => if card.peg.side == side { card.toll(wheels.on(side)) } else { 0 })
+}
+
+spec fn tolls_of(cards: [Card], wheels: Wheels, side: Side) -> Int {
+  cards.sum(card => if card.peg.side == side { card.toll(wheels.on(side)) } else { 0 })
+}
+
+// Takes the cards through the next notch of each wheel that's `rolling`.
+fn meet_all(
+  edit cards: List<Card>,
+  wheels: Wheels,
+  rolling: Both<Bool>,
+  tick: Int,
+  edit events: List<Event>,
+) {
   proved require are_on_own_pegs(cards)
 
   // Each card's snap or skip is reported once, and nothing else is.
-  claim events == old events + events_for(old cards, wheel, tick)
-  claim if snaps_are_of(old events, wheel.lacing) { snaps_are_of(events, wheel.lacing) }
-  claim stored_in(cards) <= stored_in(old cards) + tolls_of(old cards, wheel)
-  claim kept_by(cards) == kept_by(old cards) + tolls_of(old cards, wheel)
+  claim events == old events + events_for(old cards, wheels, rolling, tick)
+  spec lacings = Both { back: wheels.on(:back).lacing, front: wheels.on(:front).lacing }
+  claim if snaps_are_of(old events, lacings) { snaps_are_of(events, lacings) }
+  claim every side: Side {
+    paid = if rolling.on(side) { tolls_of(old cards, wheels, side) } else { 0 }
+    stored_in(cards, side) <= stored_in(old cards, side) + paid
+      and kept_by(cards, side) == kept_by(old cards, side) + paid
+  }
+
   claim timing.are_met(old events, events, old cards, cards, tick)
-  claim every i, card in cards { has_met((old cards)[i], card, wheel) }
+  claim every i, card in cards { has_met((old cards)[i], card, wheels, rolling) }
   claim every card in old cards {
     every spoke: Spoke {
       passes(events, card.peg, spoke)
-        == passes(old events, card.peg, spoke) + card.contact(wheel).passes(spoke)
+        == passes(old events, card.peg, spoke) + contact_of(card, wheels, rolling).passes(spoke)
     }
   }
 
-  proof counts_each(cards, wheel, tick)
+  proof counts_each(cards, wheels, rolling, tick)
   for i, edit card in cards {
-    invariant stored_in(cards[..i])
-      <= stored_in((old cards)[..i]) + tolls_of((old cards)[..i], wheel)
-    invariant kept_by(cards[..i]) == kept_by((old cards)[..i]) + tolls_of((old cards)[..i], wheel)
-    invariant events == old events + events_for((old cards)[..i], wheel, tick)
-    invariant every done in 0..i { has_met((old cards)[done], cards[done], wheel) }
+    invariant events == old events + events_for((old cards)[..i], wheels, rolling, tick)
+    invariant every done in 0..i { has_met((old cards)[done], cards[done], wheels, rolling) }
 
-    if event_for(card.meet(wheel), card.peg, tick) is some(event) { events.push(event) }
+    side = card.peg.side
+    if not rolling.on(side) { continue }
+    if event_for(card.meet(wheels.on(side)), card.peg, tick) is some(event) { events.push(event) }
   }
 }
 
-spec fn has_met(was: Card, now: Card, wheel: Wheel) -> Bool {
+spec fn contact_of(card: Card, wheels: Wheels, rolling: Both<Bool>) -> Contact {
+  if rolling.on(card.peg.side) { card.contact(wheels.on(card.peg.side)) } else { :untouched }
+}
+
+spec fn has_met(was: Card, now: Card, wheels: Wheels, rolling: Both<Bool>) -> Bool {
+  if not rolling.on(was.peg.side) { return now == was }
+  wheel = wheels.on(was.peg.side)
   has_snapped = was.contact(wheel) is :snapped(_)
   now.peg == was.peg
     and notices_each_crossing(was, now, wheel)
@@ -170,10 +219,10 @@ spec fn has_met(was: Card, now: Card, wheel: Wheel) -> Bool {
 }
 
 // One card's events are never counted as another's.
-proof fn counts_each(cards: [Card], wheel: Wheel, tick: Int) {
+proof fn counts_each(cards: [Card], wheels: Wheels, rolling: Both<Bool>, tick: Int) {
   require are_on_own_pegs(cards)
 
-  spec events = events_for(cards, wheel, tick)
+  spec events = events_for(cards, wheels, rolling, tick)
   claim every peg: Peg {
     if cards.all(card => card.peg != peg) {
       every spoke: Spoke { passes(events, peg, spoke) == 0 }
@@ -182,15 +231,15 @@ proof fn counts_each(cards: [Card], wheel: Wheel, tick: Int) {
 
   claim every card in cards {
     every spoke: Spoke {
-      passes(events, card.peg, spoke) == card.contact(wheel).passes(spoke)
+      passes(events, card.peg, spoke) == contact_of(card, wheels, rolling).passes(spoke)
     }
   }
 
-  if cards.size > 0 { counts_each(cards[..cards.size - 1], wheel, tick) }
+  if cards.size > 0 { counts_each(cards[..cards.size - 1], wheels, rolling, tick) }
 }
 
-spec fn events_for(cards: [Card], wheel: Wheel, tick: Int) -> [Event] {
-  cards.filter_map(card => event_for(card.contact(wheel), card.peg, tick))
+spec fn events_for(cards: [Card], wheels: Wheels, rolling: Both<Bool>, tick: Int) -> [Event] {
+  cards.filter_map(card => event_for(contact_of(card, wheels, rolling), card.peg, tick))
 }
 
 fn event_for(contact: Contact, peg: Peg, tick: Int) -> Event? {
@@ -208,14 +257,19 @@ fn event_for(contact: Contact, peg: Peg, tick: Int) -> Event? {
 }
 
 fn Bike.spring(edit self, tick: Int, edit events: List<Event>) {
-  claim @energy() <= old @energy() and @books() == old @books()
+  claim every side: Side {
+    @energy_on(side) <= old @energy_on(side) and @books_on(side) == old @books_on(side)
+  }
+
   claim if are_on(old events, old @cards) { are_on(events, @cards) }
   claim timing.are_sprung(old events, events, old @cards, @cards, tick)
   claim keep_wear(old @cards, @cards)
   claim adds_each_crossing(old events, events, old self, self)
 
   for edit card in @cards {
-    if card.spring(@wheel) { events.push(Event { tick, peg: card.peg, what: :slap }) }
+    if card.spring(@wheels.on(card.peg.side)) {
+      events.push(Event { tick, peg: card.peg, what: :slap })
+    }
   }
 }
 
@@ -252,8 +306,8 @@ pub fn Bike.adjust(edit self, peg: Peg, depth: Depth, folds: Folds) {
   }
 }
 
-pub fn Bike.lace(edit self, lacing: Lacing) {
-  claim @wheel.lacing == lacing and @cards == old @cards
+pub fn Bike.lace(edit self, side: Side, lacing: Lacing) {
+  claim @lacings() == (old @lacings()).replacing(side, lacing) and @cards == old @cards
 
-  @wheel.lacing = lacing
+  @wheels.lace(side, lacing)
 }

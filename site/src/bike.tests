@@ -1,10 +1,13 @@
 import ./deck { ace_of_spades }
+import ./helpers { bare_bike, only }
+import ./sides { both }
 import ./wheel { Speed, full_lacing, notches_per_gap, ticks_per_second }
 
 const second = ticks_per_second
+const hands_off = both(Drive.coast)
 
 fn bike_with(depth: Depth, folds: Folds = 0) -> Bike {
-  var bike = Bike(full_lacing)
+  var bike = bare_bike()
   bike.clip(Card(:chain_stay, ace_of_spades, depth, folds))
   bike
 }
@@ -18,8 +21,8 @@ fn skips(events: [Event]) -> Int { events.count(event => event.what is :skip(_))
 test "each spoke snaps each card once in a turn" {
   var bike = bike_with(each(1, 6, 10))
   bike.clip(Card(:rack_back, ace_of_spades, 10, 3))
-  _ = bike.run(second, spokes_a_second(32))
-  events = snaps(bike.run(second, spokes_a_second(32)))
+  _ = bike.run(second, only(:back, spokes_a_second(32)))
+  events = snaps(bike.run(second, only(:back, spokes_a_second(32))))
   expect events.size == 64
   for spoke in 0..32 {
     for peg in [Peg.chain_stay, Peg.rack_back] {
@@ -31,10 +34,11 @@ test "each spoke snaps each card once in a turn" {
 test "a hand that turns the wheel either way gets a snap from each spoke in turn" {
   way = each(1, -1)
   var bike = bike_with(each(1, 6, 10))
-  _ = bike.run(second, :hand(way * 32 * notches_per_gap))
-  spokes = bike.run(2 * second, :hand(way * 32 * notches_per_gap)).filter_map(event => {
-    if event.what is :snap(spoke) { some(Int(spoke)) } else { none }
-  })
+  _ = bike.run(second, only(:back, :hand(way * 32 * notches_per_gap)))
+  spokes = bike.run(2 * second, only(:back, :hand(way * 32 * notches_per_gap)))
+    .filter_map(event => {
+      if event.what is :snap(spoke) { some(Int(spoke)) } else { none }
+    })
 
   expect spokes.size == 64
   for i in 1..spokes.size { expect spokes[i] == (spokes[i - 1] + way).floor_mod(32) }
@@ -44,9 +48,9 @@ test "a missing spoke leaves a gap just as long as its turn" {
   var bike = bike_with(each(1, 6, 10))
   var lacing = full_lacing
   for spoke in 0..32 by 4 { lacing[spoke] = false }
-  bike.lace(lacing)
-  _ = bike.run(second, spokes_a_second(32))
-  events = snaps(bike.run(second, spokes_a_second(32)))
+  bike.lace(:back, lacing)
+  _ = bike.run(second, only(:back, spokes_a_second(32)))
+  events = snaps(bike.run(second, only(:back, spokes_a_second(32))))
   expect events.size == 24
   for i in 1..events.size {
     :snap(spoke) = events[i].what else panic("these are all snaps")
@@ -56,13 +60,13 @@ test "a missing spoke leaves a gap just as long as its turn" {
 
 test "a card that can't spring back in time skips every other spoke, until it's folded" {
   var bike = bike_with(10)
-  _ = bike.run(3 * second, spokes_a_second(300))
-  flat = bike.run(second, spokes_a_second(300))
+  _ = bike.run(3 * second, only(:back, spokes_a_second(300)))
+  flat = bike.run(second, only(:back, spokes_a_second(300)))
   expect snaps(flat).size == 150 and skips(flat) == 150
 
   bike.adjust(:chain_stay, 10, 1)
-  _ = bike.run(second / 10, spokes_a_second(300))
-  folded = bike.run(second, spokes_a_second(300))
+  _ = bike.run(second / 10, only(:back, spokes_a_second(300)))
+  folded = bike.run(second, only(:back, spokes_a_second(300)))
   expect snaps(folded).size == 300 and skips(folded) == 0
 }
 
@@ -70,21 +74,21 @@ test "a card that can't spring back in time skips every other spoke, until it's 
 // so that it has no wear to speak of.
 test "a card begins to skip just above the rate that its recovery allows" {
   (rate, skips_any) = each((275, false), (277, true))
-  var bike = Bike(full_lacing)
-  _ = bike.run(3 * second, spokes_a_second(rate))
+  var bike = bare_bike()
+  _ = bike.run(3 * second, only(:back, spokes_a_second(rate)))
   bike.clip(Card(:chain_stay, ace_of_spades, 10, 0))
-  expect (skips(bike.run(second / 10, spokes_a_second(rate))) > 0) == skips_any
+  expect (skips(bike.run(second / 10, only(:back, spokes_a_second(rate)))) > 0) == skips_any
 }
 
 fn distance_coasted(take bike: Bike) -> Int {
-  _ = bike.run(second, spokes_a_second(12))
-  before = bike.wheel.travel
-  _ = bike.run(2 * second, :coast)
-  bike.wheel.travel - before
+  _ = bike.run(second, only(:back, spokes_a_second(12)))
+  before = bike.wheel(:back).travel
+  _ = bike.run(2 * second, hands_off)
+  bike.wheel(:back).travel - before
 }
 
 test "a card slows the wheel, and a deeper or stiffer one slows it more" {
-  bare = distance_coasted(Bike(full_lacing))
+  bare = distance_coasted(bare_bike())
   shallow = distance_coasted(bike_with(2))
   deep = distance_coasted(bike_with(6))
   stiff = distance_coasted(bike_with(6, folds: 2))
@@ -93,16 +97,16 @@ test "a card slows the wheel, and a deeper or stiffer one slows it more" {
 
 test "at the very end the card rocks the wheel backward, and then all is still" {
   var bike = bike_with(6)
-  _ = bike.run(second, spokes_a_second(8))
-  while bike.wheel.speed() >= 0 { _ = bike.run(100, :coast) }
-  furthest = bike.wheel.travel
-  expect snaps(bike.run(second / 2, :coast)).is_empty()
-  expect bike.wheel.travel < furthest - 20
-  expect snaps(bike.run(8 * second, :coast)).is_empty()
+  _ = bike.run(second, only(:back, spokes_a_second(8)))
+  while bike.wheel(:back).speed() >= 0 { _ = bike.run(100, hands_off) }
+  furthest = bike.wheel(:back).travel
+  expect snaps(bike.run(second / 2, hands_off)).is_empty()
+  expect bike.wheel(:back).travel < furthest - 20
+  expect snaps(bike.run(8 * second, hands_off)).is_empty()
 
-  at_rest = bike.wheel.travel
-  _ = bike.run(second, :coast)
-  expect bike.wheel.travel == at_rest and bike.wheel.energy == 0
+  at_rest = bike.wheel(:back).travel
+  _ = bike.run(second, hands_off)
+  expect bike.wheel(:back).travel == at_rest and bike.wheel(:back).energy == 0
 }
 
 test "a new card replaces the one on its peg" {
@@ -124,15 +128,15 @@ test "each spoke that gets past a card is one snap or one skip" (
   legs: Legs,
 ) {
   var bike = bike_with(depth, folds: folds), events = List<Event>()
-  bike.lace(lacing)
+  bike.lace(:back, lacing)
   for speed in legs {
-    events.extend(bike.run(second / 4, :pedal(max(speed.abs(), 1000))))
+    events.extend(bike.run(second / 4, only(:back, :pedal(max(speed.abs(), 1000)))))
   }
 
   line = Peg.chain_stay.notch + 40 + 16 * depth
   start = Peg.chain_stay.notch
   var expected = List<Int>()
-  for travel in 0..bike.wheel.travel {
+  for travel in 0..bike.wheel(:back).travel {
     for spoke in 0..32 {
       has_come_from_behind = travel >= line - start
       is_at_line = (travel - spoke * 128 - line) % 4096 == 0
@@ -157,18 +161,18 @@ test "after any tinkering, a slow wheel that's left alone comes to rest" (steps:
   for step in steps {
     match step {
       :drive(next) => drive = next
-      :lace(lacing) => bike.lace(lacing)
+      :lace(lacing) => bike.lace(:back, lacing)
       :clip(peg, depth) => bike.clip(Card(peg, ace_of_spades, depth, 0))
       :adjust(peg, depth, folds) => bike.adjust(peg, depth, folds)
       :unclip(peg) => bike.unclip(peg)
     }
 
-    _ = bike.run(second / 20, drive)
+    _ = bike.run(second / 20, only(:back, drive))
   }
 
-  _ = bike.run(second / 20, :hand(200))
-  while bike.wheel.energy > 0 or bike.run(second / 10, :coast).size > 0 {
-    _ = bike.run(100, :coast)
+  _ = bike.run(second / 20, only(:back, :hand(200)))
+  while bike.wheel(:back).energy > 0 or bike.run(second / 10, hands_off).size > 0 {
+    _ = bike.run(100, hands_off)
   }
 
   expect bike.cards.all(card => card.returned <= card.taken * 7 / 10)
@@ -183,21 +187,22 @@ test "how the time is cut into frames makes no difference" (
   frames: Frames,
 ) {
   var whole = bike_with(depth)
-  _ = whole.run(second / 2, :hand(speed))
+  _ = whole.run(second / 2, only(:back, :hand(speed)))
   var cut = copy whole, events = List<Event>(), ticks = 0
   for frame in frames {
-    events.extend(cut.run(frame, drive).map(event => Event { ..event, tick: ticks + event.tick }))
+    events.extend(cut.run(frame, only(:back, drive))
+      .map(event => Event { ..event, tick: ticks + event.tick }))
     ticks += frame
   }
 
-  expect events == whole.run(ticks, drive)
+  expect events == whole.run(ticks, only(:back, drive))
   expect cut == whole
 }
 
 // Which lap of the card's tip each spoke is on, going only by where the two are.
 fn laps_of(bike: Bike) -> List<Int> {
   List.filled_by(32, spoke => {
-    (bike.wheel.travel - spoke * 128 - bike.cards[0].tip() - 1).floor_div(4096)
+    (bike.wheel(:back).travel - spoke * 128 - bike.cards[0].tip() - 1).floor_div(4096)
   })
 }
 
@@ -210,19 +215,19 @@ test "a wheel that's turned to and fro reports just the spokes that cross the ca
   swings: Swings,
 ) {
   var bike = bike_with(depth)
-  bike.lace(lacing)
+  bike.lace(:back, lacing)
   for (speed, length) in swings {
     ticks = 8 * Int(length)
     var watched = copy bike, laps = laps_of(bike), crossed = List<(Int, Int)>()
     for tick in 0..ticks {
-      _ = watched.run(1, :hand(speed))
+      _ = watched.run(1, only(:back, :hand(speed)))
       before = replace(edit laps, laps_of(watched))
       for spoke in 0..32 {
         if lacing[spoke] and laps[spoke] != before[spoke] { crossed.push((tick, spoke)) }
       }
     }
 
-    reported = bike.run(ticks, :hand(speed)).filter_map(event => match event.what {
+    reported = bike.run(ticks, only(:back, :hand(speed))).filter_map(event => match event.what {
       :snap(spoke) | :skip(spoke) => some((event.tick, Int(spoke)))
       :slap => none
     })

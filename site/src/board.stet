@@ -9,7 +9,7 @@ import ./wheel { Spoke, full_lacing, spoke_count }
 data Row { key peg: Peg, face: Face }
 
 // These change far less often than the bike does, so the board isn't redrawn at every frame.
-live lacing = garage.bike.wheel.lacing
+live lacing = garage.bike.wheel(:back).lacing
 live rows = Peg.all.filter_map(peg => Row { peg, face: (try garage.bike.card_at(peg)).face })
 
 pub view Board() {

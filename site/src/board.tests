@@ -19,8 +19,8 @@ test "a spoke that's pulled out leaves the wheel and leaves a gap, until it's pu
   tab = open_page()
   tab.click("Spoke 1")
   tab.click("Spoke 6")
-  expect tab.texts(css(".count")) == ["30 of 32"] and tab.count(css(".spoke")) == 30
-  expect tab.count(css(".rear-wheel > :is(:nth-child(1), :nth-child(6)) .spoke")) == 0
+  expect tab.texts(css(".count")) == ["30 of 32"] and tab.count(css(".back-wheel .spoke")) == 30
+  expect tab.count(css(".back-wheel > :is(:nth-child(1), :nth-child(6)) .spoke")) == 0
   tab.type("Steady pace", "11")
   wait(1500ms)
   expect read_row(tab, " .snap") == ".xxxx.xxxxxxxxxxxxxxxxxxxxxxxxxx"

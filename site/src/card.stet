@@ -3,14 +3,15 @@
 // The tip moves in the wheel's notches. A spoke carries it along until it has bent as far as it
 // can, and then it slips off with a snap, and is flung out of the spokes' reach for a moment.
 import ./deck { Face }
+import ./sides { Side }
 import ./wheel { Spoke, Way, Wheel, notches_per_gap, notches_per_turn }
 
 // The notches are a quarter of a gap out of step, so that cards of one depth take turns to snap.
-pub table Peg | label: Str   | notch: Int {
-  seat_stay   | "Seat stay"  | 1440
-  chain_stay  | "Chain stay" | 2144
-  rack_front  | "Rack front" | 960
-  rack_back   | "Rack back"  | 512
+pub table Peg | label: Str   | side: Side | notch: Int {
+  seat_stay   | "Seat stay"  | :back      | 1440
+  chain_stay  | "Chain stay" | :back      | 2144
+  rack_front  | "Rack front" | :back      | 960
+  rack_back   | "Rack back"  | :back      | 512
 }
 
 pub const max_depth_mm = 10

@@ -3,6 +3,7 @@ import ./card { Card, Peg, slip_bend, worn_out }
 import ./curve { Passing, outline, pixels_per_notch, spoke_line, spokes_near }
 import ./garage
 import ./layout { Point }
+import ./sides { Side }
 import ./wheel { notches_per_turn }
 
 const width = 320.0
@@ -12,8 +13,8 @@ const across = Point { x: 58.0, y: -22.0 }
 
 pub view CloseUp(peg: Peg) {
   live card = garage.bike.card_at(peg)
-  live nearby = spokes_near(garage.bike.wheel, peg)
-  live blur = (garage.shown_speed.abs() / 3000.0 - 0.7).clamp(0.0, 1.0)
+  live nearby = spokes_near(garage.bike.wheel(peg.side), peg)
+  live blur = (garage.shown_speeds.on(peg.side).abs() / 3000.0 - 0.7).clamp(0.0, 1.0)
   live last_under = if @card is some(card) { last_notch_under(card) } else { 0 }
 
   fn move(event: PointerEvent) {
@@ -26,7 +27,7 @@ pub view CloseUp(peg: Peg) {
     viewBox="-112 -44 {width} 246"
     role="img"
     aria-label="The peg and the spokes, from close by"
-    on.pointerdown={if event.button == 0 { garage.grab(event.id, :tyre) }}
+    on.pointerdown={if event.button == 0 { garage.grab(event.id, :tyre(peg.side)) }}
     on.pointermove={move(event)}
     on.pointerup={garage.release(event.id)}
     on.pointercancel={garage.release(event.id)}
@@ -49,7 +50,7 @@ pub view CloseUp(peg: Peg) {
     <rect class="streak" x="-112" y={spoke_line - 26.0} width={width} height="36" opacity={@blur}/>
     <g opacity={1.0 - 0.85 * @blur}>
       for passing in @nearby {
-        if passing.notches <= @last_under { <Rod passing={passing}/> }
+        if passing.notches <= @last_under { <Rod side={peg.side} passing={passing}/> }
       }
     </g>
     <path class="stay" d="M -14 0 l 150 -57"/>
@@ -60,7 +61,7 @@ pub view CloseUp(peg: Peg) {
     }
     <g opacity={1.0 - 0.85 * @blur}>
       for passing in @nearby {
-        if passing.notches > @last_under { <Rod passing={passing}/> }
+        if passing.notches > @last_under { <Rod side={peg.side} passing={passing}/> }
       }
     </g>
     <path class="clothes-peg" d="M 19 -42 h 20 v 44 l -6 10 h -8 l -6 -10 z"/>
@@ -73,11 +74,11 @@ fn last_notch_under(card: Card) -> Int {
   if card.pose is :flung(_) { notches_per_turn } else { card.bend }
 }
 
-view Rod(passing: Passing) {
+view Rod(side: Side, passing: Passing) {
   x = (F64(passing.notches) - 0.5) * pixels_per_notch
 
   <g class="passing" transform="translate({x.to_fixed(1)} {spoke_line})">
-    if garage.bike.wheel.lacing[passing.spoke] {
+    if garage.bike.wheel(side).lacing[passing.spoke] {
       <path class="rod" d="M -14 5.4 L 104 -39.4"/>
       <circle class="rod-end" cx="-14" cy="5.4" r="4.5"/>
     } else {
@@ -103,7 +104,7 @@ view Ribbon(card: Card) {
 
 // This flashes where the card slips off.
 view Burst(card: Card) {
-  side = if garage.shown_speed < 0.0 { -1.0 } else { 1.0 }
+  side = if garage.shown_speeds.on(card.peg.side) < 0.0 { -1.0 } else { 1.0 }
   x = side * F64(slip_bend(card.depth)) * pixels_per_notch + 30.0
 
   <g

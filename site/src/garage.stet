@@ -7,6 +7,7 @@ import ./hits { clip_of }
 import ./patterns { Pattern }
 import ./rider { PaceStep, Part, Rider, paces }
 import ./setup { Setup, usual_depth }
+import ./sides { Both, both, for_both }
 import ./speaker
 import ./tally { Tally }
 import ./wheel { Lacing, Spoke, full_lacing, ticks_per_second }
@@ -16,7 +17,7 @@ const longest_frame_ms = 100.0
 
 pub const slow_motion_factor = 40.0
 
-pub var bike = Bike(full_lacing)
+pub var bike = Bike(both(full_lacing))
 pub var deck = Deck(Random.below(1_000_000_000))
 pub var chosen_peg = Peg.seat_stay
 pub var rider = Rider()
@@ -32,8 +33,8 @@ var spare_ticks = 0.5
 
 live time_scale = if @is_slow_motion { 1.0 / slow_motion_factor } else { 1.0 }
 
-// How fast the wheel looks, in notches a second.
-pub live shown_speed = F64(@bike.wheel.speed()) * @time_scale
+// How fast each wheel looks, in notches a second.
+pub live shown_speeds = for_both(side => F64(@bike.wheel(side).speed()) * @time_scale)
 
 task run_frames {
   var last_frame = await Window.next_frame()
@@ -62,11 +63,11 @@ fn advance(seconds: F64) {
   ticks = @spare_ticks.floor().to_int_clamped(0, ticks_per_second)
   @spare_ticks -= F64(ticks)
   if ticks == 0 { return }
-  drive = @rider.drive(@bike.wheel.speed(), F64(ticks) / F64(ticks_per_second))
-  events = @bike.run(ticks, drive)
+  drives = @rider.drive(@bike.wheel(:back).speed(), F64(ticks) / F64(ticks_per_second))
+  events = @bike.run(ticks, drives)
   @tally.fade(seconds)
   @tally.record(events, ticks)
-  @tally.watch_wheel(@bike.wheel.speed(), drive == :coast)
+  @tally.watch_wheel(@bike.wheel(:back).speed(), drives.back == :coast)
   speaker.play(clip_of(@bike, events, ticks, seconds))
 }
 
@@ -100,10 +101,10 @@ pub fn drag(pointer: Int, turns: F64) { @rider.drag(pointer, turns) }
 pub fn release(pointer: Int) { @rider.release(pointer) }
 
 pub fn lace(lacing: Lacing, pace_change: PaceChange? = none) {
-  claim @bike.wheel.lacing == lacing and @bike.cards == old @bike.cards
+  claim @bike.wheel(:back).lacing == lacing and @bike.cards == old @bike.cards
 
   // The next Undo brings back the spokes that this replaces, and 99 more can follow it.
-  spec was = old @bike.wheel.lacing
+  spec was = old @bike.wheel(:back).lacing
   spec list = old @changes.list
   claim if lacing == was {
     @changes.list == list
@@ -114,7 +115,7 @@ pub fn lace(lacing: Lacing, pace_change: PaceChange? = none) {
   // The way back to the beginning is kept for 100 changes.
   claim if list.size < 100 { @changes.beginning(lacing) == (old @changes).beginning(was) }
 
-  @changes.record(Change { before: @bike.wheel.lacing, pace_change }, lacing)
+  @changes.record(Change { before: @bike.wheel(:back).lacing, pace_change }, lacing)
   fit_spokes(lacing)
 }
 
@@ -122,11 +123,11 @@ pub fn undo() {
   claim @bike.cards == old @bike.cards
 
   // It takes back the latest change and no other, so enough presses end at the beginning.
-  spec was = old @bike.wheel.lacing
+  spec was = old @bike.wheel(:back).lacing
   spec list = old @changes.list
-  claim @bike.wheel.lacing == (list.last()?.before else was)
+  claim @bike.wheel(:back).lacing == (list.last()?.before else was)
   claim @changes.list == list[..max(list.size - 1, 0)]
-  claim @changes.beginning(@bike.wheel.lacing) == (old @changes).beginning(was)
+  claim @changes.beginning(@bike.wheel(:back).lacing) == (old @changes).beginning(was)
 
   // A pace that the person has chosen or turned off since a pattern is left alone.
   claim if list.last()?.pace_change is some(paced) and paced.after == old @rider.pace_step {
@@ -141,12 +142,12 @@ pub fn undo() {
 }
 
 fn fit_spokes(lacing: Lacing) {
-  @bike.lace(lacing)
+  @bike.lace(:back, lacing)
   @tally.forget_missing(lacing)
 }
 
 pub fn toggle_spoke(spoke: Spoke) {
-  var lacing = copy @bike.wheel.lacing
+  var lacing = copy @bike.wheel(:back).lacing
   lacing[spoke] = not lacing[spoke]
   lace(lacing)
 }
@@ -164,7 +165,7 @@ pub fn play_pattern(pattern: Pattern) {
 }
 
 pub fn set_up(setup: Setup) {
-  @bike = Bike(setup.lacing)
+  @bike = Bike(Both { back: setup.lacing, front: full_lacing })
   for it in setup.clippings { @bike.clip(Card(it.peg, @deck.draw(), it.depth, it.folds)) }
   @chosen_peg = setup.clippings.first()?.peg else :seat_stay
 }

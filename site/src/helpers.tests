@@ -1,5 +1,18 @@
-// Ways to read the picture back, which the page tests share.
+// What the tests share: ways to set up and drive a bike, and to read the picture back.
 import test_tabs { BrowserTab, css, open_tab, wait }
+import ./bike { Bike }
+import ./layout { hubs }
+import ./sides { Both, Side, both }
+import ./wheel { Drive, full_lacing }
+
+pub fn bare_bike() -> Bike { Bike(both(full_lacing)) }
+
+// Does this to one wheel, and leaves the other alone.
+pub fn only(side: Side, drive: Drive) -> Both<Drive> {
+  var drives = both(Drive.coast)
+  drives.on(side) = drive
+  drives
+}
 
 pub fn open_page(address: Str = "/") -> BrowserTab {
   tab = open_tab(address)
@@ -14,12 +27,14 @@ pub fn rotation(tab: BrowserTab, selector: Str) -> F64 {
   transform.replace("rotate(", "").replace(")", "").to_float() else panic("it isn't a rotation")
 }
 
-pub fn wheel_angle(tab: BrowserTab) -> F64 { rotation(tab, ".rear-wheel") }
+pub fn wheel_angle(tab: BrowserTab, side: Side = :back) -> F64 {
+  rotation(tab, ".{side.name}-wheel")
+}
 
-pub fn is_turning(tab: BrowserTab) -> Bool {
-  before = wheel_angle(tab)
+pub fn is_turning(tab: BrowserTab, side: Side = :back) -> Bool {
+  before = wheel_angle(tab, side: side)
   wait(150ms)
-  wheel_angle(tab) != before
+  wheel_angle(tab, side: side) != before
 }
 
 pub fn text_of(tab: BrowserTab, selector: Str) -> Text { tab.texts(css(selector)).join("|") }
@@ -32,3 +47,16 @@ pub fn number_in(tab: BrowserTab, selector: Str) -> F64 {
 }
 
 pub fn choose_peg(tab: BrowserTab, name: Str) { tab.click(css(".peg-name", text: name)) }
+
+pub fn hold_tyre(tab: BrowserTab, side: Side) {
+  tab.point_at(css(".bike"), hubs.on(side).x, hubs.on(side).y - 190.0)
+  tab.pointer_down()
+}
+
+// Spins a wheel forward, and lets go of it while it's moving.
+pub fn flick(tab: BrowserTab, side: Side) {
+  hold_tyre(tab, side)
+  tab.point_at(css(".bike"), hubs.on(side).x + 110.0, hubs.on(side).y - 155.0)
+  wait(100ms)
+  tab.pointer_up()
+}

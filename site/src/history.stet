@@ -2,12 +2,13 @@
 // another. These are only for claims, and none of them looks at how the bike is run.
 import ./bike { Bike, Event }
 import ./card { Card, Peg }
+import ./sides { Both, Side }
 import ./wheel { Lacing, Spoke }
 
-// Every snap among `events` names a spoke that's in the wheel.
-pub spec fn snaps_are_of(events: [Event], lacing: Lacing) -> Bool {
+// Every snap among `events` names a spoke that's in its card's wheel.
+pub spec fn snaps_are_of(events: [Event], lacings: Both<Lacing>) -> Bool {
   every event in events {
-    if event.what is :snap(spoke) { lacing[spoke] }
+    if event.what is :snap(spoke) { lacings.on(event.peg.side)[spoke] }
   }
 }
 
@@ -19,7 +20,7 @@ pub spec fn are_on(events: [Event], cards: [Card]) -> Bool {
 }
 
 pub spec fn have_same_parts(was: Bike, now: Bike) -> Bool {
-  now.wheel.lacing == was.wheel.lacing
+  now.lacings() == was.lacings()
     and now.cards.size == was.cards.size
     and every i, card in now.cards { card.peg == was.cards[i].peg }
 }
@@ -35,7 +36,11 @@ pub spec fn passes(events: [Event], peg: Peg, spoke: Spoke) -> Int {
 pub spec fn crossings(was: Bike, now: Bike, i: Int, spoke: Spoke) -> Int {
   require 0 <= i < was.cards.size, i < now.cards.size
 
-  (now.cards[i].laps(spoke, now.wheel.travel) - was.cards[i].laps(spoke, was.wheel.travel)).abs()
+  (laps(now, now.cards[i], spoke) - laps(was, was.cards[i], spoke)).abs()
+}
+
+spec fn laps(bike: Bike, card: Card, spoke: Spoke) -> Int {
+  card.laps(spoke, bike.wheel(card.peg.side).travel)
 }
 
 // Each crossing has a snap or a skip. Any others come in pairs, as when a spoke goes past and then
@@ -44,7 +49,7 @@ pub spec fn reports_each_crossing(events: [Event], was: Bike, now: Bike) -> Bool
   have_same_parts(was, now) and every i, card in now.cards {
     every spoke: Spoke {
       spare = passes(events, card.peg, spoke) - crossings(was, now, i, spoke)
-      if now.wheel.lacing[spoke] { spare >= 0 and spare % 2 == 0 }
+      if now.wheel(card.peg.side).lacing[spoke] { spare >= 0 and spare % 2 == 0 }
     }
   }
 }
@@ -54,7 +59,7 @@ pub spec fn adds_each_crossing(before: [Event], after: [Event], was: Bike, now: 
   have_same_parts(was, now) and every i, card in now.cards {
     every spoke: Spoke {
       added = passes(after, card.peg, spoke) - passes(before, card.peg, spoke)
-      if now.wheel.lacing[spoke] { added == crossings(was, now, i, spoke) }
+      if now.wheel(card.peg.side).lacing[spoke] { added == crossings(was, now, i, spoke) }
     }
   }
 }

@@ -1,7 +1,8 @@
 import ./bike { Happening }
 import ./card { worn_card }
 import ./deck { ace_of_spades }
-import ./wheel { Spoke, full_lacing }
+import ./helpers { bare_bike }
+import ./wheel { Spoke }
 
 fn hit_of(what: Happening, card: Card) -> Hit {
   hit_for(Event { tick: 0, peg: card.peg, what }, card, 0.0) else panic("only a skip has no hit")
@@ -33,7 +34,7 @@ test "wear makes a card duller, softer and lower, all the way until it's worn ou
 }
 
 test "a hit comes as far through the clip as its event did through the run" {
-  var bike = Bike(full_lacing)
+  var bike = bare_bike()
   bike.clip(Card(:seat_stay, ace_of_spades, 6, 0))
   bike.clip(Card(:rack_back, ace_of_spades, 10, 0))
   events = [

@@ -1,6 +1,9 @@
 .smear { fill: var(--steel) }
 .spoke { stroke: #eef6f5; stroke-width: 2 }
 .nipple { stroke: #d9b45f; stroke-width: 4 }
+.tread { fill: none; stroke: #14171a; stroke-width: 13 }
+.whitewall { fill: none; stroke: #ecdcb8; stroke-width: 10 }
+.rim { fill: none; stroke: #aebcc0; stroke-width: 7 }
 .knobs { fill: none; stroke: #14171a; stroke-width: 5; stroke-dasharray: 1 }
 .label { fill: none; stroke: var(--paint); stroke-width: 6 }
 .hub { fill: #8b9a9e; stroke: var(--steel); stroke-width: 4 }

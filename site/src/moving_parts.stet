@@ -1,20 +1,20 @@
-// The rear wheel, the chain and the pedals, as they're seen from the side.
+// The wheels, the chain and the pedals, as they're seen from the side.
 import math { tau }
-import ./layout { crank_axle, crank_length, degrees, rear_hub, rim_radius }
-import ./scenery
+import ./layout { crank_axle, crank_length, degrees, hubs, rim_radius }
+import ./sides { Side }
 import ./wheel { Wheel, notches_per_gap, notches_per_turn, spoke_count }
 
 const chainring_radius = 56.0
 
 // Each spoke is smeared over the angle that it sweeps in one frame, as it would be on film. That
 // keeps a fast wheel from seeming to stand still or run backward.
-pub view RearWheel(wheel: Wheel, speed: F64) {
+pub view SpokedWheel(side: Side, wheel: Wheel, speed: F64) {
   live sweep = (speed * 6.0 / F64(notches_per_turn)).clamp(-80.0, 80.0)
   live sharpness = (1.25 - @sweep.abs() / 4.5).clamp(0.0, 1.0)
   live smear = wedge(rim_radius, @sweep)
 
-  <g transform={rear_hub.as_origin()}>
-    <g class="rear-wheel" transform="rotate({degrees(wheel.travel)})">
+  <g transform={hubs.on(side).as_origin()}>
+    <g class="{side.name}-wheel" transform="rotate({degrees(wheel.travel)})">
       for spoke in 0..spoke_count {
         <g transform="rotate({degrees(-spoke * notches_per_gap)})">
           if wheel.lacing[spoke] {
@@ -25,7 +25,9 @@ pub view RearWheel(wheel: Wheel, speed: F64) {
         </g>
       }
     </g>
-    <scenery.Tyre/>
+    <circle class="tread" r="194"/>
+    <circle class="whitewall" r="184"/>
+    <circle class="rim" r="176"/>
     <g transform="rotate({degrees(wheel.travel)})">
       <circle class="knobs" r="201" pathLength="128" stroke-opacity={@sharpness}/>
       <path
@@ -58,7 +60,7 @@ pub view Chain(crank: F64) {
 
   <path class="chain" d={chain}/>
   <path class="links" d={chain} stroke-dashoffset={-crank * tau * chainring_radius}/>
-  <circle class="bolt" cx={rear_hub.x} cy={rear_hub.y} r="9"/>
+  <circle class="bolt" cx={hubs.back.x} cy={hubs.back.y} r="9"/>
 }
 
 pub view NearCrank(crank: F64) {

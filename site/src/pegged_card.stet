@@ -1,6 +1,6 @@
 // A card on the bike, as it's seen from the side.
 import ./card { Card, slip_bend, worn_out }
-import ./layout { degrees, rear_hub }
+import ./layout { degrees, hubs }
 
 // A card points into the wheel, away from us, so more of it shows as the spokes bend it over.
 // `flash` is 1 at a snap.
@@ -10,7 +10,7 @@ pub view PeggedCard(card: Card, flash: F64) {
 
   <g
     class="pegged"
-    transform="{rear_hub.as_origin()} rotate({degrees(card.peg.notch)}) translate(130 0)"
+    transform="{hubs.on(card.peg.side).as_origin()} rotate({degrees(card.peg.notch)}) translate(130 0)"
   >
     if flash > 0.0 {
       <path

@@ -19,8 +19,8 @@ table Mood | word: Str      | remark: Str {
 
 fn mood_of(bike: Bike, tally: Tally) -> Mood {
   if bike.cards.is_empty() { return :no_card }
-  if not bike.wheel.lacing.has(true) { return :no_spoke }
-  if bike.wheel.speed() == 0 { return :still }
+  if not bike.wheel(:back).lacing.has(true) { return :no_spoke }
+  if bike.wheel(:back).speed() == 0 { return :still }
   if tally.is_rocking { return :rocking }
   if tally.recent_skips() > 0 { return :skipping }
   match tally.recent_snaps() {
@@ -50,7 +50,7 @@ pub view Readout() {
     </p>
     <p class="figure">
       <strong class="road-speed">
-        {kilometers_an_hour(garage.bike.wheel.speed()).to_fixed(1)}
+        {kilometers_an_hour(garage.bike.wheel(:back).speed()).to_fixed(1)}
       </strong>
       <span>"km/h"</span>
     </p>

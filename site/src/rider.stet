@@ -1,7 +1,8 @@
-// Turns what a person is holding down into what the wheel feels.
+// Turns what a person is holding down into what each wheel feels.
+import ./sides { Both, Side, both, for_both }
 import ./wheel { Drive, Speed, notches_per_gap, notches_per_turn, top_speed }
 
-// The wheel goes round this many times for each turn of the pedals.
+// The back wheel goes round this many times for each turn of the pedals.
 pub const gear = 4.0
 
 // The steady paces to choose from, in spokes a second. They're closer together at the slow end,
@@ -23,7 +24,12 @@ const squeeze_seconds = 0.1
 // jerks between one pointer event and the next.
 const follow_rate = 12.0
 
-pub type Part = pedal | tyre
+pub type Part = pedal | tyre(Side)
+
+// The wheel that it moves.
+fn Part.side(self) -> Side {
+  if self is :tyre(side) { side } else { :back }
+}
 
 // `lead` is how many turns the pointer is ahead of the part.
 data Grip { pointer: Int, part: Part, lead: F64 = 0.0 }
@@ -35,12 +41,12 @@ pub type Rider {
   // How far the pedals have gone round, in turns.
   pub readonly crank: F64 = 0.6,
   shove_left: F64 = 0.0,
-  squeeze_left: F64 = 0.0,
+  squeeze_left: Both<F64> = both(0.0),
   // The speed that hard pedalling has worked up to. It's kept here, since a short frame adds too
   // little to show in the wheel's own speed.
   sprint: F64 = 0.0,
   grip: Grip? = none,
-  // Whether the wheel has yet to come down to a pace that has just been chosen.
+  // Whether the back wheel has yet to come down to a pace that has just been chosen.
   is_settling: Bool = false,
 }
 
@@ -58,16 +64,16 @@ pub fn Rider.set_pace(edit self, step: PaceStep) {
 pub fn Rider.set_pedalling(edit self, is_pedalling: Bool) {
   if is_pedalling and not @is_pedalling {
     @shove_left = shove_seconds
-    @take_over()
+    @take_over(:back)
   }
 
   @is_pedalling = is_pedalling
 }
 
-// The brake also turns the steady pace off, since whoever brakes wants the wheel to stop.
+// The brake also turns the steady pace off, since whoever brakes wants the wheels to stop.
 pub fn Rider.set_braking(edit self, is_braking: Bool) {
   if is_braking and not @is_braking {
-    @squeeze_left = squeeze_seconds
+    @squeeze_left = both(squeeze_seconds)
     @set_pace(0)
   }
 
@@ -84,13 +90,13 @@ pub fn Rider.part_held_by(self, pointer: Int) -> Part? {
 pub fn Rider.grab(edit self, pointer: Int, part: Part) {
   if @grip is not none { return }
   @grip = Grip { pointer, part }
-  @take_over()
+  @take_over(part.side())
 }
 
-// A new push ends any braking that nobody is holding on.
-fn Rider.take_over(edit self) {
-  @squeeze_left = 0.0
-  @is_settling = false
+// A new push ends any braking of that wheel that nobody is holding on.
+fn Rider.take_over(edit self, side: Side) {
+  @squeeze_left.on(side) = 0.0
+  if side == :back { @is_settling = false }
 }
 
 pub fn Rider.drag(edit self, pointer: Int, turns: F64) {
@@ -108,26 +114,27 @@ pub fn Rider.let_go(edit self) {
   @grip = none
 }
 
-// What to do to a wheel that's going at `speed`, for the next `seconds`. The pedals move to match.
-pub fn Rider.drive(edit self, speed: Int, seconds: F64) -> Drive {
+// What to do to each wheel for the next `seconds`, if the back one is going at `speed`. The pedals
+// move to match.
+pub fn Rider.drive(edit self, speed: Int, seconds: F64) -> Both<Drive> {
   require seconds > 0.0
 
-  is_pushed = @is_pedalling or @grip is not none
+  is_pushed = @is_pedalling or @held_part()?.side() == :back
   if is_pushed or speed <= @pace() * notches_per_gap { @is_settling = false }
   dragged = @follow_pointer(seconds)
   @sprint = @sprint_after(F64(speed), seconds)
-  drive = @choose(dragged * F64(notches_per_turn) / seconds)
-  @squeeze_left = max(@squeeze_left - seconds, 0.0)
+  drives = for_both(side => @choose(side, dragged * F64(notches_per_turn) / seconds))
+  @squeeze_left = for_both(side => max(@squeeze_left.on(side) - seconds, 0.0))
   @shove_left = max(@shove_left - seconds, 0.0)
 
-  // Whoever stops the wheel doesn't want the rest of a push to start it again.
-  if drive is :brake | :hand(_) {
+  // Whoever stops the back wheel doesn't want the rest of a push to start it again.
+  if drives.back is :brake | :hand(_) {
     @shove_left = 0.0
     @sprint = 0.0
   }
 
-  @crank += if @held_part() == :pedal { dragged } else { crank_speed(drive, speed) * seconds }
-  drive
+  @crank += if @held_part() == :pedal { dragged } else { crank_speed(drives.back, speed) * seconds }
+  drives
 }
 
 // Returns how many turns the held part moves. It ignores the last hair's breadth, which is less
@@ -140,11 +147,14 @@ fn Rider.follow_pointer(edit self, seconds: F64) -> F64 {
   turns
 }
 
-fn Rider.choose(self, drag_speed: F64) -> Drive {
-  if @is_braking or @squeeze_left > 0.0 or @is_settling { return :brake }
-  if @held_part() == :tyre { return :hand(to_speed(drag_speed)) }
+fn Rider.choose(self, side: Side, drag_speed: F64) -> Drive {
+  if @is_braking or @squeeze_left.on(side) > 0.0 { return :brake }
+  if @held_part() == :tyre(side) { return :hand(to_speed(drag_speed)) }
+  if side == :front { return :coast }
+  if @is_settling { return :brake }
   steady = F64(@pace() * notches_per_gap)
-  effort = max(max(@sprint, steady), drag_speed * gear)
+  cranked = if @held_part() == :pedal { drag_speed * gear } else { 0.0 }
+  effort = max(max(@sprint, steady), cranked)
   if effort > 0.0 { :pedal(to_speed(effort)) } else { :coast }
 }
 

@@ -4,11 +4,7 @@ path, line { fill: none; stroke-linecap: round; stroke-linejoin: round }
 .door-panel { fill: #06171d; fill-opacity: 0.09; stroke: #bfeee4; stroke-opacity: 0.05; stroke-width: 2 }
 .shadow { fill: #1d1a17; fill-opacity: 0.28 }
 
-.idle-spoke { stroke: var(--steel); stroke-opacity: 0.5; stroke-width: 1.5 }
 .steel { fill: var(--steel); stroke: #55666b; stroke-width: 2 }
-.tread { fill: none; stroke: #14171a; stroke-width: 13 }
-.whitewall { fill: none; stroke: #ecdcb8; stroke-width: 10 }
-.rim { fill: none; stroke: #aebcc0; stroke-width: 7 }
 
 .tube { stroke: var(--paint); stroke-width: 15 }
 .tube-shine { stroke: #ffb199; stroke-opacity: 0.55; stroke-width: 3 }

@@ -1,5 +1,5 @@
 // The parts of the picture that never move.
-import ./layout { front_hub, rim_radius }
+import ./layout { hubs }
 
 pub view Backdrop() {
   <defs>
@@ -29,19 +29,6 @@ pub view Backdrop() {
   }
   <rect y="524" width={layout.width} height="76" fill="url(#concrete)"/>
   <path class="shadow" d="M 150 572 Q 400 548 760 552 T 1110 574 Q 900 592 600 586 T 150 572"/>
-  <g transform={front_hub.as_origin()}>
-    for spoke in 0..32 {
-      <line class="idle-spoke" x2={rim_radius} transform="rotate({F64(spoke) * 11.25 + 4.0})"/>
-    }
-    <Tyre/>
-    <circle class="steel" r="13"/>
-  </g>
-}
-
-pub view Tyre() {
-  <circle class="tread" r="194"/>
-  <circle class="whitewall" r="184"/>
-  <circle class="rim" r="176"/>
 }
 
 // The stays and the rack's struts run at the angles of the pegs that they carry.
@@ -66,5 +53,5 @@ pub view Frame() {
   <path class="tube" d="{tubes} {fork}"/>
   <path class="tube-shine" d="{tubes} {fork}" transform="translate(-1 -3)"/>
   <path class="tube-band" d="M 672 331 L 684 370 M 337 429 L 355 484"/>
-  <circle class="steel" cx={front_hub.x} cy={front_hub.y} r="7"/>
+  <circle class="steel" cx={hubs.front.x} cy={hubs.front.y} r="7"/>
 }

@@ -23,7 +23,7 @@ pub fn Setup.of_bike(bike: Bike) -> Setup {
     Clipping { peg, depth: card.depth, folds: card.folds }
   })
 
-  Setup { lacing: bike.wheel.lacing, clippings }
+  Setup { lacing: bike.wheel(:back).lacing, clippings }
 }
 
 pub fn Setup.code(self) -> Text {

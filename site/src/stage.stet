@@ -1,10 +1,11 @@
 // The picture of the bike.
 import ./garage
 import ./layout { Point, crank_axle, part_at, turns_round }
-import ./moving_parts { Chain, FarCrank, NearCrank, RearWheel }
+import ./moving_parts { Chain, FarCrank, NearCrank, SpokedWheel }
 import ./pegged_card { PeggedCard }
 import ./readout { Readout }
 import ./scenery { Backdrop, Frame }
+import ./sides { Side }
 
 pub view Stage() {
   // This is where the pointer that's holding a part last was.
@@ -46,7 +47,13 @@ pub view Stage() {
     >
       <g class="chalk" class.gone={@has_cranked}><CrankHint/></g>
       <FarCrank crank={garage.rider.crank}/>
-      <RearWheel wheel={garage.bike.wheel} speed={garage.shown_speed}/>
+      for side in Side.all {
+        <SpokedWheel
+          side={side}
+          wheel={garage.bike.wheel(side)}
+          speed={garage.shown_speeds.on(side)}
+        />
+      }
       <Frame/>
       <Chain crank={garage.rider.crank}/>
       // In this order, a card's tip goes under the next peg.

@@ -1,6 +1,6 @@
 import math { tau }
 import test_tabs { BrowserTab, css, wait }
-import ./helpers { is_turning, open_page, rotation, wheel_angle }
+import ./helpers { flick, is_turning, open_page, rotation, text_of, wheel_angle }
 
 with test_tabs
 
@@ -69,5 +69,29 @@ test "the spoke that's about to meet the card is drawn just behind it" {
   tab = open_page()
   card = tab.attribute(css(".pegged"), "transform") else ""
   expect card.contains("rotate(126.5625)")
-  expect rotation(tab, ".rear-wheel > :nth-child(22)") == 123.75
+  expect rotation(tab, ".back-wheel > :nth-child(22)") == 123.75
+}
+
+test "the front wheel follows a hand that drags it, and the back one stays where it is" {
+  tab = open_page()
+  (y, expected) = each((375.0, 45.0), (75.0, 315.0))
+  tab.point_at(picture, 412.0, 225.0)
+  tab.pointer_down()
+  tab.point_at(picture, 412.0, y)
+  wait(1s)
+  expect wheel_angle(tab, side: :front).is_near(expected, 3.0) and not is_turning(tab, side: :front)
+  expect wheel_angle(tab) == 0.0
+}
+
+test "a flicked front wheel runs on until the brake stops both" {
+  tab = open_page()
+  tab.type("Steady pace", "5")
+  wait(500ms)
+  expect wheel_angle(tab, side: :front) == 0.0
+  flick(tab, :front)
+  wait(2s)
+  expect is_turning(tab, side: :front) and text_of(tab, ".road-speed") == "1.9"
+  tab.key_down("b")
+  wait(500ms)
+  expect not is_turning(tab, side: :front) and not is_turning(tab)
 }

@@ -2,13 +2,15 @@
 import ./bike { Bike }
 import ./card { Card, Depth, Folds }
 import ./deck { ace_of_spades }
+import ./helpers { bare_bike, only }
 import ./hits { clip_of }
+import ./sides { both }
 import ./wheel { Lacing, full_lacing }
 
 const rate = 48_000
 
 fn bike_with(lacing: Lacing, depth: Depth, folds: Folds = 0, peg: Peg = :seat_stay) -> Bike {
-  var bike = Bike(lacing)
+  var bike = Bike(both(lacing))
   bike.clip(Card(peg, ace_of_spades, depth, folds))
   bike
 }
@@ -22,11 +24,11 @@ fn listen(edit synth: Synth, count: Int) -> List<F64> {
 
 // One second of a steady pace, which reaches the synth in frames of uneven length.
 fn record(take bike: Bike, spokes_a_second: Int) -> List<F64> {
-  _ = bike.run(3 * rate, :pedal(spokes_a_second * 128))
+  _ = bike.run(3 * rate, only(:back, :pedal(spokes_a_second * 128)))
   var synth = Synth(F64(rate)), samples = List<F64>()
   for frame in 0..90 {
     ticks = [800, 500, 1100][frame % 3]
-    events = bike.run(ticks, :pedal(spokes_a_second * 128))
+    events = bike.run(ticks, only(:back, :pedal(spokes_a_second * 128)))
     synth.feed(clip_of(bike, events, ticks, F64(ticks) / F64(rate)))
     samples.extend(listen(edit synth, 800))
   }
@@ -68,7 +70,7 @@ test "a card is heard on any peg" {
 }
 
 test "four cards of one depth take turns, and make four ticks for each spoke" {
-  var bike = Bike(full_lacing)
+  var bike = bare_bike()
   for peg in Peg.all { bike.clip(Card(peg, ace_of_spades, 6, 0)) }
   ticks = onsets(record(bike, 8))
   expect ticks.size == 32
@@ -98,7 +100,7 @@ test "a fast wheel buzzes at the rate of its spokes, or an octave lower if the c
 }
 
 test "four stiff cards at top speed stay within the speaker's range" {
-  var bike = Bike(full_lacing)
+  var bike = bare_bike()
   for peg in Peg.all { bike.clip(Card(peg, ace_of_spades, 10, 3)) }
   samples = record(bike, 360)
   expect samples.all(sample => sample.abs() <= 1.0) and samples.any(sample => sample.abs() > 0.3)

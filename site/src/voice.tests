@@ -1,12 +1,12 @@
 // These listen to one hit at a time, as hits.stet makes it.
-import ./bike { Bike, Event, Happening }
+import ./bike { Event, Happening }
 import ./card { Card, worn_card, worn_out }
 import ./deck { ace_of_spades }
+import ./helpers { bare_bike }
 import ./hits { clip_of }
-import ./wheel { full_lacing }
 
 fn sound_of(what: Happening, card: Card, sample_rate: Int = 48_000) -> List<F64> {
-  var bike = Bike(full_lacing), voice = Voice(F64(sample_rate))
+  var bike = bare_bike(), voice = Voice(F64(sample_rate))
   bike.clip(card)
   for hit in clip_of(bike, [Event { tick: 0, peg: card.peg, what }], 1, 1.0).hits {
     voice.strike(hit)

@@ -1,4 +1,4 @@
-// The wheel, in whole numbers, so that its energy can be accounted for exactly.
+// A wheel, in whole numbers, so that its energy can be accounted for exactly.
 //
 // It turns a notch at a time, and at most one notch in a tick. So no spoke can jump over a card,
 // however fast it goes. Speeds are in notches a second, and energies are in nanojoules.
@@ -50,6 +50,8 @@ pub fn Way.opposite(self) -> Way {
 // What a person is doing to the wheel. The pedals work through a freewheel, so they can only push
 // it forward. A hand on the tyre can push it or hold it back, either way.
 pub type Drive = coast | brake | pedal(Speed) | hand(Speed)
+
+pub spec fn Drive.can_add_energy(self) -> Bool { self is :pedal(_) | :hand(_) }
 
 // The energy of a wheel that's going as fast as the person is trying to turn it.
 pub spec fn Drive.aim(self) -> Int {
