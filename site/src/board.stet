@@ -10,7 +10,7 @@ data Row { key peg: Peg, face: Face }
 
 // These change far less often than the bike does, so the board isn't redrawn at every frame.
 live lacing = garage.bike.wheel(:back).lacing
-live rows = Peg.all.filter_map(peg => Row { peg, face: (try garage.bike.card_at(peg)).face })
+live rows = Peg.all.filter(peg => peg.side == :back).filter_map(peg => Row { peg, face: (try garage.bike.card_at(peg)).face })
 
 pub view Board() {
   <section class="panel board" aria-labelledby="spokes-title">

@@ -6,12 +6,15 @@ import ./deck { Face }
 import ./sides { Side }
 import ./wheel { Spoke, Way, Wheel, notches_per_gap, notches_per_turn }
 
-// The notches are a quarter of a gap out of step, so that cards of one depth take turns to snap.
+// A wheel's pegs are evenly out of step with its spokes, so that cards of one depth take turns to
+// snap. Links name a peg by its place in this table.
 pub table Peg | label: Str   | side: Side | notch: Int {
   seat_stay   | "Seat stay"  | :back      | 1440
   chain_stay  | "Chain stay" | :back      | 2144
   rack_front  | "Rack front" | :back      | 960
   rack_back   | "Rack back"  | :back      | 512
+  fork | "Fork" | :front | 784
+  mudguard | "Mudguard" | :front | 1744
 }
 
 pub const max_depth_mm = 10

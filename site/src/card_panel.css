@@ -1,9 +1,9 @@
 .cards { grid-area: cards; display: flex; flex-direction: column; gap: 0.6rem; padding: 0.75rem 1rem 1rem }
 header { display: flex; align-items: baseline; justify-content: space-between }
 
-.pegs { display: grid; grid-template-columns: repeat(4, 1fr); gap: 0 }
-.pegs :global([role="tab"]) { flex-direction: column; gap: 0.3rem; height: auto; padding: 0.4rem 0 0.5rem }
-.peg-name { font-size: 0.8rem }
+.pegs { display: grid; grid-template-columns: repeat(6, 1fr); gap: 0 }
+.pegs :global([role="tab"]) { flex-direction: column; justify-content: start; gap: 0.3rem; height: auto; padding: 0.4rem 0 }
+.peg-name { width: min-content; font-size: 0.75rem; line-height: 1.1; white-space: normal }
 
 .mini {
   display: grid;

@@ -1,4 +1,4 @@
-// The four pegs, and the card on the chosen one.
+// The six pegs, and the card on the chosen one.
 import icons { Icon }
 import widgets/tabs
 import ./card { Card, Peg, max_depth_mm, max_folds, worn_out }

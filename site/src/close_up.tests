@@ -1,5 +1,5 @@
-import test_tabs { css, wait }
-import ./helpers { choose_peg, open_page, text_of, wheel_angle }
+import test_tabs { becomes_true, css, wait }
+import ./helpers { choose_peg, flick, open_page, peg_card, text_of, wheel_angle }
 
 with test_tabs
 
@@ -25,6 +25,31 @@ test "dragging a spoke past the card bends it, and then snaps it once" {
   tab.point_at(css(".close-up"), 50.0, 128.0)
   wait(1s)
   expect tab.count(css(".mark.snap")) == 1
+}
+
+test "the close-up of a front peg shows and drags the front wheel" {
+  tab = open_page()
+  tab.click("Spoke 27")
+  peg_card(tab, "Fork")
+  expect text_of(tab, ".passing text") == "27|28|29|24|25|26" and tab.count(css(".hole")) == 0
+  tab.point_at(css(".close-up"), -80.0, 128.0)
+  tab.pointer_down()
+  tab.point_at(css(".close-up"), 100.0, 128.0)
+  expect becomes_true(1s, () => tab.count(css(".burst")) == 1)
+  wait(1s)
+
+  // Those 180 units of the picture are 300 notches.
+  expect wheel_angle(tab, side: :front).is_near(26.4, 3.0) and wheel_angle(tab) == 0.0
+}
+
+test "slow motion slows the front wheel too" {
+  tab = open_page()
+  flick(tab, :front)
+  tab.click("Slow motion")
+  wait(100ms)
+  before = wheel_angle(tab, side: :front)
+  wait(1s)
+  expect 1.0 < wheel_angle(tab, side: :front) - before < 10.0
 }
 
 test "slow motion is forty times slower" {

@@ -7,7 +7,7 @@ import ./hits { clip_of }
 import ./patterns { Pattern }
 import ./rider { PaceStep, Part, Rider, paces }
 import ./setup { Setup, usual_depth }
-import ./sides { Both, both, for_both }
+import ./sides { Both, Side, both, for_both }
 import ./speaker
 import ./tally { Tally }
 import ./wheel { Lacing, Spoke, full_lacing, ticks_per_second }
@@ -67,7 +67,10 @@ fn advance(seconds: F64) {
   events = @bike.run(ticks, drives)
   @tally.fade(seconds)
   @tally.record(events, ticks)
-  @tally.watch_wheel(@bike.wheel(:back).speed(), drives.back == :coast)
+  for side in Side.all {
+    @tally.watch_wheel(side, @bike.wheel(side).speed(), drives.on(side) == :coast)
+  }
+
   speaker.play(clip_of(@bike, events, ticks, seconds))
 }
 
@@ -143,7 +146,7 @@ pub fn undo() {
 
 fn fit_spokes(lacing: Lacing) {
   @bike.lace(:back, lacing)
-  @tally.forget_missing(lacing)
+  @tally.forget_missing(:back, lacing)
 }
 
 pub fn toggle_spoke(spoke: Spoke) {

@@ -60,3 +60,8 @@ pub fn flick(tab: BrowserTab, side: Side) {
   wait(100ms)
   tab.pointer_up()
 }
+
+pub fn peg_card(tab: BrowserTab, name: Str) {
+  choose_peg(tab, name)
+  tab.click("Peg a card here")
+}

@@ -1,27 +1,36 @@
 // Says in words and figures what the bike is doing.
 import ./bike { Bike }
 import ./garage
+import ./sides { Side }
 import ./tally { Tally }
 import ./wheel { notches_per_turn }
 
 const tyre_meters = 2.1
 
-table Mood | word: Str      | remark: Str {
-  still    | "Still"        | "Crank the pedal, or flick the tyre."
-  no_card  | "Silent"       | "Peg a card on, to hear it."
-  no_spoke | "Silent"       | "Put a spoke back, to hear it."
-  rocking  | "Rocking back" | "Too slow to get past the card."
-  skipping | "Skipping"     | "Too fast. Fold the card, or replace it."
-  ticking  | "Ticking"      | "One spoke, one snap."
-  flutter  | "Fluttering"   | "The snaps are running together."
-  buzzing  | "Buzzing"      | "That's a motorbike."
+table Mood   | word: Str      | remark: Str {
+  still      | "Still"        | "Crank the pedal, or flick a tyre."
+  no_card    | "Silent"       | "Peg a card on, to hear it."
+  bare_wheel | "Silent"       | "Peg a card on that wheel, to hear it."
+  no_spoke   | "Silent"       | "Put a spoke back, to hear it."
+  rocking    | "Rocking back" | "Too slow to get past the card."
+  skipping   | "Skipping"     | "Too fast. Fold the card, or replace it."
+  ticking    | "Ticking"      | "One spoke, one snap."
+  flutter    | "Fluttering"   | "The snaps are running together."
+  buzzing    | "Buzzing"      | "That's a motorbike."
 }
 
 fn mood_of(bike: Bike, tally: Tally) -> Mood {
   if bike.cards.is_empty() { return :no_card }
-  if not bike.wheel(:back).lacing.has(true) { return :no_spoke }
-  if bike.wheel(:back).speed() == 0 { return :still }
-  if tally.is_rocking { return :rocking }
+
+  // While one wheel is turning, the other has no say.
+  turning = Side.all.filter(side => bike.wheel(side).energy > 0)
+  carded =
+    bike.cards.map(card => card.peg.side).filter(side => turning.is_empty() or turning.has(side))
+  if carded.is_empty() { return :bare_wheel }
+  heard = carded.filter(side => bike.wheel(side).lacing.has(true))
+  if heard.is_empty() { return :no_spoke }
+  if turning.is_empty() { return :still }
+  if heard.all(side => tally.is_rocking.on(side)) { return :rocking }
   if tally.recent_skips() > 0 { return :skipping }
   match tally.recent_snaps() {
     0..=19 => :ticking

@@ -1,5 +1,7 @@
 import test_tabs { becomes_true, css, wait }
-import ./helpers { choose_peg, open_page, text_of }
+import ./helpers {
+  choose_peg, flick, is_turning, number_in, open_page, peg_card, text_of, wheel_angle,
+}
 
 with test_tabs
 
@@ -68,4 +70,50 @@ test "a card that's bent by hand and let go rocks the wheel back" {
   tab.pointer_up()
   wait(200ms)
   expect text_of(tab, ".mood") == "Rocking back"
+}
+
+test "a flicked front wheel snaps its card and runs down, and the back one feels nothing" {
+  set_time_limit(120s)
+  tab = open_page()
+  peg_card(tab, "Fork")
+  flick(tab, :front)
+  wait(1s)
+  expect text_of(tab, ".mood, .road-speed") == "Ticking|0.0" and number_in(tab, ".snap-rate") > 5.0
+  for word in ["Rocking back", "Still"] {
+    expect becomes_true(20s, () => text_of(tab, ".mood") == word)
+  }
+
+  wait(2s)
+  expect not is_turning(tab, side: :front) and number_in(tab, ".taken") > 0.0
+  choose_peg(tab, "Seat stay")
+  expect wheel_angle(tab) == 0.0 and text_of(tab, ".taken") == "0.0 mJ"
+}
+
+test "a back wheel with no card or no spokes doesn't make the front one silent" {
+  tab = open_page(address: "/?bike={each("x".repeat(32), ".".repeat(32) + "_0.6.0")}_5.6.0")
+  tab.type("Steady pace", "5")
+  wait(300ms)
+  expect text_of(tab, ".mood") == "Silent"
+  flick(tab, :front)
+  wait(500ms)
+  expect text_of(tab, ".mood, .road-speed") == "Ticking|1.9"
+}
+
+test "a bare wheel that's turning says why it's silent" {
+  tab = open_page()
+  flick(tab, :front)
+  wait(200ms)
+  expect text_of(tab, ".mood, .remark") == "Silent|Peg a card on that wheel, to hear it."
+}
+
+test "a front wheel that rocks doesn't hide the back one's buzz" {
+  tab = open_page()
+  peg_card(tab, "Fork")
+  tab.type("Steady pace", "16")
+  tab.point_at(css(".close-up"), -80.0, 128.0)
+  tab.pointer_down()
+  tab.point_at(css(".close-up"), -10.0, 128.0)
+  wait(2s)
+  tab.pointer_up()
+  expect is_turning(tab, side: :front) and text_of(tab, figures) == "Buzzing|23.6|100"
 }

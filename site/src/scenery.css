@@ -11,6 +11,7 @@ path, line { fill: none; stroke-linecap: round; stroke-linejoin: round }
 .tube-band { stroke: var(--paper); stroke-width: 16; stroke-linecap: butt }
 .chrome { stroke: var(--steel); stroke-width: 10 }
 .rack { stroke: #9fb0b4; stroke-width: 6 }
+.mudguard { stroke: var(--steel); stroke-width: 9 }
 .grip { stroke: var(--paper); stroke-width: 16 }
 .saddle { fill: #9a5a30; stroke: #4a2812; stroke-width: 2 }
 .reflector { fill: #ff5a3c }

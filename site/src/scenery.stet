@@ -31,7 +31,7 @@ pub view Backdrop() {
   <path class="shadow" d="M 150 572 Q 400 548 760 552 T 1110 574 Q 900 592 600 586 T 150 572"/>
 }
 
-// The stays and the rack's struts run at the angles of the pegs that they carry.
+// The stays, the fork and the struts run at the angles of the pegs that they carry.
 pub view Frame() {
   tubes = "M 880 225 L 628 188 L 710 454 L 880 225 M 628 188 L 341 442 M 710 454 L 353 476"
   fork = "M 262 225 Q 290 262 306 335 L 357 490"
@@ -40,6 +40,8 @@ pub view Frame() {
     class="rack"
     d="M 880 225 L 902 449 M 880 225 L 1098 443 M 722 449 H 1092 q 12 0 12 12 v 8"
   />
+  <path class="rack" d="M 262 225 L 72 321"/>
+  <path class="mudguard" d="M 340 425 A 215 215 0 0 1 52 272"/>
   <rect class="reflector" x="1099" y="464" width="11" height="24" rx="3"/>
   <path
     class="chrome"

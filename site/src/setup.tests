@@ -10,7 +10,7 @@ test "a setup reads back as it was written" (lacing: Lacing, first: Clipping, se
 
 test "a code that's cut short or out of range is refused" {
   ending =
-    each("x", "_", "_0.6", "_4.6.0", "_-1.6.0", "_0.0.0", "_0.11.0", "_0.6.4", "_0.6.0_0.1.1")
+    each("x", "_", "_0.6", "_6.6.0", "_-1.6.0", "_0.0.0", "_0.11.0", "_0.6.4", "_0.6.0_0.1.1")
   expect Setup.parse(all_in + ending) is none
   expect Setup.parse(each("", "xxx", all_in.replace("x", "o"))) is none
 }

@@ -29,6 +29,8 @@ table right_share(peg: Peg) -> F64 {
   :chain_stay => 0.3
   :rack_front => 0.6
   :rack_back  => 0.75
+  :fork       => 0.15
+  :mudguard   => 0.05
 }
 
 pub type Synth {

@@ -2,10 +2,10 @@
 import ./bike { Bike }
 import ./card { Card, Depth, Folds }
 import ./deck { ace_of_spades }
-import ./helpers { bare_bike, only }
+import ./helpers { bare_bike }
 import ./hits { clip_of }
-import ./sides { both }
-import ./wheel { Lacing, full_lacing }
+import ./sides { Side, both }
+import ./wheel { Drive, Lacing, full_lacing }
 
 const rate = 48_000
 
@@ -22,13 +22,14 @@ fn listen(edit synth: Synth, count: Int) -> List<F64> {
   List.filled_by(count, frame => F64(block[2 * frame]))
 }
 
-// One second of a steady pace, which reaches the synth in frames of uneven length.
+// One second of a steady pace on both wheels, which reaches the synth in frames of uneven length.
 fn record(take bike: Bike, spokes_a_second: Int) -> List<F64> {
-  _ = bike.run(3 * rate, only(:back, :pedal(spokes_a_second * 128)))
+  drives = both(Drive.pedal(spokes_a_second * 128))
+  _ = bike.run(3 * rate, drives)
   var synth = Synth(F64(rate)), samples = List<F64>()
   for frame in 0..90 {
     ticks = [800, 500, 1100][frame % 3]
-    events = bike.run(ticks, only(:back, :pedal(spokes_a_second * 128)))
+    events = bike.run(ticks, drives)
     synth.feed(clip_of(bike, events, ticks, F64(ticks) / F64(rate)))
     samples.extend(listen(edit synth, 800))
   }
@@ -69,12 +70,31 @@ test "a card is heard on any peg" {
   expect onsets(record(bike_with(full_lacing, 6, peg: each(Peg.all)), 16)).size == 16
 }
 
-test "four cards of one depth take turns, and make four ticks for each spoke" {
+test "a wheel's cards of one depth take turns, and each makes a tick for each spoke" {
+  (side, cards) = each((Side.back, 4), (Side.front, 2))
   var bike = bare_bike()
-  for peg in Peg.all { bike.clip(Card(peg, ace_of_spades, 6, 0)) }
+  for peg in Peg.all {
+    if peg.side == side { bike.clip(Card(peg, ace_of_spades, 6, 0)) }
+  }
+
   ticks = onsets(record(bike, 8))
-  expect ticks.size == 32
-  for i in 1..ticks.size { expect (ticks[i] - ticks[i - 1] - 1500).abs() <= 4 }
+  expect ticks.size == 8 * cards
+  for i in 1..ticks.size { expect (ticks[i] - ticks[i - 1] - 6000 / cards).abs() <= 4 }
+}
+
+// How much of a hit on this peg comes from the left.
+fn left_share(peg: Peg) -> F64 {
+  var synth = Synth(F64(rate)), block = List.filled(rate / 5, F32(0.0))
+  synth.feed(Clip { seconds: 0.1, hits: [Hit { ..clip_with_a_hit(0.0).hits[0], peg }] })
+  synth.fill(edit block)
+  left = List.filled_by(block.size / 2, frame => F64(block[2 * frame]).abs()).sum()
+  left / block.map(sample => F64(sample).abs()).sum()
+}
+
+test "each front card is heard further to the left than any back one" {
+  front = each(Peg.fork, Peg.mudguard)
+  back = each(Peg.seat_stay, Peg.chain_stay, Peg.rack_front, Peg.rack_back)
+  expect left_share(front) > left_share(back) + 0.1
 }
 
 test "missing spokes are heard as gaps" {
@@ -99,7 +119,7 @@ test "a fast wheel buzzes at the rate of its spokes, or an octave lower if the c
   expect likeness(skipping, rate / 150) > 0.95 and likeness(skipping, rate / 300) < 0.6
 }
 
-test "four stiff cards at top speed stay within the speaker's range" {
+test "six stiff cards at top speed stay within the speaker's range" {
   var bike = bare_bike()
   for peg in Peg.all { bike.clip(Card(peg, ace_of_spades, 10, 3)) }
   samples = record(bike, 360)
@@ -281,14 +301,14 @@ test "every hit is struck once, on its own card, at its own sample" (frames: Fra
   var block = List.filled(2 * (start + 50), F32(0.0))
   synth.fill(edit block)
 
-  var voices = List.filled(4, Voice(sample_rate))
+  var voices = List.filled(6, Voice(sample_rate))
   for at in 0..start + 50 {
     for (when, peg) in strikes {
       if when == at { voices[Int(peg)].strike(blow) }
     }
 
     var left = 0.0, right = 0.0
-    for i, share in [0.5, 0.3, 0.6, 0.75] {
+    for i, share in [0.5, 0.3, 0.6, 0.75, 0.15, 0.05] {
       sample = 1.4 * voices[i].next()
       left += sample * (1.0 - share)
       right += sample * share

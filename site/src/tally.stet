@@ -1,6 +1,7 @@
 // Remembers what has just happened to each card, for the page to show.
 import ./bike { Event }
 import ./card { Peg }
+import ./sides { Both, Side, both }
 import ./wheel { Lacing, Spoke, spoke_count, ticks_per_second }
 
 const flash_seconds = 0.15
@@ -21,9 +22,9 @@ pub type Tally {
   now: Int = 0,
   snaps: Deque<Int> = Deque(),
   skips: Deque<Int> = Deque(),
-  // Whether the wheel has started or turned round by itself, and not yet stopped.
-  pub readonly is_rocking: Bool = false,
-  last_speed: Int = 0,
+  // Whether each wheel has started or turned round by itself, and not yet stopped.
+  pub readonly is_rocking: Both<Bool> = both(false),
+  last_speeds: Both<Int> = both(0),
 }
 
 pub fn Tally.new() -> Tally { Tally { tracks: Peg.all.map(_ => Track {}) } }
@@ -56,10 +57,10 @@ pub fn Tally.record(edit self, events: [Event], ticks: Int) {
   @skips.retain(tick => tick >= second_ago)
 }
 
-pub fn Tally.watch_wheel(edit self, speed: Int, is_coasting: Bool) {
-  has_turned_round = speed.sign() != @last_speed.sign()
-  @is_rocking = is_coasting and speed != 0 and (@is_rocking or has_turned_round)
-  @last_speed = speed
+pub fn Tally.watch_wheel(edit self, side: Side, speed: Int, is_coasting: Bool) {
+  has_turned_round = speed.sign() != @last_speeds.on(side).sign()
+  @is_rocking.on(side) = is_coasting and speed != 0 and (@is_rocking.on(side) or has_turned_round)
+  @last_speeds.on(side) = speed
 }
 
 fn Track.mark(edit self, spoke: Spoke, mark: Mark) {
@@ -76,10 +77,10 @@ pub fn Tally.fade(edit self, seconds: F64) {
 
 pub fn Tally.forget(edit self, peg: Peg) { @tracks[Int(peg)] = Track {} }
 
-pub fn Tally.forget_missing(edit self, lacing: Lacing) {
-  for edit track in @tracks {
+pub fn Tally.forget_missing(edit self, side: Side, lacing: Lacing) {
+  for peg in Peg.all {
     for spoke in 0..spoke_count {
-      if not lacing[spoke] { track.marks[spoke] = :blank }
+      if peg.side == side and not lacing[spoke] { @tracks[Int(peg)].marks[spoke] = :blank }
     }
   }
 }
