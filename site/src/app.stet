@@ -4,6 +4,7 @@ import ./bike { Bike }
 import ./board { Board }
 import ./card { Card }
 import ./card_panel { CardPanel }
+import ./changes { Changes }
 import ./controls { Controls }
 import ./garage
 import ./sharing { ShareButton }
@@ -23,6 +24,9 @@ claim never uses garage.set_up except [sharing.set_up_from_address]
 
 // No change of spokes goes around Undo's list.
 claim never uses Bike.lace except [garage.lace, garage.undo]
+
+// And no control but Undo takes a change off that list.
+claim never uses Changes.take_latest except [garage.undo]
 
 type Command = undo
 

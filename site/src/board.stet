@@ -1,21 +1,26 @@
-// The wheel's spokes in a row, to pull out and put back, over what each last did to each card.
+// One wheel's spokes in a row, to pull out and put back, over what each last did to each card.
 import icons { Icon }
 import ./card { Peg }
 import ./deck { Face }
 import ./garage
 import ./patterns { Pattern }
+import ./sides { Side }
 import ./wheel { Spoke, full_lacing, spoke_count }
 
 data Row { key peg: Peg, face: Face }
 
 // These change far less often than the bike does, so the board isn't redrawn at every frame.
-live lacing = garage.bike.wheel(:back).lacing
-live rows = Peg.all.filter(peg => peg.side == :back).filter_map(peg => Row { peg, face: (try garage.bike.card_at(peg)).face })
+live lacing = garage.bike.wheel(garage.board_side).lacing
+
+live rows = Peg.all
+  .filter(peg => peg.side == garage.board_side)
+  .filter_map(peg => Row { peg, face: (try garage.bike.card_at(peg)).face })
 
 pub view Board() {
   <section class="panel board" aria-labelledby="spokes-title">
     <header>
       <h2 id="spokes-title">"Spokes"</h2>
+      <SideSwitch/>
       <span class="muted count">"{@lacing.count(is_in => is_in)} of {spoke_count}"</span>
       <Patterns/>
     </header>
@@ -35,6 +40,20 @@ pub view Board() {
       <span><i class="mark-sample skip"></i>"skipped"</span>
     </p>
   </section>
+}
+
+view SideSwitch() {
+  <div class="segmented sides" role="group" aria-label="Wheel">
+    for side in Side.all {
+      <button
+        class="small"
+        aria-pressed={garage.board_side == side}
+        on.click={garage.turn_board(side)}
+      >
+        {side.label}
+      </button>
+    }
+  </div>
 }
 
 view Patterns() {

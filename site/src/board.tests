@@ -1,5 +1,5 @@
 import test_tabs { BrowserTab, css, wait }
-import ./helpers { is_turning, open_page, text_of }
+import ./helpers { flick, is_turning, open_page, peg_card, text_of }
 
 with test_tabs
 
@@ -243,4 +243,90 @@ test "a Ctrl+Z that's held down takes back one change" {
   tab.key_down("z")
   tab.key_repeat("z")
   expect text_of(tab, ".count") == "30 of 32"
+}
+
+fn board_side(tab: BrowserTab) -> Text { text_of(tab, ".sides [aria-pressed=true]") }
+
+test "a spoke, a pattern, Random and All in change only the wheel that the board shows" {
+  tab = open_page(address: "/?bike={clave}_0.6.0")
+  expect board_side(tab) == "Back"
+  tab.click("Front")
+  expect board_side(tab) == "Front" and spokes_in(tab) == all_in
+  for (target, count) in [("Spoke 2", 31), ("Gallop", 12), ("All in", 32)] {
+    tab.click(target)
+    expect text_of(tab, ".count") == "{count} of 32"
+      and tab.count(css(".front-wheel .spoke")) == count
+  }
+
+  tab.click("Random")
+  front = spokes_in(tab)
+  tab.click("Back")
+  expect front != all_in and spokes_in(tab) == clave and tab.count(css(".back-wheel .spoke")) == 10
+  tab.click("All in")
+  tab.click("Front")
+  expect spokes_in(tab) == front
+}
+
+test "a pattern on the front leaves the pace alone, and so does taking it back" {
+  tab = open_page()
+  tab.click("Clave")
+  tab.click("Front")
+  tab.click(each("Clave", "V-twin"))
+  expect text_of(tab, ".pace") == "8 spokes a second"
+  tab.click("Undo")
+  expect spokes_in(tab) == all_in and text_of(tab, ".pace") == "8 spokes a second"
+}
+
+test "each wheel has its own rows of dots, which the other's gaps don't clear" {
+  tab = open_page()
+  peg_card(tab, "Fork")
+  peg_card(tab, "Mudguard")
+  tab.type("Steady pace", "11")
+  wait(1500ms)
+  tab.click("Front")
+  expect tab.count(css(".mark")) == 64 and tab.count(css(".mark.snap")) == 0
+  tab.click("Clave")
+  flick(tab, :front)
+  wait(5s)
+  expect read_row(tab, " .snap:nth-of-type(1)") == clave
+    and read_row(tab, " .snap:nth-of-type(2)") == clave
+  tab.click("Gallop")
+  tab.click("Back")
+  expect tab.count(css(".mark")) == 32 and read_row(tab, " .snap") == all_in
+}
+
+test "Undo reaches back 100 changes over both wheels together, and turns the board to each" {
+  set_time_limit(120s)
+  tab = open_page()
+  tab.fire_event("Spoke 1", "click")
+  sides = List.filled_by(100, i => if i % 3 == 0 { "Front" } else { "Back" })
+  for side in sides {
+    tab.fire_event(side, "click")
+    tab.fire_event("Random", "click")
+  }
+
+  for side in reverse sides {
+    expect can_undo(tab)
+    tab.fire_event("Undo", "click")
+    expect board_side(tab) == side
+  }
+
+  expect spokes_in(tab) == all_in and not can_undo(tab)
+  tab.fire_event("Back", "click")
+  expect spokes_in(tab) == "." + all_in[1..]
+}
+
+// This finds the controls on the page, so it also tries any that's added later.
+test "no control makes Undo forget" {
+  set_time_limit(120s)
+  tab = open_page()
+  tab.click("Spoke 3")
+  buttons = tab.texts(css("button:not(.spoke-button, .patterns *, .dealing *)"))
+  expect buttons.has("Front") and buttons.has("Copy link")
+  for text in buttons { tab.click(css("button", text: text)) }
+  for target in ["Peg a card here", "Fresh card", "Slow motion"] { tab.click(target) }
+  for slider in ["Steady pace", "Slide it deeper", "Fold it stiffer"] { tab.type(slider, "2") }
+  tab.click("Take it off")
+  tab.click("Undo")
+  expect board_side(tab) == "Back" and spokes_in(tab) == all_in and not can_undo(tab)
 }

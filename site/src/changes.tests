@@ -11,7 +11,10 @@ test "the latest 100 changes are taken back in turn, and no more" {
   count = each(0, 1, 99, 100, 101, 250)
   var changes = Changes()
   for number in 0..count {
-    changes.record(Change { before: numbered(number), pace_change: none }, numbered(number + 1))
+    changes.record(
+      Change { side: :back, before: numbered(number), pace_change: none },
+      numbered(number + 1),
+    )
   }
 
   for number in reverse max(count - 100, 0)..count {
@@ -24,18 +27,26 @@ test "the latest 100 changes are taken back in turn, and no more" {
 test "a press that changes no spoke isn't kept, and doesn't push an old change out" {
   var changes = Changes()
   for number in 0..each(0, 100) {
-    changes.record(Change { before: numbered(number), pace_change: none }, numbered(number + 1))
+    changes.record(
+      Change { side: :back, before: numbered(number), pace_change: none },
+      numbered(number + 1),
+    )
   }
 
   kept = changes.list
   pace_change = PaceChange { before: 0, after: 5 }
-  changes.record(Change { before: numbered(100), pace_change }, numbered(100))
+  changes.record(Change { side: :back, before: numbered(100), pace_change }, numbered(100))
   expect changes.list == kept
 }
 
 test "only a pace that's still the pattern's goes back, even to off" {
-  pattern = Change { before: full_lacing, pace_change: PaceChange { before: 0, after: 5 } }
+  pattern = Change {
+    side: :back,
+    before: full_lacing,
+    pace_change: PaceChange { before: 0, after: 5 },
+  }
+
   expect pattern.pace_to_restore(5) == 0
   expect pattern.pace_to_restore(each(0, 4, 6)) is none
-  expect Change { before: full_lacing, pace_change: none }.pace_to_restore(5) is none
+  expect Change { side: :back, before: full_lacing, pace_change: none }.pace_to_restore(5) is none
 }

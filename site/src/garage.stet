@@ -20,6 +20,8 @@ pub const slow_motion_factor = 40.0
 pub var bike = Bike(both(full_lacing))
 pub var deck = Deck(Random.below(1_000_000_000))
 pub var chosen_peg = Peg.seat_stay
+// The wheel whose spokes the board shows and changes.
+pub var board_side = Side.back
 pub var rider = Rider()
 pub var tally = Tally()
 pub var is_slow_motion = false
@@ -103,22 +105,25 @@ pub fn drag(pointer: Int, turns: F64) { @rider.drag(pointer, turns) }
 
 pub fn release(pointer: Int) { @rider.release(pointer) }
 
+pub fn turn_board(side: Side) { @board_side = side }
+
 pub fn lace(lacing: Lacing, pace_change: PaceChange? = none) {
-  claim @bike.wheel(:back).lacing == lacing and @bike.cards == old @bike.cards
+  // Only the wheel on the board changes.
+  spec side = old @board_side
+  spec was = old @bike.lacings()
+  claim @bike.lacings() == was.replacing(side, lacing) and @bike.cards == old @bike.cards
 
   // The next Undo brings back the spokes that this replaces, and 99 more can follow it.
-  spec was = old @bike.wheel(:back).lacing
   spec list = old @changes.list
-  claim if lacing == was {
-    @changes.list == list
-  } else {
-    @changes.list == list[max(list.size - 99, 0)..] + [Change { before: was, pace_change }]
-  }
+  spec change = Change { side, before: was.on(side), pace_change }
+  claim @changes.list == if lacing == change.before { list } else { list[max(list.size - 99, 0)..] + [change] }
 
   // The way back to the beginning is kept for 100 changes.
-  claim if list.size < 100 { @changes.beginning(lacing) == (old @changes).beginning(was) }
+  claim every either: Side {
+    if list.size < 100 { @changes.beginning(either, @bike.lacings()) == (old @changes).beginning(either, was) }
+  }
 
-  @changes.record(Change { before: @bike.wheel(:back).lacing, pace_change }, lacing)
+  @changes.record(Change { side: @board_side, before: @bike.wheel(@board_side).lacing, pace_change }, lacing)
   fit_spokes(lacing)
 }
 
@@ -126,11 +131,16 @@ pub fn undo() {
   claim @bike.cards == old @bike.cards
 
   // It takes back the latest change and no other, so enough presses end at the beginning.
-  spec was = old @bike.wheel(:back).lacing
+  spec was = old @bike.lacings()
   spec list = old @changes.list
-  claim @bike.wheel(:back).lacing == (list.last()?.before else was)
+  claim if list.last() is some(latest) {
+    @bike.lacings() == was.replacing(latest.side, latest.before) and @board_side == latest.side
+  } else {
+    @bike.lacings() == was and @board_side == old @board_side
+  }
+
   claim @changes.list == list[..max(list.size - 1, 0)]
-  claim @changes.beginning(@bike.wheel(:back).lacing) == (old @changes).beginning(was)
+  claim every side: Side { @changes.beginning(side, @bike.lacings()) == (old @changes).beginning(side, was) }
 
   // A pace that the person has chosen or turned off since a pattern is left alone.
   claim if list.last()?.pace_change is some(paced) and paced.after == old @rider.pace_step {
@@ -140,17 +150,18 @@ pub fn undo() {
   }
 
   change = @changes.take_latest() else return
+  @board_side = change.side
   fit_spokes(change.before)
   if change.pace_to_restore(@rider.pace_step) is some(step) { @rider.set_pace(step) }
 }
 
 fn fit_spokes(lacing: Lacing) {
-  @bike.lace(:back, lacing)
-  @tally.forget_missing(:back, lacing)
+  @bike.lace(@board_side, lacing)
+  @tally.forget_missing(@board_side, lacing)
 }
 
 pub fn toggle_spoke(spoke: Spoke) {
-  var lacing = copy @bike.wheel(:back).lacing
+  var lacing = copy @bike.wheel(@board_side).lacing
   lacing[spoke] = not lacing[spoke]
   lace(lacing)
 }
@@ -162,6 +173,10 @@ pub fn lace_at_random() {
 }
 
 pub fn play_pattern(pattern: Pattern) {
+  // The pace is the back wheel's, so a pattern on the front leaves it alone.
+  claim if old @board_side == :front { identical(@rider, old @rider) }
+
+  if @board_side == :front { return lace(pattern.lacing()) }
   step = paces.find(pattern.pace) else panic("each pattern's pace is on the slider")
   lace(pattern.lacing(), pace_change: PaceChange { before: @rider.pace_step, after: step })
   set_pace(step)
