@@ -1,4 +1,5 @@
 // The wheels and their cards together. All that the page shows and plays comes from running this.
+import ./belt { Ratio }
 import ./card { Card, Contact, Depth, Folds, Peg, notices_each_crossing, slip_bend }
 import ./history { adds_each_crossing, are_on, passes, reports_each_crossing, snaps_are_of }
 import ./sides { Both, Side, for_both }
@@ -14,12 +15,14 @@ pub data Event { tick: Int, peg: Peg, what: Happening }
 pub type Bike { pub readonly wheels: Wheels, pub readonly cards: List<Card> = [] }
   // A peg holds one card, so an event's peg says which card it was.
   claim are_on_own_pegs(@cards)
-  // Tinkering doesn't move a wheel, or add energy.
+  // Tinkering doesn't move a wheel, or add energy. Only the belt moves any from one to the other.
   claim every pub method except [run] {
+    @energy() <= old @energy()
+      and every side: Side { @wheel(side).travel == old @wheel(side).travel }
+  }
+  claim every pub method except [run, set_belt] {
     every side: Side {
-      @wheel(side).travel == old @wheel(side).travel
-        and @wheel(side).energy == old @wheel(side).energy
-        and @energy_on(side) <= old @energy_on(side)
+      @wheel(side).energy == old @wheel(side).energy and @energy_on(side) <= old @energy_on(side)
     }
   }
   // Nor does it renew a card, fling it or bring it back, short of putting another in its place.
@@ -30,6 +33,8 @@ pub type Bike { pub readonly wheels: Wheels, pub readonly cards: List<Card> = []
   }
   // Only lacing changes the spokes.
   claim every pub method except [lace] { @lacings() == old @lacings() }
+  // A belt keeps the grip that it took, however long the ride.
+  claim every pub method except [set_belt] { @wheels.belt == old @wheels.belt }
 
 pub fn Bike.new(lacings: Both<Lacing>) -> Bike { Bike { wheels: Wheels(lacings) } }
 
@@ -78,13 +83,20 @@ spec fn Bike.energy_on(self, side: Side) -> Int { @wheel(side).energy + stored_i
 // What a wheel has, and what its cards' books say that they've kept of it.
 spec fn Bike.books_on(self, side: Side) -> Int { @wheel(side).energy + kept_by(@cards, side) }
 
-// Unless someone drives a wheel, it and its cards gain no energy, and it gets no more from them
-// than their books show.
+spec fn Bike.energy(self) -> Int { @energy_on(:back) + @energy_on(:front) }
+
+spec fn Bike.books(self) -> Int { @books_on(:back) + @books_on(:front) }
+
+// Unless someone drives it, the bike gains no energy, and its wheels get no more from the cards
+// than their books show. With the belt off that's so of each wheel, whatever is done to the other.
 spec fn gains_only_if_driven(was: Bike, now: Bike, drives: Both<Drive>) -> Bool {
-  every side: Side {
-    drives.on(side).can_add_energy()
-      or (now.energy_on(side) <= was.energy_on(side) and now.books_on(side) <= was.books_on(side))
-  }
+  is_driven = drives.back.can_add_energy() or drives.front.can_add_energy()
+  (is_driven or (now.energy() <= was.energy() and now.books() <= was.books()))
+    and every side: Side {
+      if was.wheels.belt is none and not drives.on(side).can_add_energy() {
+        now.energy_on(side) <= was.energy_on(side) and now.books_on(side) <= was.books_on(side)
+      }
+    }
 }
 
 // Lets `ticks` pass, and returns what happened.
@@ -133,12 +145,19 @@ pub fn Bike.run(edit self, ticks: Size, drives: Both<Drive>) -> List<Event> {
 
 // Turns each wheel that's due one notch, if it can get past the cards.
 fn Bike.turn(edit self, due: Both<Bool>, drives: Both<Drive>, tick: Int, edit events: List<Event>) {
+  proved require @wheels.belt is none or due == Both { back: true, front: true }
   claim gains_only_if_driven(old self, self, drives)
 
   // A driven wheel gets no more from the cards either. Any extra is the person's, so it goes no
   // faster for it than they're turning.
-  claim every side: Side {
-    @books_on(side) <= old @books_on(side) or @wheel(side).energy <= drives.on(side).aim()
+  claim if @wheels.belt is none {
+    every side: Side {
+      @books_on(side) <= old @books_on(side) or @wheel(side).energy <= drives.on(side).aim()
+    }
+  } else {
+    @books() <= old @books() or any side: Side {
+      drives.on(side).can_add_energy() and @wheel(side).energy <= drives.on(side).aim()
+    }
   }
 
   claim adds_each_crossing(old events, events, old self, self)
@@ -310,4 +329,20 @@ pub fn Bike.lace(edit self, side: Side, lacing: Lacing) {
   claim @lacings() == (old @lacings()).replacing(side, lacing) and @cards == old @cards
 
   @wheels.lace(side, lacing)
+}
+
+// None takes the belt off.
+pub fn Bike.set_belt(edit self, ratio: Ratio?) {
+  claim @wheels.ratio() == ratio and @cards == old @cards
+
+  // A new belt grips where the wheels stand. Any other choice leaves them just as they were.
+  claim if ratio == old @wheels.ratio() {
+    self == old self
+  } else if @wheels.belt is some(belt) {
+    every side: Side { belt.gripped_at.on(side) == @wheel(side).travel }
+  } else {
+    every side: Side { @wheel(side) == old @wheel(side) }
+  }
+
+  @wheels.set_belt(ratio)
 }

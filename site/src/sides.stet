@@ -5,6 +5,10 @@ pub table Side | label: Str {
   front        | "Front"
 }
 
+pub fn Side.other(self) -> Side {
+  if self == :back { :front } else { :back }
+}
+
 // A value for each wheel.
 pub data Both<T> { back: T, front: T }
 

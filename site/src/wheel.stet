@@ -12,7 +12,8 @@ pub const ticks_per_second = 48_000
 pub const top_speed = 360 * notches_per_gap
 
 // The wheel's energy is this times the square of its speed, which is about right for a real one.
-const inertia = 100
+pub const inertia = 100
+pub const top_energy = inertia * top_speed * top_speed
 
 // A force is the energy that it gives or takes over one notch.
 const bearing_force = 14_000
@@ -32,6 +33,7 @@ const creep_speed = 40
 
 pub type Spoke = Int where 0 <= it < spoke_count
 pub type Speed = Int where -top_speed <= it <= top_speed
+pub type WheelCount = Int where 1 <= it <= 2
 
 // Whether each spoke is in the wheel.
 pub type Lacing = [Bool; spoke_count]
@@ -70,7 +72,8 @@ pub type Wheel {
   // How near it is to the next notch, out of ticks_per_second.
   progress: Int = 0,
 }
-  claim @energy >= 0
+  // It never passes its top speed.
+  claim 0 <= @energy <= top_energy
 
 pub fn Wheel.new(lacing: Lacing) -> Wheel { Wheel { lacing } }
 
@@ -118,25 +121,42 @@ pub fn Wheel.roll(edit self, load: Int, drive: Drive) {
   claim if can_pay and drive is :coast | :brake { @energy < old @energy - load }
   claim @energy <= max(old @energy - load, drive.aim())
 
-  @energy = max(@energy_after(load, drive), 0)
-  if @energy > 0 { @travel += @way.sign } else { @way = @way.opposite() }
+  @energy = @energy_after(load, drive).clamp(0, top_energy)
+  if @energy > 0 { @step() } else { @way = @way.opposite() }
 }
+
+// These two are for the belt, which does the paying itself.
+pub fn Wheel.step(edit self) { @travel += @way.sign }
+
+pub fn Wheel.set_spin(edit self, way: Way, energy: Int) {
+  proved require 0 <= energy <= top_energy
+
+  @way = way
+  @energy = energy
+}
+
+// What the bearing and the air take over its next notch.
+pub fn Wheel.friction(self) -> Int { bearing_force + @energy / air_divisor }
 
 fn Wheel.energy_after(self, load: Int, drive: Drive) -> Int {
-  unaided = @energy - load - bearing_force - @energy / air_divisor
-  unaided + drive.push(@way, unaided)
+  unaided = @energy - load - @friction()
+  unaided + drive.push(@way, unaided, drive.target())
 }
 
-// The energy that this adds over one notch, to a wheel that would otherwise be left with `unaided`.
-fn Drive.push(self, way: Way, unaided: Int) -> Int {
+// The energy of a wheel at this drive's speed, which is negative if that's backward.
+pub fn Drive.target(self) -> Int {
+  if self is :pedal(speed) | :hand(speed) { inertia * speed * speed.abs() } else { 0 }
+}
+
+// The energy that this adds over one notch, to wheels that would otherwise be left with `unaided`
+// and have `target` at its speed. It works twice as hard on two wheels.
+pub fn Drive.push(self, way: Way, unaided: Int, target: Int, wheel_count: WheelCount = 1) -> Int {
+  shortfall = target * way.sign - unaided
   match self {
     :coast => 0
-    :brake => -brake_force
-    :hand(speed) => shortfall(unaided, speed * way.sign).clamp(-hand_force, hand_force)
-    :pedal(speed) if way == :forward => shortfall(unaided, speed).clamp(0, pedal_force)
-    :pedal(speed) => shortfall(unaided, -speed).clamp(-pedal_force, 0)
+    :brake => -brake_force * wheel_count
+    :hand(_) => shortfall.clamp(-hand_force * wheel_count, hand_force * wheel_count)
+    :pedal(_) if way == :forward => shortfall.clamp(0, pedal_force * wheel_count)
+    :pedal(_) => shortfall.clamp(-pedal_force * wheel_count, 0)
   }
 }
-
-// How far `energy` falls short of `speed`. A negative speed is against the way that it's turning.
-fn shortfall(energy: Int, speed: Int) -> Int { inertia * speed * speed.abs() - energy }

@@ -1,8 +1,19 @@
-// The two wheels, and how they move on from one notch to the next.
-import ./sides { Both, Side, for_both }
-import ./wheel { Drive, Lacing, Wheel }
+// The two wheels, which turn each by itself unless the belt is on.
+import ./belt { Belt, Ratio }
+import ./sides { Both, Side, both, for_both }
+import ./wheel { Drive, Lacing, Wheel, notches_per_gap }
 
-pub type Wheels { pair: Both<Wheel> }
+pub type Wheels { pair: Both<Wheel>, pub readonly belt: Belt? = none }
+  // The belt never slips. Since it gripped, the front wheel has turned its ratio times as far as the
+  // back, to within a twentieth of the gap between spokes.
+  claim if @belt is some(belt) {
+    front = (@pair.front.travel - belt.gripped_at.front) * belt.ratio.back_turns
+    back = (@pair.back.travel - belt.gripped_at.back) * belt.ratio.front_turns
+    20 * (front - back).abs() <= notches_per_gap * belt.ratio.back_turns
+  }
+  claim @belt is none or @pair.back.way == @pair.front.way
+  // It never takes a new grip by itself.
+  claim every pub method except [set_belt] { @belt == old @belt }
 
 pub fn Wheels.new(lacings: Both<Lacing>) -> Wheels {
   Wheels { pair: for_both(side => Wheel(lacings.on(side))) }
@@ -10,19 +21,30 @@ pub fn Wheels.new(lacings: Both<Lacing>) -> Wheels {
 
 pub fn Wheels.on(self, side: Side) -> read Wheel { @pair.on(side) }
 
+pub fn Wheels.ratio(self) -> Ratio? { @belt?.ratio }
+
 pub fn Wheels.lace(edit self, side: Side, lacing: Lacing) { @pair.on(side).lacing = lacing }
 
-// Lets a tick pass, and returns which wheels are now due to `roll`.
+// None takes the belt off.
+pub fn Wheels.set_belt(edit self, ratio: Ratio?) {
+  if ratio == @ratio() { return }
+  @belt = if ratio is some(chosen) { chosen.grip(edit @pair) } else { none }
+}
+
+// Lets a tick pass, and returns which wheels are now due to `roll`. Belted ones are due together.
 pub fn Wheels.tick(edit self) -> Both<Bool> {
+  if @ratio() is some(ratio) { return both(@pair.on(ratio.leader()).tick()) }
   Both { back: @pair.back.tick(), front: @pair.front.tick() }
 }
 
 // Which wheels `roll` would turn. Each load is what the cards ask for that wheel's next notch.
 pub fn Wheels.rolling(self, due: Both<Bool>, loads: Both<Int>, drives: Both<Drive>) -> Both<Bool> {
+  if @belt is some(belt) { return belt.rolling(@pair, loads, drives) }
   for_both(side => due.on(side) and @on(side).can_roll(loads.on(side), drives.on(side)))
 }
 
 pub fn Wheels.roll(edit self, due: Both<Bool>, loads: Both<Int>, drives: Both<Drive>) {
+  if @belt is some(belt) { return belt.roll(edit @pair, loads, drives) }
   if due.back { @pair.back.roll(loads.back, drives.back) }
   if due.front { @pair.front.roll(loads.front, drives.front) }
 }
