@@ -6,9 +6,10 @@ import ./wheel { Speed, full_lacing, notches_per_gap, ticks_per_second }
 const second = ticks_per_second
 const hands_off = both(Drive.coast)
 
-fn bike_with(depth: Depth, folds: Folds = 0) -> Bike {
+fn bike_with(depth: Depth, folds: Folds = 0, peg: Peg = :chain_stay, belt: Ratio? = none) -> Bike {
   var bike = bare_bike()
-  bike.clip(Card(:chain_stay, ace_of_spades, depth, folds))
+  bike.clip(Card(peg, ace_of_spades, depth, folds))
+  bike.set_belt(belt)
   bike
 }
 
@@ -123,20 +124,22 @@ type Legs = List<Speed> where it.size <= 4
 // This model only knows that a fully bent card's tip is a line on the frame, which spokes cross.
 test "each spoke that gets past a card is one snap or one skip" (
   lacing: Lacing,
+  peg: Peg,
+  belt: Ratio?,
   depth: Depth,
   folds: Folds,
   legs: Legs,
 ) {
-  var bike = bike_with(depth, folds: folds), events = List<Event>()
-  bike.lace(:back, lacing)
+  var bike = bike_with(depth, folds: folds, peg: peg, belt: belt), events = List<Event>()
+  bike.lace(peg.side, lacing)
   for speed in legs {
-    events.extend(bike.run(second / 4, only(:back, :pedal(max(speed.abs(), 1000)))))
+    events.extend(bike.run(second / 4, both(Drive.pedal(max(speed.abs(), 1000)))))
   }
 
-  line = Peg.chain_stay.notch + 40 + 16 * depth
-  start = Peg.chain_stay.notch
+  line = peg.notch + 40 + 16 * depth
+  start = peg.notch
   var expected = List<Int>()
-  for travel in 0..bike.wheel(:back).travel {
+  for travel in 0..bike.wheel(peg.side).travel {
     for spoke in 0..32 {
       has_come_from_behind = travel >= line - start
       is_at_line = (travel - spoke * 128 - line) % 4096 == 0
@@ -152,57 +155,113 @@ test "each spoke that gets past a card is one snap or one skip" (
   expect passed == expected
 }
 
-type Step = drive(Drive) | lace(Lacing) | clip(Peg, Depth) | adjust(Peg, Depth, Folds) | unclip(Peg)
+type Step =
+  | drive(Both<Drive>)
+  | belt(Ratio?)
+  | lace(Side, Lacing)
+  | clip(Peg, Depth)
+  | adjust(Peg, Depth, Folds)
+  | unclip(Peg)
+
 type Steps = List<Step> where it.size <= 12
 
-// The claims say that no energy appears. This also sees that nothing panics or jams on the way.
-test "after any tinkering, a slow wheel that's left alone comes to rest" (steps: Steps) {
-  var bike = bike_with(10, folds: 3), drive = Drive.pedal(1000)
-  for step in steps {
-    match step {
-      :drive(next) => drive = next
-      :lace(lacing) => bike.lace(:back, lacing)
-      :clip(peg, depth) => bike.clip(Card(peg, ace_of_spades, depth, 0))
-      :adjust(peg, depth, folds) => bike.adjust(peg, depth, folds)
-      :unclip(peg) => bike.unclip(peg)
-    }
-
-    _ = bike.run(second / 20, only(:back, drive))
+// Takes the step, and then runs for a twentieth of a second.
+fn follow(edit bike: Bike, edit drives: Both<Drive>, step: Step) -> List<Event> {
+  match step {
+    :drive(next) => drives = next
+    :belt(ratio) => bike.set_belt(ratio)
+    :lace(side, lacing) => bike.lace(side, lacing)
+    :clip(peg, depth) => bike.clip(Card(peg, ace_of_spades, depth, 0))
+    :adjust(peg, depth, folds) => bike.adjust(peg, depth, folds)
+    :unclip(peg) => bike.unclip(peg)
   }
 
-  _ = bike.run(second / 20, only(:back, :hand(200)))
-  while bike.wheel(:back).energy > 0 or bike.run(second / 10, hands_off).size > 0 {
+  bike.run(second / 20, drives)
+}
+
+// The claims say that no energy appears. This also sees that nothing panics or jams on the way.
+test "after any tinkering, slow wheels that are left alone come to rest" (steps: Steps) {
+  var bike = bike_with(10, folds: 3), drives = only(:back, :pedal(1000))
+  for step in steps { _ = follow(edit bike, edit drives, step) }
+  _ = bike.run(second / 20, both(Drive.hand(200)))
+  while Side.all.any(side => bike.wheel(side).energy > 0)
+      or bike.run(second / 10, hands_off).size > 0 {
     _ = bike.run(100, hands_off)
   }
 
   expect bike.cards.all(card => card.returned <= card.taken * 7 / 10)
 }
 
+// The same step for one wheel, with nothing done to the other.
+fn only_for(side: Side, step: Step) -> Step {
+  nothing = Step.belt(none)
+  match step {
+    :drive(drives) => :drive(only(side, drives.on(side)))
+    :belt(_) => nothing
+    :lace(laced, _) => if laced == side { step } else { nothing }
+    :clip(peg, _) | :adjust(peg, _, _) | :unclip(peg) => if peg.side == side {
+      step
+    } else {
+      nothing
+    }
+  }
+}
+
+test "with the belt off, nothing that's done to one wheel affects the other" (
+  side: Side,
+  steps: Steps,
+) {
+  var bike = bare_bike(), drives = both(Drive.hand(3000))
+  var lone = bare_bike(), lone_drives = only(side, :hand(3000))
+  for step in steps {
+    if step is :belt(_) { continue }
+    events = follow(edit bike, edit drives, step).filter(event => event.peg.side == side)
+    expect events == follow(edit lone, edit lone_drives, only_for(side, step))
+    expect bike.wheel(side) == lone.wheel(side)
+    expect bike.cards.filter(card => card.peg.side == side) == lone.cards
+  }
+}
+
+test "a belted card snaps and skips just as it would on a lone wheel at that speed" {
+  (peg, ratio, rate) = (each(Peg.chain_stay, Peg.mudguard), each(Ratio.all), each(24, 96, 240))
+  var belted = bike_with(10, peg: peg, belt: ratio), lone = bike_with(10, peg: peg)
+  drives = only(:back, spokes_a_second(rate))
+  own_rate = rate * ratio.turns(peg.side) / ratio.back_turns
+  _ = belted.run(3 * second, drives)
+  _ = lone.run(3 * second, both(spokes_a_second(own_rate)))
+  events = belted.run(second, drives)
+  expected = lone.run(second, both(spokes_a_second(own_rate)))
+  expect snaps(events).size == snaps(expected).size and skips(events) == skips(expected)
+  expect snaps(events).size + skips(events) == own_rate
+}
+
 type Frames = List<u8> where it.size <= 40
 
 test "how the time is cut into frames makes no difference" (
+  peg: Peg,
+  belt: Ratio?,
   depth: Depth,
   speed: Speed,
-  drive: Drive,
+  drives: Both<Drive>,
   frames: Frames,
 ) {
-  var whole = bike_with(depth)
-  _ = whole.run(second / 2, only(:back, :hand(speed)))
+  var whole = bike_with(depth, peg: peg, belt: belt)
+  _ = whole.run(second / 2, only(peg.side, :hand(speed)))
   var cut = copy whole, events = List<Event>(), ticks = 0
   for frame in frames {
-    events.extend(cut.run(frame, only(:back, drive))
-      .map(event => Event { ..event, tick: ticks + event.tick }))
+    events.extend(cut.run(frame, drives).map(event => Event { ..event, tick: ticks + event.tick }))
     ticks += frame
   }
 
-  expect events == whole.run(ticks, only(:back, drive))
+  expect events == whole.run(ticks, drives)
   expect cut == whole
 }
 
 // Which lap of the card's tip each spoke is on, going only by where the two are.
 fn laps_of(bike: Bike) -> List<Int> {
+  card = bike.cards[0]
   List.filled_by(32, spoke => {
-    (bike.wheel(:back).travel - spoke * 128 - bike.cards[0].tip() - 1).floor_div(4096)
+    (bike.wheel(card.peg.side).travel - spoke * 128 - card.tip() - 1).floor_div(4096)
   })
 }
 
@@ -211,23 +270,25 @@ type Swings = List<(Speed, u8)> where it.size <= 8
 // The claim about a run would allow two reports too many, for a spoke that went past and came back.
 test "a wheel that's turned to and fro reports just the spokes that cross the card" (
   lacing: Lacing,
+  peg: Peg,
+  belt: Ratio?,
   depth: Depth,
   swings: Swings,
 ) {
-  var bike = bike_with(depth)
-  bike.lace(:back, lacing)
+  var bike = bike_with(depth, peg: peg, belt: belt)
+  bike.lace(peg.side, lacing)
   for (speed, length) in swings {
     ticks = 8 * Int(length)
     var watched = copy bike, laps = laps_of(bike), crossed = List<(Int, Int)>()
     for tick in 0..ticks {
-      _ = watched.run(1, only(:back, :hand(speed)))
+      _ = watched.run(1, only(peg.side, :hand(speed)))
       before = replace(edit laps, laps_of(watched))
       for spoke in 0..32 {
         if lacing[spoke] and laps[spoke] != before[spoke] { crossed.push((tick, spoke)) }
       }
     }
 
-    reported = bike.run(ticks, only(:back, :hand(speed))).filter_map(event => match event.what {
+    reported = bike.run(ticks, only(peg.side, :hand(speed))).filter_map(event => match event.what {
       :snap(spoke) | :skip(spoke) => some((event.tick, Int(spoke)))
       :slap => none
     })

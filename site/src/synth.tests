@@ -22,7 +22,8 @@ fn listen(edit synth: Synth, count: Int) -> List<F64> {
   List.filled_by(count, frame => F64(block[2 * frame]))
 }
 
-// One second of a steady pace on both wheels, which reaches the synth in frames of uneven length.
+// One second of a steady pace on both wheels, or on the back one if they're belted. It reaches the
+// synth in frames of uneven length.
 fn record(take bike: Bike, spokes_a_second: Int) -> List<F64> {
   drives = both(Drive.pedal(spokes_a_second * 128))
   _ = bike.run(3 * rate, drives)
@@ -117,6 +118,14 @@ test "a fast wheel buzzes at the rate of its spokes, or an octave lower if the c
 
   skipping = record(bike_with(full_lacing, 10), 300)
   expect likeness(skipping, rate / 150) > 0.95 and likeness(skipping, rate / 300) < 0.6
+}
+
+test "at 3:2 and a pace of 100, the two wheels buzz a fifth apart" {
+  (peg, rate_heard, other_rate) = each((Peg.seat_stay, 100, 150), (Peg.fork, 150, 100))
+  var bike = bike_with(full_lacing, 6, peg: peg)
+  bike.set_belt(:three_to_two)
+  samples = record(bike, 100)
+  expect likeness(samples, rate / rate_heard) > 0.95 and likeness(samples, rate / other_rate) < 0.6
 }
 
 test "six stiff cards at top speed stay within the speaker's range" {
