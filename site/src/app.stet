@@ -28,6 +28,10 @@ claim never uses Bike.lace except [garage.lace, garage.undo]
 // And no control but Undo takes a change off that list.
 claim never uses Changes.take_latest except [garage.undo]
 
+// Only the belt's own buttons and opening the page put it on or take it off.
+claim never uses Bike.set_belt except [garage.set_belt, garage.set_up]
+claim never uses garage.set_belt except [controls.BeltButton]
+
 type Command = undo
 
 const commands = [shortcuts.Command { id: Command.undo, label: "Undo", keys: "mod+z" }]

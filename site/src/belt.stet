@@ -88,6 +88,8 @@ fn Belt.energy_after(
     + wheels.front.energy
     - (if stride.back { loads.back + wheels.back.friction() } else { 0 })
     - (if stride.front { loads.front + wheels.front.friction() } else { 0 })
+
+  // The drive of the back wheel counts for both, unless it has none.
   driven = if drives.back == :coast { Side.front } else { Side.back }
   drive = drives.on(driven)
   pushed = unaided

@@ -295,6 +295,20 @@ test "each wheel has its own rows of dots, which the other's gaps don't clear" {
   expect tab.count(css(".mark")) == 32 and read_row(tab, " .snap") == all_in
 }
 
+test "Undo turns the board to each wheel that it changes, and leaves the belt alone" {
+  tab = open_page()
+  for target in ["Spoke 3", "Front", "Clave", "Back"] { tab.click(target) }
+  expect text_of(tab, ".pace") == "off"
+  tab.click("Slow motion")
+  tab.click("1:1")
+  for side in ["Front", "Back"] {
+    tab.click("Undo")
+    expect board_side(tab) == side and spokes_in(tab) == all_in
+  }
+
+  expect tab.attribute("1:1", "aria-pressed") == "true" and not can_undo(tab)
+}
+
 test "Undo reaches back 100 changes over both wheels together, and turns the board to each" {
   set_time_limit(120s)
   tab = open_page()
@@ -322,7 +336,7 @@ test "no control makes Undo forget" {
   tab = open_page()
   tab.click("Spoke 3")
   buttons = tab.texts(css("button:not(.spoke-button, .patterns *, .dealing *)"))
-  expect buttons.has("Front") and buttons.has("Copy link")
+  expect buttons.has("Front") and buttons.has("3:2")
   for text in buttons { tab.click(css("button", text: text)) }
   for target in ["Peg a card here", "Fresh card", "Slow motion"] { tab.click(target) }
   for slider in ["Steady pace", "Slide it deeper", "Fold it stiffer"] { tab.type(slider, "2") }

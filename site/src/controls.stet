@@ -1,5 +1,6 @@
-// The buttons and the slider that drive the wheel.
+// The buttons and the slider that drive the wheels.
 import icons { Icon }
+import ./belt { Ratio }
 import ./garage
 import ./rider { paces }
 
@@ -35,7 +36,21 @@ pub view Controls() {
         on.input={garage.set_pace(value)}
       />
     </label>
+    // These aren't radio buttons, whose arrow keys would grip with each belt on the way to another.
+    <div class="belt-choice" role="group" aria-labelledby="belt-title">
+      <span id="belt-title">"Belt"</span>
+      <div class="segmented">
+        <BeltButton choice={none}/>
+        for ratio in Ratio.all { <BeltButton choice={ratio}/> }
+      </div>
+    </div>
   </div>
+}
+
+view BeltButton(choice: Ratio?) {
+  <button aria-pressed={garage.ratio == choice} on.click={garage.set_belt(choice)}>
+    {choice?.label else "Off"}
+  </button>
 }
 
 // A button that works for as long as it's held, by a pointer or by a key.

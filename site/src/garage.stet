@@ -1,4 +1,5 @@
 // The page's state, and the loop that moves it on.
+import ./belt { Ratio }
 import ./bike { Bike, are_same_cards, keep_wear }
 import ./card { Card, Depth, Folds, Peg }
 import ./changes { Change, Changes, PaceChange }
@@ -35,6 +36,8 @@ var spare_ticks = 0.5
 
 live time_scale = if @is_slow_motion { 1.0 / slow_motion_factor } else { 1.0 }
 
+pub live ratio = @bike.wheels.ratio()
+
 // How fast each wheel looks, in notches a second.
 pub live shown_speeds = for_both(side => F64(@bike.wheel(side).speed()) * @time_scale)
 
@@ -65,12 +68,13 @@ fn advance(seconds: F64) {
   ticks = @spare_ticks.floor().to_int_clamped(0, ticks_per_second)
   @spare_ticks -= F64(ticks)
   if ticks == 0 { return }
-  drives = @rider.drive(@bike.wheel(:back).speed(), F64(ticks) / F64(ticks_per_second))
+  drives = @rider.drive(@bike.wheel(:back).speed(), F64(ticks) / F64(ticks_per_second), is_belted: @ratio is not none)
   events = @bike.run(ticks, drives)
   @tally.fade(seconds)
   @tally.record(events, ticks)
   for side in Side.all {
-    @tally.watch_wheel(side, @bike.wheel(side).speed(), drives.on(side) == :coast)
+    is_coasting = drives.on(side) == :coast and (@ratio is none or drives.on(side.other()) == :coast)
+    @tally.watch_wheel(side, @bike.wheel(side).speed(), is_coasting)
   }
 
   speaker.play(clip_of(@bike, events, ticks, seconds))
@@ -95,6 +99,20 @@ pub fn set_braking(is_braking: Bool) { @rider.set_braking(is_braking) }
 pub fn set_pace(step: PaceStep) {
   speaker.wake()
   @rider.set_pace(step)
+}
+
+// None takes the belt off.
+pub fn set_belt(choice: Ratio?) {
+  claim @bike.wheels.ratio() == choice and @bike.cards == old @bike.cards
+  claim every side: Side { @bike.wheel(side).travel == (old @bike).wheel(side).travel }
+
+  will_grip = choice is not none and choice != @ratio
+  @bike.set_belt(choice)
+
+  // A wheel that the belt has started or turned round isn't rocking.
+  if will_grip {
+    for side in Side.all { @tally.watch_wheel(side, @bike.wheel(side).speed(), false) }
+  }
 }
 
 pub fn set_slow_motion(is_on: Bool) { @is_slow_motion = is_on }
@@ -128,7 +146,7 @@ pub fn lace(lacing: Lacing, pace_change: PaceChange? = none) {
 }
 
 pub fn undo() {
-  claim @bike.cards == old @bike.cards
+  claim @bike.cards == old @bike.cards and @bike.wheels.belt == old @bike.wheels.belt
 
   // It takes back the latest change and no other, so enough presses end at the beginning.
   spec was = old @bike.lacings()

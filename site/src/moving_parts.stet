@@ -1,10 +1,15 @@
-// The wheels, the chain and the pedals, as they're seen from the side.
+// The wheels, the belt, the chain and the pedals, as they're seen from the side.
 import math { tau }
+import ./belt { Ratio }
 import ./layout { crank_axle, crank_length, degrees, hubs, rim_radius }
-import ./sides { Side }
+import ./sides { Side, for_both }
 import ./wheel { Wheel, notches_per_gap, notches_per_turn, spoke_count }
 
 const chainring_radius = 56.0
+
+// The two pulleys' radii add up to this.
+const pulley_radii = 96.0
+const stitch_length = 28.0
 
 // Each spoke is smeared over the angle that it sweeps in one frame, as it would be on film. That
 // keeps a fast wheel from seeming to stand still or run backward.
@@ -49,6 +54,33 @@ fn arc_to(radius: F64, angle: F64) -> Text {
 fn arc(radius: F64, angle: F64) -> Text { "M {radius} 0 {arc_to(radius, angle)}" }
 
 fn wedge(radius: F64, angle: F64) -> Text { "M 0 0 H {radius} {arc_to(radius, angle)} Z" }
+
+// The wheel that turns faster has the smaller pulley. `travel` is the back wheel's.
+pub view BeltDrive(ratio: Ratio, travel: Int) {
+  live radii = for_both(side => {
+    pulley_radii * F64(ratio.turns(side.other())) / F64(ratio.front_turns + ratio.back_turns)
+  })
+  live path = belt_path(@radii.back, @radii.front)
+
+  <g class="belt">
+    for side in Side.all {
+      <circle class="pulley" cx={hubs.on(side).x} cy={hubs.on(side).y} r={@radii.on(side) - 5.0}/>
+    }
+    <path class="band" d={@path}/>
+    <path class="stitches" d={@path} stroke-dashoffset={(-F64(travel) / F64(notches_per_turn) * tau * @radii.back).floor_mod(stitch_length)} stroke-dasharray={stitch_length / 2.0}/>
+  </g>
+}
+
+// This goes clockwise round the two pulleys, whose hubs are level.
+fn belt_path(back: F64, front: F64) -> Text {
+  slant = (front - back) / (hubs.back.x - hubs.front.x)
+  rise = (1.0 - slant * slant).sqrt()
+  (back_x, front_x, y) = (hubs.back.x + back * slant, hubs.front.x + front * slant, hubs.back.y)
+  (back_is_larger, front_is_larger) = if back > front { (1, 0) } else { (0, 1) }
+  "M {front_x} {y - front * rise} L {back_x} {y - back * rise} "
+    + "A {back} {back} 0 {back_is_larger} 1 {back_x} {y + back * rise} L {front_x} {y + front * rise} "
+    + "A {front} {front} 0 {front_is_larger} 1 {front_x} {y - front * rise}"
+}
 
 // `crank` is in turns. This is the arm on the far side, which the frame hides in part.
 pub view FarCrank(crank: F64) {

@@ -116,19 +116,26 @@ pub fn Rider.let_go(edit self) {
 
 // What to do to each wheel for the next `seconds`, if the back one is going at `speed`. The pedals
 // move to match.
-pub fn Rider.drive(edit self, speed: Int, seconds: F64) -> Both<Drive> {
+pub fn Rider.drive(edit self, speed: Int, seconds: F64, is_belted: Bool = false) -> Both<Drive> {
   require seconds > 0.0
 
   is_pushed = @is_pedalling or @held_part()?.side() == :back
   if is_pushed or speed <= @pace() * notches_per_gap { @is_settling = false }
   dragged = @follow_pointer(seconds)
   @sprint = @sprint_after(F64(speed), seconds)
-  drives = for_both(side => @choose(side, dragged * F64(notches_per_turn) / seconds))
+  var drives = for_both(side => @choose(side, dragged * F64(notches_per_turn) / seconds))
   @squeeze_left = for_both(side => max(@squeeze_left.on(side) - seconds, 0.0))
   @shove_left = max(@shove_left - seconds, 0.0)
 
+  // Through the belt, a hand on the front tyre has the back wheel too.
+  is_held_in_front = is_belted and drives.front is :hand(_)
+  if is_held_in_front {
+    @take_over(:back)
+    drives.back = :coast
+  }
+
   // Whoever stops the back wheel doesn't want the rest of a push to start it again.
-  if drives.back is :brake | :hand(_) {
+  if is_held_in_front or drives.back is :brake | :hand(_) {
     @shove_left = 0.0
     @sprint = 0.0
   }

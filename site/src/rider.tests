@@ -182,3 +182,14 @@ test "neither the pedals nor a slower pace reach the front wheel" {
   expect rider.drive(0, 0.25) == Both { back: Drive.pedal(1400), front: Drive.brake }
   expect rider.drive(1400, 0.25).front == :coast
 }
+
+test "with the belt on, a hand on the front tyre ends a shove, and rests the pedals" {
+  var rider = Rider { crank: 0.0 }
+  rider.set_pedalling(true)
+  rider.set_pedalling(false)
+  rider.grab(1, :tyre(:front))
+  expect rider.drive(4096, 0.01, is_belted: true)
+    == Both { back: Drive.coast, front: Drive.hand(0) }
+  rider.release(1)
+  expect rider.drive(0, 0.01, is_belted: true) == both(Drive.coast) and rider.crank == 0.0
+}

@@ -1,7 +1,7 @@
 // The picture of the bike.
 import ./garage
 import ./layout { Point, crank_axle, part_at, turns_round }
-import ./moving_parts { Chain, FarCrank, NearCrank, SpokedWheel }
+import ./moving_parts { BeltDrive, Chain, FarCrank, NearCrank, SpokedWheel }
 import ./pegged_card { PeggedCard }
 import ./readout { Readout }
 import ./scenery { Backdrop, Frame }
@@ -54,6 +54,7 @@ pub view Stage() {
           speed={garage.shown_speeds.on(side)}
         />
       }
+      if garage.ratio is some(ratio) { <BeltDrive ratio={ratio} travel={garage.bike.wheel(:back).travel}/> }
       <Frame/>
       <Chain crank={garage.rider.crank}/>
       // In this order, a card's tip goes under the next peg.
