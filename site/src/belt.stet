@@ -3,7 +3,7 @@
 // The faster wheel leads, a notch at a time, and the other goes with it whenever it would otherwise
 // fall behind. They pay for each notch out of their joint energy, and share what's left.
 import ./sides { Both, Side, both, for_both }
-import ./wheel { Drive, Way, Wheel, inertia, top_energy }
+import ./wheel { Drive, Notch, Way, Wheel, inertia, notches_per_turn, top_energy }
 
 pub table Ratio | label: Str | front_turns: Int | back_turns: Int {
   one_to_two    | "1:2"      | 1                | 2
@@ -50,6 +50,13 @@ pub fn Ratio.grip(self, edit wheels: Both<Wheel>) -> Belt {
   energy = min(inertia * momentum * momentum / @weight(), @most_energy())
   @share_out(edit wheels, if momentum < 0 { :backward } else { :forward }, energy)
   Belt { ratio: self, gripped_at: for_both(side => wheels.on(side).travel) }
+}
+
+// How the wheels stand to each other, as a notch that the front one comes to when the back one is at
+// 0. It's the lowest of those, so it stays the same however far they turn.
+pub fn Belt.front_at(self) -> Notch {
+  offset = @ratio.back_turns * @gripped_at.front - @ratio.front_turns * @gripped_at.back
+  offset.floor_mod(notches_per_turn) / @ratio.back_turns
 }
 
 // How far forward of its place the slower wheel is, in notches times the leader's turns.

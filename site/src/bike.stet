@@ -4,7 +4,7 @@ import ./card { Card, Contact, Depth, Folds, Peg, notices_each_crossing, slip_be
 import ./history { adds_each_crossing, are_on, passes, reports_each_crossing, snaps_are_of }
 import ./sides { Both, Side, for_both }
 import ./timing { are_in_order, keep_time }
-import ./wheel { Drive, Lacing, Spoke, Wheel }
+import ./wheel { Drive, Lacing, Notch, Spoke, Wheel }
 import ./wheels { Wheels }
 
 pub type Happening = snap(Spoke) | skip(Spoke) | slap
@@ -36,7 +36,8 @@ pub type Bike { pub readonly wheels: Wheels, pub readonly cards: List<Card> = []
   // A belt keeps the grip that it took, however long the ride.
   claim every pub method except [set_belt] { @wheels.belt == old @wheels.belt }
 
-pub fn Bike.new(lacings: Both<Lacing>) -> Bike { Bike { wheels: Wheels(lacings) } }
+// The back wheel starts at notch 0.
+pub fn Bike.new(lacings: Both<Lacing>, front_at: Notch = 0) -> Bike { Bike { wheels: Wheels(lacings, front_at) } }
 
 pub fn Bike.wheel(self, side: Side) -> read Wheel { @wheels.on(side) }
 

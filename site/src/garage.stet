@@ -8,7 +8,7 @@ import ./hits { clip_of }
 import ./patterns { Pattern }
 import ./rider { PaceStep, Part, Rider, paces }
 import ./setup { Setup, usual_depth }
-import ./sides { Both, Side, both, for_both }
+import ./sides { Side, both, for_both }
 import ./speaker
 import ./tally { Tally }
 import ./wheel { Lacing, Spoke, full_lacing, ticks_per_second }
@@ -201,7 +201,8 @@ pub fn play_pattern(pattern: Pattern) {
 }
 
 pub fn set_up(setup: Setup) {
-  @bike = Bike(Both { back: setup.lacing, front: full_lacing })
+  @bike = Bike(setup.lacings, front_at: setup.belting?.front_at else 0)
+  @bike.set_belt(setup.belting?.ratio)
   for it in setup.clippings { @bike.clip(Card(it.peg, @deck.draw(), it.depth, it.folds)) }
   @chosen_peg = setup.clippings.first()?.peg else :seat_stay
 }

@@ -1,19 +1,25 @@
-// The spokes and the cards, written as text that fits in an address.
+// The spokes, the cards and the belt, written as text that fits in an address.
 //
-// That has a mark for each spoke, and then the peg, depth and folds of each card, as in "_0.6.0".
+// That has a mark for each back spoke, and then a dash and the front ones unless they're all in.
+// Next come the peg, depth and folds of each card, as in "_0.6.0". A belt is last, with its ratio
+// and how the wheels stand to each other, as in "_b1.700".
+import ./belt { Ratio }
 import ./bike { Bike }
 import ./card { Depth, Folds, Peg }
 import ./patterns { parse_lacing }
-import ./wheel { Lacing, full_lacing }
+import ./sides { Both, both }
+import ./wheel { Lacing, Notch, full_lacing }
 
 pub const usual_depth = 6
 
 pub data Clipping { peg: Peg, depth: Depth, folds: Folds }
 
-pub data Setup { lacing: Lacing, clippings: List<Clipping> }
+pub data Belting { ratio: Ratio, front_at: Notch }
+
+pub data Setup { lacings: Both<Lacing>, clippings: List<Clipping>, belting: Belting? = none }
 
 pub const first_setup = Setup {
-  lacing: full_lacing,
+  lacings: both(full_lacing),
   clippings: [Clipping { peg: :seat_stay, depth: usual_depth, folds: 0 }],
 }
 
@@ -23,25 +29,48 @@ pub fn Setup.of_bike(bike: Bike) -> Setup {
     Clipping { peg, depth: card.depth, folds: card.folds }
   })
 
-  Setup { lacing: bike.wheel(:back).lacing, clippings }
+  belting = bike.wheels.belt.map(belt => Belting { ratio: belt.ratio, front_at: belt.front_at() })
+  Setup { lacings: bike.lacings(), clippings, belting }
 }
 
 pub fn Setup.code(self) -> Text {
-  spokes = @lacing.map(is_in => if is_in { "x" } else { "." }).join("")
-  spokes + @clippings.map(it => "_{Int(it.peg)}.{it.depth}.{it.folds}").join("")
+  var code = marks(@lacings.back)
+  if @lacings.front != full_lacing { code.add("-{marks(@lacings.front)}") }
+  for it in @clippings { code.add("_{Int(it.peg)}.{it.depth}.{it.folds}") }
+  if @belting is some(it) { code.add("_b{Int(it.ratio)}.{it.front_at}") }
+  code
+}
+
+fn marks(lacing: Lacing) -> Text {
+  lacing.map(is_in => if is_in { "x" } else { "." }).join("")
 }
 
 pub fn Setup.parse(code: Str) -> Setup? {
-  parts = code.split('_').list()
-  lacing = try parse_lacing(try parts.first())
-  var clippings = List<Clipping>()
-  for part in parts[1..] {
-    clipping = try parse_clipping(part)
-    if clippings.any(other => other.peg == clipping.peg) { return none }
-    clippings.push(clipping)
+  (rest, belt) = code.cut_text("_b")
+  parts = rest.split('_').list()
+  (back, front) = (try parts.first()).cut('-')
+  var setup = Setup {
+    lacings: Both { back: try parse_lacing(back), front: full_lacing },
+    clippings: [],
   }
 
-  Setup { lacing, clippings }
+  if front is some(text) { setup.lacings.front = try parse_lacing(text) }
+  for part in parts[1..] {
+    clipping = try parse_clipping(part)
+    if setup.clippings.any(other => other.peg == clipping.peg) { return none }
+    setup.clippings.push(clipping)
+  }
+
+  if belt is some(text) { setup.belting = try parse_belting(text) }
+  setup
+}
+
+fn parse_belting(part: Str) -> Belting? {
+  [ratio, front_at] = part.split('.').list() else return none
+  Belting {
+    ratio: try Ratio.all.get(try ratio.to_int()),
+    front_at: try Notch.of(try front_at.to_int()),
+  }
 }
 
 fn parse_clipping(part: Str) -> Clipping? {

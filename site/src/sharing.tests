@@ -1,5 +1,5 @@
-import test_tabs { css, wait }
-import ./helpers { choose_peg, open_page, text_of }
+import test_tabs { BrowserTab, css, wait }
+import ./helpers { choose_peg, open_page, peg_card, text_of, wheel_angle }
 
 with test_tabs
 
@@ -82,4 +82,69 @@ test "neither a change nor its undoing is a step for Back" {
   expect tab.address() == "/?bike=.{"x".repeat(31)}_0.6.0"
   tab.back()
   expect tab.address() == "/?bike={clave}_0.6.0"
+}
+
+test "a link from before the belt opens with a full, bare front wheel" {
+  tab = open_page(address: "/?bike={clave}_0.6.0_3.9.2")
+  expect text_of(tab, ".patterns [aria-pressed=true], .belt-choice [aria-pressed=true]")
+    == "Off|Clave"
+  expect text_of(tab, "[role=tab]:not(:has(.vacant)) .peg-name") == "Seat stay|Rack back"
+  choose_peg(tab, "Rack back")
+  expect text_of(tab, ".depth, .folds") == "9 mm|2 folds"
+  tab.click("Front")
+  expect text_of(tab, ".count") == "32 of 32" and tab.count(css(".mark, .belt")) == 0
+  wait(400ms)
+  expect tab.address() == "/?bike={clave}_0.6.0_3.9.2"
+}
+
+test "the front spokes and cards and the belt last through a reload" {
+  tab = open_page()
+  for target in ["Front", "Clave", "3:2"] { tab.click(target) }
+  peg_card(tab, "Mudguard")
+  tab.type("Fold it stiffer", "2")
+  wait(400ms)
+  tab.reload()
+  expect tab.address() == "/?bike={"x".repeat(32)}-{clave}_0.6.0_5.6.2_b3.0"
+  tab.click("Front")
+  choose_peg(tab, "Mudguard")
+  expect text_of(tab, ".belt-choice [aria-pressed=true], .count, .folds") == "3:2|10 of 32|2 folds"
+}
+
+// Rides at a pace of 8 for the four turns that 3:4 repeats in. Each time the back wheel passes its
+// start, this notes how many milliseconds the front one is past its own.
+fn groove(tab: BrowserTab) -> List<F64> {
+  tab.type("Steady pace", "5")
+  wait(500ms)
+  List
+    .filled_by(4, _ => {
+      wait(4s)
+      front = wheel_angle(tab, side: :front) - 0.75 * wheel_angle(tab)
+      front.floor_mod(360.0) / 67.5 * 1000.0
+    })
+    .sorted_by(ms => ms.to_int_clamped())
+}
+
+test "a friend who opens a belted link hears the wheels fall against each other as they did" {
+  set_time_limit(120s)
+  tab = open_page()
+  tab.click("Gallop")
+  wait(700ms)
+  tab.press("b")
+  for target in ["Front", "Clave"] { tab.click(target) }
+  peg_card(tab, "Fork")
+  tab.point_at(css(".bike"), 412.0, 225.0)
+  tab.pointer_down()
+  tab.point_at(css(".bike"), 412.0, 330.0)
+  wait(1s)
+  tab.pointer_up()
+  tab.click("3:4")
+  first = groove(tab)
+  tab.click("Copy link")
+  (_, code) = (tab.copied() else "").cut_text("/?bike=")
+  tab.close()
+
+  friend = open_page(address: "/?bike={code else ""}")
+  expect text_of(friend, ".belt-choice [aria-pressed=true], .count") == "3:4|12 of 32"
+  expect wheel_angle(friend, side: :front) > 1.0
+  for i, ms in groove(friend) { expect ms.is_near(first[i], 10.0) }
 }

@@ -32,6 +32,7 @@ const tries_when_stopped = 2000
 const creep_speed = 40
 
 pub type Spoke = Int where 0 <= it < spoke_count
+pub type Notch = Int where 0 <= it < notches_per_turn
 pub type Speed = Int where -top_speed <= it <= top_speed
 pub type WheelCount = Int where 1 <= it <= 2
 
@@ -75,7 +76,7 @@ pub type Wheel {
   // It never passes its top speed.
   claim 0 <= @energy <= top_energy
 
-pub fn Wheel.new(lacing: Lacing) -> Wheel { Wheel { lacing } }
+pub fn Wheel.new(lacing: Lacing, travel: Int = 0) -> Wheel { Wheel { lacing, travel } }
 
 // This is negative while the wheel turns backward.
 pub fn Wheel.speed(self) -> Int { @way.sign * (@energy / inertia).isqrt() }

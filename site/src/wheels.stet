@@ -1,7 +1,7 @@
 // The two wheels, which turn each by itself unless the belt is on.
 import ./belt { Belt, Ratio }
 import ./sides { Both, Side, both, for_both }
-import ./wheel { Drive, Lacing, Wheel, notches_per_gap }
+import ./wheel { Drive, Lacing, Notch, Wheel, notches_per_gap }
 
 pub type Wheels { pair: Both<Wheel>, pub readonly belt: Belt? = none }
   // The belt never slips. Since it gripped, the front wheel has turned its ratio times as far as the
@@ -15,8 +15,8 @@ pub type Wheels { pair: Both<Wheel>, pub readonly belt: Belt? = none }
   // It never takes a new grip by itself.
   claim every pub method except [set_belt] { @belt == old @belt }
 
-pub fn Wheels.new(lacings: Both<Lacing>) -> Wheels {
-  Wheels { pair: for_both(side => Wheel(lacings.on(side))) }
+pub fn Wheels.new(lacings: Both<Lacing>, front_at: Notch) -> Wheels {
+  Wheels { pair: Both { back: Wheel(lacings.back), front: Wheel(lacings.front, travel: front_at) } }
 }
 
 pub fn Wheels.on(self, side: Side) -> read Wheel { @pair.on(side) }
