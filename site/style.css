@@ -40,7 +40,7 @@ main {
   min-height: min(100dvh, 60rem);
   max-width: 96rem;
   margin: 0 auto;
-  padding: 0.75rem 1.25rem 1.25rem;
+  padding: 0.75rem 1.25rem;
 }
 
 main > header { grid-area: header; display: flex; align-items: center; gap: 0.5rem }

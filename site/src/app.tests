@@ -1,5 +1,5 @@
 import test_tabs { css, wait }
-import ./helpers { is_turning, open_page, rotation, text_of, wheel_angle }
+import ./helpers { is_turning, open_page, rotation, six_cards, text_of, wheel_angle }
 
 with test_tabs
 
@@ -67,6 +67,19 @@ test "the page fits a phone" {
   tab = open_page()
   tab.resize(360, 740)
   expect not tab.overflows_horizontally(css("html"))
+}
+
+test "with six cards at 1366 by 768, every panel is in view and no peg's tab covers another" {
+  tab = open_page(address: six_cards)
+  tab.resize(1366, 768)
+  tab.click(each("Back", "Front"))
+  for box in tab.bounding_boxes(css(".panel, .belt-choice, .mark")) {
+    expect box.y >= 0.0 and box.y + box.height <= 768.0
+  }
+
+  boxes = tab.bounding_boxes(css(".mini, .peg-name"))
+  expect boxes.size == 12 and not tab.overflows_horizontally(css("html"))
+  for i, box in boxes { expect not boxes[..i].any(other => other.overlaps(box)) }
 }
 
 test "a hidden tab pauses the wheel" {

@@ -52,7 +52,8 @@ pub fn Ratio.grip(self, edit wheels: Both<Wheel>) -> Belt {
   Belt { ratio: self, gripped_at: for_both(side => wheels.on(side).travel) }
 }
 
-// How the wheels stand to each other, as a notch that the front one comes to when the back one is at
+// How the wheels stand to each other, as a notch that the front one comes to when the back one is
+// at
 // 0. It's the lowest of those, so it stays the same however far they turn.
 pub fn Belt.front_at(self) -> Notch {
   offset = @ratio.back_turns * @gripped_at.front - @ratio.front_turns * @gripped_at.back

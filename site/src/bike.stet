@@ -37,7 +37,9 @@ pub type Bike { pub readonly wheels: Wheels, pub readonly cards: List<Card> = []
   claim every pub method except [set_belt] { @wheels.belt == old @wheels.belt }
 
 // The back wheel starts at notch 0.
-pub fn Bike.new(lacings: Both<Lacing>, front_at: Notch = 0) -> Bike { Bike { wheels: Wheels(lacings, front_at) } }
+pub fn Bike.new(lacings: Both<Lacing>, front_at: Notch = 0) -> Bike {
+  Bike { wheels: Wheels(lacings, front_at) }
+}
 
 pub fn Bike.wheel(self, side: Side) -> read Wheel { @wheels.on(side) }
 

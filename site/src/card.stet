@@ -13,8 +13,8 @@ pub table Peg | label: Str   | side: Side | notch: Int {
   chain_stay  | "Chain stay" | :back      | 2144
   rack_front  | "Rack front" | :back      | 960
   rack_back   | "Rack back"  | :back      | 512
-  fork | "Fork" | :front | 784
-  mudguard | "Mudguard" | :front | 1744
+  fork        | "Fork"       | :front     | 784
+  mudguard    | "Mudguard"   | :front     | 1744
 }
 
 pub const max_depth_mm = 10

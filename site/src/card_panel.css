@@ -1,8 +1,8 @@
-.cards { grid-area: cards; display: flex; flex-direction: column; gap: 0.6rem; padding: 0.75rem 1rem 1rem }
+.cards { grid-area: cards; display: flex; flex-direction: column; gap: 0.6rem; padding: 0.75rem 1rem }
 header { display: flex; align-items: baseline; justify-content: space-between }
 
 .pegs { display: grid; grid-template-columns: repeat(6, 1fr); gap: 0 }
-.pegs :global([role="tab"]) { flex-direction: column; justify-content: start; gap: 0.3rem; height: auto; padding: 0.4rem 0 }
+.pegs :global([role="tab"]) { flex-direction: column; justify-content: start; gap: 0.4rem; height: auto; padding: 0.45rem 0 0.3rem }
 .peg-name { width: min-content; font-size: 0.75rem; line-height: 1.1; white-space: normal }
 
 .mini {
@@ -21,7 +21,7 @@ header { display: flex; align-items: baseline; justify-content: space-between }
 .mini.vacant { border: 1.5px dashed #5d7d82; background: none; color: var(--muted-foreground) }
 :global([aria-selected="true"]) .mini { rotate: -6deg; outline: 2px solid var(--amber); outline-offset: 2px }
 
-.chosen { display: flex; flex: 1; flex-direction: column; gap: 0.7rem; margin: 0; padding: 0 }
+.chosen { display: flex; flex: 1; flex-direction: column; gap: 0.45rem; margin: 0; padding: 0 }
 .under-picture { display: flex; align-items: center; justify-content: space-between; margin-top: -0.2rem }
 .bare p { margin: 0 0 0.3rem }
 

@@ -21,6 +21,7 @@ pub const slow_motion_factor = 40.0
 pub var bike = Bike(both(full_lacing))
 pub var deck = Deck(Random.below(1_000_000_000))
 pub var chosen_peg = Peg.seat_stay
+
 // The wheel whose spokes the board shows and changes.
 pub var board_side = Side.back
 pub var rider = Rider()
@@ -68,12 +69,17 @@ fn advance(seconds: F64) {
   ticks = @spare_ticks.floor().to_int_clamped(0, ticks_per_second)
   @spare_ticks -= F64(ticks)
   if ticks == 0 { return }
-  drives = @rider.drive(@bike.wheel(:back).speed(), F64(ticks) / F64(ticks_per_second), is_belted: @ratio is not none)
+  drives = @rider.drive(
+    @bike.wheel(:back).speed(),
+    F64(ticks) / F64(ticks_per_second),
+    is_belted: @ratio is not none,
+  )
   events = @bike.run(ticks, drives)
   @tally.fade(seconds)
   @tally.record(events, ticks)
   for side in Side.all {
-    is_coasting = drives.on(side) == :coast and (@ratio is none or drives.on(side.other()) == :coast)
+    is_coasting =
+      drives.on(side) == :coast and (@ratio is none or drives.on(side.other()) == :coast)
     @tally.watch_wheel(side, @bike.wheel(side).speed(), is_coasting)
   }
 
@@ -134,14 +140,20 @@ pub fn lace(lacing: Lacing, pace_change: PaceChange? = none) {
   // The next Undo brings back the spokes that this replaces, and 99 more can follow it.
   spec list = old @changes.list
   spec change = Change { side, before: was.on(side), pace_change }
-  claim @changes.list == if lacing == change.before { list } else { list[max(list.size - 99, 0)..] + [change] }
+  claim @changes.list
+    == if lacing == change.before { list } else { list[max(list.size - 99, 0)..] + [change] }
 
   // The way back to the beginning is kept for 100 changes.
   claim every either: Side {
-    if list.size < 100 { @changes.beginning(either, @bike.lacings()) == (old @changes).beginning(either, was) }
+    if list.size < 100 {
+      @changes.beginning(either, @bike.lacings()) == (old @changes).beginning(either, was)
+    }
   }
 
-  @changes.record(Change { side: @board_side, before: @bike.wheel(@board_side).lacing, pace_change }, lacing)
+  @changes.record(
+    Change { side: @board_side, before: @bike.wheel(@board_side).lacing, pace_change },
+    lacing,
+  )
   fit_spokes(lacing)
 }
 
@@ -158,7 +170,9 @@ pub fn undo() {
   }
 
   claim @changes.list == list[..max(list.size - 1, 0)]
-  claim every side: Side { @changes.beginning(side, @bike.lacings()) == (old @changes).beginning(side, was) }
+  claim every side: Side {
+    @changes.beginning(side, @bike.lacings()) == (old @changes).beginning(side, was)
+  }
 
   // A pace that the person has chosen or turned off since a pattern is left alone.
   claim if list.last()?.pace_change is some(paced) and paced.after == old @rider.pace_step {

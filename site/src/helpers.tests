@@ -14,6 +14,9 @@ pub fn only(side: Side, drive: Drive) -> Both<Drive> {
   drives
 }
 
+// A link to a bike with a card on each peg, 10 mm deep, which is where one is drawn longest.
+pub const six_cards = "/?bike={"x".repeat(32)}_0.10.0_1.10.0_2.10.0_3.10.0_4.10.0_5.10.0"
+
 pub fn open_page(address: Str = "/") -> BrowserTab {
   tab = open_tab(address)
   tab.set_frame_rate(20)

@@ -60,6 +60,7 @@ pub view BeltDrive(ratio: Ratio, travel: Int) {
   live radii = for_both(side => {
     pulley_radii * F64(ratio.turns(side.other())) / F64(ratio.front_turns + ratio.back_turns)
   })
+
   live path = belt_path(@radii.back, @radii.front)
 
   <g class="belt">
@@ -67,7 +68,14 @@ pub view BeltDrive(ratio: Ratio, travel: Int) {
       <circle class="pulley" cx={hubs.on(side).x} cy={hubs.on(side).y} r={@radii.on(side) - 5.0}/>
     }
     <path class="band" d={@path}/>
-    <path class="stitches" d={@path} stroke-dashoffset={(-F64(travel) / F64(notches_per_turn) * tau * @radii.back).floor_mod(stitch_length)} stroke-dasharray={stitch_length / 2.0}/>
+    <path
+      class="stitches"
+      d={@path}
+      stroke-dashoffset={(-F64(travel) / F64(notches_per_turn) * tau * @radii.back).floor_mod(
+        stitch_length
+      )}
+      stroke-dasharray={stitch_length / 2.0}
+    />
   </g>
 }
 

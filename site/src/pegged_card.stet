@@ -8,9 +8,10 @@ pub view PeggedCard(card: Card, flash: F64) {
   live lean = F64(card.bend) / F64(slip_bend(card.depth))
   live length = 0.76 + 0.014 * F64(card.depth) + 0.14 * @lean
 
+  // At this size the rack's cards stay clear of each other, however far they're bent.
   <g
     class="pegged"
-    transform="{hubs.on(card.peg.side).as_origin()} rotate({degrees(card.peg.notch)}) translate(130 0)"
+    transform="{hubs.on(card.peg.side).as_origin()} rotate({degrees(card.peg.notch)}) translate(144 0) scale(0.72)"
   >
     if flash > 0.0 {
       <path
@@ -23,8 +24,8 @@ pub view PeggedCard(card: Card, flash: F64) {
     <g transform="skewX({-12.0 * @lean}) scale(1 {@length}) translate(0 38) rotate(180)">
       <Printing card={card}/>
     </g>
-    <rect class="peg" x="-7" y="-34" width="14" height="44" rx="3"/>
-    <path class="peg-spring" d="M -8 -16 h 16 M -8 -12 h 16"/>
+    <rect class="peg" x="-7" y="-20" width="14" height="40" rx="3"/>
+    <path class="peg-spring" d="M -8 -4 h 16 M -8 0 h 16"/>
   </g>
 }
 

@@ -1,9 +1,24 @@
 // The parts of the picture that never move.
 import ./layout { hubs }
 
+// The door and the floor go on for this many panels past each side of the picture, for a stage
+// that's wider than the bike.
+const spare_panels = 3
+const panel_width = 232
+
 pub view Backdrop() {
+  left = -spare_panels * panel_width
+  width = layout.width - 2.0 * F64(left)
+
   <defs>
-    <radialGradient id="lamplight" cx="0.68" cy="0.3" r="0.72">
+    <radialGradient
+      id="lamplight"
+      gradientUnits="userSpaceOnUse"
+      cx="790"
+      cy="348"
+      r="835"
+      gradientTransform="scale(1 0.517)"
+    >
       <stop offset="0" stop-color="#2f7a78"/>
       <stop offset="0.55" stop-color="#1b4f55"/>
       <stop offset="1" stop-color="#112f39"/>
@@ -13,13 +28,13 @@ pub view Backdrop() {
       <stop offset="1" stop-color="#37332c"/>
     </linearGradient>
   </defs>
-  <rect width={layout.width} height={layout.height} fill="url(#lamplight)"/>
+  <rect x={left} width={width} height={layout.height} fill="url(#lamplight)"/>
   for row in 0..4 {
-    <path class="door-seam" d="M 0 {row * 132 + 128} H {layout.width}"/>
-    for column in 0..5 {
+    <path class="door-seam" d="M {left} {row * 132 + 128} h {width}"/>
+    for column in -spare_panels..5 + spare_panels {
       <rect
         class="door-panel"
-        x={column * 232 + 20}
+        x={column * panel_width + 20}
         y={row * 132 + 18}
         width="192"
         height="88"
@@ -27,7 +42,7 @@ pub view Backdrop() {
       />
     }
   }
-  <rect y="524" width={layout.width} height="76" fill="url(#concrete)"/>
+  <rect x={left} y="524" width={width} height="76" fill="url(#concrete)"/>
   <path class="shadow" d="M 150 572 Q 400 548 760 552 T 1110 574 Q 900 592 600 586 T 150 572"/>
 }
 

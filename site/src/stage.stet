@@ -54,11 +54,12 @@ pub view Stage() {
           speed={garage.shown_speeds.on(side)}
         />
       }
-      if garage.ratio is some(ratio) { <BeltDrive ratio={ratio} travel={garage.bike.wheel(:back).travel}/> }
+      if garage.ratio is some(ratio) {
+        <BeltDrive ratio={ratio} travel={garage.bike.wheel(:back).travel}/>
+      }
       <Frame/>
       <Chain crank={garage.rider.crank}/>
-      // In this order, a card's tip goes under the next peg.
-      for card in garage.bike.cards.sorted_by(card => card.peg.notch) key card.peg {
+      for card in garage.bike.cards key card.peg {
         <PeggedCard card={card} flash={garage.tally.track(card.peg).flash}/>
       }
       <NearCrank crank={garage.rider.crank}/>

@@ -1,6 +1,6 @@
 import math { tau }
 import test_tabs { BrowserTab, css, wait }
-import ./helpers { flick, is_turning, open_page, rotation, text_of, wheel_angle }
+import ./helpers { flick, is_turning, open_page, rotation, six_cards, text_of, wheel_angle }
 
 with test_tabs
 
@@ -94,4 +94,46 @@ test "a flicked front wheel runs on until the brake stops both" {
   tab.key_down("b")
   wait(500ms)
   expect not is_turning(tab, side: :front) and not is_turning(tab)
+}
+
+test "no card or peg covers another, however the spokes bend them" {
+  set_time_limit(120s)
+  tab = open_page(address: six_cards)
+  tab.resize(1366, 768)
+  tab.click("1:1")
+  (from, way) = each((-90.0, 1.0), (190.0, -1.0))
+  tab.point_at(css(".close-up"), from, 128.0)
+  tab.pointer_down()
+  for step in 0..20 {
+    // Each card has three boxes in a row.
+    boxes = tab.bounding_boxes(css(".pegged :is(.card-shadow, .card, .peg)"))
+    expect boxes.size == 18
+    for i, box in boxes {
+      expect not boxes[..i / 3 * 3].any(other => other.overlaps(box))
+    }
+
+    tab.point_at(css(".close-up"), from + way * 14.0 * F64(step), 128.0)
+    wait(200ms)
+  }
+
+  expect tab.count(css(".mark.snap")) >= 4
+}
+
+test "on a phone, either tyre is in view and can be flicked" {
+  side = each(Side.all)
+  tab = open_page(address: six_cards)
+  tab.resize(360, 740)
+  stage = tab.bounding_box(css(".stage"))
+  for tyre in tab.bounding_boxes(css(".tread")) {
+    expect stage.x <= tyre.x and tyre.x + tyre.width <= stage.x + stage.width and tyre.width > 100.0
+  }
+
+  hub = layout.hubs.on(side)
+  tab.finger_down(picture, hub.x, hub.y - 190.0)
+  tab.finger_move(picture, hub.x + 190.0, hub.y)
+  wait(100ms)
+  tab.finger_up()
+  wait(200ms)
+  expect is_turning(tab, side: side) and not is_turning(tab, side: side.other())
+  expect not tab.overflows_horizontally(css("html"))
 }

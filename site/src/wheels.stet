@@ -4,8 +4,8 @@ import ./sides { Both, Side, both, for_both }
 import ./wheel { Drive, Lacing, Notch, Wheel, notches_per_gap }
 
 pub type Wheels { pair: Both<Wheel>, pub readonly belt: Belt? = none }
-  // The belt never slips. Since it gripped, the front wheel has turned its ratio times as far as the
-  // back, to within a twentieth of the gap between spokes.
+  // The belt never slips. Since it gripped, the front wheel has turned its ratio times as far as
+  // the back, to within a twentieth of the gap between spokes.
   claim if @belt is some(belt) {
     front = (@pair.front.travel - belt.gripped_at.front) * belt.ratio.back_turns
     back = (@pair.back.travel - belt.gripped_at.back) * belt.ratio.front_turns
