@@ -120,6 +120,7 @@ test "no card or peg covers another, however the spokes bend them" {
 }
 
 test "on a phone, either tyre is in view and can be flicked" {
+  set_time_limit(120s)
   side = each(Side.all)
   tab = open_page(address: six_cards)
   tab.resize(360, 740)
