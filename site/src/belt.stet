@@ -38,6 +38,8 @@ fn Ratio.joint(self, side: Side, energy: Int) -> Int {
 fn Ratio.most_energy(self) -> Int { @joint(@leader(), top_energy) }
 
 fn Ratio.share_out(self, edit wheels: Both<Wheel>, way: Way, energy: Int) {
+  proved require 0 <= energy <= @most_energy()
+
   follower = @leader().other()
   share = energy * @turns(follower) * @turns(follower) / @weight()
   wheels.on(follower).set_spin(way, share)
@@ -46,10 +48,31 @@ fn Ratio.share_out(self, edit wheels: Both<Wheel>, way: Way, energy: Int) {
 
 // Brings the wheels to the speeds in this ratio that have the same momentum along the belt.
 pub fn Ratio.grip(self, edit wheels: Both<Wheel>) -> Belt {
-  momentum = @back_turns * wheels.back.speed() + @front_turns * wheels.front.speed()
+  claim wheels.back.energy + wheels.front.energy <= old wheels.back.energy + old wheels.front.energy
+
+  (back, front) = (wheels.back.speed(), wheels.front.speed())
+  momentum = @back_turns * back + @front_turns * front
+  proof gripping_loses_energy(self, back, front)
   energy = min(inertia * momentum * momentum / @weight(), @most_energy())
   @share_out(edit wheels, if momentum < 0 { :backward } else { :forward }, energy)
   Belt { ratio: self, gripped_at: for_both(side => wheels.on(side).travel) }
+}
+
+// What's lost goes by the square of how far the speeds were from the ratio.
+proof fn gripping_loses_energy(ratio: Ratio, back: Int, front: Int) {
+  spec momentum = ratio.back_turns * back + ratio.front_turns * front
+  spec mismatch = ratio.front_turns * back - ratio.back_turns * front
+  claim inertia * momentum * momentum / ratio.weight()
+      <= inertia * back * back + inertia * front * front by {
+    cases ratio
+  }
+
+  prove momentum * momentum + mismatch * mismatch
+      == ratio.weight() * (back * back + front * front) by {
+    cases ratio
+  }
+
+  prove mismatch * mismatch >= 0
 }
 
 // How the wheels stand to each other, as a notch that the front one comes to when the back one is

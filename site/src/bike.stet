@@ -155,12 +155,10 @@ fn Bike.turn(edit self, due: Both<Bool>, drives: Both<Drive>, tick: Int, edit ev
   // faster for it than they're turning.
   claim if @wheels.belt is none {
     every side: Side {
-      @books_on(side) <= old @books_on(side) or @wheel(side).energy <= drives.on(side).aim()
+      @books_on(side) <= old @books_on(side) or drives.on(side).accounts_for(@wheel(side))
     }
   } else {
-    @books() <= old @books() or any side: Side {
-      drives.on(side).can_add_energy() and @wheel(side).energy <= drives.on(side).aim()
-    }
+    @books() <= old @books() or any side: Side { drives.on(side).accounts_for(@wheel(side)) }
   }
 
   claim adds_each_crossing(old events, events, old self, self)
@@ -199,10 +197,10 @@ fn meet_all(
   claim events == old events + events_for(old cards, wheels, rolling, tick)
   spec lacings = Both { back: wheels.on(:back).lacing, front: wheels.on(:front).lacing }
   claim if snaps_are_of(old events, lacings) { snaps_are_of(events, lacings) }
+  claim every side: Side { is_paid(old cards, cards, wheels, rolling, side) }
   claim every side: Side {
-    paid = if rolling.on(side) { tolls_of(old cards, wheels, side) } else { 0 }
-    stored_in(cards, side) <= stored_in(old cards, side) + paid
-      and kept_by(cards, side) == kept_by(old cards, side) + paid
+    stored_in(cards, side) - stored_in(old cards, side)
+      <= kept_by(cards, side) - kept_by(old cards, side)
   }
 
   claim timing.are_met(old events, events, old cards, cards, tick)
@@ -216,28 +214,87 @@ fn meet_all(
 
   proof counts_each(cards, wheels, rolling, tick)
   for i, edit card in cards {
+    invariant is_paid((old cards)[..i], cards[..i], wheels, rolling, :back)
+    invariant is_paid((old cards)[..i], cards[..i], wheels, rolling, :front)
     invariant events == old events + events_for((old cards)[..i], wheels, rolling, tick)
     invariant every done in 0..i { has_met((old cards)[done], cards[done], wheels, rolling) }
 
-    side = card.peg.side
-    if not rolling.on(side) { continue }
-    if event_for(card.meet(wheels.on(side)), card.peg, tick) is some(event) { events.push(event) }
+    spec (done, was) = (cards[..i], card)
+    contact = meet_one(edit card, wheels, rolling)
+    proof {
+      paying_adds_up((old cards)[..i], done, was, card, wheels, rolling, :back)
+      paying_adds_up((old cards)[..i], done, was, card, wheels, rolling, :front)
+      prove (old cards)[..i + 1] == (old cards)[..i] + [was]
+      prove cards[..i + 1] == done + [card]
+    }
+
+    if event_for(contact, card.peg, tick) is some(event) { events.push(event) }
+  }
+
+  proof {
+    holdings_add_up(old cards, cards, :back)
+    holdings_add_up(old cards, cards, :front)
   }
 }
 
-spec fn contact_of(card: Card, wheels: Wheels, rolling: Both<Bool>) -> Contact {
+fn meet_one(edit card: Card, wheels: Wheels, rolling: Both<Bool>) -> Contact {
+  spec was = old card
+  claim result == contact_of(was, wheels, rolling) and has_met(was, card, wheels, rolling)
+  claim every side: Side { is_paid([was], [card], wheels, rolling, side) }
+
+  if rolling.on(card.peg.side) { card.meet(wheels.on(card.peg.side)) } else { :untouched }
+}
+
+// The books of a wheel's cards have gone up by just what they asked, if it's rolling.
+spec fn is_paid(was: [Card], now: [Card], wheels: Wheels, rolling: Both<Bool>, side: Side) -> Bool {
+  kept_by(now, side)
+    == kept_by(was, side) + if rolling.on(side) { tolls_of(was, wheels, side) } else { 0 }
+}
+
+fn contact_of(card: Card, wheels: Wheels, rolling: Both<Bool>) -> Contact {
   if rolling.on(card.peg.side) { card.contact(wheels.on(card.peg.side)) } else { :untouched }
 }
 
 spec fn has_met(was: Card, now: Card, wheels: Wheels, rolling: Both<Bool>) -> Bool {
-  if not rolling.on(was.peg.side) { return now == was }
-  wheel = wheels.on(was.peg.side)
-  has_snapped = was.contact(wheel) is :snapped(_)
-  now.peg == was.peg
-    and notices_each_crossing(was, now, wheel)
+  has_snapped = contact_of(was, wheels, rolling) is :snapped(_)
+  holds_no_more(was, now)
+    and (if rolling.on(was.peg.side) {
+      notices_each_crossing(was, now, wheels.on(was.peg.side))
+    } else {
+      now == was
+    })
     and now.wear >= was.wear
     and now.recovery() >= was.recovery()
     and now.ticks_away() == if has_snapped { now.recovery() } else { was.ticks_away() }
+}
+
+proof fn paying_adds_up(
+  before: [Card],
+  after: [Card],
+  was: Card,
+  now: Card,
+  wheels: Wheels,
+  rolling: Both<Bool>,
+  side: Side,
+) {
+  require is_paid(before, after, wheels, rolling, side),
+    is_paid([was], [now], wheels, rolling, side)
+  claim is_paid(before + [was], after + [now], wheels, rolling, side)
+}
+
+// A wheel's cards hold no more than they've been paid.
+proof fn holdings_add_up(was: [Card], now: [Card], side: Side) {
+  require now.size == was.size and every i, card in now { holds_no_more(was[i], card) }
+  claim stored_in(now, side) - stored_in(was, side) <= kept_by(now, side) - kept_by(was, side)
+
+  if was.size > 0 {
+    holdings_add_up(was[..was.size - 1], now[..now.size - 1], side)
+  }
+}
+
+spec fn holds_no_more(was: Card, now: Card) -> Bool {
+  now.peg == was.peg
+    and now.stored - was.stored <= now.taken - now.returned - (was.taken - was.returned)
 }
 
 // One card's events are never counted as another's.

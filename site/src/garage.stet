@@ -69,20 +69,12 @@ fn advance(seconds: F64) {
   ticks = @spare_ticks.floor().to_int_clamped(0, ticks_per_second)
   @spare_ticks -= F64(ticks)
   if ticks == 0 { return }
-  drives = @rider.drive(
-    @bike.wheel(:back).speed(),
-    F64(ticks) / F64(ticks_per_second),
-    is_belted: @ratio is not none,
-  )
+  bike_seconds = F64(ticks) / F64(ticks_per_second)
+  drives = @rider.drive(@bike.wheel(:back).speed(), bike_seconds, is_belted: @ratio is not none)
   events = @bike.run(ticks, drives)
   @tally.fade(seconds)
   @tally.record(events, ticks)
-  for side in Side.all {
-    is_coasting =
-      drives.on(side) == :coast and (@ratio is none or drives.on(side.other()) == :coast)
-    @tally.watch_wheel(side, @bike.wheel(side).speed(), is_coasting)
-  }
-
+  @tally.watch_wheels(@bike.wheels.speeds(), @bike.wheels.coasting(drives))
   speaker.play(clip_of(@bike, events, ticks, seconds))
 }
 
@@ -116,9 +108,7 @@ pub fn set_belt(choice: Ratio?) {
   @bike.set_belt(choice)
 
   // A wheel that the belt has started or turned round isn't rocking.
-  if will_grip {
-    for side in Side.all { @tally.watch_wheel(side, @bike.wheel(side).speed(), false) }
-  }
+  if will_grip { @tally.watch_wheels(@bike.wheels.speeds(), both(false)) }
 }
 
 pub fn set_slow_motion(is_on: Bool) { @is_slow_motion = is_on }

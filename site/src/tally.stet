@@ -57,10 +57,15 @@ pub fn Tally.record(edit self, events: [Event], ticks: Int) {
   @skips.retain(tick => tick >= second_ago)
 }
 
-pub fn Tally.watch_wheel(edit self, side: Side, speed: Int, is_coasting: Bool) {
-  has_turned_round = speed.sign() != @last_speeds.on(side).sign()
-  @is_rocking.on(side) = is_coasting and speed != 0 and (@is_rocking.on(side) or has_turned_round)
-  @last_speeds.on(side) = speed
+pub fn Tally.watch_wheels(edit self, speeds: Both<Int>, is_coasting: Both<Bool>) {
+  for side in Side.all {
+    speed = speeds.on(side)
+    has_turned_round = speed.sign() != @last_speeds.on(side).sign()
+    @is_rocking.on(side) =
+      is_coasting.on(side) and speed != 0 and (@is_rocking.on(side) or has_turned_round)
+  }
+
+  @last_speeds = speeds
 }
 
 fn Track.mark(edit self, spoke: Spoke, mark: Mark) {

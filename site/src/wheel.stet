@@ -64,6 +64,11 @@ pub spec fn Drive.aim(self) -> Int {
   }
 }
 
+// Someone is driving the wheel, and it's going no faster than they're turning.
+pub spec fn Drive.accounts_for(self, wheel: Wheel) -> Bool {
+  @can_add_energy() and wheel.energy <= @aim()
+}
+
 pub type Wheel {
   pub lacing: Lacing = full_lacing,
   // How many notches it has turned, less those that it has turned back.
@@ -79,7 +84,11 @@ pub type Wheel {
 pub fn Wheel.new(lacing: Lacing, travel: Int = 0) -> Wheel { Wheel { lacing, travel } }
 
 // This is negative while the wheel turns backward.
-pub fn Wheel.speed(self) -> Int { @way.sign * (@energy / inertia).isqrt() }
+pub fn Wheel.speed(self) -> Int {
+  claim inertia * result * result <= @energy and result.abs() <= 360 * notches_per_gap
+
+  @way.sign * (@energy / inertia).isqrt()
+}
 
 // Notches are counted round the frame, and a spoke stands between two of them. This is the notch
 // that's just in front of `spoke`.

@@ -23,16 +23,29 @@ pub fn Wheels.on(self, side: Side) -> read Wheel { @pair.on(side) }
 
 pub fn Wheels.ratio(self) -> Ratio? { @belt?.ratio }
 
+pub fn Wheels.speeds(self) -> Both<Int> { for_both(side => @on(side).speed()) }
+
+// Which wheels nobody is acting on, even through the belt.
+pub fn Wheels.coasting(self, drives: Both<Drive>) -> Both<Bool> {
+  for_both(
+    side => drives.on(side) == :coast and (@belt is none or drives.on(side.other()) == :coast)
+  )
+}
+
 pub fn Wheels.lace(edit self, side: Side, lacing: Lacing) { @pair.on(side).lacing = lacing }
 
 // None takes the belt off.
 pub fn Wheels.set_belt(edit self, ratio: Ratio?) {
+  claim @on(:back).energy + @on(:front).energy <= old @on(:back).energy + old @on(:front).energy
+
   if ratio == @ratio() { return }
   @belt = if ratio is some(chosen) { chosen.grip(edit @pair) } else { none }
 }
 
 // Lets a tick pass, and returns which wheels are now due to `roll`. Belted ones are due together.
 pub fn Wheels.tick(edit self) -> Both<Bool> {
+  claim @belt is none or result.back == result.front
+
   if @ratio() is some(ratio) { return both(@pair.on(ratio.leader()).tick()) }
   Both { back: @pair.back.tick(), front: @pair.front.tick() }
 }
@@ -44,6 +57,26 @@ pub fn Wheels.rolling(self, due: Both<Bool>, loads: Both<Int>, drives: Both<Driv
 }
 
 pub fn Wheels.roll(edit self, due: Both<Bool>, loads: Both<Int>, drives: Both<Drive>) {
+  spec was = old self
+  spec rolled = was.rolling(due, loads, drives)
+  claim every side: Side {
+    @on(side).lacing == was.on(side).lacing
+      and @on(side).travel
+        == was.on(side).travel + if rolled.on(side) { was.on(side).way.sign } else { 0 }
+  }
+
+  // What's turned is paid for, and only a person adds to what's left.
+  spec back_left = was.on(:back).energy - if rolled.back { loads.back } else { 0 }
+  spec front_left = was.on(:front).energy - if rolled.front { loads.front } else { 0 }
+  claim if @belt is none {
+    (@on(:back).energy <= back_left or drives.back.accounts_for(@on(:back)))
+      and (@on(:front).energy <= front_left or drives.front.accounts_for(@on(:front)))
+  } else {
+    @on(:back).energy + @on(:front).energy <= back_left + front_left
+      or drives.back.accounts_for(@on(:back))
+      or drives.front.accounts_for(@on(:front))
+  }
+
   if @belt is some(belt) { return belt.roll(edit @pair, loads, drives) }
   if due.back { @pair.back.roll(loads.back, drives.back) }
   if due.front { @pair.front.roll(loads.front, drives.front) }
