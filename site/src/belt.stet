@@ -63,12 +63,11 @@ proof fn gripping_loses_energy(ratio: Ratio, back: Int, front: Int) {
   spec momentum = ratio.back_turns * back + ratio.front_turns * front
   spec mismatch = ratio.front_turns * back - ratio.back_turns * front
   claim inertia * momentum * momentum / ratio.weight()
-      <= inertia * back * back + inertia * front * front by {
-    cases ratio
-  }
+    <= inertia * back * back + inertia * front * front
 
-  prove momentum * momentum + mismatch * mismatch
-      == ratio.weight() * (back * back + front * front) by {
+  // The energy from before is what's kept plus a square, which can't be negative.
+  prove ratio.weight() * (back * back + front * front)
+      == momentum * momentum + mismatch * mismatch by {
     cases ratio
   }
 

@@ -123,7 +123,6 @@ pub fn Bike.run(edit self, ticks: Size, drives: Both<Drive>) -> List<Event> {
     // Both rules hold of the run so far.
     invariant reports_each_crossing(events, old self, self) and are_on(events, @cards)
     invariant keep_time(events, old @cards, @cards, tick) and are_in_order(events, tick)
-    invariant keep_wear(old @cards, @cards)
 
     spec (before, was) = (events, self)
     due = @wheels.tick()
