@@ -8,12 +8,6 @@ import { withPage } from "./chromium.mjs";
 
 const spokes = "xxx.x..xxxx.xx..x.xxxxx...x.xx.x";
 
-// These are the notches at which a spoke lets go of a 6 mm card, on each of the four pegs.
-const slips = [1440, 2144, 960, 512].map((notch) => notch + 136);
-
-// At 8 spokes a second, which is step 5 of the slider.
-const samplesPerNotch = 48_000 / (8 * 128);
-
 // This runs in the page. The sound goes to an offline context, which renders only when it's told.
 function holdClocks() {
   const rate = 48_000;
@@ -73,37 +67,58 @@ function holdClocks() {
   };
 }
 
-// How far the wheel has turned at each snap. A spoke that starts past a peg doesn't bend its card.
-function snapNotches() {
+// How far a wheel has turned at each snap of 6 mm cards on `pegs`, if it starts at notch `from`.
+// A spoke that starts past a peg doesn't bend its card.
+function snapNotches(pegs, from = 0) {
   const laced = [...spokes].flatMap((mark, spoke) => (mark === "x" ? [spoke] : []));
-  return slips
-    .flatMap((slip) => laced.map((spoke) => (slip + 128 * spoke) % 4096))
-    .filter((notch) => notch >= 136)
-    .sort((a, b) => a - b);
+  return pegs
+    .flatMap((peg) => laced.map((spoke) => (peg + 136 + 128 * spoke - from + 4096) % 4096))
+    .filter((notch) => notch >= 136);
 }
 
-await withPage(`/?bike=${spokes}_0.6.0_1.6.0_2.6.0_3.6.0`, holdClocks, async (page) => {
-  await page.evaluate(`{
-    const pace = document.querySelector("[aria-label='Steady pace']");
-    pace.value = 5;
-    pace.dispatchEvent(new Event("input", { bubbles: true }));
-  }`);
-  await page.waitUntil("the synth is connected", "window.isConnected");
+// Rides for two seconds at 8 spokes a second, which is step 5 of the slider. `onBoard` has the back
+// wheel's notch at each snap that the board shows, and `offBoard` at each of the other wheel's.
+async function checkRide(code, boardSide, onBoard, offBoard) {
+  await withPage(`/?bike=${code}`, holdClocks, async (page) => {
+    await page.evaluate(`{
+      const sides = [...document.querySelectorAll(".sides button")];
+      sides.find((it) => it.innerText === "${boardSide}").click();
+      const pace = document.querySelector("[aria-label='Steady pace']");
+      pace.value = 5;
+      pace.dispatchEvent(new Event("input", { bubbles: true }));
+    }`);
+    await page.waitUntil("the synth is connected", "window.isConnected");
 
-  // That's less than one turn, so each snap lights a new dot on the board.
-  await page.evaluate("runFor(2)");
-  await page.key("keyDown", "b");
-  const shown = await page.evaluate("runFor(0.3)");
-  const heard = await page.evaluate("finish()");
+    // That's less than one turn, so each snap lights a new dot on the board.
+    await page.evaluate("runFor(2)");
+    await page.key("keyDown", "b");
+    const shown = await page.evaluate("runFor(0.3)");
+    const heard = await page.evaluate("finish()");
 
-  const expected = snapNotches().filter((notch) => notch < 2 * 8 * 128);
-  assert.equal(shown.length, expected.length, "the board shows a snap for each spoke on each card");
-  assert.equal(heard.length, expected.length, "each snap is heard once");
-  heard.forEach((at, i) => {
-    const due = heard[0] + (expected[i] - expected[0]) * samplesPerNotch;
-    assert.ok(Math.abs(at - due) <= 6, `snap ${i} is at sample ${at}, and is due at ${due}`);
-    const late = at - shown[i];
-    assert.ok(0 <= late && late <= 4800, `snap ${i} is heard ${late} samples after it's shown`);
+    const inRide = (notches) => notches.filter((it) => it < 2 * 8 * 128).sort((a, b) => a - b);
+    const expected = inRide([...onBoard, ...offBoard]);
+    const dots = inRide(onBoard);
+    assert.equal(shown.length, dots.length, "the board shows a snap for each spoke on each card");
+    assert.equal(heard.length, expected.length, "each snap is heard once");
+    heard.forEach((at, i) => {
+      const due = heard[0] + ((expected[i] - expected[0]) * 48_000) / (8 * 128);
+      assert.ok(Math.abs(at - due) <= 6, `snap ${i} is at sample ${at}, and is due at ${due}`);
+    });
+    dots.forEach((notch, i) => {
+      const late = heard[expected.indexOf(notch)] - shown[i];
+      assert.ok(0 <= late && late <= 4800, `snap ${i} is heard ${late} samples after it's shown`);
+    });
+    console.log(`ok: ${heard.length} snaps are each heard once, in rhythm, and within 0.1 s`);
   });
-  console.log(`ok: ${heard.length} snaps are each heard once, in rhythm, and within 0.1 s`);
-});
+}
+
+const fourCards = `${spokes}_0.6.0_1.6.0_2.6.0_3.6.0`;
+await checkRide(fourCards, "Back", snapNotches([1440, 2144, 960, 512]), []);
+
+// At 1:2, with the front wheel starting where its cards fall halfway between the seat stay's snaps.
+// Much closer than that, and one would still be ringing as the next began.
+const belted = `${spokes}-${spokes}_0.6.0_4.6.0_5.6.0_b0.676`;
+const back = snapNotches([1440]);
+const front = snapNotches([784, 1744], 676).map((notch) => 2 * notch);
+await checkRide(belted, "Front", front, back);
+await checkRide(belted, "Back", back, front);

@@ -1,5 +1,5 @@
 import test_tabs { BrowserTab, becomes_true, css, wait }
-import ./helpers { choose_peg, is_turning, number_in, open_page, text_of }
+import ./helpers { choose_peg, is_turning, number_in, open_page, peg_card, text_of }
 
 test "the page starts with a new ace of spades" with test_tabs {
   tab = open_page()
@@ -70,9 +70,15 @@ test "one spoke is one snap, which flashes briefly and costs 14 mJ" with test_ta
   expect text_of(tab, ".snap-rate, .taken, .returned") == "1|14.0 mJ|0.0 mJ"
 }
 
-// Wears the first card at 10 mm and 100 spokes a second, and brakes to a stop.
-fn open_with_worn_card() -> BrowserTab {
+// Wears a card at 10 mm and 100 spokes a second, and brakes to a stop. A belt drives the fork's.
+fn open_with_worn_card(peg: Str) -> BrowserTab {
   tab = open_page()
+  if peg == "Fork" {
+    peg_card(tab, peg)
+    tab.click("1:1")
+    tab.click("Front")
+  }
+
   tab.type("Slide it deeper", "10")
   tab.type("Steady pace", "16")
   wait(10500ms)
@@ -90,7 +96,7 @@ fn expect_worn_card(tab: BrowserTab, joules_taken: F64) {
 
 test "a worn card is the same card after sliding, folding and changing spokes" with test_tabs {
   set_time_limit(120s)
-  tab = open_with_worn_card()
+  tab = open_with_worn_card(each("Seat stay", "Fork"))
   taken = number_in(tab, ".taken")
   tab.type("Slide it deeper", "9")
   tab.type("Slide it deeper", "10")
@@ -110,16 +116,17 @@ test "a worn card is the same card after sliding, folding and changing spokes" w
 
 // This finds the controls on the page, so it also tries any that's added later.
 test "no button or switch renews a card, but for the one that deals" with test_tabs {
-  set_time_limit(120s)
-  tab = open_with_worn_card()
+  set_time_limit(240s)
+  peg = each("Seat stay", "Fork")
+  tab = open_with_worn_card(peg)
   taken = number_in(tab, ".taken")
   buttons = tab.texts(css("button:not(.spoke-button)"))
-  expect buttons.has("Undo") and buttons.has("Fresh card")
+  expect buttons.has("Undo") and buttons.has("3:2") and buttons.has("Fresh card")
   others = buttons.filter(text => text != "Fresh card" and text != "Take it off")
   for target in others.map(text => css("button", text: text)) + ["Spoke 7", "Slow motion"] {
     tab.click(target)
     wait(100ms)
-    choose_peg(tab, "Seat stay")
+    choose_peg(tab, peg)
     expect text_of(tab, ".wear") == "5%" and number_in(tab, ".taken") >= taken
   }
 }

@@ -129,7 +129,6 @@ test "a friend who opens a belted link hears the wheels fall against each other 
   tab = open_page()
   tab.click("Gallop")
   wait(700ms)
-  tab.press("b")
   for target in ["Front", "Clave"] { tab.click(target) }
   peg_card(tab, "Fork")
   tab.point_at(css(".bike"), 412.0, 225.0)
