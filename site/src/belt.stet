@@ -12,7 +12,7 @@ pub table Ratio | label: Str | front_turns: Int | back_turns: Int {
   three_to_two  | "3:2"      | 3                | 2
 }
 
-// How many notches the slower wheel may get ahead by.
+// How many notches the slower wheel may get ahead by. A twentieth of a gap is just over six.
 const stretch = 3
 
 // `gripped_at` is how far each wheel had turned when it went on.
@@ -75,8 +75,7 @@ proof fn gripping_loses_energy(ratio: Ratio, back: Int, front: Int) {
 }
 
 // How the wheels stand to each other, as a notch that the front one comes to when the back one is
-// at
-// 0. It's the lowest of those, so it stays the same however far they turn.
+// at its start. It's the lowest of those, so it stays the same however far they turn.
 pub fn Belt.front_at(self) -> Notch {
   offset = @ratio.back_turns * @gripped_at.front - @ratio.front_turns * @gripped_at.back
   offset.floor_mod(notches_per_turn) / @ratio.back_turns

@@ -62,6 +62,7 @@ pub view BeltDrive(ratio: Ratio, travel: Int) {
   })
 
   live path = belt_path(@radii.back, @radii.front)
+  live run = F64(travel) / F64(notches_per_turn) * tau * @radii.back
 
   <g class="belt">
     for side in Side.all {
@@ -71,10 +72,8 @@ pub view BeltDrive(ratio: Ratio, travel: Int) {
     <path
       class="stitches"
       d={@path}
-      stroke-dashoffset={(-F64(travel) / F64(notches_per_turn) * tau * @radii.back).floor_mod(
-        stitch_length
-      )}
       stroke-dasharray={stitch_length / 2.0}
+      stroke-dashoffset={(-@run).floor_mod(stitch_length)}
     />
   </g>
 }
@@ -86,7 +85,8 @@ fn belt_path(back: F64, front: F64) -> Text {
   (back_x, front_x, y) = (hubs.back.x + back * slant, hubs.front.x + front * slant, hubs.back.y)
   (back_is_larger, front_is_larger) = if back > front { (1, 0) } else { (0, 1) }
   "M {front_x} {y - front * rise} L {back_x} {y - back * rise} "
-    + "A {back} {back} 0 {back_is_larger} 1 {back_x} {y + back * rise} L {front_x} {y + front * rise} "
+    + "A {back} {back} 0 {back_is_larger} 1 {back_x} {y + back * rise} "
+    + "L {front_x} {y + front * rise} "
     + "A {front} {front} 0 {front_is_larger} 1 {front_x} {y - front * rise}"
 }
 
