@@ -18,6 +18,13 @@ It's written in Stet, whose pages are experimental. It has only been tried in Ch
 - **Put the belt on,** and the wheels turn together. At 3:2 the front turns three times for every
   two of the back. A belt grips at once, so the wheels share their speed, and taking it off leaves
   each at its own. Neither passes 360 spokes a second, so at 3:2 the back goes no faster than 240.
+- **Line up,** beside *Belt*, turns the front wheel into step with the back, whether they're still
+  or turning. Then, going forward, front spoke 1 snaps a 6 mm card on *Fork* just as back spoke 1
+  snaps one on *Seat stay*, to within a twentieth of the gap between spokes. That comes at every
+  turn of the back wheel at 1:1, every second turn at 1:2 and 3:2, and every fourth at 3:4. The belt
+  lets go for at most two seconds of the bike's time, while the back wheel carries on as it was.
+  Choosing another belt or *Off*, braking, or taking hold of a tyre ends it early, with the belt as
+  chosen. It needs a belt, and does nothing to wheels that are already in step.
 - **Pull spokes out** on the board, which shows the *Back* or the *Front* wheel. Or pick a pattern,
   which on the back also sets a pace to suit it. The dots show what each spoke last did to each
   card.
@@ -77,6 +84,10 @@ neither wheel and changes no card, that taking it off leaves each wheel at its s
 wheel passes 360 spokes a second. The speeds that a belt gives as it grips are only tested. So is
 that belted wheels move at all, and that with the belt off neither affects the other.
 
+**Wheels that have been lined up stay in step, however long the ride, until another belt is chosen.**
+
+***Line up* never changes which spokes are in, the belt's ratio, the pace, or what Undo would take back.**
+
 **Taking back every change, up to 100, gives exactly the spokes that you began with.**
 It's proved that the latest 100 changes to either wheel are remembered, that a press which changes
 no spoke isn't, and that each Undo takes back the latest one, so taking them all back ends at the
@@ -134,6 +145,16 @@ drawings, and the links. The scripts need Node, and `chromium` on the PATH or in
 - There's one hand, so a second finger can't hold the other tyre.
 - Choosing the belt that's already on does nothing. Its buttons take <kbd>Tab</kbd> and then
   <kbd>Enter</kbd> or <kbd>Space</kbd>, since arrow keys would grip with each belt on the way.
+- *Line up* is a hand on the front wheel, so the cards there snap and wear as it turns. It takes the
+  shorter way, except that a fast wheel is always held back, since it may have no speed to spare.
+- While the belt has let go, a turning back wheel feels only its own cards, and at 3:2 it still goes
+  no faster than 240. A still one is held still, unless it's pedalled.
+- From rest, *Line up* ends by working the front wheel to and fro, to leave its cards straight. A
+  bent one would push both wheels once the belt had gripped.
+- Ended early, it leaves the front wheel spinning as it was, and a belt shares that out as usual.
+- Pedalling, changing the pace, choosing the belt that's already on and pressing *Line up* again
+  don't end it. Pressing it while the brake or a tyre is held does nothing.
+- A link that's copied while the wheels are being lined up opens with them in step.
 - The board opens on *Back*, and doesn't follow the chosen peg.
 - While just one wheel turns, the word under the bike is about that one. So a bare wheel that's
   spinning is *Silent*, even with a card on the other.
