@@ -1,5 +1,7 @@
 import test_tabs { BrowserTab, becomes_true, css, wait }
-import ./helpers { flick, hold_tyre, is_turning, open_page, peg_card, text_of, wheel_angle }
+import ./helpers {
+  choose_peg, flick, hold_tyre, is_turning, open_page, peg_card, text_of, wheel_angle,
+}
 import ./sides { Side }
 
 with test_tabs
@@ -116,4 +118,30 @@ test "the front tyre holds both belted wheels, and its card rocks both back" {
   hold_tyre(tab, :front)
   wait(500ms)
   expect speed_of(tab, :back).is_near(8.0, 0.1) and not is_turning(tab, side: :front)
+}
+
+test "in slow motion, neither wheel moves by itself" {
+  tab = open_page()
+  peg_card(tab, "Fork")
+  tab.click("Slow motion")
+  wait(5s)
+  for (side, peg) in [(Side.back, "Seat stay"), (Side.front, "Fork")] {
+    choose_peg(tab, peg)
+    expect wheel_angle(tab, side: side) == 0.0 and text_of(tab, ".taken") == "0.0 mJ"
+  }
+}
+
+test "a brake that's held stops both wheels from speed, with the belt off" {
+  set_time_limit(120s)
+  tab = open_page()
+  peg_card(tab, "Fork")
+  tab.click("1:1")
+  tab.type("Steady pace", "19")
+  wait(2500ms)
+  expect text_of(tab, ".road-speed, .snap-rate") == "47.3|400"
+  tab.click("Off")
+  tab.key_down("b")
+  wait(3s)
+  expect text_of(tab, ".mood, .road-speed, .snap-rate") == "Still|0.0|0"
+  expect not is_turning(tab) and not is_turning(tab, side: :front)
 }

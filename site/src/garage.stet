@@ -59,6 +59,9 @@ fn advance(seconds: F64) {
     last Bike.run(ticks: ticks) returned run and run == events
   }
 
+  // The wheels feel just what the rider does.
+  claim before Bike.run(drives: felt) { last Rider.drive returned done and done == felt }
+
   // The sound lasts as long as the frame did, even in slow motion.
   claim before clip_of(seconds: heard) { identical(heard, seconds) }
   claim before speaker.play(clip) { last clip_of returned made and identical(made, clip) }

@@ -119,6 +119,12 @@ pub fn Rider.let_go(edit self) {
 pub fn Rider.drive(edit self, speed: Int, seconds: F64, is_belted: Bool = false) -> Both<Drive> {
   require seconds > 0.0
 
+  // The brake works on both wheels for as long as it's held.
+  claim if old @is_braking { result.front == :brake and result.back == :brake }
+
+  // Nothing but a hand on its tyre drives the front wheel.
+  claim result.front is :coast | :brake or old @held_part() == :tyre(:front)
+
   is_pushed = @is_pedalling or @held_part()?.side() == :back
   if is_pushed or speed <= @pace() * notches_per_gap { @is_settling = false }
   dragged = @follow_pointer(seconds)
