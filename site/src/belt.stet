@@ -58,6 +58,13 @@ pub fn Ratio.grip(self, edit wheels: Both<Wheel>) -> Belt {
   Belt { ratio: self, gripped_at: for_both(side => wheels.on(side).travel) }
 }
 
+// Brings the front wheel to the speed that goes with the back one's, and leaves that one as it is.
+pub fn Ratio.grip_at_back_speed(self, edit wheels: Both<Wheel>) -> Belt {
+  energy = wheels.back.energy * @front_turns * @front_turns / (@back_turns * @back_turns)
+  wheels.front.set_spin(wheels.back.way, min(energy, top_energy))
+  Belt { ratio: self, gripped_at: for_both(side => wheels.on(side).travel) }
+}
+
 // What's lost goes by the square of how far the speeds were from the ratio.
 proof fn gripping_loses_energy(ratio: Ratio, back: Int, front: Int) {
   spec momentum = ratio.back_turns * back + ratio.front_turns * front
@@ -74,11 +81,16 @@ proof fn gripping_loses_energy(ratio: Ratio, back: Int, front: Int) {
   prove mismatch * mismatch >= 0
 }
 
+// How far the front wheel is ahead of the back, in its notches times the back one's turns. Turning
+// them in this ratio doesn't change that.
+pub fn Ratio.offset(self, travels: Both<Int>) -> Int {
+  @back_turns * travels.front - @front_turns * travels.back
+}
+
 // How the wheels stand to each other, as a notch that the front one comes to when the back one is
 // at its start. It's the lowest of those, so it stays the same however far they turn.
 pub fn Belt.front_at(self) -> Notch {
-  offset = @ratio.back_turns * @gripped_at.front - @ratio.front_turns * @gripped_at.back
-  offset.floor_mod(notches_per_turn) / @ratio.back_turns
+  @ratio.offset(@gripped_at).floor_mod(notches_per_turn) / @ratio.back_turns
 }
 
 // How far forward of its place the slower wheel is, in notches times the leader's turns.

@@ -20,7 +20,7 @@ pub type Bike { pub readonly wheels: Wheels, pub readonly cards: List<Card> = []
     @energy() <= old @energy()
       and every side: Side { @wheel(side).travel == old @wheel(side).travel }
   }
-  claim every pub method except [run, set_belt] {
+  claim every pub method except [run, set_belt, stop_lining_up] {
     every side: Side {
       @wheel(side).energy == old @wheel(side).energy and @energy_on(side) <= old @energy_on(side)
     }
@@ -33,8 +33,12 @@ pub type Bike { pub readonly wheels: Wheels, pub readonly cards: List<Card> = []
   }
   // Only lacing changes the spokes.
   claim every pub method except [lace] { @lacings() == old @lacings() }
-  // A belt keeps the grip that it took, however long the ride.
-  claim every pub method except [set_belt] { @wheels.belt == old @wheels.belt }
+  // A belt keeps the grip that it took, however long the ride, unless it lets go for lining up.
+  claim every pub method except [set_belt, line_up] {
+    old @wheels.belt is none or @wheels.belt == old @wheels.belt
+  }
+  // Only choosing a belt changes its ratio, or puts it on or takes it off.
+  claim every pub method except [set_belt] { @wheels.ratio() == old @wheels.ratio() }
 
 // The back wheel starts at notch 0.
 pub fn Bike.new(lacings: Both<Lacing>, front_at: Notch = 0) -> Bike {
@@ -104,7 +108,8 @@ spec fn gains_only_if_driven(was: Bike, now: Bike, drives: Both<Drive>) -> Bool 
 
 // Lets `ticks` pass, and returns what happened.
 pub fn Bike.run(edit self, ticks: Size, drives: Both<Drive>) -> List<Event> {
-  claim gains_only_if_driven(old self, self, drives)
+  // Lining up is a hand on the front wheel.
+  claim old @wheels.is_lining_up() or gains_only_if_driven(old self, self, drives)
 
   // A missing spoke leaves a gap.
   claim snaps_are_of(result, old @lacings())
@@ -126,7 +131,11 @@ pub fn Bike.run(edit self, ticks: Size, drives: Both<Drive>) -> List<Event> {
 
     spec (before, was) = (events, self)
     due = @wheels.tick()
-    if due.back or due.front { @turn(due, drives, tick, edit events) }
+    if due.back or due.front {
+      @turn(due, @wheels.felt(drives), tick, edit events)
+      @wheels.grip_if_lined_up()
+    }
+
     spec (between, met) = (events, self)
     @spring(tick, edit events)
     proof {
@@ -405,3 +414,8 @@ pub fn Bike.set_belt(edit self, ratio: Ratio?) {
 
   @wheels.set_belt(ratio)
 }
+
+// Running then turns the front wheel into step with the back.
+pub fn Bike.line_up(edit self) { @wheels.line_up() }
+
+pub fn Bike.stop_lining_up(edit self) { @wheels.stop_lining_up() }

@@ -1,9 +1,12 @@
 // The two wheels, which turn each by itself unless the belt is on.
 import ./belt { Belt, Ratio }
+import ./line_up { LineUp, plan_line_up }
 import ./sides { Both, Side, both, for_both }
 import ./wheel { Drive, Lacing, Notch, Wheel, notches_per_gap }
 
-pub type Wheels { pair: Both<Wheel>, pub readonly belt: Belt? = none }
+// While they're being lined up, the belt has let go, and so `belt` is none.
+pub type Wheels { pair: Both<Wheel>, pub readonly belt: Belt? = none, lining: LineUp? = none }
+  claim @belt is none or @lining is none
   // The belt never slips. Since it gripped, the front wheel has turned its ratio times as far as
   // the back, to within a twentieth of the gap between spokes.
   claim if @belt is some(belt) {
@@ -12,8 +15,9 @@ pub type Wheels { pair: Both<Wheel>, pub readonly belt: Belt? = none }
     20 * (front - back).abs() <= notches_per_gap * belt.ratio.back_turns
   }
   claim @belt is none or @pair.back.way == @pair.front.way
-  // It never takes a new grip by itself.
-  claim every pub method except [set_belt] { @belt == old @belt }
+  // It never lets go or takes a new grip by itself.
+  claim every pub method except [set_belt, line_up] { old @belt is none or @belt == old @belt }
+  claim every pub method except [set_belt] { @ratio() == old @ratio() }
 
 pub fn Wheels.new(lacings: Both<Lacing>, front_at: Notch) -> Wheels {
   Wheels { pair: Both { back: Wheel(lacings.back), front: Wheel(lacings.front, travel: front_at) } }
@@ -21,7 +25,11 @@ pub fn Wheels.new(lacings: Both<Lacing>, front_at: Notch) -> Wheels {
 
 pub fn Wheels.on(self, side: Side) -> read Wheel { @pair.on(side) }
 
-pub fn Wheels.ratio(self) -> Ratio? { @belt?.ratio }
+pub fn Wheels.ratio(self) -> Ratio? {
+  if @lining is some(lining) { lining.ratio } else { @belt?.ratio }
+}
+
+pub fn Wheels.is_lining_up(self) -> Bool { @lining is not none }
 
 pub fn Wheels.speeds(self) -> Both<Int> { for_both(side => @on(side).speed()) }
 
@@ -39,14 +47,41 @@ pub fn Wheels.set_belt(edit self, ratio: Ratio?) {
   claim @on(:back).energy + @on(:front).energy <= old @on(:back).energy + old @on(:front).energy
 
   if ratio == @ratio() { return }
+  @lining = none
   @belt = if ratio is some(chosen) { chosen.grip(edit @pair) } else { none }
+}
+
+// The belt lets go, unless it has the wheels in step already.
+pub fn Wheels.line_up(edit self) {
+  belt = @belt else return
+  @lining = plan_line_up(belt, @pair)
+  if @lining is not none { @belt = none }
+}
+
+// The belt grips again, wherever the front wheel has got to.
+pub fn Wheels.stop_lining_up(edit self) {
+  lining = @lining.take() else return
+  @belt = lining.ratio.grip(edit @pair)
+}
+
+// The belt grips again, if the front wheel has come into step.
+pub fn Wheels.grip_if_lined_up(edit self) {
+  lining = @lining else return
+  if not lining.is_done(@pair) { return }
+  @belt = lining.ratio.grip_at_back_speed(edit @pair)
+  @lining = none
+}
+
+// What each wheel feels, if that's what the rider is doing to it.
+pub fn Wheels.felt(self, drives: Both<Drive>) -> Both<Drive> {
+  if @lining is some(lining) { lining.drives(@pair, drives.back) } else { drives }
 }
 
 // Lets a tick pass, and returns which wheels are now due to `roll`. Belted ones are due together.
 pub fn Wheels.tick(edit self) -> Both<Bool> {
   claim @belt is none or result.back == result.front
 
-  if @ratio() is some(ratio) { return both(@pair.on(ratio.leader()).tick()) }
+  if @belt is some(belt) { return both(@pair.on(belt.ratio.leader()).tick()) }
   Both { back: @pair.back.tick(), front: @pair.front.tick() }
 }
 

@@ -1,0 +1,68 @@
+// Turns the front wheel into step with the back, while the belt has let go.
+//
+// That's done by a hand on the front tyre, so the wheel goes a notch at a time and its cards snap
+// as they always do. The hand follows the back wheel, and goes a little faster or slower than it.
+import ./belt { Belt, Ratio }
+import ./card { Peg, slip_bend }
+import ./sides { Both }
+import ./wheel { Drive, Wheel, notches_per_gap, notches_per_turn, top_speed }
+
+// How far each wheel has turned when its first spoke snaps a 6 mm card on the seat stay or the
+// fork.
+const snaps_at = Both {
+  back: Peg.seat_stay.notch + slip_bend(6),
+  front: Peg.fork.notch + slip_bend(6),
+}
+
+// Wheels that are within this many of the front one's notches are in step already.
+const tolerance = notches_per_gap / 20
+
+// The hand gains or loses a turn a second, and eases off over the last of these notches.
+const slide_speed = notches_per_turn
+const easing_notches = 64
+
+// A front wheel that's faster than this could be pedalled to its top speed before it had caught up.
+const fastest_to_hurry = top_speed / 3
+
+// `goal` is the offset at which the wheels will be in step.
+pub type LineUp { pub readonly ratio: Ratio, pub readonly goal: Int }
+
+// This is none if the belt already has the wheels in step.
+pub fn plan_line_up(belt: Belt, wheels: Both<Wheel>) -> LineUp? {
+  ratio = belt.ratio
+  offset = ratio.offset(belt.gripped_at)
+  half_turn = notches_per_turn / 2
+  var shift = (ratio.offset(snaps_at) - offset + half_turn).floor_mod(notches_per_turn) - half_turn
+  if shift.abs() <= tolerance * ratio.back_turns { return none }
+
+  // A fast wheel is held back instead, until the next place where they're in step.
+  if shift.sign() * wheels.front.speed() > fastest_to_hurry {
+    shift -= shift.sign() * notches_per_turn
+  }
+
+  LineUp { ratio, goal: offset + shift }
+}
+
+// How far forward the front wheel has yet to go, in notches times the back one's turns.
+fn LineUp.left_to_go(self, wheels: Both<Wheel>) -> Int {
+  @goal - @ratio.offset(Both { back: wheels.back.travel, front: wheels.front.travel })
+}
+
+// It's done once the front wheel is within half a notch.
+pub fn LineUp.is_done(self, wheels: Both<Wheel>) -> Bool {
+  2 * @left_to_go(wheels).abs() <= @ratio.back_turns
+}
+
+// What each wheel feels, if the rider is doing `back` to the back one.
+pub fn LineUp.drives(self, wheels: Both<Wheel>, back: Drive) -> Both<Drive> {
+  easing = easing_notches * @ratio.back_turns
+  slide = slide_speed * @left_to_go(wheels).clamp(-easing, easing) / easing
+  in_ratio = wheels.back.speed() * @ratio.front_turns / @ratio.back_turns
+
+  // The pedals take the back wheel no faster than they could with the belt on.
+  limit = top_speed * @ratio.back_turns / @ratio.turns(@ratio.leader())
+  Both {
+    back: if back is :pedal(speed) { :pedal(min(speed, limit)) } else { back },
+    front: :hand((in_ratio + slide).clamp(-top_speed, top_speed)),
+  }
+}

@@ -1,0 +1,187 @@
+// These run the whole bike, and tell whether it's in step by listening to the cards.
+import ./bike { Bike, Event }
+import ./card { Card, Depth, Folds }
+import ./deck { ace_of_spades }
+import ./helpers { only }
+import ./sides { Side, both, for_both }
+import ./wheel { Lacing, Notch, Speed, Spoke, full_lacing, ticks_per_second }
+
+const second = ticks_per_second
+const hands_off = both(Drive.coast)
+
+fn pace(spokes_a_second: Int) -> Both<Drive> { only(:back, :pedal(spokes_a_second * 128)) }
+
+fn belted(ratio: Ratio, front_at: Notch = 0) -> Bike {
+  var bike = Bike(both(full_lacing), front_at: front_at)
+  bike.set_belt(ratio)
+  bike.clip(Card(:seat_stay, ace_of_spades, 6, 0))
+  bike
+}
+
+// The ticks at which `spoke` snapped the card on `peg`, or any spoke did if that's none.
+fn snap_ticks(events: [Event], peg: Peg, spoke: Spoke? = none) -> List<Int> {
+  events
+    .filter(event => event.peg == peg and event.what is :snap(by) and (spoke else by) == by)
+    .map(event => event.tick)
+}
+
+// When the seat stay's card snapped within `within` ticks of the fork's.
+fn meetings(events: [Event], within: Int, spoke: Spoke? = none) -> List<Int> {
+  fork = snap_ticks(events, :fork, spoke: spoke)
+  snap_ticks(events, :seat_stay, spoke: spoke)
+    .filter(tick => fork.any(other => (other - tick).abs() <= within))
+}
+
+// Rides for just over the four turns in which any belt repeats, at 96 spokes a second. A twentieth
+// of the gap between front spokes then takes 25 ticks at 1:1.
+fn sounds_in_step(take bike: Bike) -> Bool {
+  ratio = bike.wheels.ratio() else return false
+  for side in Side.all { bike.lace(side, full_lacing) }
+  for peg in Peg.all { bike.unclip(peg) }
+  for peg in [Peg.seat_stay, Peg.fork] { bike.clip(Card(peg, ace_of_spades, 6, 0)) }
+  drives = only(:back, :hand(96 * 128))
+  _ = bike.run(second / 4, drives)
+  within = 25 * ratio.back_turns / ratio.front_turns
+  not meetings(bike.run(second * 7 / 5, drives), within, spoke: 0).is_empty()
+}
+
+test "lined up at a pace of 8, the cards snap together as often as the ratio allows" {
+  (ratio, in_a_second, seconds_between_firsts) = each(
+    (Ratio.one_to_one, 8, 4),
+    (Ratio.three_to_two, 4, 8),
+    (Ratio.three_to_four, 2, 16),
+    (Ratio.one_to_two, 4, 8),
+  )
+  var bike = belted(ratio)
+  expect not sounds_in_step(bike)
+  bike.line_up()
+  _ = bike.run(2 * second, pace(8))
+  bike.clip(Card(:fork, ace_of_spades, 6, 0))
+  _ = bike.run(second / 2, pace(8))
+
+  // 96 ticks are 2 ms, which is less than a twentieth of the gap at any ratio.
+  events = bike.run(32 * second, pace(8))
+  expect meetings(events, 96).size == 32 * in_a_second
+  firsts = meetings(events, 96, spoke: 0)
+  expect firsts.size == 32 / seconds_between_firsts
+  for i in 1..firsts.size {
+    expect firsts[i] - firsts[i - 1] == seconds_between_firsts * second
+  }
+}
+
+// On a new page the front wheel is 656 notches early at 1:1, and a twentieth of a gap is 6.4.
+test "wheels that are within a twentieth of a gap are left alone, and others aren't" {
+  (ratio, in_step_at) = each(
+    (Ratio.one_to_one, 4096 - 656),
+    (Ratio.one_to_two, 132),
+    (Ratio.three_to_four, 4096 - 262),
+    (Ratio.three_to_two, 4096 - 1444),
+  )
+  (off_by, is_in_step) = each((-7, false), (-6, true), (0, true), (6, true), (7, false))
+  var bike = belted(ratio, front_at: in_step_at + off_by)
+  expect sounds_in_step(bike) == is_in_step
+  before = copy bike
+  bike.line_up()
+  expect (bike == before) == is_in_step
+}
+
+test "a second press changes nothing, and nor does one with the belt off" {
+  var bike = belted(each(Ratio.all))
+  bike.line_up()
+  _ = bike.run(each(100, 2 * second), pace(8))
+  if each(false, true) { bike.set_belt(none) }
+  before = copy bike
+  bike.line_up()
+  expect bike == before
+}
+
+test "the back wheel keeps its pace all through, even at the most that the belt allows" {
+  (ratio, rate, front_at) = (each(Ratio.all), each(1, 8, 360), each(100, 3000))
+  var bike = belted(ratio, front_at: front_at)
+  _ = bike.run(3 * second, pace(rate))
+  speed = bike.wheel(:back).speed()
+  expect speed == 128 * if ratio == :three_to_two { min(rate, 240) } else { rate }
+  bike.line_up()
+  for _ in 0..2000 {
+    _ = bike.run(second / 1000, pace(rate))
+    expect bike.wheel(:back).speed() == speed and bike.wheels.ratio() == ratio
+  }
+
+  expect not bike.wheels.is_lining_up() and sounds_in_step(bike)
+}
+
+type Pedals = coast | settle | pedal(Speed)
+type Legs = List<Pedals> where 1 <= it.size <= 6
+type Clippings = List<(Peg, Depth, Folds)> where it.size <= 6
+
+fn drives_for(pedals: Pedals) -> Both<Drive> {
+  match pedals {
+    :coast => hands_off
+    :settle => only(:back, :brake)
+    :pedal(speed) => only(:back, :pedal(speed.abs()))
+  }
+}
+
+// `slowness` brings in the slow wheels, which cards stop and rock back.
+test "from any start and whatever the pedals do, the wheels are in step within two seconds" (
+  ratio: Ratio,
+  front_at: Notch,
+  lacings: Both<Lacing>,
+  clippings: Clippings,
+  speed: Speed,
+  slowness: u8,
+  legs: Legs,
+) {
+  set_time_limit(120s)
+  var bike = belted(ratio, front_at: front_at)
+  for side in Side.all { bike.lace(side, lacings.on(side)) }
+  for (peg, depth, folds) in clippings { bike.clip(Card(peg, ace_of_spades, depth, folds)) }
+  _ = bike.run(second / 5, only(:back, :hand(speed / (1 + Int(slowness)))))
+  bike.line_up()
+  for leg in 0..8 { _ = bike.run(second / 4, drives_for(legs[leg % legs.size])) }
+  expect bike.wheels.belt?.ratio == ratio and sounds_in_step(bike)
+}
+
+test "a wheel that's just slow enough to be hurried catches up before it's at its top speed" {
+  (ratio, front_at) = (each(Ratio.all), each(0..8) * 512 + 380)
+  var bike = belted(ratio, front_at: front_at)
+  _ = bike.run(second / 5, only(:front, :hand(fastest_to_hurry)))
+  bike.line_up()
+  _ = bike.run(2 * second, pace(360))
+  expect bike.wheels.belt?.ratio == ratio
+}
+
+test "until the belt grips again, the back wheel turns just as it would with the belt off" (
+  ratio: Ratio,
+  front_at: Notch,
+  speed: Speed,
+  pedals: Pedals,
+) {
+  var bike = belted(ratio, front_at: front_at)
+  bike.clip(Card(:fork, ace_of_spades, 10, 3))
+  _ = bike.run(second / 5, only(:back, :hand(speed)))
+  var loose = copy bike
+  loose.set_belt(none)
+  bike.line_up()
+  drives = drives_for(pedals)
+  while bike.wheels.is_lining_up() {
+    _ = bike.run(1, drives)
+    is_capped = ratio == :three_to_two and drives.back is :pedal(asked) and asked > 240 * 128
+    _ = loose.run(1, if is_capped { pace(240) } else { drives })
+    expect bike.wheel(:back) == loose.wheel(:back)
+  }
+}
+
+test "another belt, Off or a stop ends it at once, and the belt that's on doesn't" {
+  var bike = belted(:one_to_one)
+  bike.line_up()
+  _ = bike.run(second / 20, hands_off)
+  places = for_both(side => bike.wheel(side).travel)
+  bike.set_belt(:one_to_one)
+  expect bike.wheels.is_lining_up()
+
+  choice = each(none, some(Ratio.three_to_four), some(Ratio.one_to_one))
+  if choice == :one_to_one { bike.stop_lining_up() } else { bike.set_belt(choice) }
+  expect not bike.wheels.is_lining_up()
+  expect bike.wheels.belt == choice.map(ratio => Belt { ratio, gripped_at: places })
+}
