@@ -416,6 +416,6 @@ pub fn Bike.set_belt(edit self, ratio: Ratio?) {
 }
 
 // Running then turns the front wheel into step with the back.
-pub fn Bike.line_up(edit self) { @wheels.line_up() }
+pub fn Bike.line_up(edit self) { @wheels.line_up(@cards) }
 
 pub fn Bike.stop_lining_up(edit self) { @wheels.stop_lining_up() }

@@ -3,7 +3,7 @@
 // That's done by a hand on the front tyre, so the wheel goes a notch at a time and its cards snap
 // as they always do. The hand follows the back wheel, and goes a little faster or slower than it.
 import ./belt { Belt, Ratio }
-import ./card { Peg, slip_bend }
+import ./card { Card, Peg, slip_bend }
 import ./sides { Both }
 import ./wheel { Drive, Wheel, notches_per_gap, notches_per_turn, top_speed }
 
@@ -24,11 +24,19 @@ const easing_notches = 64
 // A front wheel that's faster than this could be pedalled to its top speed before it had caught up.
 const fastest_to_hurry = top_speed / 3
 
-// `goal` is the offset at which the wheels will be in step.
-pub type LineUp { pub readonly ratio: Ratio, pub readonly goal: Int }
+pub type LineUp {
+  pub readonly ratio: Ratio,
+  // The offset at which the wheels will be in step.
+  pub readonly goal: Int,
+  // Whether the back wheel has been still from the start. It's held so until it's pedalled.
+  is_at_rest: Bool,
+  // The places that the front wheel has yet to swing to, in notches from its goal. The last is
+  // next.
+  swings: List<Int>,
+}
 
 // This is none if the belt already has the wheels in step.
-pub fn plan_line_up(belt: Belt, wheels: Both<Wheel>) -> LineUp? {
+pub fn plan_line_up(belt: Belt, wheels: Both<Wheel>, cards: [Card]) -> LineUp? {
   ratio = belt.ratio
   offset = ratio.offset(belt.gripped_at)
   half_turn = notches_per_turn / 2
@@ -40,17 +48,41 @@ pub fn plan_line_up(belt: Belt, wheels: Both<Wheel>) -> LineUp? {
     shift -= shift.sign() * notches_per_turn
   }
 
-  LineUp { ratio, goal: offset + shift }
+  is_at_rest = wheels.back.energy == 0
+  LineUp {
+    ratio,
+    goal: offset + shift,
+    is_at_rest,
+    swings: if is_at_rest { swings_to_free(cards) } else { [] },
+  }
+}
+
+// A front card that was left bent would start both wheels once the belt had gripped. A swing each
+// way, as far as the card bends, leaves it straight between two spokes. The deepest goes first,
+// since a shorter swing can't take a spoke past it.
+fn swings_to_free(cards: [Card]) -> List<Int> {
+  cards
+    .filter(card => card.peg.side == :front)
+    .map(card => slip_bend(card.depth))
+    .sorted()
+    .flat_map(bend => [bend, -bend])
 }
 
 // How far forward the front wheel has yet to go, in notches times the back one's turns.
 fn LineUp.left_to_go(self, wheels: Both<Wheel>) -> Int {
-  @goal - @ratio.offset(Both { back: wheels.back.travel, front: wheels.front.travel })
+  aim = @goal + @ratio.back_turns * (@swings.last() else 0)
+  aim - @ratio.offset(Both { back: wheels.back.travel, front: wheels.front.travel })
 }
 
-// It's done once the front wheel is within half a notch.
-pub fn LineUp.is_done(self, wheels: Both<Wheel>) -> Bool {
-  2 * @left_to_go(wheels).abs() <= @ratio.back_turns
+// Takes note of where the wheels have got to, and returns whether they're lined up.
+pub fn LineUp.follow(edit self, wheels: Both<Wheel>) -> Bool {
+  if wheels.back.energy > 0 {
+    @is_at_rest = false
+    @swings.clear()
+  }
+
+  is_within_half_a_notch = 2 * @left_to_go(wheels).abs() <= @ratio.back_turns
+  is_within_half_a_notch and @swings.pop() is none
 }
 
 // What each wheel feels, if the rider is doing `back` to the back one.
@@ -62,7 +94,11 @@ pub fn LineUp.drives(self, wheels: Both<Wheel>, back: Drive) -> Both<Drive> {
   // The pedals take the back wheel no faster than they could with the belt on.
   limit = top_speed * @ratio.back_turns / @ratio.turns(@ratio.leader())
   Both {
-    back: if back is :pedal(speed) { :pedal(min(speed, limit)) } else { back },
+    back: match back {
+      :pedal(speed) => :pedal(min(speed, limit))
+      :coast if @is_at_rest => :brake
+      else => back
+    },
     front: :hand((in_ratio + slide).clamp(-top_speed, top_speed)),
   }
 }

@@ -176,7 +176,7 @@ test "another belt, Off or a stop ends it at once, and the belt that's on doesn'
   var bike = belted(:one_to_one)
   bike.line_up()
   _ = bike.run(second / 20, hands_off)
-  places = for_both(side => bike.wheel(side).travel)
+  places = travels(bike)
   bike.set_belt(:one_to_one)
   expect bike.wheels.is_lining_up()
 
@@ -184,4 +184,49 @@ test "another belt, Off or a stop ends it at once, and the belt that's on doesn'
   if choice == :one_to_one { bike.stop_lining_up() } else { bike.set_belt(choice) }
   expect not bike.wheels.is_lining_up()
   expect bike.wheels.belt == choice.map(ratio => Belt { ratio, gripped_at: places })
+}
+
+fn travels(bike: Bike) -> Both<Int> { for_both(side => bike.wheel(side).travel) }
+
+test "a still back wheel never moves, whatever is pegged on the front" (
+  ratio: Ratio,
+  front_at: Notch,
+  lacing: Lacing?,
+  fork: (Depth, Folds),
+  mudguard: (Depth, Folds)?,
+) {
+  var bike = belted(ratio, front_at: front_at)
+  bike.lace(:front, lacing else full_lacing)
+  bike.clip(Card(:fork, ace_of_spades, fork.0, fork.1))
+  if mudguard is some((depth, folds)) { bike.clip(Card(:mudguard, ace_of_spades, depth, folds)) }
+  bike.line_up()
+  _ = bike.run(2 * second, hands_off)
+  places = travels(bike)
+  expect places.back == 0 and bike.wheels.speeds() == both(0)
+  expect bike.run(second / 2, hands_off).is_empty() and travels(bike) == places
+  expect sounds_in_step(bike)
+}
+
+// This card is bent too little to move both wheels, but enough to move one.
+test "a card that's leaning on a still back wheel doesn't move it when the belt lets go" {
+  var bike = belted(:one_to_one)
+  while bike.cards[0].bend < 22 { _ = bike.run(1, only(:back, :hand(100))) }
+  _ = bike.run(second / 10, only(:back, :hand(0)))
+  place = travels(bike).back
+  var loose = copy bike
+  loose.set_belt(none)
+  _ = loose.run(second, hands_off)
+  expect travels(loose).back < place
+
+  bike.line_up()
+  _ = bike.run(3 * second, hands_off)
+  expect travels(bike).back == place and sounds_in_step(bike)
+}
+
+test "a still back wheel can be pedalled off at once, and then coasts" {
+  var bike = belted(:one_to_one)
+  bike.line_up()
+  _ = bike.run(second / 20, pace(8))
+  _ = bike.run(second / 20, hands_off)
+  expect bike.wheels.is_lining_up() and bike.wheel(:back).speed() > 900
 }

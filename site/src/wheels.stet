@@ -1,5 +1,6 @@
 // The two wheels, which turn each by itself unless the belt is on.
 import ./belt { Belt, Ratio }
+import ./card { Card }
 import ./line_up { LineUp, plan_line_up }
 import ./sides { Both, Side, both, for_both }
 import ./wheel { Drive, Lacing, Notch, Wheel, notches_per_gap }
@@ -52,9 +53,9 @@ pub fn Wheels.set_belt(edit self, ratio: Ratio?) {
 }
 
 // The belt lets go, unless it has the wheels in step already.
-pub fn Wheels.line_up(edit self) {
+pub fn Wheels.line_up(edit self, cards: [Card]) {
   belt = @belt else return
-  @lining = plan_line_up(belt, @pair)
+  @lining = plan_line_up(belt, @pair, cards)
   if @lining is not none { @belt = none }
 }
 
@@ -66,8 +67,8 @@ pub fn Wheels.stop_lining_up(edit self) {
 
 // The belt grips again, if the front wheel has come into step.
 pub fn Wheels.grip_if_lined_up(edit self) {
-  lining = @lining else return
-  if not lining.is_done(@pair) { return }
+  edit lining = @lining else return
+  if not lining.follow(@pair) { return }
   @belt = lining.ratio.grip_at_back_speed(edit @pair)
   @lining = none
 }
