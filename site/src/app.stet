@@ -32,6 +32,11 @@ claim never uses Changes.take_latest except [garage.undo]
 claim never uses Bike.set_belt except [garage.set_belt, garage.set_up]
 claim never uses garage.set_belt except [controls.BeltButton]
 
+// Only its button sets the front wheel lining up, and only the brake or a hand makes it grip early.
+claim never uses Bike.line_up except [garage.line_up]
+claim never uses garage.line_up except [controls.LineUpButton]
+claim never uses Bike.stop_lining_up except [garage.set_braking, garage.grab]
+
 type Command = undo
 
 const commands = [shortcuts.Command { id: Command.undo, label: "Undo", keys: "mod+z" }]

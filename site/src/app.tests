@@ -69,11 +69,22 @@ test "the page fits a phone" {
   expect not tab.overflows_horizontally(css("html"))
 }
 
+test "on a phone, Line up is all in view beside the belt, and can be pressed" {
+  tab = open_page(address: six_cards)
+  tab.resize(360, 740)
+  tab.click("1:1")
+  (button, belt) = (tab.bounding_box("Line up"), tab.bounding_box(css(".belt-choice")))
+  panel = tab.bounding_box(css(".ride"))
+  expect belt.x + belt.width <= button.x and button.x + button.width <= panel.x + panel.width
+  tab.click("Line up")
+  expect is_turning(tab, side: :front) and not tab.overflows_horizontally(css("html"))
+}
+
 test "with six cards at 1366 by 768, every panel is in view and no peg's tab covers another" {
   tab = open_page(address: six_cards)
   tab.resize(1366, 768)
   tab.click(each("Back", "Front"))
-  for box in tab.bounding_boxes(css(".panel, .belt-choice, .mark")) {
+  for box in tab.bounding_boxes(css(".panel, .belt-choice, .belting > button, .mark")) {
     expect box.y >= 0.0 and box.y + box.height <= 768.0
   }
 

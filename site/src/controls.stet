@@ -36,15 +36,26 @@ pub view Controls() {
         on.input={garage.set_pace(value)}
       />
     </label>
-    // These aren't radio buttons, whose arrow keys would grip with each belt on the way to another.
-    <div class="belt-choice" role="group" aria-labelledby="belt-title">
-      <span id="belt-title">"Belt"</span>
-      <div class="segmented">
-        <BeltButton choice={none}/>
-        for ratio in Ratio.all { <BeltButton choice={ratio}/> }
-      </div>
+    <div class="belting">
+      <BeltChoice/>
+      <LineUpButton/>
     </div>
   </div>
+}
+
+// These aren't radio buttons, whose arrow keys would grip with each belt on the way to another.
+view BeltChoice() {
+  <div class="belt-choice" role="group" aria-labelledby="belt-title">
+    <span id="belt-title">"Belt"</span>
+    <div class="segmented">
+      <BeltButton choice={none}/>
+      for ratio in Ratio.all { <BeltButton choice={ratio}/> }
+    </div>
+  </div>
+}
+
+view LineUpButton() {
+  <button disabled={garage.ratio is none} on.click={garage.line_up()}>"Line up"</button>
 }
 
 view BeltButton(choice: Ratio?) {

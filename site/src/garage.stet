@@ -74,10 +74,11 @@ fn advance(seconds: F64) {
   if ticks == 0 { return }
   bike_seconds = F64(ticks) / F64(ticks_per_second)
   drives = @rider.drive(@bike.wheel(:back).speed(), bike_seconds, is_belted: @ratio is not none)
+  is_coasting = @bike.wheels.coasting(drives)
   events = @bike.run(ticks, drives)
   @tally.fade(seconds)
   @tally.record(events, ticks)
-  @tally.watch_wheels(@bike.wheels.speeds(), @bike.wheels.coasting(drives))
+  @tally.watch_wheels(@bike.wheels.speeds(), is_coasting)
   speaker.play(clip_of(@bike, events, ticks, seconds))
 }
 
@@ -89,13 +90,16 @@ task let_go_on_leaving {
   }
 }
 
-// A screen reader sends no key or pointer event, so the two ways to start the wheel wake the sound.
+// A screen reader sends no key or pointer event, so each way to start a wheel wakes the sound.
 pub fn set_pedalling(is_pedalling: Bool) {
   speaker.wake()
   @rider.set_pedalling(is_pedalling)
 }
 
-pub fn set_braking(is_braking: Bool) { @rider.set_braking(is_braking) }
+pub fn set_braking(is_braking: Bool) {
+  @rider.set_braking(is_braking)
+  give_way_to_rider()
+}
 
 pub fn set_pace(step: PaceStep) {
   speaker.wake()
@@ -114,9 +118,23 @@ pub fn set_belt(choice: Ratio?) {
   if will_grip { @tally.watch_wheels(@bike.wheels.speeds(), both(false)) }
 }
 
+pub fn line_up() {
+  speaker.wake()
+  if not @rider.has_hold_of_a_wheel() { @bike.line_up() }
+}
+
+fn give_way_to_rider() {
+  if not @rider.has_hold_of_a_wheel() or not @bike.wheels.is_lining_up() { return }
+  @bike.stop_lining_up()
+  @tally.watch_wheels(@bike.wheels.speeds(), both(false))
+}
+
 pub fn set_slow_motion(is_on: Bool) { @is_slow_motion = is_on }
 
-pub fn grab(pointer: Int, part: Part) { @rider.grab(pointer, part) }
+pub fn grab(pointer: Int, part: Part) {
+  @rider.grab(pointer, part)
+  give_way_to_rider()
+}
 
 pub fn drag(pointer: Int, turns: F64) { @rider.drag(pointer, turns) }
 

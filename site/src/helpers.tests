@@ -49,6 +49,17 @@ pub fn number_in(tab: BrowserTab, selector: Str) -> F64 {
   number.to_float() else panic("the text doesn't begin with a number")
 }
 
+// Whether the belt is drawn as having let go.
+pub fn is_lining_up(tab: BrowserTab) -> Bool { tab.count(css(".belt.slack")) == 1 }
+
+// How many notches early the front wheel's first spoke is at the fork, when the back one's is at the
+// seat stay, on the turn where they're nearest. A twentieth of a gap is 6.4 notches.
+pub fn notches_early(tab: BrowserTab, front_turns: F64, back_turns: F64) -> F64 {
+  front = wheel_angle(tab, side: :front) / 360.0 * 4096.0 - 920.0
+  back = wheel_angle(tab) / 360.0 * 4096.0 - 1576.0
+  ((front * back_turns - back * front_turns + 2048.0).floor_mod(4096.0) - 2048.0) / back_turns
+}
+
 pub fn choose_peg(tab: BrowserTab, name: Str) { tab.click(css(".peg-name", text: name)) }
 
 pub fn hold_tyre(tab: BrowserTab, side: Side) {

@@ -11,6 +11,7 @@
 .pulley { fill: #0b1c22; fill-opacity: 0.55; stroke: var(--steel); stroke-width: 4 }
 .band { fill: none; stroke: var(--wood); stroke-width: 9 }
 .stitches { fill: none; stroke: #6b4420; stroke-width: 2.5 }
+.slack path { opacity: 0.35 }
 
 .chain { fill: none; stroke: #1b2326; stroke-width: 7 }
 .links { fill: none; stroke: #97a5a8; stroke-width: 4; stroke-dasharray: 7 5 }

@@ -56,7 +56,7 @@ fn arc(radius: F64, angle: F64) -> Text { "M {radius} 0 {arc_to(radius, angle)}"
 fn wedge(radius: F64, angle: F64) -> Text { "M 0 0 H {radius} {arc_to(radius, angle)} Z" }
 
 // The wheel that turns faster has the smaller pulley. `travel` is the back wheel's.
-pub view BeltDrive(ratio: Ratio, travel: Int) {
+pub view BeltDrive(ratio: Ratio, travel: Int, is_slack: Bool) {
   live radii = for_both(side => {
     pulley_radii * F64(ratio.turns(side.other())) / F64(ratio.front_turns + ratio.back_turns)
   })
@@ -64,7 +64,7 @@ pub view BeltDrive(ratio: Ratio, travel: Int) {
   live path = belt_path(@radii.back, @radii.front)
   live run = F64(travel) / F64(notches_per_turn) * tau * @radii.back
 
-  <g class="belt">
+  <g class="belt" class.slack={is_slack}>
     for side in Side.all {
       <circle class="pulley" cx={hubs.on(side).x} cy={hubs.on(side).y} r={@radii.on(side) - 5.0}/>
     }

@@ -82,6 +82,8 @@ pub fn Rider.set_braking(edit self, is_braking: Bool) {
 
 pub fn Rider.held_part(self) -> Part? { @grip?.part }
 
+pub fn Rider.has_hold_of_a_wheel(self) -> Bool { @is_braking or @held_part() is some(:tyre(_)) }
+
 pub fn Rider.part_held_by(self, pointer: Int) -> Part? {
   if @grip?.pointer == pointer { @held_part() } else { none }
 }

@@ -55,7 +55,11 @@ pub view Stage() {
         />
       }
       if garage.ratio is some(ratio) {
-        <BeltDrive ratio={ratio} travel={garage.bike.wheel(:back).travel}/>
+        <BeltDrive
+          ratio={ratio}
+          travel={garage.bike.wheel(:back).travel}
+          is_slack={garage.bike.wheels.is_lining_up()}
+        />
       }
       <Frame/>
       <Chain crank={garage.rider.crank}/>

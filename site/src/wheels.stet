@@ -36,9 +36,8 @@ pub fn Wheels.speeds(self) -> Both<Int> { for_both(side => @on(side).speed()) }
 
 // Which wheels nobody is acting on, even through the belt.
 pub fn Wheels.coasting(self, drives: Both<Drive>) -> Both<Bool> {
-  for_both(
-    side => drives.on(side) == :coast and (@belt is none or drives.on(side.other()) == :coast)
-  )
+  felt = @felt(drives)
+  for_both(side => felt.on(side) == :coast and (@belt is none or felt.on(side.other()) == :coast))
 }
 
 pub fn Wheels.lace(edit self, side: Side, lacing: Lacing) { @pair.on(side).lacing = lacing }
