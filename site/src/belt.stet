@@ -89,8 +89,8 @@ pub fn Ratio.offset(self, travels: Both<Int>) -> Int {
 
 // How the wheels stand to each other, as a notch that the front one comes to when the back one is
 // at its start. It's the lowest of those, so it stays the same however far they turn.
-pub fn Belt.front_at(self) -> Notch {
-  @ratio.offset(@gripped_at).floor_mod(notches_per_turn) / @ratio.back_turns
+pub fn Ratio.front_at(self, offset: Int) -> Notch {
+  offset.floor_mod(notches_per_turn) / @back_turns
 }
 
 // How far forward of its place the slower wheel is, in notches times the leader's turns.

@@ -3,6 +3,8 @@ import ./bike { Bike, Event }
 import ./card { Card, Depth, Folds }
 import ./deck { ace_of_spades }
 import ./helpers { only }
+import ./patterns { Pattern }
+import ./setup { Setup }
 import ./sides { Side, both, for_both }
 import ./wheel { Lacing, Notch, Speed, Spoke, full_lacing, ticks_per_second }
 
@@ -229,4 +231,42 @@ test "a still back wheel can be pedalled off at once, and then coasts" {
   _ = bike.run(second / 20, pace(8))
   _ = bike.run(second / 20, hands_off)
   expect bike.wheels.is_lining_up() and bike.wheel(:back).speed() > 900
+}
+
+// The wheels and the belt of the bike that this one's link opens.
+fn reopened(bike: Bike) -> Bike {
+  setup = Setup.parse(Setup.of_bike(bike).code()) else panic("a link reads back")
+  belting = setup.belting else panic("the link has the belt")
+  var opened = Bike(setup.lacings, front_at: belting.front_at)
+  opened.set_belt(belting.ratio)
+  opened
+}
+
+test "with Clave on both wheels, each snap is within 7 ms of its twin, here and from the link" {
+  var bike = belted(:one_to_one)
+  for side in Side.all { bike.lace(side, Pattern.clave.lacing()) }
+  _ = bike.run(second / 3, pace(8))
+  bike.line_up()
+  _ = bike.run(2 * second, pace(8))
+  if each(false, true) { bike = reopened(bike) }
+  for peg in [Peg.seat_stay, Peg.fork] { bike.clip(Card(peg, ace_of_spades, 6, 0)) }
+  _ = bike.run(second / 2, pace(8))
+  events = bike.run(8 * second, pace(8))
+  expect snap_ticks(events, :fork).size == 20
+  expect List.filled_by(32, spoke => meetings(events, 7 * 48, spoke: spoke).size).sum() == 20
+}
+
+test "a link opens in step, even if it's copied while the wheels are being lined up" (
+  ratio: Ratio,
+  front_at: Notch,
+  speed: Speed,
+  hundredths: u8,
+) {
+  var bike = belted(ratio, front_at: front_at)
+  _ = bike.run(second / 5, only(:back, :hand(speed)))
+  bike.line_up()
+  _ = bike.run(Int(hundredths) * second / 100, hands_off)
+  var opened = reopened(bike)
+  opened.line_up()
+  expect opened.wheels.belt?.ratio == ratio and sounds_in_step(opened)
 }

@@ -9,6 +9,7 @@ import ./card { Depth, Folds, Peg }
 import ./patterns { parse_lacing }
 import ./sides { Both, both }
 import ./wheel { Lacing, Notch, full_lacing }
+import ./wheels { Wheels }
 
 pub const usual_depth = 6
 
@@ -29,8 +30,12 @@ pub fn Setup.of_bike(bike: Bike) -> Setup {
     Clipping { peg, depth: card.depth, folds: card.folds }
   })
 
-  belting = bike.wheels.belt.map(belt => Belting { ratio: belt.ratio, front_at: belt.front_at() })
-  Setup { lacings: bike.lacings(), clippings, belting }
+  Setup { lacings: bike.lacings(), clippings, belting: belting_of(bike.wheels) }
+}
+
+fn belting_of(wheels: Wheels) -> Belting? {
+  ratio = try wheels.ratio()
+  Belting { ratio, front_at: ratio.front_at(try wheels.offset()) }
 }
 
 pub fn Setup.code(self) -> Text {

@@ -1,5 +1,5 @@
 import test_tabs { BrowserTab, css, wait }
-import ./helpers { choose_peg, open_page, peg_card, text_of, wheel_angle }
+import ./helpers { choose_peg, notches_early, open_page, peg_card, text_of, wheel_angle }
 
 with test_tabs
 
@@ -146,4 +146,20 @@ test "a friend who opens a belted link hears the wheels fall against each other 
   expect text_of(friend, ".belt-choice [aria-pressed=true], .count") == "3:4|12 of 32"
   expect wheel_angle(friend, side: :front) > 1.0
   for i, ms in groove(friend) { expect ms.is_near(first[i], 10.0) }
+}
+
+test "a link keeps lined-up wheels in step, from the moment of the press" {
+  set_time_limit(120s)
+  tab = open_page()
+  for target in ["1:1", "Clave", "Front", "Clave", "Line up"] { tab.click(target) }
+  wait(each(0s, 2s))
+  peg_card(tab, "Fork")
+  tab.click("Copy link")
+  expect (tab.copied() else "").ends_with("/?bike={clave}-{clave}_0.6.0_4.6.0_b2.3440")
+  tab.close()
+
+  friend = open_page(address: "/?bike={clave}-{clave}_0.6.0_4.6.0_b2.3440")
+  friend.type("Steady pace", "5")
+  wait(1s)
+  expect wheel_angle(friend) > 80.0 and notches_early(friend, 1.0, 1.0).is_near(0.0, 0.01)
 }

@@ -32,6 +32,12 @@ pub fn Wheels.ratio(self) -> Ratio? {
 
 pub fn Wheels.is_lining_up(self) -> Bool { @lining is not none }
 
+// The offset that the belt keeps them at, or will once they're lined up.
+pub fn Wheels.offset(self) -> Int? {
+  if @lining is some(lining) { return lining.goal }
+  @belt.map(belt => belt.ratio.offset(belt.gripped_at))
+}
+
 pub fn Wheels.speeds(self) -> Both<Int> { for_both(side => @on(side).speed()) }
 
 // Which wheels nobody is acting on, even through the belt.
