@@ -2,6 +2,7 @@
 import ./belt { Ratio }
 import ./card { Card, Contact, Depth, Folds, Peg, notices_each_crossing, slip_bend }
 import ./history { adds_each_crossing, are_on, passes, reports_each_crossing, snaps_are_of }
+import ./line_up { gripped_within }
 import ./sides { Both, Side, for_both }
 import ./timing { are_in_order, keep_time }
 import ./wheel { Drive, Lacing, Notch, Spoke, Wheel }
@@ -36,6 +37,10 @@ pub type Bike { pub readonly wheels: Wheels, pub readonly cards: List<Card> = []
   // A belt keeps the grip that it took, however long the ride, unless it lets go for lining up.
   claim every pub method except [set_belt, line_up] {
     old @wheels.belt is none or @wheels.belt == old @wheels.belt
+  }
+  // Lining up never starts by itself.
+  claim every pub method except [line_up] {
+    old @wheels.is_lining_up() or not @wheels.is_lining_up()
   }
   // Only choosing a belt changes its ratio, or puts it on or takes it off.
   claim every pub method except [set_belt] { @wheels.ratio() == old @wheels.ratio() }
@@ -108,8 +113,14 @@ spec fn gains_only_if_driven(was: Bike, now: Bike, drives: Both<Drive>) -> Bool 
 
 // Lets `ticks` pass, and returns what happened.
 pub fn Bike.run(edit self, ticks: Size, drives: Both<Drive>) -> List<Event> {
-  // Lining up is a hand on the front wheel.
+  // Lining up is a hand on the front wheel, which gives the back one nothing.
   claim old @wheels.is_lining_up() or gains_only_if_driven(old self, self, drives)
+  claim if @wheels.is_lining_up() and not drives.back.can_add_energy() {
+    @energy_on(:back) <= old @energy_on(:back) and @books_on(:back) <= old @books_on(:back)
+  }
+
+  // Left to finish, it ends with the wheels in step.
+  claim if old @wheels.is_lining_up() and @wheels.belt is some(belt) { gripped_within(belt, 1) }
 
   // A missing spoke leaves a gap.
   claim snaps_are_of(result, old @lacings())
@@ -402,6 +413,7 @@ pub fn Bike.lace(edit self, side: Side, lacing: Lacing) {
 // None takes the belt off.
 pub fn Bike.set_belt(edit self, ratio: Ratio?) {
   claim @wheels.ratio() == ratio and @cards == old @cards
+  claim ratio == old @wheels.ratio() or not @wheels.is_lining_up()
 
   // A new belt grips where the wheels stand. Any other choice leaves them just as they were.
   claim if ratio == old @wheels.ratio() {
@@ -416,6 +428,22 @@ pub fn Bike.set_belt(edit self, ratio: Ratio?) {
 }
 
 // Running then turns the front wheel into step with the back.
-pub fn Bike.line_up(edit self) { @wheels.line_up(@cards) }
+pub fn Bike.line_up(edit self) {
+  claim @cards == old @cards and every side: Side { @wheel(side) == old @wheel(side) }
 
-pub fn Bike.stop_lining_up(edit self) { @wheels.stop_lining_up() }
+  // It needs a belt that's out of step. A twentieth of a gap has six whole notches.
+  claim if old @wheels.belt is some(belt) and not gripped_within(belt, 6) {
+    @wheels.is_lining_up()
+  } else {
+    self == old self
+  }
+
+  @wheels.line_up(@cards)
+}
+
+pub fn Bike.stop_lining_up(edit self) {
+  claim not @wheels.is_lining_up() and @cards == old @cards
+  claim old @wheels.is_lining_up() or self == old self
+
+  @wheels.stop_lining_up()
+}

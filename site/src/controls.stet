@@ -3,6 +3,7 @@ import icons { Icon }
 import ./belt { Ratio }
 import ./garage
 import ./rider { paces }
+import ./speaker
 
 pub view Controls() {
   live pace = garage.rider.pace()
@@ -55,7 +56,16 @@ view BeltChoice() {
 }
 
 view LineUpButton() {
-  <button disabled={garage.ratio is none} on.click={garage.line_up()}>"Line up"</button>
+  <button
+    disabled={garage.ratio is none}
+    // A screen reader's click doesn't wake the sound by itself.
+    on.click={
+      speaker.wake()
+      garage.line_up()
+    }
+  >
+    "Line up"
+  </button>
 }
 
 view BeltButton(choice: Ratio?) {

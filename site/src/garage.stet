@@ -51,6 +51,10 @@ task run_frames {
   }
 }
 
+spec fn have_same_choices(was: Bike, now: Bike) -> Bool {
+  now.lacings() == was.lacings() and now.wheels.ratio() == was.wheels.ratio()
+}
+
 fn advance(seconds: F64) {
   // The bike runs once, and what happened goes to the speaker once, just as it was.
   claim Bike.run.calls.size <= 1 and speaker.play.calls.size <= 1
@@ -67,6 +71,10 @@ fn advance(seconds: F64) {
   claim before speaker.play(clip) { last clip_of returned made and identical(made, clip) }
 
   claim keep_wear(old @bike.cards, @bike.cards)
+
+  // Nothing that the person has chosen changes as it runs, even while it's lining up.
+  claim have_same_choices(old @bike, @bike) and @rider.pace_step == old @rider.pace_step
+  claim @changes.list == old @changes.list
 
   @spare_ticks += seconds * @time_scale * F64(ticks_per_second)
   ticks = @spare_ticks.floor().to_int_clamped(0, ticks_per_second)
@@ -90,13 +98,16 @@ task let_go_on_leaving {
   }
 }
 
-// A screen reader sends no key or pointer event, so each way to start a wheel wakes the sound.
+// A screen reader sends no key or pointer event, so the two ways to start the wheel wake the sound.
 pub fn set_pedalling(is_pedalling: Bool) {
   speaker.wake()
   @rider.set_pedalling(is_pedalling)
 }
 
 pub fn set_braking(is_braking: Bool) {
+  claim have_same_choices(old @bike, @bike)
+  claim if is_braking { not @bike.wheels.is_lining_up() }
+
   @rider.set_braking(is_braking)
   give_way_to_rider()
 }
@@ -119,7 +130,9 @@ pub fn set_belt(choice: Ratio?) {
 }
 
 pub fn line_up() {
-  speaker.wake()
+  claim have_same_choices(old @bike, @bike) and @bike.cards == old @bike.cards
+  claim identical(@rider, old @rider) and @changes.list == old @changes.list
+
   if not @rider.has_hold_of_a_wheel() { @bike.line_up() }
 }
 
@@ -132,6 +145,9 @@ fn give_way_to_rider() {
 pub fn set_slow_motion(is_on: Bool) { @is_slow_motion = is_on }
 
 pub fn grab(pointer: Int, part: Part) {
+  claim have_same_choices(old @bike, @bike)
+  claim if @rider.held_part() is some(:tyre(_)) { not @bike.wheels.is_lining_up() }
+
   @rider.grab(pointer, part)
   give_way_to_rider()
 }

@@ -52,8 +52,8 @@ pub fn number_in(tab: BrowserTab, selector: Str) -> F64 {
 // Whether the belt is drawn as having let go.
 pub fn is_lining_up(tab: BrowserTab) -> Bool { tab.count(css(".belt.slack")) == 1 }
 
-// How many notches early the front wheel's first spoke is at the fork, when the back one's is at the
-// seat stay, on the turn where they're nearest. A twentieth of a gap is 6.4 notches.
+// How many notches early the front wheel's first spoke is at the fork, when the back one's is at
+// the seat stay, on the turn where they're nearest. A twentieth of a gap is 6.4 notches.
 pub fn notches_early(tab: BrowserTab, front_turns: F64, back_turns: F64) -> F64 {
   front = wheel_angle(tab, side: :front) / 360.0 * 4096.0 - 920.0
   back = wheel_angle(tab) / 360.0 * 4096.0 - 1576.0

@@ -34,6 +34,27 @@ pub type LineUp {
   // next.
   swings: List<Int>,
 }
+  claim (@goal - @ratio.offset(snaps_at)).floor_mod(notches_per_turn) == 0
+
+// Wheels that have turned this far go on in `ratio`. When the back one's first spoke snaps a 6 mm
+// card on the seat stay, this is the nearest that the front one's ever is to snapping one on the
+// fork, in notches times the back wheel's turns.
+pub spec fn miss(ratio: Ratio, back: Int, front: Int) -> Int {
+  early = ratio.back_turns * (front - Peg.fork.notch - slip_bend(6))
+    - ratio.front_turns * (back - Peg.seat_stay.notch - slip_bend(6))
+  min(early.floor_mod(notches_per_turn), (-early).floor_mod(notches_per_turn))
+}
+
+// It gripped within so many notches of where the wheels are exactly in step.
+pub spec fn gripped_within(belt: Belt, notches: Int) -> Bool {
+  miss(belt.ratio, belt.gripped_at.back, belt.gripped_at.front) <= notches * belt.ratio.back_turns
+}
+
+// The belt that a link opens with is lined up if the sender's was.
+pub proof fn links_keep_step(belt: Belt) {
+  spec front = belt.ratio.front_at(belt.ratio.offset(belt.gripped_at))
+  claim if gripped_within(belt, 1) { miss(belt.ratio, 0, front) <= belt.ratio.back_turns }
+}
 
 // This is none if the belt already has the wheels in step.
 pub fn plan_line_up(belt: Belt, wheels: Both<Wheel>, cards: [Card]) -> LineUp? {

@@ -1,7 +1,7 @@
 // The two wheels, which turn each by itself unless the belt is on.
 import ./belt { Belt, Ratio }
 import ./card { Card }
-import ./line_up { LineUp, plan_line_up }
+import ./line_up { LineUp, gripped_within, miss, plan_line_up }
 import ./sides { Both, Side, both, for_both }
 import ./wheel { Drive, Lacing, Notch, Wheel, notches_per_gap }
 
@@ -14,6 +14,17 @@ pub type Wheels { pair: Both<Wheel>, pub readonly belt: Belt? = none, lining: Li
     front = (@pair.front.travel - belt.gripped_at.front) * belt.ratio.back_turns
     back = (@pair.back.travel - belt.gripped_at.back) * belt.ratio.front_turns
     20 * (front - back).abs() <= notches_per_gap * belt.ratio.back_turns
+  }
+  // In fact it gives by no more than five notches, which leaves one for lining up.
+  claim if @belt is some(belt) {
+    front = (@pair.front.travel - belt.gripped_at.front) * belt.ratio.back_turns
+    back = (@pair.back.travel - belt.gripped_at.back) * belt.ratio.front_turns
+    (front - back).abs() <= 5 * belt.ratio.back_turns
+  }
+  // So wheels that have been lined up stay in step, to within a twentieth of a gap.
+  claim if @belt is some(belt) and gripped_within(belt, 1) {
+    20 * miss(belt.ratio, @pair.back.travel, @pair.front.travel)
+      <= notches_per_gap * belt.ratio.back_turns
   }
   claim @belt is none or @pair.back.way == @pair.front.way
   // It never lets go or takes a new grip by itself.
@@ -72,6 +83,23 @@ pub fn Wheels.stop_lining_up(edit self) {
 
 // The belt grips again, if the front wheel has come into step.
 pub fn Wheels.grip_if_lined_up(edit self) {
+  claim if old @is_lining_up() {
+    if @belt is some(belt) { gripped_within(belt, 1) }
+  } else {
+    self == old self
+  }
+
+  // The back wheel doesn't feel it, and the front one is left no faster than the belt's ratio.
+  claim @on(:back) == old @on(:back)
+  claim @on(:front).travel == old @on(:front).travel
+    and @on(:front).lacing == old @on(:front).lacing
+  claim if old @is_lining_up() and @ratio() is some(ratio) and not @is_lining_up() {
+    @on(:front).energy * ratio.back_turns * ratio.back_turns
+      <= @on(:back).energy * ratio.front_turns * ratio.front_turns
+  } else {
+    @on(:front) == old @on(:front)
+  }
+
   edit lining = @lining else return
   if not lining.follow(@pair) { return }
   @belt = lining.ratio.grip_at_back_speed(edit @pair)
