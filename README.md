@@ -73,20 +73,33 @@ At each notch the wheels get no more than the cards' books show, except from a p
 one, and then it ends no faster than they're turning. The wheels and cards together never gain
 energy unless someone drives them: not by running, and not by folding a bent card, sliding it,
 changing cards, changing spokes, or putting on, changing or taking off the belt. With the belt off,
-that's so of each wheel with its own cards, whatever is done to the other. Telling from the keys and
-the pointer whether someone is driving is only tested.
+that's so of each wheel with its own cards, whatever is done to the other. *Line up* counts as
+driving the front wheel, and it's proved that the back one gains nothing from it while the belt has
+let go. It's proved too that nothing else drives the front wheel but a hand on its tyre or the belt,
+even in slow motion, and that a held brake is on both wheels. Telling from the keys and the pointer
+what's being held is only tested, and so is that the brake stops them.
 
 **The belt never slips.**
 It's proved that however long the ride, and whichever way, the front wheel has turned the belt's
 ratio times as far as the back since it gripped, to within a twentieth of the gap between spokes,
-and that it keeps that grip until another belt is chosen. It's proved too that choosing a belt moves
-neither wheel and changes no card, that taking it off leaves each wheel at its speed, and that no
-wheel passes 360 spokes a second. The speeds that a belt gives as it grips are only tested. So is
-that belted wheels move at all, and that with the belt off neither affects the other.
+and that it keeps that grip until another belt is chosen or it lets go for *Line up*. It's proved
+too that choosing a belt moves neither wheel and changes no card, that taking it off leaves each
+wheel at its speed, and that no wheel passes 360 spokes a second. The speeds that a belt gives as it
+grips are only tested. So is that belted wheels move at all, and that with the belt off neither
+affects the other.
 
 **Wheels that have been lined up stay in step, however long the ride, until another belt is chosen.**
+It's proved that when *Line up* finishes, the belt grips within a notch of the right place without
+disturbing the back wheel, and that from there the wheels never stray by more than a twentieth of a
+gap. It's proved too that it leaves the bike alone if the belt is off or gripped within a twentieth
+of a gap, and that another belt, the brake or a hand on a tyre ends it. Wheels that it leaves alone
+may be near that limit, and pass it for a moment while a card rocks them. That it finishes within
+two seconds is only tested. So is that the cards really snap together at that place, that the back
+wheel carries on as it was, and that a link opens in step, though the sum for the link is proved.
 
-***Line up* never changes which spokes are in, the belt's ratio, the pace, or what Undo would take back.**
+**Lining up never changes the spokes, the belt's ratio, the pace, or what Undo would take back.**
+That's proved of the press, and of every frame after it. Ending it early is proved to keep the
+spokes and the ratio, unless that's by choosing another.
 
 **Taking back every change, up to 100, gives exactly the spokes that you began with.**
 It's proved that the latest 100 changes to either wheel are remembered, that a press which changes
@@ -106,7 +119,7 @@ compiler checks that no other control, now or later, makes a card or pegs one on
 back a saved copy of the whole bike is only tested, by pressing the page's buttons with a worn card
 on either wheel.
 
-The claims on the page's state, for this rule and the last, rest on Stet's model of a page, which is
+The claims on the page's state, for all the rules above, rest on Stet's model of a page, which is
 experimental.
 
 **Each snap is heard once and on time.**
@@ -150,7 +163,9 @@ drawings, and the links. The scripts need Node, and `chromium` on the PATH or in
 - While the belt has let go, a turning back wheel feels only its own cards, and at 3:2 it still goes
   no faster than 240. A still one is held still, unless it's pedalled.
 - From rest, *Line up* ends by working the front wheel to and fro, to leave its cards straight. A
-  bent one would push both wheels once the belt had gripped.
+  bent one would push both wheels once the belt had gripped. A back card that was already leaning on
+  its spoke may still do so then, if a front one had been holding it.
+- The belt is drawn faded while it has let go.
 - Ended early, it leaves the front wheel spinning as it was, and a belt shares that out as usual.
 - Pedalling, changing the pace, choosing the belt that's already on and pressing *Line up* again
   don't end it. Pressing it while the brake or a tyre is held does nothing.
@@ -177,7 +192,7 @@ drawings, and the links. The scripts need Node, and `chromium` on the PATH or in
 
 | In site/src | |
 |-|-|
-| sides, wheel, belt, wheels, card, bike | The rules and their claims |
+| sides, wheel, belt, wheels, line_up, card, bike | The rules and their claims |
 | history, timing | What a run's events have to say, for the claims alone |
 | rider, deck, patterns, changes, setup, tally | The rest of what has no vars or views |
 | hits, voice, synth, speaker | From snaps to samples, and out to the audio thread |
