@@ -91,11 +91,12 @@ affects the other.
 **Wheels that have been lined up stay in step, however long the ride, until another belt is chosen.**
 It's proved that when *Line up* finishes, the belt grips within a notch of the right place without
 disturbing the back wheel, and that from there the wheels never stray by more than a twentieth of a
-gap. It's proved too that it leaves the bike alone if the belt is off or gripped within a twentieth
-of a gap, and that another belt, the brake or a hand on a tyre ends it. Wheels that it leaves alone
-may be near that limit, and pass it for a moment while a card rocks them. That it finishes within
-two seconds is only tested. So is that the cards really snap together at that place, that the back
-wheel carries on as it was, and that a link opens in step, though the sum for the link is proved.
+gap. It's proved too that it leaves the bike alone if the belt is off or gripped within six notches
+of that place, and that another belt, the brake or a hand on a tyre ends it. Wheels that it leaves
+alone may be near the limit of 6.4, and pass it for a moment while a card rocks them. That it
+finishes within two seconds is only tested. So is that the cards really snap together at that place,
+that the back wheel carries on as it was, and that a link opens in step, though the sum for the link
+is proved.
 
 **Lining up never changes the spokes, the belt's ratio, the pace, or what Undo would take back.**
 That's proved of the press, and of every frame after it. Ending it early is proved to keep the
