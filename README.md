@@ -48,86 +48,97 @@ It's written in Stet, whose pages are experimental. It has only been tried in Ch
 ## The rules
 
 A wheel turns in whole notches, 128 from one spoke to the next, and energy is counted in whole
-nanojoules. So the rules are exact. Each holds on both wheels, belted or not. The proofs say nothing
-about a call that overflows 64 bits.
+nanojoules. So the rules are exact. Each holds on both wheels, belted or not.
+
+These limits apply to all the proofs below:
+
+- It's only tested that the buttons, the keys and the pointer do what they say.
+- What's proved about a press or a frame rests on Stet's model of a page, which is experimental.
+- They say nothing about a call that overflows 64 bits.
 
 **Each snap comes from exactly one spoke releasing a card, so a missing spoke leaves a gap.**
-It's proved that a card snaps just when it's in reach, fully bent, and a spoke moves on past its
-tip. The snap names that spoke, which is one that's in its wheel. At each notch, whichever way the
-wheel turns and whatever drives it, there's exactly one snap or skip for each spoke that gets past a
-card, and a card never swings back through a spoke. Over a whole run, it's proved that each spoke
-which ends up past a card was reported, and that any further reports of it come in pairs, as when it
-goes past and comes back. That there are no false pairs is only tested. A card that's slid out
-or replaced gets free without a snap.
+
+- Proved: a card snaps just when it's in reach, fully bent, and a spoke moves on past its tip. That
+  spoke is one that's in the wheel.
+- Proved: at each notch, whichever way the wheel turns, each spoke that gets past a card makes
+  exactly one snap or skip. A card never swings back through a spoke.
+- Proved: none of those is lost as a frame's snaps and skips are gathered. That no extra ones are
+  added is only tested, since the proof would allow a false pair, like a spoke going past and back.
+
+A card that's slid out or replaced gets free without a snap.
 
 **A card skips any spoke that passes before it has sprung back within reach.**
-It's proved that a skipped spoke doesn't change the card, and that in any run, and from one run to
-the next, a card never snaps during its recovery time and never skips outside it. Wear lengthens
-that time, so the claim about a run allows anything from its length at the start to its length at
-the end. Sliding, folding and changing spokes don't bring a card back early or keep it away longer.
-How long the recovery time is, is only tested.
+
+- Proved: a card never snaps while it's springing back, and never skips at any other time. A skipped
+  spoke doesn't change it.
+- Only tested: how long it takes to spring back. Wear lengthens that, and within one frame the proof
+  allows any time between the old length and the new.
 
 **Cards never return more energy than the wheel gave them.**
-It's proved that what a card has given back, with what it still holds, is never more than it took.
-At each notch the wheels get no more than the cards' books show, except from a person who's driving
-one, and then it ends no faster than they're turning. The wheels and cards together never gain
-energy unless someone drives them: not by running, and not by folding a bent card, sliding it,
-changing cards, changing spokes, or putting on, changing or taking off the belt. With the belt off,
-that's so of each wheel with its own cards, whatever is done to the other. *Line up* counts as
-driving the front wheel, and it's proved that the back one gains nothing from it while the belt has
-let go. It's proved too that nothing else drives the front wheel but a hand on its tyre or the belt,
-even in slow motion, and that a held brake is on both wheels. Telling from the keys and the pointer
-what's being held is only tested, and so is that the brake stops them.
+
+- Proved: what a card has given back, with what it still holds, is never more than it took. The
+  wheels get no more from it than *Given back* counts.
+- Proved: the wheels and cards together gain energy only while a wheel is driven, by the pedals, the
+  pace, a hand or *Line up*. With the belt off, that's so of each wheel with its own cards. Whatever
+  drives a wheel never pushes it past the speed that it's aiming for.
+- Proved: changing the cards, the spokes or the belt adds no energy, even if you fold a bent card.
+- Proved: only a hand on its tyre, the belt or *Line up* drives the front wheel, even in slow motion.
+  *Line up* gives no energy to a back wheel that isn't being pedalled, while the belt has let go.
+- Proved: holding the brake asks both wheels to brake.
+- Only tested: that the back wheel isn't driven when the pace is off and nobody is pushing it, and
+  that the brake really stops the wheels.
 
 **The belt never slips.**
-It's proved that however long the ride, and whichever way, the front wheel has turned the belt's
-ratio times as far as the back since it gripped, to within a twentieth of the gap between spokes,
-and that it keeps that grip until another belt is chosen or it lets go for *Line up*. It's proved
-too that choosing a belt moves neither wheel and changes no card, that taking it off leaves each
-wheel at its speed, and that no wheel passes 360 spokes a second. The speeds that a belt gives as it
-grips are only tested. So is that belted wheels move at all, and that with the belt off neither
-affects the other.
+
+- Proved: however long the ride, and whichever way, the wheels keep to the belt's ratio, to within a
+  twentieth of the gap between spokes. It keeps its grip until you choose another belt or *Off*, or
+  press *Line up*.
+- Proved: choosing a belt makes neither wheel jump and changes no card, and taking it off leaves
+  each wheel at its speed. No wheel passes 360 spokes a second.
+- Only tested: the speeds that a belt gives as it grips, that belted wheels move at all, and that
+  with the belt off neither affects the other.
 
 **Wheels that have been lined up stay in step, however long the ride, until another belt is chosen.**
-It's proved that when *Line up* finishes, the belt grips within a notch of the right place without
-disturbing the back wheel, and that from there the wheels never stray by more than a twentieth of a
-gap. It's proved too that it leaves the bike alone if the belt is off or gripped within six notches
-of that place, and that another belt, the brake or a hand on a tyre ends it. Wheels that it leaves
-alone may be near the limit of 6.4, and pass it for a moment while a card rocks them. That it
-finishes within two seconds is only tested. So is that the cards really snap together at that place,
-that the back wheel carries on as it was, and that a link opens in step, though the sum for the link
-is proved.
+
+- Proved: when *Line up* finishes, the belt grips within a notch of the right place, without
+  disturbing the back wheel. From there the wheels never stray by more than a twentieth of a gap,
+  which is 6.4 notches.
+- Proved: it does nothing if the belt is off, or already within six notches of the right place.
+  Wheels that are left alone like that may stray a little past the 6.4.
+- Proved: choosing another belt, pressing the brake or taking hold of a tyre ends it.
+- Only tested: that it finishes within two seconds, that the cards really snap together at that
+  place, and that the back wheel carries on as it was, pedalled or not. So is that it won't start
+  while the brake is held, and that a link opens in step.
 
 **Lining up never changes the spokes, the belt's ratio, the pace, or what Undo would take back.**
-That's proved of the press, and of every frame after it. Ending it early is proved to keep the
-spokes and the ratio, unless that's by choosing another.
+
+- Proved: all of that, for the press and for every frame after it.
+- Proved: ending it early keeps the spokes, and the ratio unless you chose another. The brake turns
+  the pace off then, as it always does.
 
 **Taking back every change, up to 100, gives exactly the spokes that you began with.**
-It's proved that the latest 100 changes to either wheel are remembered, that a press which changes
-no spoke isn't, and that each Undo takes back the latest one, so taking them all back ends at the
-first spokes. It's proved too that a change touches only the wheel on the board, that a pattern on
-the front leaves the pace alone, and that Undo turns the board to the wheel that it changes, leaves
-the belt alone, and changes the pace just when it takes back a pattern whose pace is still set.
-That a pattern remembers the right paces, and that no other control makes Undo forget, are only
-tested. So are the button and the keys.
+
+- Proved: the latest 100 changes, over both wheels, are remembered, and each Undo takes back the
+  latest. A press that changes no spoke isn't counted.
+- Proved: a change touches only the wheel on the board, and a pattern on the front leaves the pace
+  alone.
+- Proved: Undo turns the board to the wheel that it changes, and leaves the belt alone. It changes
+  the pace just when it takes back a pattern whose pace is still set.
+- Only tested: that a pattern remembers the right paces, and that no other control makes Undo forget.
 
 **Nothing but dealing a card or opening the page takes away wear, or brings a flung card back early.**
-Sliding a card, folding it or changing the spokes leaves it the same card. It keeps its wear and its
-record of energy taken and given back, and if it's flung, it stays away just as long. It's proved
-that sliding, folding, setting the spokes, choosing a belt and Undo keep all of that, that running
-never lessens wear, and that dealing a card or taking one off leaves the other cards alone. The
-compiler checks that no other control, now or later, makes a card or pegs one on. That none puts
-back a saved copy of the whole bike is only tested, by pressing the page's buttons with a worn card
-on either wheel.
 
-The claims on the page's state, for all the rules above, rest on Stet's model of a page, which is
-experimental.
+- Proved: sliding, folding, changing the spokes, choosing a belt and Undo leave it the same card. It
+  keeps its wear and its record of energy, and if it's flung, it stays away just as long.
+- Proved: riding never lessens wear. Dealing a card or taking one off leaves the others alone, and
+  no other control makes a card or pegs one on.
+- Only tested: that no control puts back a saved copy of the whole bike.
 
 **Each snap is heard once and on time.**
-It's proved that only the frame loop runs the bike or hands the speaker a clip, and that it hands
-over each run's clip once, with one hit for each snap or slap, in order, and none for a skip. The
-claims about the frame loop rest on Stet's model of a page, which is experimental. The proof stops
-at the speaker, and when each hit comes and how it sounds are only tested:
+
+It's proved that each frame hands the speaker its snaps and slaps once, in order, with nothing for a
+skip, and that nothing else hands it any. The proof stops there. That each one is then heard, and
+when, and how it sounds, are only tested, and REVIEWS.md has a case in which some are lost.
 
 - The synth is compared with a plain mix, sample by sample. Other tests listen to it for ticks,
   gaps and pitch, for each of the six pegs, for a slap that's softer than its snap, and for the
