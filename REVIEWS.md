@@ -46,3 +46,46 @@ with three folds, over a minute's wear at five paces from 100 to 360.
    between the pegs and the card's sliders.
 5. **From 641 to 645 pixels wide,** the card's figures lose up to about 5 pixels off the right edge
    of their panel.
+
+## 2027-01-09, a second look, of ca0e4e2
+
+One more small bug was found, in the card panel. Again none was found in the bike's rules. The code
+hasn't changed since the review above, so all that it lists is still open.
+
+**Tried in Chromium, in real time:** double clicks and double taps; Back to the page, with and
+without the browser's cache; a second finger on another peg while one holds the close-up; a phone on
+its side; forced colors; plain http; sound at 8,000 to 96,000 samples a second, with buffers of up
+to 0.19 seconds, and suspended and resumed; and eight minutes at top speed with six cards, which
+stayed audible and used about 5 MB throughout. With the processor six times slower, that bike still
+had 22 frames a second. The phones and tablets were emulated.
+
+**Tried on the built page, with a scripted clock:** 9,000 random presses at 11 to 140 frames a
+second. The chosen card never gave back more than it took, no missing spoke had a dot, and all 180
+stops ended with both wheels still. Neither 300 run-downs with six cards nor 24 Line ups from rest
+showed a false *Skipping*. The 107 tests that `stet test --js` can run pass as JavaScript too.
+
+### Bug: a double click on *Peg a card here* folds the card
+
+- **Input.** On a new page at 1366 by 768, choose *Fork*, and double-click the middle of *Peg a card
+  here*.
+- **The right answer.** A flat, 6 mm card is on the fork, as after one press or two separate ones.
+  The person never aimed at another control.
+- **What it did.** The card had 2 folds, which makes it 2.6 times as stiff, and the link ended in
+  `_4.6.2`. The second click had landed on *Fold it stiffer*. Toward the button's left it gave 1
+  fold, and toward its right, 3. *Undo* doesn't take that back, and *Fresh card* keeps the folds.
+- It was the same with 80 to 300 ms between the clicks, at 1920 by 1080, and with a double tap at
+  390 and 820 pixels wide.
+
+### For the owner to decide
+
+1. **On a phone that's on its side, the controls are hard to get to.** At 844 by 340 the first
+   screen has only the header and the top of the bike. A swipe on the picture never scrolls, and may
+   spin a wheel. One from the header went 35 pixels. The way down is by the 21-pixel margins.
+2. **On a phone, the first crank is silent until the finger lifts.** On a new page, holding *Hold to
+   pedal* for four seconds showed *Buzzing* and 241 snaps a second, with no sound. Dragging the
+   pedal round, as the chalk asks, does the same. The browser allows no sound until a touch ends,
+   but the page doesn't say so or ask for a tap first.
+3. **In slow motion, the words under the bike are up to 40 seconds out of date.** Ride a 10 mm card
+   at 300, turn *Slow motion* on, and give it 3 folds. The skips were gone from the board within 5
+   seconds, but it still said *Skipping* after 35. Braking from 100 in slow motion showed *Still*,
+   0.0 km/h and 79 snaps a second together. README.md doesn't say that these go by the bike's time.
