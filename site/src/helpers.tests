@@ -1,7 +1,7 @@
 // What the tests share: ways to set up and drive a bike, and to read the picture back.
-import test_tabs { BrowserTab, css, open_tab, wait }
+import test_tabs { BrowserTab, css, open_blank_tab, open_tab, wait }
 import ./bike { Bike }
-import ./layout { hubs }
+import ./layout { Point, hubs }
 import ./sides { Both, Side, both }
 import ./wheel { Drive, full_lacing }
 
@@ -78,4 +78,37 @@ pub fn flick(tab: BrowserTab, side: Side) {
 pub fn peg_card(tab: BrowserTab, name: Str) {
   choose_peg(tab, name)
   tab.click("Peg a card here")
+}
+
+// A touch screen of 390 by 750, which nobody has touched yet.
+pub fn open_phone(address: Str = "/") -> BrowserTab {
+  tab = open_blank_tab()
+  tab.add_touch_screen()
+  tab.resize(390, 750)
+  tab.visit(address)
+  tab.set_frame_rate(20)
+  wait(100ms)
+  tab
+}
+
+pub fn scrolled_by(tab: BrowserTab) -> F64 { -tab.bounding_box(css("main")).y }
+
+// Scrolls `target` as near to the middle of a phone as it goes, and returns the point of the window
+// that's `share` of the way across it.
+pub fn bring_to_middle(tab: BrowserTab, target: Str, share: F64 = 0.5) -> Point {
+  from = tab.bounding_box(target)
+  tab.scroll_by(css("main"), 0.0, from.y + from.height / 2.0 - 375.0)
+  box = tab.bounding_box(target)
+  Point { x: box.x + share * box.width, y: box.y + box.height / 2.0 }
+}
+
+// Puts a finger on a point of the window, whatever is there.
+pub fn touch_at(tab: BrowserTab, at: Point, finger: Int = 1) {
+  page = tab.bounding_box(css("main"))
+  tab.finger_down(css("main"), at.x - page.x, at.y - page.y, finger: finger)
+}
+
+pub fn slide_to(tab: BrowserTab, at: Point, finger: Int = 1) {
+  page = tab.bounding_box(css("main"))
+  tab.finger_move(css("main"), at.x - page.x, at.y - page.y, finger: finger)
 }
