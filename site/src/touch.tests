@@ -92,3 +92,84 @@ test "a swipe from the close-up doesn't end Line up" {
   expect not is_turning(tab) and not is_turning(tab, side: :front)
   expect notches_early(tab, 1.0, 1.0).is_near(0.0, 0.01) and wheel_angle(tab) == 0.0
 }
+
+// All that a finger could change, down to a hold that has yet to move anything.
+fn state_of(tab: BrowserTab) -> Text {
+  sliders = ["Steady pace", "Slide it deeper", "Fold it stiffer"].map(name => tab.value(name))
+  text_of(
+    tab,
+    ".road-speed, .pace, .count, .deck-size, .depth, .folds, .belting [aria-pressed=true]",
+  ) + " {sliders.join(" ")} {tab.count(css(".grabbed, .held, .belt.slack, input:checked"))}"
+}
+
+// A finger's way over the screen. Each leg is a wait, and then a move to so many pixels left of its
+// start and so many along the page.
+type Stroke = List<(Duration, F64, F64)>
+
+// Returns whether the page scrolled, in which case nothing else has changed at any time.
+fn scrolls_harmlessly(tab: BrowserTab, from: Point, stroke: Stroke) -> Bool {
+  (before, state) = (scrolled_by(tab), state_of(tab))
+  way = if before > 400.0 { 1.0 } else { -1.0 }
+  touch_at(tab, from)
+  var states = List<Text>()
+  for (pause, left, along) in stroke {
+    wait(pause)
+    states.push(state_of(tab))
+    slide_to(tab, Point { x: from.x - left, y: from.y + way * along })
+  }
+
+  tab.finger_up()
+  wait(400ms)
+  states.push(state_of(tab))
+  has_scrolled = scrolled_by(tab) != before
+  if has_scrolled { expect states == List.filled(states.size, state) }
+  has_scrolled
+}
+
+// This finds the controls on the page, so it also tries any that's added later.
+test "a swipe from any control scrolls and changes nothing, but for those that never scroll" {
+  set_time_limit(240s)
+  tab = open_tapped_phone()
+  tab.tap("1:1")
+  controls = css(":is(button, input, svg[role=img]):not(.spoke-button + *, .bike, .controls > *)")
+  for i in 0..tab.count(controls) {
+    tab.scroll_by(css("main"), 0.0, tab.bounding_boxes(controls)[i].y - 375.0)
+    box = tab.bounding_boxes(controls)[i]
+    from = Point { x: box.x + 0.9 * box.width, y: box.y + box.height / 2.0 }
+    expect scrolls_harmlessly(tab, from, [(50ms, 0.0, if from.y < 100.0 { 25.0 } else { 90.0 })])
+  }
+}
+
+// Those that are false may scroll or work the control, but never both.
+const strokes: List<(Stroke, Bool)> = [
+  ([(200ms, 0.0, 150.0)], true),
+  ([(50ms, 100.0, 150.0), (50ms, 250.0, 160.0)], true),
+  ([(50ms, 5.0, 0.0), (50ms, 5.0, 150.0)], true),
+  ([(200ms, 0.0, 6.0), (200ms, 0.0, 12.0), (200ms, 0.0, 150.0)], true),
+  ([(50ms, 0.0, 100.0), (1s, 200.0, 100.0)], true),
+  ([(1s, 0.0, 150.0)], false),
+  ([(50ms, 12.0, 0.0), (50ms, 12.0, 150.0)], false),
+  ([(50ms, 30.0, 0.0), (50ms, 30.0, 150.0)], false),
+  ([(50ms, 128.0, 128.0)], false),
+]
+
+test "however a finger wavers, slants or waits, it never both scrolls and changes the bike" {
+  set_time_limit(240s)
+  target = each(close_up, "Steady pace", "Slide it deeper", "Fold it stiffer", css(".bike"))
+  tab = open_tapped_phone()
+  for (stroke, is_swipe) in strokes {
+    has_scrolled = scrolls_harmlessly(tab, bring_to_middle(tab, target, share: 0.85), stroke)
+    if target == css(".bike") {
+      expect not has_scrolled
+    } else {
+      expect has_scrolled or not is_swipe
+    }
+
+    if not has_scrolled {
+      tab.type("Slide it deeper", "6")
+      tab.type("Fold it stiffer", "0")
+      tab.press("b")
+      wait(500ms)
+    }
+  }
+}
