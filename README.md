@@ -39,6 +39,11 @@ It's written in Stet, whose pages are experimental. It has only been tried in Ch
   deck is replaced.
 - **Look closely.** Drag a spoke past the card in the close-up. Or go fast enough for the card to
   skip, which drops the note by an octave, and turn on *Slow motion* to see why.
+- **On a phone,** swipe up or down to scroll, even from the close-up or a slider. A finger on the
+  close-up takes hold of the wheel once it has been still for 0.3 seconds, or has gone 16 pixels
+  sideways, and from then on it doesn't scroll. A quicker tap there does nothing. A slider moves when
+  the finger has gone as far sideways, or is lifted. A swipe on the bike's picture never scrolls, so
+  a phone is best held upright.
 - **Let it run down.** The last spoke can't get past the card, which rocks the wheel back.
 - **Copy link** shares both wheels' spokes, each card's depth and folds, the belt, and how the
   belted wheels stand to each other. They reach the address within a third of a second, and so last
@@ -152,6 +157,12 @@ when, and how it sounds, are only tested, and REVIEWS.md has a case in which som
 
 No test can say whether it sounds like a real card.
 
+**A swipe that scrolls the page changes nothing on the bike.**
+
+That's only tested, on an emulated phone. The tests swipe from each control, and from the close-up
+and the sliders in wavering, slanting and slow ways. test/gliding.mjs catches a page that's still
+gliding.
+
 **The rest is tested, and not proved.** That's whether and how fast a driven wheel turns, how much
 cards slow it, how much wear softens them, the rocking at the end, the controls, the figures and
 drawings, and the links. The scripts need Node, and `chromium` on the PATH or in CHROME_PATH.
@@ -211,6 +222,7 @@ drawings, and the links. The scripts need Node, and `chromium` on the PATH or in
 | garage | The page's state and its frame loop |
 | stage, scenery, moving_parts, pegged_card, layout | The picture of the bike |
 | close_up, curve | The close-up |
+| finger, slider | Telling a swipe from a drag |
 | app, controls, readout, board, card_panel, sharing | The rest of the page |
 
 It uses Stet's look, icons, tabs and toasts, and widgets/shortcuts for Undo's keys. That runs a

@@ -33,6 +33,8 @@ body {
   color: var(--foreground);
 }
 
+:root:has([data-pins-page="true"]) { overflow: hidden; scrollbar-gutter: stable }
+
 main {
   display: grid;
   grid-template: "header header" auto "ride cards" auto "board cards" 1fr / minmax(0, 1fr) 22rem;

@@ -42,7 +42,7 @@ function connect(chromium, gone) {
   };
 }
 
-async function openTab(sendToBrowser, url, prepare) {
+async function openTab(sendToBrowser, url, prepare, isPhone) {
   const { targetId } = await sendToBrowser("Target.createTarget", { url: "about:blank" });
   const { sessionId } = await sendToBrowser("Target.attachToTarget", { targetId, flatten: true });
   const send = (method, params) => sendToBrowser(method, params, sessionId);
@@ -62,16 +62,23 @@ async function openTab(sendToBrowser, url, prepare) {
     throw new Error(`It never happened that ${what}.`);
   }
 
+  if (isPhone) {
+    const screen = { width: 390, height: 750, deviceScaleFactor: 1, mobile: true };
+    await send("Emulation.setDeviceMetricsOverride", screen);
+    await send("Emulation.setTouchEmulationEnabled", { enabled: true });
+  }
+
   await send("Page.enable");
   await send("Page.addScriptToEvaluateOnNewDocument", { source: `(${prepare})()` });
   await send("Page.navigate", { url });
   await waitUntil("the bike is drawn", `document.querySelector(".bike") !== null`);
   const key = (type, key) => send("Input.dispatchKeyEvent", { type, key, text: key });
-  return { evaluate, waitUntil, key };
+  const touch = (type, ...touchPoints) => send("Input.dispatchTouchEvent", { type, touchPoints });
+  return { evaluate, waitUntil, key, touch };
 }
 
 // Opens the page at `address`, and gives it to `use`. `prepare` runs in the page before it loads.
-export async function withPage(address, prepare, use) {
+export async function withPage(address, prepare, use, { isPhone = false } = {}) {
   const server = createServer(serve).listen(0, "127.0.0.1");
   const profile = mkdtempSync(join(tmpdir(), "listen-"));
   const chromium = spawn(
@@ -89,7 +96,8 @@ export async function withPage(address, prepare, use) {
 
   try {
     await send("Browser.getVersion");
-    await use(await openTab(send, `http://127.0.0.1:${server.address().port}${address}`, prepare));
+    const url = `http://127.0.0.1:${server.address().port}${address}`;
+    await use(await openTab(send, url, prepare, isPhone));
   } finally {
     // It may be gone before it replies.
     await send("Browser.close").catch(() => {});

@@ -4,6 +4,7 @@ import widgets/tabs
 import ./card { Card, Peg, max_depth_mm, max_folds, worn_out }
 import ./close_up { CloseUp }
 import ./garage
+import ./slider { Slider }
 import ./wheel { ticks_per_second }
 
 pub view CardPanel() {
@@ -72,14 +73,13 @@ view SlowMotion() {
 view Settings(card: Card) {
   <label class="slider">
     <span>"Slide it deeper" <b class="depth">"{card.depth} mm"</b></span>
-    <input
-      type="range"
+    <Slider
       aria-label="Slide it deeper"
       aria-valuetext="{card.depth} millimeters"
       min="1"
       max={max_depth_mm}
-      value={card.depth}
-      on.input={garage.slide_card(value)}
+      setting={card.depth}
+      on.slide={garage.slide_card(value)}
     />
   </label>
   <label class="slider">
@@ -89,13 +89,12 @@ view Settings(card: Card) {
         if card.folds == 0 { "flat" } else { {card.folds.with_noun("fold")} }
       </b>
     </span>
-    <input
-      type="range"
+    <Slider
       aria-label="Fold it stiffer"
       min="0"
       max={max_folds}
-      value={card.folds}
-      on.input={garage.fold_card(value)}
+      setting={card.folds}
+      on.slide={garage.fold_card(value)}
     />
   </label>
 }

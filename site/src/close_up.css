@@ -8,6 +8,9 @@
   user-select: none;
 }
 
+/* A touch that began on a spoke would no longer be heard once that had left the picture. */
+.close-up * { pointer-events: none }
+
 path { stroke-linecap: round; stroke-linejoin: round }
 text { fill: #cfe3e2; font-size: 10px; text-anchor: middle; font-variant-numeric: tabular-nums }
 

@@ -1,6 +1,8 @@
 // One card from close by, with the spokes going past its tip.
+import browser
 import ./card { Card, Peg, slip_bend, worn_out }
 import ./curve { Passing, outline, pixels_per_notch, spoke_line, spokes_near }
+import ./finger { Finger, window_point }
 import ./garage
 import ./layout { Point }
 import ./sides { Side }
@@ -8,18 +10,67 @@ import ./wheel { notches_per_turn }
 
 const width = 320.0
 
+// A finger that has been still for this long is a hand on the wheel.
+const hold_time = 300ms
+
 // The picture is drawn at a slant, and this is the way across the card, away from us.
 const across = Point { x: 58.0, y: -22.0 }
 
 pub view CloseUp(peg: Peg) {
-  live card = garage.bike.card_at(peg)
-  live nearby = spokes_near(garage.bike.wheel(peg.side), peg)
-  live blur = (garage.shown_speeds.on(peg.side).abs() / 3000.0 - 0.7).clamp(0.0, 1.0)
-  live last_under = if @card is some(card) { last_notch_under(card) } else { 0 }
+  // This is a finger that may yet scroll the page, and so hasn't taken hold.
+  var unsure: Finger? = none
+  var holder: Int? = none
+  var turns_per_pixel = 0.0
+
+  // Once a finger has taken hold, it mustn't scroll the page as well. Its moves are canceled, but a
+  // browser won't allow that if it landed on a gliding page, so then the page is pinned in place.
+  var can_cancel = true
+  var is_page_pinned = false
+
+  fn press(event: PointerEvent) {
+    if event.button != 0 or garage.rider.held_part() is not none { return }
+    @turns_per_pixel = width / event.width / pixels_per_notch / F64(notches_per_turn)
+    if not event.touch and not event.pen { return garage.grab(event.id, :tyre(peg.side)) }
+    if @unsure is none { @unsure = Finger(event.id, window_point(event)) }
+  }
+
+  fn take_hold() {
+    finger = @unsure.take() else return
+    @holder = finger.id
+    @is_page_pinned = not @can_cancel
+    garage.grab(finger.id, :tyre(peg.side))
+    garage.drag(finger.id, finger.across() * @turns_per_pixel)
+  }
+
+  task take_hold_when_still {
+    run while @unsure is not none
+    restart on @unsure?.resting_at
+
+    await sleep(hold_time)
+    take_hold()
+  }
 
   fn move(event: PointerEvent) {
-    notches = event.dx * width / event.width / pixels_per_notch
-    garage.drag(event.id, notches / F64(notches_per_turn))
+    if edit @unsure is some(finger) and finger.id == event.id {
+      finger.move_to(window_point(event))
+      if finger.has_gone_sideways() { take_hold() }
+    } else {
+      garage.drag(event.id, event.dx * @turns_per_pixel)
+    }
+  }
+
+  fn lift(event: PointerEvent) {
+    if @unsure?.id == event.id { @unsure = none }
+    if @holder == event.id { @holder = none }
+    garage.release(event.id)
+  }
+
+  // The page would glide on from a finger that has only just left it.
+  action unpin_page() {
+    restart if running
+
+    await sleep(200ms)
+    @is_page_pinned = false
   }
 
   <svg
@@ -27,46 +78,60 @@ pub view CloseUp(peg: Peg) {
     viewBox="-112 -44 {width} 246"
     role="img"
     aria-label="The peg and the spokes, from close by"
-    on.pointerdown={if event.button == 0 { garage.grab(event.id, :tyre(peg.side)) }}
+    data-pins-page={@is_page_pinned}
+    on.pointerdown={press(event)}
     on.pointermove={move(event)}
-    on.pointerup={garage.release(event.id)}
-    on.pointercancel={garage.release(event.id)}
+    on.pointerup={lift(event)}
+    on.pointercancel={lift(event)}
+    on.touchstart={@can_cancel = browser.event_of(event.handle)?.cancelable != false}
+    on.touchmove={if @holder is not none and @can_cancel { event.prevent_default() }}
+    on.touchend={unpin_page()}
+    on.touchcancel={unpin_page()}
   >
-    <defs>
-      <linearGradient id="wire" gradientUnits="userSpaceOnUse" x1="40" x2="100">
-        <stop offset="0" stop-color="#cfdbdc"/>
-        <stop offset="1" stop-color="#cfdbdc" stop-opacity="0"/>
-      </linearGradient>
-      <pattern
-        id="lattice"
-        width="7"
-        height="7"
-        patternUnits="userSpaceOnUse"
-        patternTransform="rotate(35)"
-      >
-        <path class="thread" d="M 0 3.5 H 7 M 3.5 0 V 7"/>
-      </pattern>
-    </defs>
-    <rect class="streak" x="-112" y={spoke_line - 26.0} width={width} height="36" opacity={@blur}/>
-    <g opacity={1.0 - 0.85 * @blur}>
-      for passing in @nearby {
-        if passing.notches <= @last_under { <Rod side={peg.side} passing={passing}/> }
-      }
-    </g>
-    <path class="stay" d="M -14 0 l 150 -57"/>
-    <circle class="stay-end" cx="-14" r="12"/>
-    if @card is some(card) {
-      <Ribbon card={card}/>
-      if garage.tally.track(peg).flash > 0.0 { <Burst card={card}/> }
-    }
-    <g opacity={1.0 - 0.85 * @blur}>
-      for passing in @nearby {
-        if passing.notches > @last_under { <Rod side={peg.side} passing={passing}/> }
-      }
-    </g>
-    <path class="clothes-peg" d="M 19 -42 h 20 v 44 l -6 10 h -8 l -6 -10 z"/>
-    <path class="coil" d="M 18 -20 h 22 M 18 -15 h 22"/>
+    <Scene peg={peg}/>
   </svg>
+}
+
+view Scene(peg: Peg) {
+  live card = garage.bike.card_at(peg)
+  live nearby = spokes_near(garage.bike.wheel(peg.side), peg)
+  live blur = (garage.shown_speeds.on(peg.side).abs() / 3000.0 - 0.7).clamp(0.0, 1.0)
+  live last_under = if @card is some(card) { last_notch_under(card) } else { 0 }
+
+  <defs>
+    <linearGradient id="wire" gradientUnits="userSpaceOnUse" x1="40" x2="100">
+      <stop offset="0" stop-color="#cfdbdc"/>
+      <stop offset="1" stop-color="#cfdbdc" stop-opacity="0"/>
+    </linearGradient>
+    <pattern
+      id="lattice"
+      width="7"
+      height="7"
+      patternUnits="userSpaceOnUse"
+      patternTransform="rotate(35)"
+    >
+      <path class="thread" d="M 0 3.5 H 7 M 3.5 0 V 7"/>
+    </pattern>
+  </defs>
+  <rect class="streak" x="-112" y={spoke_line - 26.0} width={width} height="36" opacity={@blur}/>
+  <g opacity={1.0 - 0.85 * @blur}>
+    for passing in @nearby {
+      if passing.notches <= @last_under { <Rod side={peg.side} passing={passing}/> }
+    }
+  </g>
+  <path class="stay" d="M -14 0 l 150 -57"/>
+  <circle class="stay-end" cx="-14" r="12"/>
+  if @card is some(card) {
+    <Ribbon card={card}/>
+    if garage.tally.track(peg).flash > 0.0 { <Burst card={card}/> }
+  }
+  <g opacity={1.0 - 0.85 * @blur}>
+    for passing in @nearby {
+      if passing.notches > @last_under { <Rod side={peg.side} passing={passing}/> }
+    }
+  </g>
+  <path class="clothes-peg" d="M 19 -42 h 20 v 44 l -6 10 h -8 l -6 -10 z"/>
+  <path class="coil" d="M 18 -20 h 22 M 18 -15 h 22"/>
 }
 
 // A card hides the spokes that are under it, and a flung one is over them all.

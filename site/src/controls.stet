@@ -3,6 +3,7 @@ import icons { Icon }
 import ./belt { Ratio }
 import ./garage
 import ./rider { paces }
+import ./slider { Slider }
 import ./speaker
 
 pub view Controls() {
@@ -27,14 +28,13 @@ pub view Controls() {
     </HoldButton>
     <label class="slider">
       <span>"Steady pace" <b class="pace">{@pace_text}</b></span>
-      <input
-        type="range"
+      <Slider
         aria-label="Steady pace"
         aria-valuetext={@pace_text}
         min="0"
         max={paces.size - 1}
-        value={garage.rider.pace_step}
-        on.input={garage.set_pace(value)}
+        setting={garage.rider.pace_step}
+        on.slide={garage.set_pace(value)}
       />
     </label>
     <div class="belting">

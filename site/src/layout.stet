@@ -24,7 +24,7 @@ pub fn degrees(notches: Int) -> F64 {
 // An SVG transform that puts the origin here.
 pub fn Point.as_origin(self) -> Text { "translate({@x} {@y})" }
 
-fn Point.distance_to(self, other: Point) -> F64 { (@x - other.x).hypot(@y - other.y) }
+pub fn Point.distance_to(self, other: Point) -> F64 { (@x - other.x).hypot(@y - other.y) }
 
 // The pedal passes in front of the back wheel, and there it comes first. `crank` is in turns.
 pub fn part_at(point: Point, crank: F64) -> Part? {

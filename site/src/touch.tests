@@ -1,8 +1,8 @@
 // On a phone, a finger may mean to work a control, or only to scroll the page.
 import test_tabs { BrowserTab, becomes_true, css, wait }
 import ./helpers {
-  bring_to_middle, is_lining_up, is_turning, notches_early, number_in, open_phone, scrolled_by,
-  slide_to, text_of, touch_at, wheel_angle,
+  bring_to_middle, is_lining_up, is_turning, notches_early, number_in, open_page, open_phone,
+  scrolled_by, slide_to, text_of, touch_at, wheel_angle,
 }
 import ./layout { Point }
 
@@ -93,6 +93,23 @@ test "a swipe from the close-up doesn't end Line up" {
   expect notches_early(tab, 1.0, 1.0).is_near(0.0, 0.01) and wheel_angle(tab) == 0.0
 }
 
+test "a finger on the close-up takes hold after 0.3 seconds, and then doesn't scroll" {
+  tab = open_tapped_phone()
+  tab.type("Steady pace", "16")
+  _ = bring_to_middle(tab, close_up)
+  before = scrolled_by(tab)
+
+  // This spoke has left the picture by then.
+  spoke = tab.bounding_boxes(css(".rod-end"))[0]
+  from = Point { x: spoke.x + spoke.width / 2.0, y: spoke.y + spoke.height / 2.0 }
+  touch_at(tab, from)
+  wait(290ms)
+  expect tab.count(css(".grabbed")) == 0
+  wait(20ms)
+  slide_to(tab, Point { ..from, y: from.y + 150.0 })
+  expect tab.count(css(".grabbed")) == 1 and scrolled_by(tab) == before
+}
+
 // All that a finger could change, down to a hold that has yet to move anything.
 fn state_of(tab: BrowserTab) -> Text {
   sliders = ["Steady pace", "Slide it deeper", "Fold it stiffer"].map(name => tab.value(name))
@@ -136,7 +153,7 @@ test "a swipe from any control scrolls and changes nothing, but for those that n
     tab.scroll_by(css("main"), 0.0, tab.bounding_boxes(controls)[i].y - 375.0)
     box = tab.bounding_boxes(controls)[i]
     from = Point { x: box.x + 0.9 * box.width, y: box.y + box.height / 2.0 }
-    expect scrolls_harmlessly(tab, from, [(50ms, 0.0, if from.y < 100.0 { 25.0 } else { 90.0 })])
+    expect scrolls_harmlessly(tab, from, [(50ms, 0.0, 25.0)])
   }
 }
 
@@ -172,4 +189,16 @@ test "however a finger wavers, slants or waits, it never both scrolls and change
       wait(500ms)
     }
   }
+}
+
+test "a mouse moves a slider as soon as it's pressed, and drags it from anywhere" {
+  tab = open_page()
+  tab.point_at("Fold it stiffer", 305.0, 10.0)
+  tab.pointer_down()
+  expect text_of(tab, ".folds") == "3 folds"
+  tab.point_at("Fold it stiffer", 105.0, -60.0)
+  expect text_of(tab, ".folds") == "1 fold"
+  tab.pointer_up()
+  tab.press("left")
+  expect text_of(tab, ".folds") == "flat"
 }

@@ -1,0 +1,43 @@
+#!/usr/bin/env node
+// Catches a gliding page with a finger on the close-up, rests there, and swipes on. That may scroll
+// the page or take hold of the wheel, but not both. A page test's page never glides.
+import assert from "node:assert/strict";
+import { setTimeout as sleep } from "node:timers/promises";
+import { withPage } from "./chromium.mjs";
+
+await withPage("/", () => {}, async ({ evaluate, waitUntil, touch }) => {
+  const findCloseUp = () => evaluate(`{
+    const box = document.querySelector(".close-up").getBoundingClientRect();
+    ({ x: box.x + box.width / 2, y: box.y + box.height / 2 });
+  }`);
+
+  async function swipeOn(from, pixels) {
+    const moves = [];
+    for (let step = 1; step <= 8; step++) {
+      moves.push(touch("touchMove", { x: from.x, y: from.y + (pixels * step) / 8 }));
+      await sleep(16);
+    }
+    await Promise.all([...moves, touch("touchEnd")]);
+  }
+
+  await evaluate(`document.querySelector(".close-up").scrollIntoView({ block: "center" })`);
+  await sleep(200);
+  const first = await findCloseUp();
+  await touch("touchStart", first);
+  await swipeOn(first, 100);
+  await sleep(30);
+
+  const second = await findCloseUp();
+  await touch("touchStart", second);
+  await waitUntil("a still finger takes hold", `document.querySelector(".grabbed") !== null`);
+  const before = await evaluate("scrollY");
+  await swipeOn(second, -150);
+  await waitUntil("the page is let go", `!document.querySelector("[data-pins-page=true]")`);
+  await sleep(200);
+  assert.equal(await evaluate("scrollY"), before, "a finger that has taken hold doesn't scroll");
+
+  const third = await findCloseUp();
+  await touch("touchStart", { x: 4, y: third.y });
+  await swipeOn({ x: 4, y: third.y }, 100);
+  await waitUntil("the next swipe scrolls", `scrollY < ${before}`);
+}, { isPhone: true });
