@@ -1,6 +1,6 @@
-import test_tabs { becomes_true, css, wait }
+import test_tabs { BrowserTab, becomes_true, css, wait }
 import ./helpers {
-  choose_peg, flick, is_turning, number_in, open_page, peg_card, text_of, wheel_angle,
+  choose_peg, flick, is_turning, number_in, open_page, open_phone, peg_card, text_of, wheel_angle,
 }
 
 with test_tabs
@@ -116,4 +116,30 @@ test "a front wheel that rocks doesn't hide the back one's buzz" {
   wait(2s)
   tab.pointer_up()
   expect is_turning(tab, side: :front) and text_of(tab, figures) == "Buzzing|23.6|100"
+}
+
+const lift_your_finger = "Lift your finger to start the sound."
+const pedal_button = css(".controls .primary")
+
+test "a first touch that holds the pedal button says why it's silent, until it's lifted" {
+  set_time_limit(120s)
+  tab = open_phone()
+  button = tab.bounding_box(pedal_button)
+  tab.finger_down(pedal_button, 50.0, 20.0)
+  wait(4s)
+  expect text_of(tab, ".mood, .remark") == "Buzzing|{lift_your_finger}"
+  (remark, figure) = (tab.bounding_box(css(".remark")), tab.bounding_box(css(".road-speed")))
+  expect remark.x > 0.0 and remark.x + remark.width <= figure.x
+  expect remark.y > 0.0 and remark.y + remark.height <= button.y
+  expect not tab.overflows_horizontally(css(".remark"))
+
+  tab.finger_up()
+  expect becomes_true(1s, () => text_of(tab, ".remark") == "That's a motorbike.")
+  tab.finger_down(pedal_button, 50.0, 20.0)
+  expect not asks_to_lift(tab)
+}
+
+// Whether that remark shows at any frame in the next half second.
+fn asks_to_lift(tab: BrowserTab) -> Bool {
+  becomes_true(500ms, () => text_of(tab, ".remark") == lift_your_finger)
 }
