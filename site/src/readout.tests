@@ -1,4 +1,5 @@
 import test_tabs { BrowserTab, becomes_true, css, wait }
+import ./layout { hubs }
 import ./helpers {
   choose_peg, flick, is_turning, number_in, open_page, open_phone, peg_card, text_of, wheel_angle,
 }
@@ -142,4 +143,47 @@ test "a first touch that holds the pedal button says why it's silent, until it's
 // Whether that remark shows at any frame in the next half second.
 fn asks_to_lift(tab: BrowserTab) -> Bool {
   becomes_true(500ms, () => text_of(tab, ".remark") == lift_your_finger)
+}
+
+type Start = crank | back_tyre | front_tyre | close_up | pace
+
+// Each is a target, and two points in it.
+fn drag_for(start: Start) -> (Text, F64, F64, F64, F64) {
+  match start {
+    :crank => (css(".bike"), 544.0, 127.0, 712.0, 127.0)
+    :back_tyre => (css(".bike"), hubs.back.x, 35.0, hubs.back.x + 190.0, hubs.back.y)
+    :front_tyre => (css(".bike"), hubs.front.x, 35.0, hubs.front.x + 190.0, hubs.front.y)
+    :close_up => (css(".close-up"), -90.0, 60.0, 190.0, 60.0)
+    :pace => ("Steady pace", 10.0, 12.0, 200.0, 12.0)
+  }
+}
+
+test "whichever way a first touch turns a wheel, it's asked to lift, and a mouse never is" {
+  set_time_limit(120s)
+  (target, x, y, to_x, to_y) = drag_for(each(Start.all))
+  tab = open_phone()
+  if each(true, false) {
+    tab.finger_down(target, x, y)
+    expect not asks_to_lift(tab)
+    tab.finger_move(target, to_x, to_y)
+    expect asks_to_lift(tab)
+    tab.finger_up()
+  } else {
+    tab.point_at(target, x, y)
+    tab.pointer_down()
+    tab.point_at(target, to_x, to_y)
+  }
+
+  expect not asks_to_lift(tab)
+}
+
+test "after a swipe, which doesn't start the sound, a finger is still asked to lift, and P isn't" {
+  set_time_limit(120s)
+  tab = open_phone()
+  tab.finger_down(css(".board"), 5.0, 100.0)
+  tab.finger_move(css(".board"), 5.0, 60.0)
+  tab.finger_up()
+  is_finger = each(true, false)
+  if is_finger { tab.finger_down(pedal_button, 50.0, 20.0) } else { tab.key_down("p") }
+  expect asks_to_lift(tab) == is_finger and is_turning(tab)
 }
