@@ -43,7 +43,8 @@ It's written in Stet, whose pages are experimental. It has only been tried in Ch
   close-up takes hold of the wheel once it has been still for 0.3 seconds, or has gone 16 pixels
   sideways, and from then on it doesn't scroll. A quicker tap there does nothing. A slider moves when
   the finger has gone as far sideways, or is lifted. A swipe on the bike's picture never scrolls, so
-  a phone is best held upright.
+  a phone is best held upright. A browser allows no sound until the first touch has ended, so if that
+  one turns a wheel, the remark under the bike asks you to lift your finger.
 - **Let it run down.** The last spoke can't get past the card, which rocks the wheel back.
 - **Copy link** shares both wheels' spokes, each card's depth and folds, the belt, and how the
   belted wheels stand to each other. They reach the address within a third of a second, and so last
@@ -154,6 +155,7 @@ when, and how it sounds, are only tested, and REVIEWS.md has a case in which som
   within a tenth of a second of its dot on the board. That runs on the script's own clock, so it
   says nothing of a machine that can't keep up.
 - test/listen.mjs checks in real time that the page is heard, and that Mute or the brake ends that.
+  It also checks that a phone's first touch is silent, with the remark, and is heard once it lifts.
 
 No test can say whether it sounds like a real card.
 

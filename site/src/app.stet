@@ -54,8 +54,15 @@ view Page() {
       if @listener.press(event, commands) == :undo and not event.repeat { garage.undo() }
     }
     on.keyup={hold_key(event, false)}
-    on.pointerdown={speaker.wake()}
-    on.pointerup={speaker.wake()}
+    on.pointerdown={
+      speaker.wake()
+      speaker.set_finger_down(event.touch or event.pen)
+    }
+    on.pointerup={
+      speaker.wake()
+      speaker.set_finger_down(false)
+    }
+    on.pointercancel={speaker.set_finger_down(false)}
   >
     <header>
       <hgroup>

@@ -2,6 +2,7 @@
 import ./bike { Bike }
 import ./garage
 import ./sides { Side }
+import ./speaker
 import ./tally { Tally }
 import ./wheel { notches_per_turn }
 
@@ -45,12 +46,15 @@ fn kilometers_an_hour(speed: Int) -> F64 {
 
 pub view Readout() {
   live mood = mood_of(garage.bike, garage.tally)
+  live is_turning = Side.all.any(side => garage.bike.wheel(side).energy > 0)
 
   <div class="readout">
     <p>
       <strong class="mood" role="status">{@mood.word}</strong>
       <span class="remark">
-        if garage.is_slow_motion {
+        if @is_turning and speaker.is_waiting_for_lift {
+          "Lift your finger to start the sound."
+        } else if garage.is_slow_motion {
           "In slow motion, {garage.slow_motion_factor.to_fixed(0)} times slower."
         } else {
           {@mood.remark}

@@ -11,7 +11,12 @@ pub var is_muted = false
 pub var is_unavailable = false
 
 var context: AudioContext? = none
+var is_running = false
+var is_finger_down = false
 var unsent: List<Clip> = []
+
+// A touch counts only once it has ended, where a click or a key counts as it goes down.
+pub live is_waiting_for_lift = @is_finger_down and not @is_running and not @is_unavailable
 
 // A browser allows sound only after a click, a touch or a key press, so each of those calls this.
 pub action wake() {
@@ -24,10 +29,14 @@ pub action wake() {
 
   if @context is none { @context = AudioContext() }
   audio = @context else return
-  if audio.state != :running {
+  @is_running = audio.state == :running
+  if not @is_running {
     await audio.resume() catch _ { @is_unavailable = true }
+    @is_running = audio.state == :running
   }
 }
+
+pub fn set_finger_down(is_down: Bool) { @is_finger_down = is_down }
 
 pub fn toggle_mute() { @is_muted = not @is_muted }
 
