@@ -5,67 +5,9 @@
 // busy machine takes longer over it, but doesn't change when a snap is heard.
 import assert from "node:assert/strict";
 import { withPage } from "./chromium.mjs";
+import { holdClocks } from "./recorder.mjs";
 
 const spokes = "xxx.x..xxxx.xx..x.xxxxx...x.xx.x";
-
-// This runs in the page. The sound goes to an offline context, which renders only when it's told.
-function holdClocks() {
-  const rate = 48_000;
-  const { suspend, resume } = OfflineAudioContext.prototype;
-  const nextFrame = requestAnimationFrame;
-  let now = 0, audio, recording, unanswered = 0;
-
-  window.requestAnimationFrame = (draw) => nextFrame(() => draw((1000 * now) / rate));
-
-  window.AudioContext = class extends OfflineAudioContext {
-    constructor() {
-      super(2, 4 * rate, rate);
-      audio = this;
-    }
-    get state() { return "running"; }
-  };
-
-  window.AudioWorkletNode = class extends AudioWorkletNode {
-    connect(target) {
-      const post = this.port.postMessage.bind(this.port);
-      this.port.postMessage = (...message) => (unanswered++, post(...message));
-      this.port.addEventListener("message", () => unanswered--);
-      window.isConnected = true;
-      return super.connect(target);
-    }
-  };
-
-  // Runs uneven frames for about `seconds`, and gives the time at which each new snap was shown.
-  const shownAt = [];
-  window.runFor = async (seconds) => {
-    const end = now + seconds * rate;
-    for (let frame = 0; now < end; frame++) {
-      now += [768, 512, 1152][frame % 3];
-      const paused = suspend.call(audio, (now - 1) / rate);
-      if (recording) resume.call(audio); else recording = audio.startRendering();
-      await paused;
-
-      // The second frame has no time in it, and lets the page draw and the synth get its clip.
-      await new Promise(nextFrame);
-      do await new Promise(nextFrame); while (unanswered > 0);
-      while (shownAt.length < document.querySelectorAll(".mark.snap").length) shownAt.push(now);
-    }
-    return shownAt;
-  };
-
-  // Gives the samples at which a loud sound begins, after 10 ms without one.
-  window.finish = async () => {
-    resume.call(audio);
-    const onsets = [];
-    let lastLoud = -Infinity;
-    (await recording).getChannelData(0).forEach((sample, at) => {
-      if (Math.abs(sample) < 0.1) return;
-      if (at - lastLoud > rate / 100) onsets.push(at);
-      lastLoud = at;
-    });
-    return onsets;
-  };
-}
 
 // How far a wheel has turned at each snap of 6 mm cards on `pegs`, if it starts at notch `from`.
 // A spoke that starts past a peg doesn't bend its card.
