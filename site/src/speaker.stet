@@ -3,9 +3,7 @@ import browser
 import sound
 import ./hits { Clip }
 import ./synth { Synth }
-
-// While the audio thread isn't taking clips, only this many are kept for it.
-const most_unsent = 30
+import ./unsent { Unsent }
 
 pub var is_muted = false
 pub var is_unavailable = false
@@ -13,7 +11,7 @@ pub var is_unavailable = false
 var context: AudioContext? = none
 var is_running = false
 var is_finger_down = false
-var unsent: List<Clip> = []
+var unsent = Unsent()
 
 // A touch counts only once it has ended, where a click or a key counts as it goes down.
 pub live is_waiting_for_lift = @is_finger_down and not @is_running and not @is_unavailable
@@ -43,8 +41,7 @@ pub fn toggle_mute() { @is_muted = not @is_muted }
 pub fn play(take clip: Clip) {
   if @context is none or @is_unavailable { return }
   if @is_muted { clip.hits.clear() }
-  if @unsent.size == most_unsent { @unsent.remove(0) }
-  @unsent.push(clip)
+  @unsent.add(clip)
 }
 
 task feed_synth {
@@ -58,8 +55,8 @@ task feed_synth {
 
   node.connect(audio.destination)
   loop {
-    await until not @unsent.is_empty()
-    clips = replace(edit @unsent, [])
+    await until not @unsent.clips.is_empty()
+    clips = @unsent.take_all()
     await synth.run((edit it) => {
       for clip in clips { it.feed(clip) }
     })

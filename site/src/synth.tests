@@ -5,6 +5,7 @@ import ./deck { ace_of_spades }
 import ./helpers { bare_bike }
 import ./hits { clip_of }
 import ./sides { Side, both }
+import ./unsent { Unsent }
 import ./wheel { Drive, Lacing, full_lacing }
 
 const rate = 48_000
@@ -38,12 +39,12 @@ fn record(take bike: Bike, spokes_a_second: Int) -> List<F64> {
   samples[samples.size - rate..].list()
 }
 
-// The samples at which a loud sound begins, first of all or after 10 ms without one.
-fn onsets(samples: [F64]) -> List<Int> {
+// The samples at which a loud sound begins, first of all or after `quiet` samples without one.
+fn onsets(samples: [F64], quiet: Int = rate / 100) -> List<Int> {
   var found = List<Int>(), last_loud = 0
   for at, sample in samples {
     if sample.abs() < 0.1 { continue }
-    if found.is_empty() or at - last_loud > 480 { found.push(at) }
+    if found.is_empty() or at - last_loud > quiet { found.push(at) }
     last_loud = at
   }
 
@@ -282,6 +283,60 @@ test "snaps are soon on time after the tab has been hidden again and again, and 
   show.play(800)
   expect 0.0 < show.finish() < 0.1
   expect onsets(show.samples).size == show.shown_at.size
+}
+
+// The audio thread may get no clips, or get them and play nothing, or do neither.
+type HoldUp = clips | playing | both
+type FrameRate = Int where 10 <= it <= 1000
+type StartMs = Int where 0 <= it <= 1000
+type AllowedMs = Int where 0 <= it <= 450
+
+// Shows 24 snaps a second for two seconds, and returns how many are heard by way of the speaker's
+// queue.
+fn heard_of_48(frame_rate: FrameRate, hold_up: HoldUp, from_ms: Int, held_ms: Int) -> Int {
+  blow = Hit { ..clip_with_a_hit(0.0).hits[0], crispness: 0.5 }
+  frame_seconds = 1.0 / F64(frame_rate)
+  var unsent = Unsent(), synth = Synth(F64(show_rate)), samples = List<F64>()
+  var frames = 0, snaps = 0
+  for ms in 0..4000 {
+    while (frames + 1) * 1000 <= ms * frame_rate {
+      var hits = List<Hit>()
+      while snaps < 48 and snaps * frame_rate < (frames + 1) * 24 {
+        hits.push(Hit { ..blow, at: F64(snaps) / 24.0 - F64(frames) * frame_seconds })
+        snaps += 1
+      }
+
+      unsent.add(Clip { seconds: frame_seconds, hits })
+      frames += 1
+    }
+
+    is_held = from_ms <= ms < from_ms + held_ms
+    if not is_held or hold_up == :playing {
+      for clip in unsent.take_all() { synth.feed(clip) }
+    }
+
+    if not is_held or hold_up == :clips { samples.extend(listen(edit synth, show_rate / 1000)) }
+  }
+
+  onsets(samples, quiet: show_rate / 100).size
+}
+
+test "at any frame rate, a hold-up of 0.45 seconds or less loses no snap" (
+  frame_rate: FrameRate,
+  hold_up: HoldUp,
+  from_ms: StartMs,
+  held_ms: AllowedMs,
+) {
+  set_time_limit(120s)
+  expect heard_of_48(frame_rate, hold_up, from_ms, held_ms) == 48
+}
+
+test "on the usual screens, a hold-up of 0.45 seconds loses no snap, and a longer one does" {
+  set_time_limit(120s)
+  (frame_rate, hold_up) = (each(10, 30, 60, 144, 240), each(HoldUp.all))
+  from_ms = each(0, 301, 375)
+  expect heard_of_48(frame_rate, hold_up, from_ms, 450) == 48
+  expect heard_of_48(frame_rate, hold_up, from_ms, 800) < 48
 }
 
 // A frame of the page, with the hits that come at its start, in its middle and at its last sample.
