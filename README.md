@@ -144,7 +144,7 @@ A card that's slid out or replaced gets free without a snap.
 
 It's proved that each frame hands the speaker its snaps and slaps once, in order, with nothing for a
 skip, and that nothing else hands it any. The proof stops there. That each one is then heard, and
-when, and how it sounds, are only tested, and REVIEWS.md has a case in which some are lost.
+when, and how it sounds, are only tested.
 
 - The synth is compared with a plain mix, sample by sample. Other tests listen to it for ticks,
   gaps and pitch, for each of the six pegs, for a slap that's softer than its snap, and for the
@@ -154,6 +154,8 @@ when, and how it sounds, are only tested, and REVIEWS.md has a case in which som
   back wheel, and then with cards on both and a belt. Each snap has to be heard once, in rhythm, and
   within a tenth of a second of its dot on the board. That runs on the script's own clock, so it
   says nothing of a machine that can't keep up.
+- Tests hold the sound up for as long as 0.45 seconds, at 10 to 1,000 frames a second, and hear every
+  snap. test/held_up.mjs holds up the built page's for 0.35, at 60 to 240, and also as it's loading.
 - test/listen.mjs checks in real time that the page is heard, and that Mute or the brake ends that.
   It also checks that a phone's first touch is silent, with the remark, and is heard once it lifts.
 
@@ -208,7 +210,8 @@ drawings, and the links. The scripts need Node, and `chromium` on the PATH or in
 - A fresh card starts straight and in reach, even if the one that it replaces was flung.
 - A late sound is hurried, so that no snap is lost. The buzz is up to two semitones sharp until the
   snaps are on time again, which takes up to twenty seconds. Only if it falls more than 0.45 seconds
-  behind, as when the browser holds it up, are the snaps that it missed dropped.
+  behind, as when the browser holds it up, are the snaps that it missed dropped. That's on top of its
+  usual short lag, and is so however fast the screen is.
 - The sound needn't be right below ten frames a second. There the bike runs slow, and the sound has
   gaps.
 - The sizes and forces were chosen to be fun, and weren't measured from a bicycle.
@@ -220,7 +223,7 @@ drawings, and the links. The scripts need Node, and `chromium` on the PATH or in
 | sides, wheel, belt, wheels, line_up, card, bike | The rules and their claims |
 | history, timing | What a run's events have to say, for the claims alone |
 | rider, deck, patterns, changes, setup, tally | The rest of what has no vars or views |
-| hits, voice, synth, speaker | From snaps to samples, and out to the audio thread |
+| hits, voice, synth, unsent, speaker | From snaps to samples, and out to the audio thread |
 | garage | The page's state and its frame loop |
 | stage, scenery, moving_parts, pegged_card, layout | The picture of the bike |
 | close_up, curve | The close-up |

@@ -10,8 +10,8 @@ import ./voice { Voice }
 const least_lag = 0.05
 const most_lag = 0.2
 
-// If it's ever further behind than this, it jumps ahead.
-const most_backlog = 0.45
+// If it ever falls further behind than this, on top of that lag, it jumps ahead.
+pub const most_backlog = 0.45
 
 // Short of that, it hurries to make up any delay that it has had no use for in the latest watch. It
 // goes at the speed that would do that in `catch_up_seconds`, and so eases off as it gets there.
@@ -70,7 +70,8 @@ pub fn Synth.feed(edit self, clip: Clip) {
     @skip_to(@end - @lag - clip.seconds)
   }
 
-  if @end - @now > most_backlog { @skip_to(@end - @lag) }
+  // The clip that has just come isn't late, however long its frame was.
+  if @end - clip.seconds - @now > @lag + most_backlog { @skip_to(@end - @lag) }
 }
 
 // Drops the hits before `time`. That makes up the delay, so there's no more need to hurry.
