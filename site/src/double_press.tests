@@ -1,5 +1,5 @@
 // The first press of a double click may move the controls, before the second lands.
-import test_tabs { BrowserTab, css, wait }
+import test_tabs { BoundingBox, BrowserTab, css, wait }
 import ./helpers { bring_to_middle, choose_peg, open_page, open_phone, text_of, touch_at }
 import ./layout { Point }
 
@@ -50,4 +50,42 @@ test "a double click pegs a flat card on, and another takes it off" {
     press_twice(tab, screen, bring_to_middle(tab, "Take it off", share: share), gap)
     expect tab.is_visible("Nothing is pegged here.") and tab.address() == "/"
   }
+}
+
+// The first spoke stands for them all.
+const controls = css(":is(button, input, svg[role=img]):not(.spoke-button + *, .toast *)")
+
+fn choices(tab: BrowserTab) -> Text {
+  text_of(tab, ".pace, .count, .depth, .folds, .sound, [aria-selected=true] .peg-name")
+    + " {tab.count(css(".pegged, .toast, input:checked"))} "
+    + text_of(tab, ".segmented [aria-pressed=true]")
+}
+
+// This finds the controls on the page, so it also tries any that's added later. Each is scrolled to
+// the top, so that a page which gets shorter slides down.
+test "whatever control a press brings under the pointer, a second press doesn't work it" {
+  set_time_limit(240s)
+  (screen, peg) = (each(Screen.laptop, Screen.phone), each("Seat stay", "Fork"))
+  tab = open_page()
+  tab.resize(screen.width, screen.height)
+  choose_peg(tab, peg)
+  var moves = 0
+  for i in 0..tab.count(controls) {
+    tab.visit("/")
+    choose_peg(tab, peg)
+    wait(600ms)
+    tab.scroll_by(css("main"), 0.0, tab.bounding_boxes(controls)[i].y)
+    (box, count) = (tab.bounding_boxes(controls)[i], tab.count(controls))
+    at = Point { x: box.x + 0.7 * box.width, y: box.y + box.height / 2.0 }
+    press_at(tab, :laptop, at)
+    wait(200ms)
+    spot = BoundingBox { x: at.x, y: at.y, width: 1.0, height: 1.0 }
+    if tab.count(controls) == count and tab.bounding_boxes(controls)[i].overlaps(spot) { continue }
+    moves += 1
+    after_one = choices(tab)
+    press_at(tab, :laptop, at)
+    expect choices(tab) == after_one
+  }
+
+  expect moves > 0
 }
