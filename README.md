@@ -167,6 +167,10 @@ That's only tested, on an emulated phone. The tests swipe from each control, and
 and the sliders in wavering, slanting and slow ways. test/gliding.mjs catches a page that's still
 gliding.
 
+**The second press of a double click works no other control.**
+
+That's only tested, by pressing each control twice wherever the first press moves it away.
+
 **The rest is tested, and not proved.** That's whether and how fast a driven wheel turns, how much
 cards slow it, how much wear softens them, the rocking at the end, the controls, the figures and
 drawings, and the links. The scripts need Node, and `chromium` on the PATH or in CHROME_PATH.
@@ -205,6 +209,9 @@ drawings, and the links. The scripts need Node, and `chromium` on the PATH or in
 - Holding <kbd>Ctrl</kbd>+<kbd>Z</kbd> down takes back only one change, since there's no redo.
 - Undo goes by what the pace is now, so one that was moved and then moved back still counts as the
   pattern's. A pattern whose spokes are already in sets its pace, and leaves nothing to undo.
+- When a press moves its control, a second press within half a second and in the same place works no
+  other control. That place is within 8 pixels for a mouse, and 40 for a finger. Quick presses on one
+  control all count, and so do those on neighbors that have stayed put, such as two spokes.
 - A card that's taken off is gone, and Undo doesn't bring it back.
 - A hidden tab pauses the bike and its sound.
 - A fresh card starts straight and in reach, even if the one that it replaces was flung.
@@ -227,7 +234,7 @@ drawings, and the links. The scripts need Node, and `chromium` on the PATH or in
 | garage | The page's state and its frame loop |
 | stage, scenery, moving_parts, pegged_card, layout | The picture of the bike |
 | close_up, curve | The close-up |
-| finger, slider | Telling a swipe from a drag |
+| finger, slider, double_press | Telling a meant press from a swipe, or from the rest of a double click |
 | app, controls, readout, board, card_panel, sharing | The rest of the page |
 
 It uses Stet's look, icons, tabs and toasts, and widgets/shortcuts for Undo's keys. That runs a

@@ -6,6 +6,7 @@ import ./card { Card }
 import ./card_panel { CardPanel }
 import ./changes { Changes }
 import ./controls { Controls }
+import ./double_press { drop_stray_presses }
 import ./garage
 import ./sharing { ShareButton }
 import ./speaker
@@ -46,6 +47,7 @@ view Page() {
 
   <main
     class="dark"
+    on.mount={drop_stray_presses()}
     on.keydown={
       speaker.wake()
       hold_key(event, true)

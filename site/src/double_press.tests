@@ -68,11 +68,10 @@ test "whatever control a press brings under the pointer, a second press doesn't 
   (screen, peg) = (each(Screen.laptop, Screen.phone), each("Seat stay", "Fork"))
   tab = open_page()
   tab.resize(screen.width, screen.height)
+  tab.set_frame_rate(5)
   choose_peg(tab, peg)
   var moves = 0
   for i in 0..tab.count(controls) {
-    tab.visit("/")
-    choose_peg(tab, peg)
     wait(600ms)
     tab.scroll_by(css("main"), 0.0, tab.bounding_boxes(controls)[i].y)
     (box, count) = (tab.bounding_boxes(controls)[i], tab.count(controls))
@@ -85,7 +84,30 @@ test "whatever control a press brings under the pointer, a second press doesn't 
     after_one = choices(tab)
     press_at(tab, :laptop, at)
     expect choices(tab) == after_one
+    tab.visit("/")
+    choose_peg(tab, peg)
   }
 
   expect moves > 0
+}
+
+test "a second press that's meant still works, on the same control, the next one or a key" {
+  set_time_limit(120s)
+  screen = each(Screen.laptop, Screen.phone)
+  tab = open_on(screen)
+  press_twice(tab, screen, bring_to_middle(tab, "Fresh card"), 100ms)
+  expect text_of(tab, ".deck-size") == "49 left in the deck"
+
+  edge = bring_to_middle(tab, "Spoke 3", share: 1.0)
+  for x in [edge.x - 3.0, edge.x + 3.0] { press_at(tab, screen, Point { ..edge, x }) }
+  expect text_of(tab, ".count") == "30 of 32"
+
+  choose_peg(tab, "Fork")
+  at = bring_to_middle(tab, "Peg a card here")
+  for _ in 0..2 { press_at(tab, screen, at) }
+  tab.press("enter")
+  expect text_of(tab, ".deck-size, .folds") == "47 left in the deck|flat"
+  wait(510ms)
+  press_at(tab, screen, at)
+  expect text_of(tab, ".folds") == "2 folds"
 }
