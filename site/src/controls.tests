@@ -277,3 +277,33 @@ test "a front wheel that's being lined up isn't said to be rocking" {
 
   expect text_of(tab, ".mood") == "Still" and number_in(tab, ".taken") > 50.0
 }
+
+test "a card that's pegged on the fork during Line up leaves a still back wheel where it was" {
+  set_time_limit(120s)
+  tab = open_page()
+  choose_peg(tab, "Fork")
+  for target in ["3:2", "Slow motion", "Line up"] { tab.click(target) }
+  wait(1s)
+  for target in ["Peg a card here", "Slow motion"] { tab.click(target) }
+  wait(3s)
+  expect not is_turning(tab) and not is_turning(tab, side: :front) and wheel_angle(tab) == 0.0
+  expect not is_lining_up(tab) and notches_early(tab, 3.0, 2.0).abs() < 1.0
+  tab.type("Steady pace", "5")
+  wait(2s)
+  expect text_of(tab, ".snap-rate") == "20"
+}
+
+test "so does sliding a front card deeper then, and pegging on another" {
+  set_time_limit(120s)
+  tab = open_page()
+  peg_card(tab, "Fork")
+  tab.type("Slide it deeper", "1")
+  for target in ["1:1", "Slow motion", "Line up"] { tab.click(target) }
+  wait(1s)
+  tab.type("Slide it deeper", "10")
+  peg_card(tab, "Mudguard")
+  tab.click("Slow motion")
+  wait(3s)
+  expect not is_turning(tab) and not is_turning(tab, side: :front) and wheel_angle(tab) == 0.0
+  expect not is_lining_up(tab) and notches_early(tab, 1.0, 1.0).is_near(0.0, 0.01)
+}

@@ -57,8 +57,16 @@ test "lined up at a pace of 8, the cards snap together as often as the ratio all
   var bike = belted(ratio)
   expect not sounds_in_step(bike)
   bike.line_up()
-  _ = bike.run(2 * second, pace(8))
+
+  // The card is pegged on afterward, or while a still bike is being lined up.
+  is_still = each(false, true)
+  _ = if is_still { bike.run(second / 40, hands_off) } else { bike.run(2 * second, pace(8)) }
   bike.clip(Card(:fork, ace_of_spades, 6, 0))
+  if is_still {
+    _ = bike.run(3 * second, hands_off)
+    expect bike.wheel(:back).travel == 0
+  }
+
   _ = bike.run(second / 2, pace(8))
 
   // 96 ticks are 2 ms, which is less than a twentieth of the gap at any ratio.
