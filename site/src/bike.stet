@@ -42,6 +42,8 @@ pub type Bike { pub readonly wheels: Wheels, pub readonly cards: List<Card> = []
   claim every pub method except [line_up] {
     old @wheels.is_lining_up() or not @wheels.is_lining_up()
   }
+  // Whatever is done to the cards or the spokes, a back wheel that's at rest stays so.
+  claim every pub method except [run, set_belt, stop_lining_up] { not old @rests() or @rests() }
   // Only choosing a belt changes its ratio, or puts it on or takes it off.
   claim every pub method except [set_belt] { @wheels.ratio() == old @wheels.ratio() }
 
@@ -99,6 +101,19 @@ spec fn Bike.energy(self) -> Int { @energy_on(:back) + @energy_on(:front) }
 
 spec fn Bike.books(self) -> Int { @books_on(:back) + @books_on(:front) }
 
+// The back wheel is still, and no card is pushing it. Either the front one is the same, or it's being
+// lined up from rest.
+spec fn Bike.rests(self) -> Bool {
+  @energy_on(:back) == 0 and (@energy_on(:front) == 0 or @wheels.is_lining_up_at_rest())
+}
+
+// Unless someone drives it, a back wheel that's at rest stays where it is.
+spec fn stays_put(was: Bike, now: Bike, drives: Both<Drive>) -> Bool {
+  if was.rests() and not drives.back.can_add_energy() and not drives.front.can_add_energy() {
+    now.rests() and now.wheel(:back).travel == was.wheel(:back).travel
+  }
+}
+
 // Unless someone drives it, the bike gains no energy, and its wheels get no more from the cards
 // than their books show. With the belt off that's so of each wheel, whatever is done to the other.
 spec fn gains_only_if_driven(was: Bike, now: Bike, drives: Both<Drive>) -> Bool {
@@ -121,6 +136,9 @@ pub fn Bike.run(edit self, ticks: Size, drives: Both<Drive>) -> List<Event> {
 
   // Left to finish, it ends with the wheels in step.
   claim if old @wheels.is_lining_up() and @wheels.belt is some(belt) { gripped_within(belt, 1) }
+
+  // Lining up a still bike doesn't move the back wheel, either meanwhile or once the belt has gripped.
+  claim stays_put(old self, self, drives)
 
   // A missing spoke leaves a gap.
   claim snaps_are_of(result, old @lacings())
@@ -436,6 +454,11 @@ pub fn Bike.line_up(edit self) {
     @wheels.is_lining_up()
   } else {
     self == old self
+  }
+
+  // A still back wheel is then at rest, unless one of its own cards is leaning on a spoke.
+  claim if old @wheels.belt is not none and @wheels.is_lining_up() and @wheel(:back).energy == 0 {
+    @rests() or @cards.any(card => card.peg.side == :back and card.bend != 0)
   }
 
   @wheels.line_up(@cards)

@@ -58,6 +58,7 @@ pub type Card {
   // A card never returns more energy than the wheel gave it.
   claim 0 <= @returned and 0 <= @stored and @returned + @stored <= @taken
   claim @bend.abs() <= slip_bend(@depth)
+  claim if @bend == 0 { @stored == 0 }
   claim if @pose is :flung(ticks) { ticks > 0 }
   // Only a spoke flings a card, and only time brings it back.
   claim every pub method except [meet, spring] { @pose == old @pose }

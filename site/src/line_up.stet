@@ -29,7 +29,7 @@ pub type LineUp {
   // The offset at which the wheels will be in step.
   pub readonly goal: Int,
   // Whether the back wheel has been still from the start. It's held so until it's pedalled.
-  is_at_rest: Bool,
+  pub readonly is_at_rest: Bool,
   // The places that the front wheel has yet to swing to, in notches from its goal. The last is
   // next.
   swings: List<Int>,

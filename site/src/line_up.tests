@@ -217,6 +217,50 @@ test "a still back wheel never moves, whatever is pegged on the front" (
   expect sounds_in_step(bike)
 }
 
+type Tinkering = deal(Peg, Depth, Folds) | set(Peg, Depth, Folds) | take_off(Peg) | lace(Lacing)
+
+// Each comes after a wait of so many 4 ms.
+type Tinkerings = List<(u8, Tinkering)> where it.size <= 4
+
+fn tinker(edit bike: Bike, tinkering: Tinkering) {
+  match tinkering {
+    :deal(peg, depth, folds) => bike.clip(Card(peg, ace_of_spades, depth, folds))
+    :set(peg, depth, folds) => bike.adjust(peg, depth, folds)
+    :take_off(peg) => bike.unclip(peg)
+    :lace(lacing) => bike.lace(:front, lacing)
+  }
+}
+
+test "nor does it whatever is changed meanwhile, and two seconds later both wheels are still" (
+  ratio: Ratio,
+  front_at: Notch,
+  ridden: u8,
+  fork: (Depth, Folds)?,
+  mudguard: (Depth, Folds)?,
+  tinkerings: Tinkerings,
+) {
+  set_time_limit(120s)
+  var bike = belted(ratio, front_at: front_at)
+  if fork is some((depth, folds)) { tinker(edit bike, :deal(:fork, depth, folds)) }
+  if mudguard is some((depth, folds)) { tinker(edit bike, :deal(:mudguard, depth, folds)) }
+
+  // The wheels are stopped anywhere, and only the front cards are left leaning.
+  _ = bike.run(Int(ridden) * 48, pace(8))
+  _ = bike.run(second / 20, both(Drive.brake))
+  tinker(edit bike, :deal(:seat_stay, 6, 0))
+  place = travels(bike).back
+  bike.line_up()
+  if not bike.wheels.is_lining_up() { return }
+  for (pause, tinkering) in tinkerings {
+    _ = bike.run(Int(pause) * 4 * 48, hands_off)
+    tinker(edit bike, tinkering)
+  }
+
+  _ = bike.run(2 * second, hands_off)
+  expect travels(bike).back == place and bike.wheels.speeds() == both(0)
+  expect bike.cards.all(card => card.bend == 0) and sounds_in_step(bike)
+}
+
 // This card is bent too little to move both wheels, but enough to move one.
 test "a card that's leaning on a still back wheel doesn't move it when the belt lets go" {
   var bike = belted(:one_to_one)

@@ -43,6 +43,8 @@ pub fn Wheels.ratio(self) -> Ratio? {
 
 pub fn Wheels.is_lining_up(self) -> Bool { @lining is not none }
 
+pub spec fn Wheels.is_lining_up_at_rest(self) -> Bool { @lining?.is_at_rest == true }
+
 // The offset that the belt keeps them at, or will once they're lined up.
 pub fn Wheels.offset(self) -> Int? {
   if @lining is some(lining) { return lining.goal }
