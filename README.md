@@ -22,7 +22,8 @@ It's written in Stet, whose pages are experimental. It has only been tried in Ch
   or turning. Then, going forward, front spoke 1 snaps a 6 mm card on *Fork* just as back spoke 1
   snaps one on *Seat stay*, to within a twentieth of the gap between spokes. That comes at every
   turn of the back wheel at 1:1, every second turn at 1:2 and 3:2, and every fourth at 3:4. The belt
-  lets go for at most two seconds of the bike's time, while the back wheel carries on as it was.
+  lets go for at most two seconds of the bike's time, while the back wheel carries on as it was. On a
+  still bike, those start again if you change the front cards or spokes meanwhile.
   Choosing another belt or *Off*, braking, or taking hold of a tyre ends it early, with the belt as
   chosen. It needs a belt, and does nothing to wheels that are already in step.
 - **Pull spokes out** on the board, which shows the *Back* or the *Front* wheel. Or pick a pattern,
@@ -116,6 +117,15 @@ A card that's slid out or replaced gets free without a snap.
   place, and that the back wheel carries on as it was, pedalled or not. So is that it won't start
   while the brake is held, and that a link opens in step.
 
+**Lining up a still bike leaves the back wheel where it was, unless a back card was already leaning on
+a spoke.**
+
+- Proved: if the back wheel is still and its cards are straight when the belt lets go, it stays at
+  that very notch until someone drives a wheel. That's so after the belt has gripped again too, and
+  whatever is done to the cards or the spokes meanwhile.
+- That leaves out ending it early, or choosing another belt, which shares out the front wheel's spin.
+- Only tested: that the front cards do come straight, which the belt waits for.
+
 **Lining up never changes the spokes, the belt's ratio, the pace, or what Undo would take back.**
 
 - Proved: all of that, for the press and for every frame after it.
@@ -193,9 +203,10 @@ drawings, and the links. The scripts need Node, and `chromium` on the PATH or in
   shorter way, except that a fast wheel is always held back, since it may have no speed to spare.
 - While the belt has let go, a turning back wheel feels only its own cards, and at 3:2 it still goes
   no faster than 240. A still one is held still, unless it's pedalled.
-- From rest, *Line up* ends by working the front wheel to and fro, to leave its cards straight. A
-  bent one would push both wheels once the belt had gripped. A back card that was already leaning on
-  its spoke may still do so then, if a front one had been holding it.
+- From rest, *Line up* ends by working the front wheel to and fro, to leave its cards straight, and
+  does that again if a change has left one bent. A bent one would push both wheels once the belt had
+  gripped. A back card that was already leaning on its spoke may still do so then, if a front one had
+  been holding it.
 - The belt is drawn faded while it has let go.
 - Ended early, it leaves the front wheel spinning as it was, and a belt shares that out as usual.
 - Pedalling, changing the pace, choosing the belt that's already on and pressing *Line up* again

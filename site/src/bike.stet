@@ -2,7 +2,7 @@
 import ./belt { Ratio }
 import ./card { Card, Contact, Depth, Folds, Peg, notices_each_crossing, slip_bend }
 import ./history { adds_each_crossing, are_on, passes, reports_each_crossing, snaps_are_of }
-import ./line_up { gripped_within }
+import ./line_up { are_straight_in_front, gripped_within }
 import ./sides { Both, Side, for_both }
 import ./timing { are_in_order, keep_time }
 import ./wheel { Drive, Lacing, Notch, Spoke, Wheel }
@@ -101,10 +101,15 @@ spec fn Bike.energy(self) -> Int { @energy_on(:back) + @energy_on(:front) }
 
 spec fn Bike.books(self) -> Int { @books_on(:back) + @books_on(:front) }
 
-// The back wheel is still, and no card is pushing it. Either the front one is the same, or it's being
-// lined up from rest.
+// The back wheel is still, and no card is pushing it. Either the front one is the same, or it's
+// being lined up from rest.
 spec fn Bike.rests(self) -> Bool {
-  @energy_on(:back) == 0 and (@energy_on(:front) == 0 or @wheels.is_lining_up_at_rest())
+  @energy_on(:back) == 0
+    and if @wheels.is_lining_up() {
+      @wheels.is_lining_up_at_rest()
+    } else {
+      @energy_on(:front) == 0
+    }
 }
 
 // Unless someone drives it, a back wheel that's at rest stays where it is.
@@ -137,7 +142,8 @@ pub fn Bike.run(edit self, ticks: Size, drives: Both<Drive>) -> List<Event> {
   // Left to finish, it ends with the wheels in step.
   claim if old @wheels.is_lining_up() and @wheels.belt is some(belt) { gripped_within(belt, 1) }
 
-  // Lining up a still bike doesn't move the back wheel, either meanwhile or once the belt has gripped.
+  // Lining up a still bike doesn't move the back wheel, either meanwhile or once the belt has
+  // gripped.
   claim stays_put(old self, self, drives)
 
   // A missing spoke leaves a gap.
@@ -157,12 +163,22 @@ pub fn Bike.run(edit self, ticks: Size, drives: Both<Drive>) -> List<Event> {
     // Both rules hold of the run so far.
     invariant reports_each_crossing(events, old self, self) and are_on(events, @cards)
     invariant keep_time(events, old @cards, @cards, tick) and are_in_order(events, tick)
+    invariant stays_put(old self, self, drives)
 
     spec (before, was) = (events, self)
     due = @wheels.tick()
     if due.back or due.front {
-      @turn(due, @wheels.felt(drives), tick, edit events)
-      @wheels.grip_if_lined_up()
+      spec ticked = self
+      felt = @wheels.felt(drives)
+      @turn(due, felt, tick, edit events)
+      proof {
+        turning_stays_put(ticked, self, drives, felt)
+        straight_cards_hold_nothing(@cards)
+        prove stays_put(old self, self, drives)
+      }
+
+      @wheels.grip_if_lined_up(@cards)
+      prove stays_put(old self, self, drives)
     }
 
     spec (between, met) = (events, self)
@@ -187,6 +203,7 @@ pub fn Bike.run(edit self, ticks: Size, drives: Both<Drive>) -> List<Event> {
 fn Bike.turn(edit self, due: Both<Bool>, drives: Both<Drive>, tick: Int, edit events: List<Event>) {
   proved require @wheels.belt is none or due == Both { back: true, front: true }
   claim gains_only_if_driven(old self, self, drives)
+  claim turns_only_with_energy(old self, self)
 
   // A driven wheel gets no more from the cards either. Any extra is the person's, so it goes no
   // faster for it than they're turning.
@@ -207,6 +224,33 @@ fn Bike.turn(edit self, due: Both<Bool>, drives: Both<Drive>, tick: Int, edit ev
   loads = for_both(side => if due.on(side) { load_on(@cards, @wheels, side) } else { 0 })
   meet_all(edit @cards, @wheels, @wheels.rolling(due, loads, drives), tick, edit events)
   @wheels.roll(due, loads, drives)
+}
+
+// A back wheel that has turned a notch is still going, or else the front one is, and is belted to
+// it.
+spec fn turns_only_with_energy(was: Bike, now: Bike) -> Bool {
+  now.wheels.is_lining_up() == was.wheels.is_lining_up()
+    and now.wheels.is_lining_up_at_rest() == was.wheels.is_lining_up_at_rest()
+    and (now.wheel(:back).travel == was.wheel(:back).travel
+      or now.wheel(:back).energy > 0
+      or (was.wheels.belt is not none and now.wheel(:front).energy > 0))
+}
+
+// Lining up from rest holds the back wheel, and drives only the front one.
+proof fn turning_stays_put(was: Bike, now: Bike, drives: Both<Drive>, felt: Both<Drive>) {
+  require gains_only_if_driven(was, now, felt), turns_only_with_energy(was, now)
+  require if was.wheels.is_lining_up() {
+    drives.back.can_add_energy() or not felt.back.can_add_energy()
+  } else {
+    felt == drives
+  }
+
+  claim stays_put(was, now, drives)
+}
+
+proof fn straight_cards_hold_nothing(cards: [Card]) {
+  claim if are_straight_in_front(cards) { stored_in(cards, :front) == 0 }
+  claim stored_in(cards, :back) >= 0 and stored_in(cards, :front) >= 0
 }
 
 // What the cards ask for a wheel's next notch.
@@ -377,6 +421,7 @@ fn Bike.spring(edit self, tick: Int, edit events: List<Event>) {
     @energy_on(side) <= old @energy_on(side) and @books_on(side) == old @books_on(side)
   }
 
+  claim if old @rests() { @rests() }
   claim if are_on(old events, old @cards) { are_on(events, @cards) }
   claim timing.are_sprung(old events, events, old @cards, @cards, tick)
   claim keep_wear(old @cards, @cards)

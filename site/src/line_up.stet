@@ -89,6 +89,10 @@ fn swings_to_free(cards: [Card]) -> List<Int> {
     .flat_map(bend => [bend, -bend])
 }
 
+pub fn are_straight_in_front(cards: [Card]) -> Bool {
+  cards.all(card => card.peg.side != :front or card.bend == 0)
+}
+
 // How far forward the front wheel has yet to go, in notches times the back one's turns.
 fn LineUp.left_to_go(self, wheels: Both<Wheel>) -> Int {
   aim = @goal + @ratio.back_turns * (@swings.last() else 0)
@@ -96,14 +100,20 @@ fn LineUp.left_to_go(self, wheels: Both<Wheel>) -> Int {
 }
 
 // Takes note of where the wheels have got to, and returns whether they're lined up.
-pub fn LineUp.follow(edit self, wheels: Both<Wheel>) -> Bool {
+pub fn LineUp.follow(edit self, wheels: Both<Wheel>, cards: [Card]) -> Bool {
   if wheels.back.energy > 0 {
     @is_at_rest = false
     @swings.clear()
   }
 
-  is_within_half_a_notch = 2 * @left_to_go(wheels).abs() <= @ratio.back_turns
-  is_within_half_a_notch and @swings.pop() is none
+  // Of two notches that are as near, only one counts, or a swing could fall short by a notch.
+  is_at_nearest_notch = -@ratio.back_turns <= 2 * @left_to_go(wheels) < @ratio.back_turns
+  if not is_at_nearest_notch or @swings.pop() is not none { return false }
+
+  // The swings were for the cards and spokes as they were, so a change since can leave a card bent.
+  if not @is_at_rest or are_straight_in_front(cards) { return true }
+  @swings = swings_to_free(cards)
+  false
 }
 
 // What each wheel feels, if the rider is doing `back` to the back one.

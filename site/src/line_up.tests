@@ -261,6 +261,20 @@ test "nor does it whatever is changed meanwhile, and two seconds later both whee
   expect bike.cards.all(card => card.bend == 0) and sounds_in_step(bike)
 }
 
+// With the back wheel at notch 25, the front one's place is halfway between two notches, and a
+// spoke is just touching the fork's card there.
+test "at 1:2, Line up frees a card that a spoke is only just touching" {
+  var bike = belted(:one_to_two, front_at: each(1380, 2800))
+  place = each(22..30)
+  while travels(bike).back < place { _ = bike.run(1, only(:back, :hand(100))) }
+  _ = bike.run(second / 10, both(Drive.brake))
+  tinker(edit bike, :deal(:fork, 6, 0))
+  bike.line_up()
+  _ = bike.run(2 * second, hands_off)
+  expect travels(bike).back == place and bike.cards.all(card => card.bend == 0)
+  expect sounds_in_step(bike)
+}
+
 // This card is bent too little to move both wheels, but enough to move one.
 test "a card that's leaning on a still back wheel doesn't move it when the belt lets go" {
   var bike = belted(:one_to_one)

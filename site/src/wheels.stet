@@ -1,7 +1,7 @@
 // The two wheels, which turn each by itself unless the belt is on.
 import ./belt { Belt, Ratio }
 import ./card { Card }
-import ./line_up { LineUp, gripped_within, miss, plan_line_up }
+import ./line_up { LineUp, are_straight_in_front, gripped_within, miss, plan_line_up }
 import ./sides { Both, Side, both, for_both }
 import ./wheel { Drive, Lacing, Notch, Wheel, notches_per_gap }
 
@@ -84,7 +84,7 @@ pub fn Wheels.stop_lining_up(edit self) {
 }
 
 // The belt grips again, if the front wheel has come into step.
-pub fn Wheels.grip_if_lined_up(edit self) {
+pub fn Wheels.grip_if_lined_up(edit self, cards: [Card]) {
   claim if old @is_lining_up() {
     if @belt is some(belt) { gripped_within(belt, 1) }
   } else {
@@ -102,8 +102,14 @@ pub fn Wheels.grip_if_lined_up(edit self) {
     @on(:front) == old @on(:front)
   }
 
+  // From rest, it grips only when the front wheel has nothing to pass on.
+  claim if old @is_lining_up_at_rest() and @on(:back).energy == 0 {
+    @is_lining_up_at_rest()
+      or (not @is_lining_up() and @on(:front).energy == 0 and are_straight_in_front(cards))
+  }
+
   edit lining = @lining else return
-  if not lining.follow(@pair) { return }
+  if not lining.follow(@pair, cards) { return }
   @belt = lining.ratio.grip_at_back_speed(edit @pair)
   @lining = none
 }
