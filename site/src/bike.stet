@@ -163,21 +163,18 @@ pub fn Bike.run(edit self, ticks: Size, drives: Both<Drive>) -> List<Event> {
     // Both rules hold of the run so far.
     invariant reports_each_crossing(events, old self, self) and are_on(events, @cards)
     invariant keep_time(events, old @cards, @cards, tick) and are_in_order(events, tick)
+
+    // And a back wheel that was at rest hasn't moved.
     invariant stays_put(old self, self, drives)
 
     spec (before, was) = (events, self)
     due = @wheels.tick()
     if due.back or due.front {
-      spec ticked = self
-      felt = @wheels.felt(drives)
-      @turn(due, felt, tick, edit events)
-      proof {
-        turning_stays_put(ticked, self, drives, felt)
-        straight_cards_hold_nothing(@cards)
-        prove stays_put(old self, self, drives)
-      }
-
+      @turn(due, @wheels.felt(drives), tick, edit events)
       @wheels.grip_if_lined_up(@cards)
+
+      // From rest the belt grips only on straight cards, which have nothing to push with.
+      proof straight_cards_hold_nothing(@cards)
       prove stays_put(old self, self, drives)
     }
 
@@ -234,18 +231,6 @@ spec fn turns_only_with_energy(was: Bike, now: Bike) -> Bool {
     and (now.wheel(:back).travel == was.wheel(:back).travel
       or now.wheel(:back).energy > 0
       or (was.wheels.belt is not none and now.wheel(:front).energy > 0))
-}
-
-// Lining up from rest holds the back wheel, and drives only the front one.
-proof fn turning_stays_put(was: Bike, now: Bike, drives: Both<Drive>, felt: Both<Drive>) {
-  require gains_only_if_driven(was, now, felt), turns_only_with_energy(was, now)
-  require if was.wheels.is_lining_up() {
-    drives.back.can_add_energy() or not felt.back.can_add_energy()
-  } else {
-    felt == drives
-  }
-
-  claim stays_put(was, now, drives)
 }
 
 proof fn straight_cards_hold_nothing(cards: [Card]) {
