@@ -22,10 +22,10 @@ It's written in Stet, whose pages are experimental. It has only been tried in Ch
   or turning. Then, going forward, front spoke 1 snaps a 6 mm card on *Fork* just as back spoke 1
   snaps one on *Seat stay*, to within a twentieth of the gap between spokes. That comes at every
   turn of the back wheel at 1:1, every second turn at 1:2 and 3:2, and every fourth at 3:4. The belt
-  lets go for at most two seconds of the bike's time, while the back wheel carries on as it was. On a
-  still bike, those start again if you change the front cards or spokes meanwhile.
-  Choosing another belt or *Off*, braking, or taking hold of a tyre ends it early, with the belt as
-  chosen. It needs a belt, and does nothing to wheels that are already in step.
+  lets go for at most two seconds of the bike's time, while the back wheel carries on as it was. On
+  a still bike, those start again if you change the front cards or spokes meanwhile. Choosing
+  another belt or *Off*, braking, or taking hold of a tyre ends it early, with the belt as chosen.
+  It needs a belt, and does nothing to wheels that are already in step.
 - **Pull spokes out** on the board, which shows the *Back* or the *Front* wheel. Or pick a pattern,
   which on the back also sets a pace to suit it. The dots show what each spoke last did to each
   card.
@@ -39,13 +39,14 @@ It's written in Stet, whose pages are experimental. It has only been tried in Ch
   left. Slide each one deeper, fold it stiffer, or deal a fresh one when it has gone soft. An empty
   deck is replaced.
 - **Look closely.** Drag a spoke past the card in the close-up. Or go fast enough for the card to
-  skip, which drops the note by an octave, and turn on *Slow motion* to see why.
+  skip, which drops the note by an octave, and turn on *Slow motion* to see why. There the words
+  and figures under the bike go by the bike's time, and so can be 40 seconds old.
 - **On a phone,** swipe up or down to scroll, even from the close-up or a slider. A finger on the
   close-up takes hold of the wheel once it has been still for 0.3 seconds, or has gone 16 pixels
-  sideways, and from then on it doesn't scroll. A quicker tap there does nothing. A slider moves when
-  the finger has gone as far sideways, or is lifted. A swipe on the bike's picture never scrolls, so
-  a phone is best held upright. A browser allows no sound until the first touch has ended, so if that
-  one turns a wheel, the remark under the bike asks you to lift your finger.
+  sideways, and from then on it doesn't scroll. A quicker tap there does nothing. A slider moves
+  when the finger has gone as far sideways, or is lifted. A swipe on the bike's picture never
+  scrolls, so a phone is best held upright. A browser allows no sound until the first touch has
+  ended, so if that one turns a wheel, the remark under the bike asks you to lift your finger.
 - **Let it run down.** The last spoke can't get past the card, which rocks the wheel back.
 - **Copy link** shares both wheels' spokes, each card's depth and folds, the belt, and how the
   belted wheels stand to each other. They reach the address within a third of a second, and so last
@@ -117,13 +118,14 @@ A card that's slid out or replaced gets free without a snap.
   place, and that the back wheel carries on as it was, pedalled or not. So is that it won't start
   while the brake is held, and that a link opens in step.
 
-**Lining up a still bike leaves the back wheel where it was, unless a back card was already leaning on
-a spoke.**
+**Lining up a still bike leaves the back wheel where it was, unless a back card was already leaning
+on a spoke.**
 
 - Proved: if the back wheel is still and its cards are straight when the belt lets go, it stays at
   that very notch until someone drives a wheel. That's so after the belt has gripped again too, and
   whatever is done to the cards or the spokes meanwhile.
-- That leaves out ending it early, or choosing another belt, which shares out the front wheel's spin.
+- That leaves out ending it early, or choosing another belt, which shares out the front wheel's
+  spin.
 - Only tested: that the front cards do come straight, which the belt waits for.
 
 **Lining up never changes the spokes, the belt's ratio, the pace, or what Undo would take back.**
@@ -164,8 +166,9 @@ when, and how it sounds, are only tested.
   back wheel, and then with cards on both and a belt. Each snap has to be heard once, in rhythm, and
   within a tenth of a second of its dot on the board. That runs on the script's own clock, so it
   says nothing of a machine that can't keep up.
-- Tests hold the sound up for as long as 0.45 seconds, at 10 to 1,000 frames a second, and hear every
-  snap. test/held_up.mjs holds up the built page's for 0.35, at 60 to 240, and also as it's loading.
+- Tests hold the sound up for as long as 0.45 seconds, at 10 to 1,000 frames a second, and hear
+  every snap. test/held_up.mjs holds up the built page's for 0.35, at 60 to 240, and also as it's
+  loading.
 - test/listen.mjs checks in real time that the page is heard, and that Mute or the brake ends that.
   It also checks that a phone's first touch is silent, with the remark, and is heard once it lifts.
 
@@ -205,8 +208,9 @@ drawings, and the links. The scripts need Node, and `chromium` on the PATH or in
   no faster than 240. A still one is held still, unless it's pedalled.
 - From rest, *Line up* ends by working the front wheel to and fro, to leave its cards straight, and
   does that again if a change has left one bent. A bent one would push both wheels once the belt had
-  gripped. A back card that was already leaning on its spoke may still do so then, if a front one had
-  been holding it.
+  gripped. A back card that was already leaning on its spoke may still do so then, if a front one
+  had been holding it.
+- On a turning bike, a card that *Line up* leaves bent may nudge the wheels afterward.
 - The belt is drawn faded while it has let go.
 - Ended early, it leaves the front wheel spinning as it was, and a belt shares that out as usual.
 - Pedalling, changing the pace, choosing the belt that's already on and pressing *Line up* again
@@ -221,15 +225,15 @@ drawings, and the links. The scripts need Node, and `chromium` on the PATH or in
 - Undo goes by what the pace is now, so one that was moved and then moved back still counts as the
   pattern's. A pattern whose spokes are already in sets its pace, and leaves nothing to undo.
 - When a press moves its control, a second press within half a second and in the same place works no
-  other control. That place is within 8 pixels for a mouse, and 40 for a finger. Quick presses on one
-  control all count, and so do those on neighbors that have stayed put, such as two spokes.
+  other control. That place is within 8 pixels for a mouse, and 40 for a finger. Quick presses on
+  one control all count, and so do those on neighbors that have stayed put, such as two spokes.
 - A card that's taken off is gone, and Undo doesn't bring it back.
 - A hidden tab pauses the bike and its sound.
 - A fresh card starts straight and in reach, even if the one that it replaces was flung.
 - A late sound is hurried, so that no snap is lost. The buzz is up to two semitones sharp until the
   snaps are on time again, which takes up to twenty seconds. Only if it falls more than 0.45 seconds
-  behind, as when the browser holds it up, are the snaps that it missed dropped. That's on top of its
-  usual short lag, and is so however fast the screen is.
+  behind, as when the browser holds it up, are the snaps that it missed dropped. That's on top of
+  its usual short lag, and is so however fast the screen is.
 - The sound needn't be right below ten frames a second. There the bike runs slow, and the sound has
   gaps.
 - The sizes and forces were chosen to be fun, and weren't measured from a bicycle.
@@ -245,13 +249,14 @@ drawings, and the links. The scripts need Node, and `chromium` on the PATH or in
 | garage | The page's state and its frame loop |
 | stage, scenery, moving_parts, pegged_card, layout | The picture of the bike |
 | close_up, curve | The close-up |
-| finger, slider, double_press | Telling a meant press from a swipe, or from the rest of a double click |
+| finger, slider, double_press | Telling a press that is meant from a swipe or a double click |
 | app, controls, readout, board, card_panel, sharing | The rest of the page |
 
 It uses Stet's look, icons, tabs and toasts, and widgets/shortcuts for Undo's keys. That runs a
 command at a press, so it isn't used for P and B, which are held. The page leaves out extra/undo,
 which restores one whole value and keeps its steps private, where this Undo only sometimes restores
 the pace, and its claims have to read the steps. It leaves out extra/gestures, which pans and zooms,
-where these drags go round an axle. And it leaves out extra/data_table, since the board is a row of
+where these drags go round an axle or leave the page to scroll. It leaves out widgets/range_slider,
+which has two thumbs. And it leaves out extra/data_table, since the board is a row of
 switches with nothing to sort or filter. *Belt* and *Back* / *Front* are the look's segmented
 buttons, and not tabs, which choose each item that the arrow keys pass.

@@ -1,6 +1,6 @@
 #!/usr/bin/env node
-// Holds the built page's sound up for 0.35 seconds, and checks that every snap on its board is still
-// heard, however fast the screen is.
+// Holds the built page's sound up for 0.35 seconds, and checks that every snap on its board is
+// still heard, however fast the screen is.
 import assert from "node:assert/strict";
 import { withPage } from "./chromium.mjs";
 import { holdClocks } from "./recorder.mjs";
