@@ -6,9 +6,10 @@ import { setTimeout as sleep } from "node:timers/promises";
 import { withPage } from "./chromium.mjs";
 
 await withPage("/", () => {}, async ({ evaluate, waitUntil, touch }) => {
+  // The page glides down the screen, so even a late finger finds the close-up at this point.
   const findCloseUp = () => evaluate(`{
     const box = document.querySelector(".close-up").getBoundingClientRect();
-    ({ x: box.x + box.width / 2, y: box.y + box.height / 2 });
+    ({ x: box.x + box.width / 2, y: Math.min(box.bottom - 20, 700) });
   }`);
 
   async function swipeOn(from, pixels) {
@@ -36,8 +37,8 @@ await withPage("/", () => {}, async ({ evaluate, waitUntil, touch }) => {
   await sleep(200);
   assert.equal(await evaluate("scrollY"), before, "a finger that has taken hold doesn't scroll");
 
-  const third = await findCloseUp();
-  await touch("touchStart", { x: 4, y: third.y });
-  await swipeOn({ x: 4, y: third.y }, 100);
+  const margin = { x: 4, y: 300 };
+  await touch("touchStart", margin);
+  await swipeOn(margin, 100);
   await waitUntil("the next swipe scrolls", `scrollY < ${before}`);
 }, { isPhone: true });
