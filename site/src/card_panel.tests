@@ -58,6 +58,16 @@ test "sliding a card keeps its folds, and so does a fresh one" with test_tabs {
   expect text_of(tab, ".depth, .folds") == "3 mm|2 folds"
 }
 
+test "the press after the deck's last card opens a new deck" with test_tabs {
+  tab = open_page()
+
+  // A whole click would wake the sound, which takes the test to Chromium and is far slower.
+  for _ in 0..51 { tab.fire_event("Fresh card", "click") }
+  expect text_of(tab, ".deck-size") == "0 left in the deck"
+  tab.fire_event("Fresh card", "click")
+  expect text_of(tab, ".deck-size, .depth, .folds") == "51 left in the deck|6 mm|flat"
+}
+
 test "one spoke is one snap, which flashes briefly and costs 14 mJ" with test_tabs {
   // This is the spoke that starts just behind the card. It slips off after 169 notches.
   tab = open_page(address: "/?bike={".".repeat(21)}x{".".repeat(10)}_0.6.0")

@@ -307,3 +307,33 @@ test "so does sliding a front card deeper then, and pegging on another" {
   expect not is_turning(tab) and not is_turning(tab, side: :front) and wheel_angle(tab) == 0.0
   expect not is_lining_up(tab) and notches_early(tab, 1.0, 1.0).is_near(0.0, 0.01)
 }
+
+test "Line up does nothing while a tyre is held, and works once it's let go" {
+  tab = open_page()
+  tab.click("1:1")
+  hold_tyre(tab, each(Side.all))
+  tab.press_in("Line up", "enter")
+  expect not becomes_true(500ms, () => is_lining_up(tab))
+  tab.pointer_up()
+  wait(1s)
+  expect wheel_angle(tab) == 0.0 and wheel_angle(tab, side: :front) == 0.0
+  tab.click("Line up")
+  wait(2s)
+  expect wheel_angle(tab) == 0.0 and tab.address().ends_with("_b2.3440")
+}
+
+test "Undo during Line up puts the front spokes back, and Line up still finishes" {
+  set_time_limit(120s)
+  tab = open_page()
+  peg_card(tab, "Fork")
+  for target in ["Front", "Clave", "1:1", "Slow motion"] { tab.click(target) }
+  expect text_of(tab, ".remark") == "In slow motion, 40 times slower."
+  tab.click("Line up")
+  wait(1s)
+  tab.click("Undo")
+  expect text_of(tab, ".count") == "32 of 32" and is_lining_up(tab)
+  tab.click("Slow motion")
+  wait(3s)
+  expect not is_turning(tab) and not is_turning(tab, side: :front) and wheel_angle(tab) == 0.0
+  expect notches_early(tab, 1.0, 1.0).is_near(0.0, 0.01) and text_of(tab, ".pace") == "off"
+}

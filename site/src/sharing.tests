@@ -31,6 +31,17 @@ test "a link opens with its own spokes and cards" {
   expect tab.count(css(".pegged")) == 1
 }
 
+test "a link's first card is the chosen one and the ace, and the address is tidied" {
+  all_in = "x".repeat(32)
+  tab = open_page(address: "/?bike={all_in}-{all_in}_4.9.1_0.6.0_b0.2180")
+  expect text_of(tab, "[aria-selected=true] .peg-name") == "Fork"
+  expect tab.name_of(css("[aria-selected=true] .mini")) == "ace of spades"
+  expect text_of(tab, ".depth, .folds") == "9 mm|1 fold"
+  expect text_of(tab, ".belt-choice [aria-pressed=true], .deck-size") == "1:2|50 left in the deck"
+  wait(400ms)
+  expect tab.address() == "/?bike={all_in}_0.6.0_4.9.1_b0.132"
+}
+
 test "a bike with no cards still has none after a reload" {
   tab = open_page()
   tab.click("Take it off")

@@ -93,6 +93,21 @@ test "a swipe from the close-up doesn't end Line up" {
   expect notches_early(tab, 1.0, 1.0).is_near(0.0, 0.01) and wheel_angle(tab) == 0.0
 }
 
+test "a quick tap on the close-up doesn't end Line up, and a finger that rests there does" {
+  set_time_limit(120s)
+  tab = open_phone()
+  for target in ["1:1", "Slow motion", "Line up"] { tab.tap(target) }
+  middle = bring_to_middle(tab, close_up)
+  touch_at(tab, middle)
+  wait(100ms)
+  tab.finger_up()
+  wait(500ms)
+  expect is_lining_up(tab) and tab.count(css(".grabbed")) == 0
+  touch_at(tab, middle)
+  wait(500ms)
+  expect tab.count(css(".grabbed")) == 1 and tab.count(css(".belt")) == 1 and not is_lining_up(tab)
+}
+
 test "a finger on the close-up takes hold after 0.3 seconds, and then doesn't scroll" {
   tab = open_tapped_phone()
   tab.type("Steady pace", "16")
