@@ -8,6 +8,9 @@ import { setTimeout as sleep } from "node:timers/promises";
 
 const types = { ".html": "text/html", ".js": "text/javascript", ".css": "text/css" };
 
+// The first steps of the Steady pace slider, in spokes a second.
+const sliderPaces = [0, 1, 2, 4, 6, 8, 10, 12, 16, 20, 24];
+
 function serve(request, response) {
   const path = new URL(request.url, "http://localhost").pathname.replace(/\/$/, "/index.html");
   try {
@@ -74,7 +77,22 @@ async function openTab(sendToBrowser, url, prepare, isPhone) {
   await waitUntil("the bike is drawn", `document.querySelector(".bike") !== null`);
   const key = (type, key) => send("Input.dispatchKeyEvent", { type, key, text: key });
   const touch = (type, ...touchPoints) => send("Input.dispatchTouchEvent", { type, touchPoints });
-  return { evaluate, waitUntil, key, touch };
+  const rightButton = (type, point) =>
+    send("Input.dispatchMouseEvent", { type, ...point, button: "right", clickCount: 1 });
+
+  const textOf = (selector) => evaluate(`document.querySelector("${selector}")?.innerText`);
+  const middleOf = (selector) => evaluate(`{
+    const box = document.querySelector("${selector}").getBoundingClientRect();
+    ({ x: box.x + box.width / 2, y: box.y + box.height / 2 });
+  }`);
+
+  const setPace = (spokesASecond) => evaluate(`{
+    const pace = document.querySelector("[aria-label='Steady pace']");
+    pace.value = ${sliderPaces.indexOf(spokesASecond)};
+    pace.dispatchEvent(new Event("input", { bubbles: true }));
+  }`);
+
+  return { evaluate, waitUntil, key, touch, rightButton, textOf, middleOf, setPace };
 }
 
 // Opens the page at `address`, and gives it to `use`. `prepare` runs in the page before it loads.

@@ -5,19 +5,15 @@ import assert from "node:assert/strict";
 import { withPage } from "./chromium.mjs";
 import { holdClocks } from "./recorder.mjs";
 
-// Rides for a second at 24 spokes a second, which is step 10 of the slider. If the sound is held
-// from the start, it's the synth's script that's late.
+// Rides for a second at 24 spokes a second. If the sound is held from the start, it's the synth's
+// script that's late.
 async function checkRide(frameRate, heldFrom) {
   await withPage("/", holdClocks, async (page) => {
     const runFor = (seconds) => page.evaluate(`runFor(${seconds}, [${48_000 / frameRate}])`);
     const connect = () => page.waitUntil("the synth is connected", "window.isConnected");
 
     if (heldFrom === 0) await page.evaluate("holdSound()");
-    await page.evaluate(`{
-      const pace = document.querySelector("[aria-label='Steady pace']");
-      pace.value = 10;
-      pace.dispatchEvent(new Event("input", { bubbles: true }));
-    }`);
+    await page.setPace(24);
     if (heldFrom > 0) {
       await connect();
       await runFor(heldFrom);

@@ -18,17 +18,15 @@ function snapNotches(pegs, from = 0) {
     .filter((notch) => notch >= 136);
 }
 
-// Rides for two seconds at 8 spokes a second, which is step 5 of the slider. `onBoard` has the back
-// wheel's notch at each snap that the board shows, and `offBoard` at each of the other wheel's.
+// Rides for two seconds at 8 spokes a second. `onBoard` has the back wheel's notch at each snap
+// that the board shows, and `offBoard` at each of the other wheel's.
 async function checkRide(code, boardSide, onBoard, offBoard) {
   await withPage(`/?bike=${code}`, holdClocks, async (page) => {
     await page.evaluate(`{
       const sides = [...document.querySelectorAll(".sides button")];
       sides.find((it) => it.innerText === "${boardSide}").click();
-      const pace = document.querySelector("[aria-label='Steady pace']");
-      pace.value = 5;
-      pace.dispatchEvent(new Event("input", { bubbles: true }));
     }`);
+    await page.setPace(8);
     await page.waitUntil("the synth is connected", "window.isConnected");
 
     // That's less than one turn, so each snap lights a new dot on the board.

@@ -43,14 +43,9 @@ await withPage("/", tapSpeakers, async ({ evaluate, waitUntil, key }) => {
 });
 
 // The page tests see the remark that asks for a finger to be lifted. This hears that it's true.
-await withPage("/", tapSpeakers, async ({ evaluate, waitUntil, touch }) => {
+await withPage("/", tapSpeakers, async ({ waitUntil, touch, middleOf }) => {
   const asksToLift = `document.querySelector(".remark").innerText.startsWith("Lift your finger")`;
-  const pedal = await evaluate(`{
-    const box = document.querySelector(".controls .primary").getBoundingClientRect();
-    ({ x: box.x + box.width / 2, y: box.y + box.height / 2 });
-  }`);
-
-  await touch("touchStart", pedal);
+  await touch("touchStart", await middleOf(".controls .primary"));
   await waitUntil(
     "a first touch is silent, and the page says why",
     `document.querySelector(".snap-rate").innerText > 50 && ${asksToLift} && !window.peak?.()`,

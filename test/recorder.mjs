@@ -26,7 +26,7 @@ export function holdClocks() {
 
   window.AudioContext = class extends OfflineAudioContext {
     constructor() {
-      super(2, 4 * rate, rate);
+      super(2, 8 * rate, rate);
       audio = this;
     }
     get state() { return "running"; }
@@ -42,6 +42,12 @@ export function holdClocks() {
     }
   };
 
+  function renderUpToNow() {
+    const paused = suspend.call(audio, (now - 1) / rate);
+    if (recording) resume.call(audio); else recording = audio.startRendering();
+    return paused;
+  }
+
   // Runs frames for about `seconds`, and gives the time at which each new snap was shown. `lengths`
   // are the frames' in samples, and are uneven unless they're given.
   const shownAt = [];
@@ -49,9 +55,7 @@ export function holdClocks() {
     const end = now + seconds * rate;
     for (let frame = 0; now < end; frame++) {
       now += lengths[frame % lengths.length];
-      const paused = suspend.call(audio, (now - 1) / rate);
-      if (recording) resume.call(audio); else recording = audio.startRendering();
-      await paused;
+      if (audio) await renderUpToNow();
 
       // The second frame has no time in it, and lets the page draw and the synth get its clip.
       await new Promise(nextFrame);
@@ -59,6 +63,15 @@ export function holdClocks() {
       while (shownAt.length < document.querySelectorAll(".mark.snap").length) shownAt.push(now);
     }
     return shownAt;
+  };
+
+  // Gives the loudest sample between two times, in seconds. Call `finish` first.
+  window.peakBetween = async (from, to) => {
+    const sound = await recording;
+    const peakOn = (channel) => sound.getChannelData(channel)
+      .slice(from * rate, to * rate)
+      .reduce((peak, sample) => Math.max(peak, Math.abs(sample)), 0);
+    return Math.max(peakOn(0), peakOn(1));
   };
 
   // Gives the samples at which a loud sound begins, after 10 ms without one.
