@@ -1,10 +1,20 @@
 // The wheels and their cards together. All that the page shows and plays comes from running this.
 import ./belt { Ratio }
 import ./card { Card, Contact, Depth, Folds, Peg, notices_each_crossing, slip_bend }
-import ./history { adds_each_crossing, are_on, passes, reports_each_crossing, snaps_are_of }
-import ./line_up { are_straight_in_front, gripped_within }
+import ./claims/crossings {
+  adds_each_crossing, are_on, passes, reports_each_crossing, snaps_are_of,
+}
+import ./claims/energy {
+  any_extra_is_driven, energy_of, energy_on, gains_nothing_on, gains_only_if_driven, hold_no_more,
+  holdings_add_up, holds_no_more, is_paid, only_spills, paying_adds_up, tolls_of,
+}
+import ./claims/stillness {
+  leaves_lining_up_alone, rests, stays_put, straight_cards_hold_nothing, turns_only_with_energy,
+}
+import ./claims/timing { are_in_order, keep_time }
+import ./claims/wear { are_same_cards, is_same_card, keep_wear }
+import ./line_up { gripped_within }
 import ./sides { Both, Side, for_both }
-import ./timing { are_in_order, keep_time }
 import ./wheel { Drive, Lacing, Notch, Spoke, Wheel }
 import ./wheels { Wheels }
 
@@ -18,12 +28,13 @@ pub type Bike { pub readonly wheels: Wheels, pub readonly cards: List<Card> = []
   claim are_on_own_pegs(@cards)
   // Tinkering doesn't move a wheel, or add energy. Only the belt moves any from one to the other.
   claim every pub method except [run] {
-    @energy() <= old @energy()
+    energy_of(self) <= energy_of(old self)
       and every side: Side { @wheel(side).travel == old @wheel(side).travel }
   }
   claim every pub method except [run, set_belt, stop_lining_up] {
     every side: Side {
-      @wheel(side).energy == old @wheel(side).energy and @energy_on(side) <= old @energy_on(side)
+      @wheel(side).energy == old @wheel(side).energy
+        and energy_on(self, side) <= energy_on(old self, side)
     }
   }
   // Nor does it renew a card, fling it or bring it back, short of putting another in its place.
@@ -43,7 +54,9 @@ pub type Bike { pub readonly wheels: Wheels, pub readonly cards: List<Card> = []
     old @wheels.is_lining_up() or not @wheels.is_lining_up()
   }
   // Whatever is done to the cards or the spokes, a back wheel that's at rest stays so.
-  claim every pub method except [run, set_belt, stop_lining_up] { not old @rests() or @rests() }
+  claim every pub method except [run, set_belt, stop_lining_up] {
+    not rests(old self) or rests(self)
+  }
   // Only choosing a belt changes its ratio, or puts it on or takes it off.
   claim every pub method except [set_belt] { @wheels.ratio() == old @wheels.ratio() }
 
@@ -64,79 +77,12 @@ spec fn are_on_own_pegs(cards: [Card]) -> Bool {
   }
 }
 
-// It may have been slid or folded, but it has the same past, and is away for just as long.
-spec fn is_same_card(was: Card, now: Card) -> Bool {
-  now.peg == was.peg
-    and now.face == was.face
-    and now.wear == was.wear
-    and now.taken == was.taken
-    and now.returned == was.returned
-    and now.pose == was.pose
-}
-
-pub spec fn are_same_cards(was: [Card], now: [Card]) -> Bool {
-  now.size == was.size and every i, card in now { is_same_card(was[i], card) }
-}
-
-pub spec fn keep_wear(was: [Card], now: [Card]) -> Bool {
-  now.size == was.size
-    and every i, card in now { card.peg == was[i].peg and card.wear >= was[i].wear }
-}
-
-spec fn stored_in(cards: [Card], side: Side) -> Int {
-  cards.sum(card => if card.peg.side == side { card.stored } else { 0 })
-}
-
-spec fn kept_by(cards: [Card], side: Side) -> Int {
-  cards.sum(card => if card.peg.side == side { card.taken - card.returned } else { 0 })
-}
-
-// The energy that's in a wheel's spin and in its cards' bends.
-spec fn Bike.energy_on(self, side: Side) -> Int { @wheel(side).energy + stored_in(@cards, side) }
-
-// What a wheel has, and what its cards' books say that they've kept of it.
-spec fn Bike.books_on(self, side: Side) -> Int { @wheel(side).energy + kept_by(@cards, side) }
-
-spec fn Bike.energy(self) -> Int { @energy_on(:back) + @energy_on(:front) }
-
-spec fn Bike.books(self) -> Int { @books_on(:back) + @books_on(:front) }
-
-// The back wheel is still, and no card is pushing it. Either the front one is the same, or it's
-// being lined up from rest.
-spec fn Bike.rests(self) -> Bool {
-  @energy_on(:back) == 0
-    and if @wheels.is_lining_up() {
-      @wheels.is_lining_up_at_rest()
-    } else {
-      @energy_on(:front) == 0
-    }
-}
-
-// Unless someone drives it, a back wheel that's at rest stays where it is.
-spec fn stays_put(was: Bike, now: Bike, drives: Both<Drive>) -> Bool {
-  if was.rests() and not drives.back.can_add_energy() and not drives.front.can_add_energy() {
-    now.rests() and now.wheel(:back).travel == was.wheel(:back).travel
-  }
-}
-
-// Unless someone drives it, the bike gains no energy, and its wheels get no more from the cards
-// than their books show. With the belt off that's so of each wheel, whatever is done to the other.
-spec fn gains_only_if_driven(was: Bike, now: Bike, drives: Both<Drive>) -> Bool {
-  is_driven = drives.back.can_add_energy() or drives.front.can_add_energy()
-  (is_driven or (now.energy() <= was.energy() and now.books() <= was.books()))
-    and every side: Side {
-      if was.wheels.belt is none and not drives.on(side).can_add_energy() {
-        now.energy_on(side) <= was.energy_on(side) and now.books_on(side) <= was.books_on(side)
-      }
-    }
-}
-
 // Lets `ticks` pass, and returns what happened.
 pub fn Bike.run(edit self, ticks: Size, drives: Both<Drive>) -> List<Event> {
   // Lining up is a hand on the front wheel, which gives the back one nothing.
   claim old @wheels.is_lining_up() or gains_only_if_driven(old self, self, drives)
   claim if @wheels.is_lining_up() and not drives.back.can_add_energy() {
-    @energy_on(:back) <= old @energy_on(:back) and @books_on(:back) <= old @books_on(:back)
+    gains_nothing_on(old self, self, :back)
   }
 
   // Left to finish, it ends with the wheels in step.
@@ -182,11 +128,11 @@ pub fn Bike.run(edit self, ticks: Size, drives: Both<Drive>) -> List<Event> {
     @spring(tick, edit events)
     proof {
       // The wheels' half of the tick keeps them.
-      history.crossings_add_up(old self, before, between, was, met)
+      crossings.crossings_add_up(old self, before, between, was, met)
       timing.meeting_keeps_time(old @cards, before, between, was.cards, met.cards, tick)
 
       // So does the cards' half, which reports no crossing and makes none.
-      history.crossings_add_up(old self, between, events, met, self)
+      crossings.crossings_add_up(old self, between, events, met, self)
 
       // It's also what moves the time on.
       timing.springing_keeps_time(old @cards, between, events, met.cards, @cards, tick)
@@ -200,18 +146,9 @@ pub fn Bike.run(edit self, ticks: Size, drives: Both<Drive>) -> List<Event> {
 fn Bike.turn(edit self, due: Both<Bool>, drives: Both<Drive>, tick: Int, edit events: List<Event>) {
   proved require @wheels.belt is none or due == Both { back: true, front: true }
   claim gains_only_if_driven(old self, self, drives)
+  claim any_extra_is_driven(old self, self, drives)
   claim turns_only_with_energy(old self, self)
-
-  // A driven wheel gets no more from the cards either. Any extra is the person's, so it goes no
-  // faster for it than they're turning.
-  claim if @wheels.belt is none {
-    every side: Side {
-      @books_on(side) <= old @books_on(side) or drives.on(side).accounts_for(@wheel(side))
-    }
-  } else {
-    @books() <= old @books() or any side: Side { drives.on(side).accounts_for(@wheel(side)) }
-  }
-
+  claim leaves_lining_up_alone(old self, self)
   claim adds_each_crossing(old events, events, old self, self)
   claim if snaps_are_of(old events, @lacings()) { snaps_are_of(events, @lacings()) }
   claim if are_on(old events, old @cards) { are_on(events, @cards) }
@@ -223,29 +160,10 @@ fn Bike.turn(edit self, due: Both<Bool>, drives: Both<Drive>, tick: Int, edit ev
   @wheels.roll(due, loads, drives)
 }
 
-// A back wheel that has turned a notch is still going, or else the front one is, and is belted to
-// it.
-spec fn turns_only_with_energy(was: Bike, now: Bike) -> Bool {
-  now.wheels.is_lining_up() == was.wheels.is_lining_up()
-    and now.wheels.is_lining_up_at_rest() == was.wheels.is_lining_up_at_rest()
-    and (now.wheel(:back).travel == was.wheel(:back).travel
-      or now.wheel(:back).energy > 0
-      or (was.wheels.belt is not none and now.wheel(:front).energy > 0))
-}
-
-proof fn straight_cards_hold_nothing(cards: [Card]) {
-  claim if are_straight_in_front(cards) { stored_in(cards, :front) == 0 }
-  claim stored_in(cards, :back) >= 0 and stored_in(cards, :front) >= 0
-}
-
 // What the cards ask for a wheel's next notch.
 fn load_on(cards: [Card], wheels: Wheels, side: Side) -> Int {
   claim result == tolls_of(cards, wheels, side)
 
-  cards.sum(card => if card.peg.side == side { card.toll(wheels.on(side)) } else { 0 })
-}
-
-spec fn tolls_of(cards: [Card], wheels: Wheels, side: Side) -> Int {
   cards.sum(card => if card.peg.side == side { card.toll(wheels.on(side)) } else { 0 })
 }
 
@@ -264,10 +182,7 @@ fn meet_all(
   spec lacings = Both { back: wheels.on(:back).lacing, front: wheels.on(:front).lacing }
   claim if snaps_are_of(old events, lacings) { snaps_are_of(events, lacings) }
   claim every side: Side { is_paid(old cards, cards, wheels, rolling, side) }
-  claim every side: Side {
-    stored_in(cards, side) - stored_in(old cards, side)
-      <= kept_by(cards, side) - kept_by(old cards, side)
-  }
+  claim every side: Side { hold_no_more(old cards, cards, side) }
 
   claim timing.are_met(old events, events, old cards, cards, tick)
   claim every i, card in cards { has_met((old cards)[i], card, wheels, rolling) }
@@ -311,12 +226,6 @@ fn meet_one(edit card: Card, wheels: Wheels, rolling: Both<Bool>) -> Contact {
   if rolling.on(card.peg.side) { card.meet(wheels.on(card.peg.side)) } else { :untouched }
 }
 
-// The books of a wheel's cards have gone up by just what they asked, if it's rolling.
-spec fn is_paid(was: [Card], now: [Card], wheels: Wheels, rolling: Both<Bool>, side: Side) -> Bool {
-  kept_by(now, side)
-    == kept_by(was, side) + if rolling.on(side) { tolls_of(was, wheels, side) } else { 0 }
-}
-
 fn contact_of(card: Card, wheels: Wheels, rolling: Both<Bool>) -> Contact {
   if rolling.on(card.peg.side) { card.contact(wheels.on(card.peg.side)) } else { :untouched }
 }
@@ -332,35 +241,6 @@ spec fn has_met(was: Card, now: Card, wheels: Wheels, rolling: Both<Bool>) -> Bo
     and now.wear >= was.wear
     and now.recovery() >= was.recovery()
     and now.ticks_away() == if has_snapped { now.recovery() } else { was.ticks_away() }
-}
-
-proof fn paying_adds_up(
-  before: [Card],
-  after: [Card],
-  was: Card,
-  now: Card,
-  wheels: Wheels,
-  rolling: Both<Bool>,
-  side: Side,
-) {
-  require is_paid(before, after, wheels, rolling, side),
-    is_paid([was], [now], wheels, rolling, side)
-  claim is_paid(before + [was], after + [now], wheels, rolling, side)
-}
-
-// A wheel's cards hold no more than they've been paid.
-proof fn holdings_add_up(was: [Card], now: [Card], side: Side) {
-  require now.size == was.size and every i, card in now { holds_no_more(was[i], card) }
-  claim stored_in(now, side) - stored_in(was, side) <= kept_by(now, side) - kept_by(was, side)
-
-  if was.size > 0 {
-    holdings_add_up(was[..was.size - 1], now[..now.size - 1], side)
-  }
-}
-
-spec fn holds_no_more(was: Card, now: Card) -> Bool {
-  now.peg == was.peg
-    and now.stored - was.stored <= now.taken - now.returned - (was.taken - was.returned)
 }
 
 // One card's events are never counted as another's.
@@ -402,11 +282,8 @@ fn event_for(contact: Contact, peg: Peg, tick: Int) -> Event? {
 }
 
 fn Bike.spring(edit self, tick: Int, edit events: List<Event>) {
-  claim every side: Side {
-    @energy_on(side) <= old @energy_on(side) and @books_on(side) == old @books_on(side)
-  }
-
-  claim if old @rests() { @rests() }
+  claim only_spills(old self, self)
+  claim if rests(old self) { rests(self) }
   claim if are_on(old events, old @cards) { are_on(events, @cards) }
   claim timing.are_sprung(old events, events, old @cards, @cards, tick)
   claim keep_wear(old @cards, @cards)
@@ -488,7 +365,7 @@ pub fn Bike.line_up(edit self) {
 
   // A still back wheel is then at rest, unless one of its own cards is leaning on a spoke.
   claim if old @wheels.belt is not none and @wheels.is_lining_up() and @wheel(:back).energy == 0 {
-    @rests() or @cards.any(card => card.peg.side == :back and card.bend != 0)
+    rests(self) or @cards.any(card => card.peg.side == :back and card.bend != 0)
   }
 
   @wheels.line_up(@cards)

@@ -1,8 +1,9 @@
 // The page's state, and the loop that moves it on.
 import ./belt { Ratio }
-import ./bike { Bike, are_same_cards, keep_wear }
+import ./bike { Bike }
 import ./card { Card, Depth, Folds, Peg }
 import ./changes { Change, Changes, PaceChange }
+import ./claims/wear { are_same_cards, keep_wear }
 import ./deck { Deck }
 import ./hits { clip_of }
 import ./patterns { Pattern }

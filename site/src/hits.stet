@@ -1,7 +1,7 @@
 // Decides what each thing that happens on the bike should sound like.
 import ./bike { Bike, Event }
 import ./card { Card, Peg, slip_bend, worn_out }
-import ./history { are_on }
+import ./claims/crossings { are_on }
 
 // One blow to a card. `at` is in seconds, `pitch` and `ping` are in hertz, and a `force` of 1 is a
 // new card's snap. `crispness` runs from 0 for a rag to 1 for a new card.

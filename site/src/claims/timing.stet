@@ -1,6 +1,9 @@
-// When a run's snaps and skips may come. Like history.stet, this is only for bike.stet's claims.
-import ./bike { Event }
-import ./card { Card, Peg }
+// A card skips any spoke that passes before it has sprung back within reach.
+//
+// A snap flings a card for its recovery time, and each tick brings it one nearer. So the events so
+// far say whether it's away at any tick, and each new snap or skip has to agree with them.
+import ../bike { Event }
+import ../card { Card, Peg }
 
 // The events are in order, and all within the first `ticks`.
 pub spec fn are_in_order(events: [Event], ticks: Int) -> Bool {

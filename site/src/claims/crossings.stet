@@ -1,9 +1,11 @@
-// What a list of events has to say about a bike that `was` one way before them, and is `now`
-// another. These are only for claims, and none of them looks at how the bike is run.
-import ./bike { Bike, Event }
-import ./card { Card, Peg }
-import ./sides { Both, Side }
-import ./wheel { Lacing, Spoke }
+// Each snap comes from exactly one spoke releasing a card, so a missing spoke leaves a gap.
+//
+// If a bike `was` one way and is `now` another, where its spokes and cards have ended up shows
+// which have crossed. Each tick adds one snap or skip for each crossing, so a run reports them all.
+import ../bike { Bike, Event }
+import ../card { Card, Peg }
+import ../sides { Both, Side }
+import ../wheel { Lacing, Spoke }
 
 // Every snap among `events` names a spoke that's in its card's wheel.
 pub spec fn snaps_are_of(events: [Event], lacings: Both<Lacing>) -> Bool {
