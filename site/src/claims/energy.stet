@@ -90,11 +90,14 @@ pub proof fn paying_adds_up(
   now: Card,
   wheels: Wheels,
   rolling: Both<Bool>,
-  side: Side,
 ) {
-  require is_paid(before, after, wheels, rolling, side),
-    is_paid([was], [now], wheels, rolling, side)
-  claim is_paid(before + [was], after + [now], wheels, rolling, side)
+  require every side: Side {
+    is_paid(before, after, wheels, rolling, side) and is_paid([was], [now], wheels, rolling, side)
+  }
+
+  claim every side: Side {
+    is_paid(before + [was], after + [now], wheels, rolling, side)
+  }
 }
 
 // What a card holds has gone up by no more than its books have.
@@ -108,13 +111,11 @@ pub spec fn hold_no_more(was: [Card], now: [Card], side: Side) -> Bool {
   stored_in(now, side) - stored_in(was, side) <= kept_by(now, side) - kept_by(was, side)
 }
 
-pub proof fn holdings_add_up(was: [Card], now: [Card], side: Side) {
+pub proof fn holdings_add_up(was: [Card], now: [Card]) {
   require now.size == was.size and every i, card in now { holds_no_more(was[i], card) }
-  claim hold_no_more(was, now, side)
+  claim every side: Side { hold_no_more(was, now, side) }
 
-  if was.size > 0 {
-    holdings_add_up(was[..was.size - 1], now[..now.size - 1], side)
-  }
+  if was.size > 0 { holdings_add_up(was[..was.size - 1], now[..now.size - 1]) }
 }
 
 // A card that springs back by itself can only lose what it holds, and its books stay as they are.

@@ -2,8 +2,11 @@
 //
 // A snap flings a card for its recovery time, and each tick brings it one nearer. So the events so
 // far say whether it's away at any tick, and each new snap or skip has to agree with them.
-import ../bike { Event }
-import ../card { Card, Peg }
+import ../bike { Event, are_on_own_pegs }
+import ../card { Card, Contact, Peg }
+import ../sides { Both }
+import ../wheels { Wheels }
+import ./crossings { are_on, contact_of, events_for }
 
 // The events are in order, and all within the first `ticks`.
 pub spec fn are_in_order(events: [Event], ticks: Int) -> Bool {
@@ -54,6 +57,13 @@ pub spec fn adds_at(before: [Event], after: [Event], tick: Int) -> Bool {
     and every event in after[before.size..] { event.tick == tick }
 }
 
+// A snap flings a card for its whole recovery, which never gets shorter.
+pub spec fn is_flung_if_snapped(was: Card, now: Card, contact: Contact) -> Bool {
+  now.peg == was.peg
+    and now.recovery() >= was.recovery()
+    and now.ticks_away() == if contact is :snapped(_) { now.recovery() } else { was.ticks_away() }
+}
+
 // The wheel's half gives each card at most one event, and flings it if that's a snap.
 pub spec fn are_met(before: [Event], after: [Event], was: [Card], now: [Card], tick: Int) -> Bool {
   adds_at(before, after, tick)
@@ -61,7 +71,9 @@ pub spec fn are_met(before: [Event], after: [Event], was: [Card], now: [Card], t
     and every i, card in now { is_met(after, before.size, was[i], card) }
 }
 
-spec fn is_met(events: [Event], from: Size, was: Card, now: Card) -> Bool {
+spec fn is_met(events: [Event], from: Int, was: Card, now: Card) -> Bool {
+  require 0 <= from
+
   has_snapped = any i in from..events.size { is_snap_of(events[i], was.peg) }
   now.peg == was.peg
     and now.recovery() >= was.recovery()
@@ -72,6 +84,36 @@ spec fn is_met(events: [Event], from: Size, was: Card, now: Card) -> Bool {
           and every earlier in from..i { events[earlier].peg != was.peg }
       }
     }
+}
+
+pub proof fn flings_add_up(
+  before: [Event],
+  was: [Card],
+  now: [Card],
+  wheels: Wheels,
+  rolling: Both<Bool>,
+  tick: Int,
+) {
+  require are_on_own_pegs(was), now.size == was.size
+  require every i, card in now {
+    is_flung_if_snapped(was[i], card, contact_of(was[i], wheels, rolling))
+  }
+
+  claim are_met(before, before + events_for(was, wheels, rolling, tick), was, now, tick)
+
+  each_has_one_at_most(was, wheels, rolling, tick)
+}
+
+proof fn each_has_one_at_most(cards: [Card], wheels: Wheels, rolling: Both<Bool>, tick: Int) {
+  require are_on_own_pegs(cards)
+
+  spec events = events_for(cards, wheels, rolling, tick)
+  claim are_on(events, cards)
+  claim every later in 0..events.size {
+    every earlier in 0..later { events[earlier].peg != events[later].peg }
+  }
+
+  if cards.size > 0 { each_has_one_at_most(cards[..cards.size - 1], wheels, rolling, tick) }
 }
 
 // The cards' half brings each one a tick nearer, and has only slaps.
