@@ -12,7 +12,10 @@ pub table Ratio | label: Str | front_turns: Int | back_turns: Int {
   three_to_two  | "3:2"      | 3                | 2
 }
 
-// How many notches the slower wheel may get ahead by. A twentieth of a gap is just over six.
+// How many of its own notches the slower wheel may get ahead by. At 3:2 that's the back wheel,
+// whose three notches are four and a half of the front one's. So the belt gives by at most five
+// front notches, as wheels.stet claims. Line up grips within one more of the right place, and those
+// six are all the whole notches in a twentieth of a gap. They're also line_up.stet's `tolerance`.
 const stretch = 3
 
 // `gripped_at` is how far each wheel had turned when it went on.

@@ -44,7 +44,7 @@ pub type Bike { pub readonly wheels: Wheels, pub readonly cards: List<Card> = []
   claim every pub method except [lace] { @lacings() == old @lacings() }
   // A belt keeps the grip that it took, however long the ride, unless it lets go for lining up.
   claim every pub method except [set_belt, line_up] {
-    old @wheels.belt is none or @wheels.belt == old @wheels.belt
+    if old @wheels.is_gripping() { @wheels.belt == old @wheels.belt }
   }
   // Lining up never starts by itself.
   claim every pub method except [line_up] {
@@ -121,7 +121,7 @@ pub fn Bike.set_belt(edit self, ratio: Ratio?) {
   // A new belt grips where the wheels stand. Any other choice leaves them just as they were.
   claim if ratio == old @wheels.ratio() {
     self == old self
-  } else if @wheels.belt is some(belt) {
+  } else if @wheels.belt is :gripping(belt) {
     every side: Side { belt.gripped_at.on(side) == @wheel(side).travel }
   } else {
     every side: Side { @wheel(side) == old @wheel(side) }
@@ -135,14 +135,14 @@ pub fn Bike.line_up(edit self) {
   claim @cards == old @cards and every side: Side { @wheel(side) == old @wheel(side) }
 
   // It needs a belt that's out of step. A twentieth of a gap has six whole notches.
-  claim if old @wheels.belt is some(belt) and not gripped_within(belt, 6) {
+  claim if old @wheels.belt is :gripping(belt) and not gripped_within(belt, 6) {
     @wheels.is_lining_up()
   } else {
     self == old self
   }
 
   // A still back wheel is then at rest, unless one of its own cards is leaning on a spoke.
-  claim if old @wheels.belt is not none and @wheels.is_lining_up() and @wheel(:back).energy == 0 {
+  claim if old @wheels.is_gripping() and @wheels.is_lining_up() and @wheel(:back).energy == 0 {
     stillness.rests(self) or @cards.any(card => card.peg.side == :back and card.bend != 0)
   }
 

@@ -82,7 +82,11 @@ fn advance(seconds: F64) {
   @spare_ticks -= F64(ticks)
   if ticks == 0 { return }
   bike_seconds = F64(ticks) / F64(ticks_per_second)
-  drives = @rider.drive(@bike.wheel(:back).speed(), bike_seconds, is_belted: @ratio is not none)
+  drives = @rider.drive(
+    @bike.wheel(:back).speed(),
+    bike_seconds,
+    is_belt_gripping: @bike.wheels.is_gripping(),
+  )
   is_coasting = @bike.wheels.coasting(drives)
   events = @bike.run(ticks, drives)
   @tally.fade(seconds)
@@ -125,9 +129,7 @@ pub fn set_belt(choice: Ratio?) {
 
   will_grip = choice is not none and choice != @ratio
   @bike.set_belt(choice)
-
-  // A wheel that the belt has started or turned round isn't rocking.
-  if will_grip { @tally.watch_wheels(@bike.wheels.speeds(), both(false)) }
+  if will_grip { @tally.watch_belt_grip(@bike.wheels.speeds()) }
 }
 
 pub fn line_up() {
@@ -140,7 +142,7 @@ pub fn line_up() {
 fn give_way_to_rider() {
   if not @rider.has_hold_of_a_wheel() or not @bike.wheels.is_lining_up() { return }
   @bike.stop_lining_up()
-  @tally.watch_wheels(@bike.wheels.speeds(), both(false))
+  @tally.watch_belt_grip(@bike.wheels.speeds())
 }
 
 pub fn set_slow_motion(is_on: Bool) { @is_slow_motion = is_on }

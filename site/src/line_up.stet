@@ -14,7 +14,9 @@ const snaps_at = Both {
   front: Peg.fork.notch + slip_bend(6),
 }
 
-// Wheels that are within this many of the front one's notches are in step already.
+// Wheels that gripped within this many of the front one's notches are in step already. That's six,
+// which leaves no room for the belt's `stretch`, so they may stray a little past a twentieth of a
+// gap.
 const tolerance = notches_per_gap / 20
 
 // The hand gains or loses a turn a second, and eases off over the last of these notches.

@@ -20,6 +20,10 @@ fn belted(ratio: Ratio, front_at: Notch = 0) -> Bike {
   bike
 }
 
+fn is_gripping_at(bike: Bike, ratio: Ratio) -> Bool {
+  bike.wheels.belt is :gripping(belt) and belt.ratio == ratio
+}
+
 // The ticks at which `spoke` snapped the card on `peg`, or any spoke did if that's none.
 fn snap_ticks(events: [Event], peg: Peg, spoke: Spoke? = none) -> List<Int> {
   events
@@ -149,7 +153,7 @@ test "from any start and whatever the pedals do, the wheels are in step within t
   _ = bike.run(second / 5, only(:back, :hand(speed / (1 + Int(slowness)))))
   bike.line_up()
   for leg in 0..8 { _ = bike.run(second / 4, drives_for(legs[leg % legs.size])) }
-  expect bike.wheels.belt?.ratio == ratio and sounds_in_step(bike)
+  expect is_gripping_at(bike, ratio) and sounds_in_step(bike)
 }
 
 test "a wheel that's just slow enough to be hurried catches up before it's at its top speed" {
@@ -158,7 +162,7 @@ test "a wheel that's just slow enough to be hurried catches up before it's at it
   _ = bike.run(second / 5, only(:front, :hand(fastest_to_hurry)))
   bike.line_up()
   _ = bike.run(2 * second, pace(360))
-  expect bike.wheels.belt?.ratio == ratio
+  expect is_gripping_at(bike, ratio)
 }
 
 test "until the belt grips again, the back wheel turns just as it would with the belt off" (
@@ -193,7 +197,8 @@ test "another belt, Off or a stop ends it at once, and the belt that's on doesn'
   choice = each(none, some(Ratio.three_to_four), some(Ratio.one_to_one))
   if choice == :one_to_one { bike.stop_lining_up() } else { bike.set_belt(choice) }
   expect not bike.wheels.is_lining_up()
-  expect bike.wheels.belt == choice.map(ratio => Belt { ratio, gripped_at: places })
+  expect bike.wheels.belt
+    == if choice is some(ratio) { :gripping(Belt { ratio, gripped_at: places }) } else { :off }
 }
 
 fn travels(bike: Bike) -> Both<Int> { for_both(side => bike.wheel(side).travel) }
@@ -334,5 +339,5 @@ test "a link opens in step, even if it's copied while the wheels are being lined
   _ = bike.run(Int(hundredths) * second / 100, hands_off)
   var opened = reopened(bike)
   opened.line_up()
-  expect opened.wheels.belt?.ratio == ratio and sounds_in_step(opened)
+  expect is_gripping_at(opened, ratio) and sounds_in_step(opened)
 }

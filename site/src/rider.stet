@@ -118,7 +118,12 @@ pub fn Rider.let_go(edit self) {
 
 // What to do to each wheel for the next `seconds`, if the back one is going at `speed`. The pedals
 // move to match.
-pub fn Rider.drive(edit self, speed: Int, seconds: F64, is_belted: Bool = false) -> Both<Drive> {
+pub fn Rider.drive(
+  edit self,
+  speed: Int,
+  seconds: F64,
+  is_belt_gripping: Bool = false,
+) -> Both<Drive> {
   require seconds > 0.0
 
   // The brake works on both wheels for as long as it's held.
@@ -136,7 +141,7 @@ pub fn Rider.drive(edit self, speed: Int, seconds: F64, is_belted: Bool = false)
   @shove_left = max(@shove_left - seconds, 0.0)
 
   // Through the belt, a hand on the front tyre has the back wheel too.
-  is_held_in_front = is_belted and drives.front is :hand(_)
+  is_held_in_front = is_belt_gripping and drives.front is :hand(_)
   if is_held_in_front {
     @take_over(:back)
     drives.back = :coast

@@ -188,8 +188,8 @@ test "with the belt on, a hand on the front tyre ends a shove, and rests the ped
   rider.set_pedalling(true)
   rider.set_pedalling(false)
   rider.grab(1, :tyre(:front))
-  expect rider.drive(4096, 0.01, is_belted: true)
+  expect rider.drive(4096, 0.01, is_belt_gripping: true)
     == Both { back: Drive.coast, front: Drive.hand(0) }
   rider.release(1)
-  expect rider.drive(0, 0.01, is_belted: true) == both(Drive.coast) and rider.crank == 0.0
+  expect rider.drive(0, 0.01, is_belt_gripping: true) == both(Drive.coast) and rider.crank == 0.0
 }

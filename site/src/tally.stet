@@ -68,6 +68,10 @@ pub fn Tally.watch_wheels(edit self, speeds: Both<Int>, is_coasting: Both<Bool>)
   @last_speeds = speeds
 }
 
+// A wheel that the belt has just started or turned round didn't do that by itself, so it isn't
+// rocking.
+pub fn Tally.watch_belt_grip(edit self, speeds: Both<Int>) { @watch_wheels(speeds, both(false)) }
+
 fn Track.mark(edit self, spoke: Spoke, mark: Mark) {
   @marks[spoke] = mark
   @latest = spoke

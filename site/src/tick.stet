@@ -14,7 +14,10 @@ pub fn Bike.run(edit self, ticks: Size, drives: Both<Drive>) -> List<Event> {
   }
 
   // Left to finish, it ends with the wheels in step, and a back wheel at rest hasn't moved.
-  claim if old @wheels.is_lining_up() and @wheels.belt is some(belt) { gripped_within(belt, 1) }
+  claim if old @wheels.is_lining_up() and @wheels.belt is :gripping(belt) {
+    gripped_within(belt, 1)
+  }
+
   claim stillness.stays_put(old self, self, drives)
 
   // A missing spoke leaves a gap, and no spoke goes through a card unreported.
@@ -60,7 +63,7 @@ pub fn Bike.run(edit self, ticks: Size, drives: Both<Drive>) -> List<Event> {
 
 // The first half turns each wheel that's due one notch, if it can get past the cards.
 fn Bike.turn(edit self, due: Both<Bool>, drives: Both<Drive>, tick: Int, edit events: List<Event>) {
-  proved require @wheels.belt is none or due == Both { back: true, front: true }
+  proved require not @wheels.is_gripping() or due == Both { back: true, front: true }
   claim energy.gains_only_if_driven(old self, self, drives)
   claim energy.any_extra_is_driven(old self, self, drives)
   claim stillness.turns_only_with_energy(old self, self)

@@ -5,31 +5,35 @@ import ./line_up { LineUp, are_straight_in_front, gripped_within, miss, plan_lin
 import ./sides { Both, Side, both, for_both }
 import ./wheel { Drive, Lacing, Notch, Wheel, notches_per_gap }
 
-// While they're being lined up, the belt has let go, and so `belt` is none.
-pub type Wheels { pair: Both<Wheel>, pub readonly belt: Belt? = none, lining: LineUp? = none }
-  claim @belt is none or @lining is none
-  // The belt never slips. Since it gripped, the front wheel has turned its ratio times as far as
-  // the back, to within a twentieth of the gap between spokes.
-  claim if @belt is some(belt) {
-    front = (@pair.front.travel - belt.gripped_at.front) * belt.ratio.back_turns
-    back = (@pair.back.travel - belt.gripped_at.back) * belt.ratio.front_turns
-    20 * (front - back).abs() <= notches_per_gap * belt.ratio.back_turns
-  }
-  // In fact it gives by no more than five notches, which leaves one for lining up.
-  claim if @belt is some(belt) {
-    front = (@pair.front.travel - belt.gripped_at.front) * belt.ratio.back_turns
-    back = (@pair.back.travel - belt.gripped_at.back) * belt.ratio.front_turns
-    (front - back).abs() <= 5 * belt.ratio.back_turns
+// The belt lets go only for as long as the wheels are being lined up.
+pub type BeltState = off | gripping(Belt) | let_go(LineUp)
+
+pub type Wheels { pair: Both<Wheel>, pub readonly belt: BeltState = :off }
+  // The belt never slips by more than a twentieth of the gap between spokes, which is 6.4 notches.
+  // In fact its stretch lets it give by only five, and that leaves one for Line up to miss by.
+  claim if @belt is :gripping(belt) {
+    20 * slip(belt, @pair) <= notches_per_gap * belt.ratio.back_turns
+      and slip(belt, @pair) <= 5 * belt.ratio.back_turns
   }
   // So wheels that have been lined up stay in step, to within a twentieth of a gap.
-  claim if @belt is some(belt) and gripped_within(belt, 1) {
+  claim if @belt is :gripping(belt) and gripped_within(belt, 1) {
     20 * miss(belt.ratio, @pair.back.travel, @pair.front.travel)
       <= notches_per_gap * belt.ratio.back_turns
   }
-  claim @belt is none or @pair.back.way == @pair.front.way
+  claim if @belt is :gripping(_) { @pair.back.way == @pair.front.way }
   // It never lets go or takes a new grip by itself.
-  claim every pub method except [set_belt, line_up] { old @belt is none or @belt == old @belt }
+  claim every pub method except [set_belt, line_up] {
+    if old @is_gripping() { @belt == old @belt }
+  }
   claim every pub method except [set_belt] { @ratio() == old @ratio() }
+
+// Since the belt gripped, the front wheel should have turned its ratio times as far as the back.
+// This is how far out it is, in its notches times the back wheel's turns.
+spec fn slip(belt: Belt, pair: Both<Wheel>) -> Int {
+  front = (pair.front.travel - belt.gripped_at.front) * belt.ratio.back_turns
+  back = (pair.back.travel - belt.gripped_at.back) * belt.ratio.front_turns
+  (front - back).abs()
+}
 
 pub fn Wheels.new(lacings: Both<Lacing>, front_at: Notch) -> Wheels {
   Wheels { pair: Both { back: Wheel(lacings.back), front: Wheel(lacings.front, travel: front_at) } }
@@ -37,18 +41,30 @@ pub fn Wheels.new(lacings: Both<Lacing>, front_at: Notch) -> Wheels {
 
 pub fn Wheels.on(self, side: Side) -> read Wheel { @pair.on(side) }
 
+// The belt that has been chosen, whether or not it's gripping.
 pub fn Wheels.ratio(self) -> Ratio? {
-  if @lining is some(lining) { lining.ratio } else { @belt?.ratio }
+  match @belt {
+    :off => none
+    :gripping(belt) => belt.ratio
+    :let_go(lining) => lining.ratio
+  }
 }
 
-pub fn Wheels.is_lining_up(self) -> Bool { @lining is not none }
+pub fn Wheels.is_gripping(self) -> Bool { @belt is :gripping(_) }
 
-pub spec fn Wheels.is_lining_up_at_rest(self) -> Bool { @lining?.is_at_rest == true }
+pub fn Wheels.is_lining_up(self) -> Bool { @belt is :let_go(_) }
+
+pub spec fn Wheels.is_lining_up_at_rest(self) -> Bool {
+  @belt is :let_go(lining) and lining.is_at_rest
+}
 
 // The offset that the belt keeps them at, or will once they're lined up.
 pub fn Wheels.offset(self) -> Int? {
-  if @lining is some(lining) { return lining.goal }
-  @belt.map(belt => belt.ratio.offset(belt.gripped_at))
+  match @belt {
+    :off => none
+    :gripping(belt) => belt.ratio.offset(belt.gripped_at)
+    :let_go(lining) => lining.goal
+  }
 }
 
 pub fn Wheels.speeds(self) -> Both<Int> { for_both(side => @on(side).speed()) }
@@ -56,7 +72,9 @@ pub fn Wheels.speeds(self) -> Both<Int> { for_both(side => @on(side).speed()) }
 // Which wheels nobody is acting on, even through the belt.
 pub fn Wheels.coasting(self, drives: Both<Drive>) -> Both<Bool> {
   felt = @felt(drives)
-  for_both(side => felt.on(side) == :coast and (@belt is none or felt.on(side.other()) == :coast))
+  for_both(
+    side => felt.on(side) == :coast and (not @is_gripping() or felt.on(side.other()) == :coast)
+  )
 }
 
 pub fn Wheels.lace(edit self, side: Side, lacing: Lacing) { @pair.on(side).lacing = lacing }
@@ -66,27 +84,24 @@ pub fn Wheels.set_belt(edit self, ratio: Ratio?) {
   claim @on(:back).energy + @on(:front).energy <= old @on(:back).energy + old @on(:front).energy
 
   if ratio == @ratio() { return }
-  @lining = none
-  @belt = if ratio is some(chosen) { chosen.grip(edit @pair) } else { none }
+  @belt = if ratio is some(chosen) { :gripping(chosen.grip(edit @pair)) } else { :off }
 }
 
 // The belt lets go, unless it has the wheels in step already.
 pub fn Wheels.line_up(edit self, cards: [Card]) {
-  belt = @belt else return
-  @lining = plan_line_up(belt, @pair, cards)
-  if @lining is not none { @belt = none }
+  :gripping(belt) = @belt else return
+  if plan_line_up(belt, @pair, cards) is some(lining) { @belt = :let_go(lining) }
 }
 
 // The belt grips again, wherever the front wheel has got to.
 pub fn Wheels.stop_lining_up(edit self) {
-  lining = @lining.take() else return
-  @belt = lining.ratio.grip(edit @pair)
+  if @belt is :let_go(lining) { @belt = :gripping(lining.ratio.grip(edit @pair)) }
 }
 
 // The belt grips again, if the front wheel has come into step.
 pub fn Wheels.grip_if_lined_up(edit self, cards: [Card]) {
   claim if old @is_lining_up() {
-    if @belt is some(belt) { gripped_within(belt, 1) }
+    if @belt is :gripping(belt) { gripped_within(belt, 1) }
   } else {
     self == old self
   }
@@ -108,28 +123,27 @@ pub fn Wheels.grip_if_lined_up(edit self, cards: [Card]) {
       or (not @is_lining_up() and @on(:front).energy == 0 and are_straight_in_front(cards))
   }
 
-  edit lining = @lining else return
-  if not lining.follow(@pair, cards) { return }
-  @belt = lining.ratio.grip_at_back_speed(edit @pair)
-  @lining = none
+  if edit @belt is :let_go(lining) and lining.follow(@pair, cards) {
+    @belt = :gripping(lining.ratio.grip_at_back_speed(edit @pair))
+  }
 }
 
 // What each wheel feels, if that's what the rider is doing to it.
 pub fn Wheels.felt(self, drives: Both<Drive>) -> Both<Drive> {
-  if @lining is some(lining) { lining.drives(@pair, drives.back) } else { drives }
+  if @belt is :let_go(lining) { lining.drives(@pair, drives.back) } else { drives }
 }
 
 // Lets a tick pass, and returns which wheels are now due to `roll`. Belted ones are due together.
 pub fn Wheels.tick(edit self) -> Both<Bool> {
-  claim @belt is none or result.back == result.front
+  claim if @is_gripping() { result.back == result.front }
 
-  if @belt is some(belt) { return both(@pair.on(belt.ratio.leader()).tick()) }
+  if @belt is :gripping(belt) { return both(@pair.on(belt.ratio.leader()).tick()) }
   Both { back: @pair.back.tick(), front: @pair.front.tick() }
 }
 
 // Which wheels `roll` would turn. Each load is what the cards ask for that wheel's next notch.
 pub fn Wheels.rolling(self, due: Both<Bool>, loads: Both<Int>, drives: Both<Drive>) -> Both<Bool> {
-  if @belt is some(belt) { return belt.rolling(@pair, loads, drives) }
+  if @belt is :gripping(belt) { return belt.rolling(@pair, loads, drives) }
   for_both(side => due.on(side) and @on(side).can_roll(loads.on(side), drives.on(side)))
 }
 
@@ -145,7 +159,7 @@ pub fn Wheels.roll(edit self, due: Both<Bool>, loads: Both<Int>, drives: Both<Dr
   // What's turned is paid for, and only a person adds to what's left.
   spec back_left = was.on(:back).energy - if rolled.back { loads.back } else { 0 }
   spec front_left = was.on(:front).energy - if rolled.front { loads.front } else { 0 }
-  claim if @belt is none {
+  claim if not @is_gripping() {
     (@on(:back).energy <= back_left or drives.back.accounts_for(@on(:back)))
       and (@on(:front).energy <= front_left or drives.front.accounts_for(@on(:front)))
   } else {
@@ -154,7 +168,7 @@ pub fn Wheels.roll(edit self, due: Both<Bool>, loads: Both<Int>, drives: Both<Dr
       or drives.front.accounts_for(@on(:front))
   }
 
-  if @belt is some(belt) { return belt.roll(edit @pair, loads, drives) }
+  if @belt is :gripping(belt) { return belt.roll(edit @pair, loads, drives) }
   if due.back { @pair.back.roll(loads.back, drives.back) }
   if due.front { @pair.front.roll(loads.front, drives.front) }
 }

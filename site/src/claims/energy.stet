@@ -39,13 +39,13 @@ pub spec fn gains_nothing_on(was: Bike, now: Bike, side: Side) -> Bool {
   energy_on(now, side) <= energy_on(was, side) and books_on(now, side) <= books_on(was, side)
 }
 
-// Unless someone drives it, that's so of the whole bike. With the belt off it's so of each wheel,
-// whatever is done to the other.
+// Unless someone drives it, that's so of the whole bike. If no belt is gripping it's so of each
+// wheel, whatever is done to the other.
 pub spec fn gains_only_if_driven(was: Bike, now: Bike, drives: Both<Drive>) -> Bool {
   is_driven = drives.back.can_add_energy() or drives.front.can_add_energy()
   (is_driven or (energy_of(now) <= energy_of(was) and books_of(now) <= books_of(was)))
     and every side: Side {
-      if was.wheels.belt is none and not drives.on(side).can_add_energy() {
+      if not was.wheels.is_gripping() and not drives.on(side).can_add_energy() {
         gains_nothing_on(was, now, side)
       }
     }
@@ -54,7 +54,7 @@ pub spec fn gains_only_if_driven(was: Bike, now: Bike, drives: Both<Drive>) -> B
 // A driven wheel gets no more from the cards either. Any extra is the person's, so it goes no
 // faster for it than they're turning.
 pub spec fn any_extra_is_driven(was: Bike, now: Bike, drives: Both<Drive>) -> Bool {
-  if now.wheels.belt is none {
+  if not now.wheels.is_gripping() {
     every side: Side {
       books_on(now, side) <= books_on(was, side) or drives.on(side).accounts_for(now.wheel(side))
     }

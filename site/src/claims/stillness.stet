@@ -33,7 +33,7 @@ pub spec fn stays_put(was: Bike, now: Bike, drives: Both<Drive>) -> Bool {
 pub spec fn turns_only_with_energy(was: Bike, now: Bike) -> Bool {
   now.wheel(:back).travel == was.wheel(:back).travel
     or now.wheel(:back).energy > 0
-    or (was.wheels.belt is not none and now.wheel(:front).energy > 0)
+    or (was.wheels.is_gripping() and now.wheel(:front).energy > 0)
 }
 
 // Lining up has neither begun nor ended, and is from rest just if it was before.

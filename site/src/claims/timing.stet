@@ -113,7 +113,9 @@ proof fn each_has_one_at_most(cards: [Card], wheels: Wheels, rolling: Both<Bool>
     every earlier in 0..later { events[earlier].peg != events[later].peg }
   }
 
-  if cards.size > 0 { each_has_one_at_most(cards[..cards.size - 1], wheels, rolling, tick) }
+  if cards.size > 0 {
+    each_has_one_at_most(cards[..cards.size - 1], wheels, rolling, tick)
+  }
 }
 
 // The cards' half brings each one a tick nearer, and has only slaps.
