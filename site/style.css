@@ -33,6 +33,9 @@ body {
   color: var(--foreground);
 }
 
+/* A browser won't cancel the moves of a finger that landed on a gliding page. So while such a
+   finger has hold of the close-up, scroll_lock.stet stops the page from scrolling at all. The
+   gutter keeps the layout from jumping as the scrollbar goes. */
 :root:has([data-pins-page="true"]) { overflow: hidden; scrollbar-gutter: stable }
 
 main {

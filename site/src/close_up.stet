@@ -1,8 +1,7 @@
 // One card from close by, with the spokes going past its tip.
-import browser
 import ./card { Card, Peg, slip_bend, worn_out }
 import ./curve { Passing, outline, pixels_per_notch, spoke_line, spokes_near }
-import ./finger { Finger, window_point }
+import ./drag_picture { DragPicture }
 import ./garage
 import ./layout { Point }
 import ./sides { Side }
@@ -10,86 +9,20 @@ import ./wheel { notches_per_turn }
 
 const width = 320.0
 
-// A finger that has been still for this long is a hand on the wheel.
-const hold_time = 300ms
-
 // The picture is drawn at a slant, and this is the way across the card, away from us.
 const across = Point { x: 58.0, y: -22.0 }
 
 pub view CloseUp(peg: Peg) {
-  // This is a finger that may yet scroll the page, and so hasn't taken hold.
-  var unsure: Finger? = none
-  var holder: Int? = none
-  var turns_per_pixel = 0.0
-
-  // Once a finger has taken hold, it mustn't scroll the page as well. Its moves are canceled, but a
-  // browser won't allow that if it landed on a gliding page, so then the page is pinned in place.
-  var can_cancel = true
-  var is_page_pinned = false
-
-  fn press(event: PointerEvent) {
-    if event.button != 0 or garage.rider.held_part() is not none { return }
-    @turns_per_pixel = width / event.width / pixels_per_notch / F64(notches_per_turn)
-    if not event.touch and not event.pen { return garage.grab(event.id, :tyre(peg.side)) }
-    if @unsure is none { @unsure = Finger(event.id, window_point(event)) }
-  }
-
-  fn take_hold() {
-    finger = @unsure.take() else return
-    @holder = finger.id
-    @is_page_pinned = not @can_cancel
-    garage.grab(finger.id, :tyre(peg.side))
-    garage.drag(finger.id, finger.across() * @turns_per_pixel)
-  }
-
-  task take_hold_when_still {
-    run while @unsure is not none
-    restart on @unsure?.resting_at
-
-    await sleep(hold_time)
-    take_hold()
-  }
-
-  fn move(event: PointerEvent) {
-    if edit @unsure is some(finger) and finger.id == event.id {
-      finger.move_to(window_point(event))
-      if finger.has_gone_sideways() { take_hold() }
-    } else {
-      garage.drag(event.id, event.dx * @turns_per_pixel)
-    }
-  }
-
-  fn lift(event: PointerEvent) {
-    if @unsure?.id == event.id { @unsure = none }
-    if @holder == event.id { @holder = none }
-    garage.release(event.id)
-  }
-
-  // The page would glide on from a finger that has only just left it.
-  action unpin_page() {
-    restart if running
-
-    await sleep(200ms)
-    @is_page_pinned = false
-  }
-
-  <svg
+  <DragPicture
     class="close-up"
     viewBox="-112 -44 {width} 246"
     role="img"
     aria-label="The peg and the spokes, from close by"
-    data-pins-page={@is_page_pinned}
-    on.pointerdown={press(event)}
-    on.pointermove={move(event)}
-    on.pointerup={lift(event)}
-    on.pointercancel={lift(event)}
-    on.touchstart={@can_cancel = browser.event_of(event.handle)?.cancelable != false}
-    on.touchmove={if @holder is not none and @can_cancel { event.prevent_default() }}
-    on.touchend={unpin_page()}
-    on.touchcancel={unpin_page()}
+    side={peg.side}
+    view_width={width}
   >
     <Scene peg={peg}/>
-  </svg>
+  </DragPicture>
 }
 
 view Scene(peg: Peg) {

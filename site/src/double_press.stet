@@ -4,6 +4,7 @@
 // Stet does that for a button's click. But a slider, a picture or a held button acts as the pointer
 // goes down.
 import browser
+import ./finger { listened_window_point }
 import ./layout { Point }
 
 // A second press comes this soon after the first has ended, and this many pixels from it.
@@ -38,7 +39,7 @@ fn begin(event: browser.PointerEvent) {
 }
 
 fn end(event: browser.PointerEvent) {
-  if edit @first is some(first) and not @is_stray { first.ended_at = point_of(event) }
+  if edit @first is some(first) and not @is_stray { first.ended_at = listened_window_point(event) }
 }
 
 task forget_first {
@@ -52,7 +53,7 @@ task forget_first {
 fn Press.is_followed_by(self, event: browser.PointerEvent) -> Bool {
   ended_at = @ended_at else return false
   reach = if event.pointer_type == "mouse" { mouse_reach } else { finger_reach }
-  point_of(event).distance_to(ended_at) <= reach
+  listened_window_point(event).distance_to(ended_at) <= reach
 }
 
 // While its control stays put, a quick press on the next one is meant, as on a row of spokes.
@@ -66,8 +67,6 @@ fn corners_of(control: Element) -> [Point; 2] {
   box = control.get_bounding_client_rect()
   [Point { x: box.left, y: box.top }, Point { x: box.right, y: box.bottom }]
 }
-
-fn point_of(event: browser.PointerEvent) -> Point { Point { x: event.client_x, y: event.client_y } }
 
 fn drop(event: Event) {
   event.prevent_default()

@@ -2,17 +2,16 @@
 //
 // The browser's own jumps to a finger as it lands. So that's held back until the finger has gone
 // sideways or been lifted, and is forgotten if the page scrolls instead.
-import ./finger { Finger, window_point }
+import ./finger { Intent }
 
 pub view Slider(setting: Int, on.slide: Int, ...input) {
   // The pointer's events end when the page scrolls, but the touch goes on, and can move the slider.
   var is_touched = false
-  var finger: Finger? = none
-  var is_dragged = false
+  var intent = Intent()
   var held_back: Int? = none
 
   fn slide(to: Int) {
-    if @is_touched and not @is_dragged { @held_back = to } else { on.slide(to) }
+    if @is_touched and @intent.hand is none { @held_back = to } else { on.slide(to) }
   }
 
   fn catch_up() {
@@ -20,20 +19,8 @@ pub view Slider(setting: Int, on.slide: Int, ...input) {
   }
 
   fn press(event: PointerEvent) {
-    @finger = Finger(event.id, window_point(event))
+    @intent.land(event)
     @held_back = none
-  }
-
-  fn move(event: PointerEvent) {
-    if edit @finger is some(finger) { finger.move_to(window_point(event)) }
-    if @finger?.has_gone_sideways() != true { return }
-    @is_dragged = true
-    catch_up()
-  }
-
-  fn forget() {
-    @finger = none
-    @is_dragged = false
   }
 
   <input
@@ -45,11 +32,11 @@ pub view Slider(setting: Int, on.slide: Int, ...input) {
     on.touchend={@is_touched = false}
     on.touchcancel={@is_touched = false}
     on.pointerdown={press(event)}
-    on.pointermove={move(event)}
+    on.pointermove={if @intent.follow(event) is not none { catch_up() }}
     on.pointerup={
-      if @finger is not none { catch_up() }
-      forget()
+      if @intent.unsure is not none { catch_up() }
+      @intent = Intent()
     }
-    on.pointercancel={forget()}
+    on.pointercancel={@intent = Intent()}
   />
 }
