@@ -50,12 +50,12 @@ view Page() {
     on.mount={drop_stray_presses()}
     on.keydown={
       speaker.wake()
-      hold_key(event, true)
+      hold_pedal_or_brake(event, true)
 
       // There's no redo, so a key that's held down takes back only one change.
       if @listener.press(event, commands) == :undo and not event.repeat { garage.undo() }
     }
-    on.keyup={hold_key(event, false)}
+    on.keyup={hold_pedal_or_brake(event, false)}
     on.pointerdown={
       speaker.wake()
       speaker.set_finger_down(event.touch or event.pen)
@@ -97,7 +97,7 @@ view SoundButton() {
 }
 
 // A shortcut such as Ctrl+P is the browser's.
-fn hold_key(event: KeyEvent, is_down: Bool) {
+fn hold_pedal_or_brake(event: KeyEvent, is_down: Bool) {
   if is_down and (event.ctrl or event.meta or event.alt) { return }
   match event.key.lower_ascii() {
     "p" => garage.set_pedalling(is_down)

@@ -4,7 +4,6 @@ import ./belt { Ratio }
 import ./garage
 import ./rider { paces }
 import ./slider { Slider }
-import ./speaker
 
 pub view Controls() {
   live pace = garage.rider.pace()
@@ -56,16 +55,7 @@ view BeltChoice() {
 }
 
 view LineUpButton() {
-  <button
-    disabled={garage.ratio is none}
-    // A screen reader's click doesn't wake the sound by itself.
-    on.click={
-      speaker.wake()
-      garage.line_up()
-    }
-  >
-    "Line up"
-  </button>
+  <button disabled={garage.ratio is none} on.click={garage.press_line_up()}>"Line up"</button>
 }
 
 view BeltButton(choice: Ratio?) {
@@ -83,7 +73,7 @@ view HoldButton(is_held: Bool, children: view(), on.hold: Bool, ...button) {
     on.hold(is_down)
   }
 
-  fn hold_key(event: KeyEvent, is_down: Bool) {
+  fn hold_by_space_or_enter(event: KeyEvent, is_down: Bool) {
     if event.key != " " and event.key != "Enter" { return }
     event.prevent_default()
     set_key(is_down)
@@ -97,8 +87,8 @@ view HoldButton(is_held: Bool, children: view(), on.hold: Bool, ...button) {
     on.pointermove={}
     on.pointerup={on.hold(false)}
     on.pointercancel={on.hold(false)}
-    on.keydown={hold_key(event, true)}
-    on.keyup={hold_key(event, false)}
+    on.keydown={hold_by_space_or_enter(event, true)}
+    on.keyup={hold_by_space_or_enter(event, false)}
     on.blur={if @is_key_down { set_key(false) }}
     on.contextmenu.prevent={}
     // A screen reader sends a click and nothing else.

@@ -103,7 +103,8 @@ task let_go_on_leaving {
   }
 }
 
-// A screen reader sends no key or pointer event, so the two ways to start the wheel wake the sound.
+// The pedal, the pace and Line up can each start a wheel with no key or pointer event, as from a
+// screen reader. So each of them wakes the sound.
 pub fn set_pedalling(is_pedalling: Bool) {
   speaker.wake()
   @rider.set_pedalling(is_pedalling)
@@ -132,7 +133,13 @@ pub fn set_belt(choice: Ratio?) {
   if will_grip { @tally.watch_belt_grip(@bike.wheels.speeds()) }
 }
 
-pub fn line_up() {
+pub fn press_line_up() {
+  speaker.wake()
+  line_up()
+}
+
+// This is apart from the press because no claim can see past the browser's sound.
+fn line_up() {
   claim have_same_choices(old @bike, @bike) and @bike.cards == old @bike.cards
   claim identical(@rider, old @rider) and @changes.list == old @changes.list
 

@@ -16,7 +16,8 @@ var unsent = Unsent()
 // A touch counts only once it has ended, where a click or a key counts as it goes down.
 pub live is_waiting_for_lift = @is_finger_down and not @is_running and not @is_unavailable
 
-// A browser allows sound only after a click, a touch or a key press, so each of those calls this.
+// A browser allows sound only after a click, a touch or a key press. So the page calls this at each
+// of those, and the garage does when a wheel is started, since a screen reader sends none of them.
 pub action wake() {
   overlap if running
 

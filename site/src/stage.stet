@@ -15,12 +15,12 @@ pub view Stage() {
 
   fn press(event: PointerEvent) {
     if event.button != 0 or garage.rider.held_part() is not none { return }
-    @held_at = point_of(event)
+    @held_at = picture_point(event)
     if part_at(@held_at, garage.rider.crank) is some(part) { garage.grab(event.id, part) }
   }
 
   fn move(event: PointerEvent) {
-    at = point_of(event)
+    at = picture_point(event)
     @is_over_part = part_at(at, garage.rider.crank) is not none
     part = garage.rider.part_held_by(event.id) else return
     turns = turns_round(part, @held_at, at)
@@ -80,7 +80,7 @@ view CrankHint() {
 }
 
 // The event gives pixels on the screen, and the picture may be drawn at any size.
-fn point_of(event: PointerEvent) -> Point {
+fn picture_point(event: PointerEvent) -> Point {
   scale = layout.width / event.width
   Point { x: event.x * scale, y: event.y * scale }
 }
