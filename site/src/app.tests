@@ -1,5 +1,5 @@
 import test_tabs { css, wait }
-import ./helpers { is_turning, open_page, rotation, six_cards, text_of, wheel_angle }
+import ./page_helpers { is_turning, open_page, rotation, six_cards, text_of, wheel_angle }
 
 with test_tabs
 

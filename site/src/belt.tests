@@ -2,28 +2,10 @@
 import ./bike { Bike, Event }
 import ./card { Card, Depth, Folds, Peg, worn_out }
 import ./deck { ace_of_spades }
-import ./helpers { bare_bike, only }
+import ./bike_helpers {
+  bare_bike, bike_with, distance_coasted, hands_off, only, pace, second, skips, snaps, travels,
+}
 import ./wheel { Speed, ticks_per_second, top_speed }
-
-const second = ticks_per_second
-const hands_off = both(Drive.coast)
-
-fn belted(ratio: Ratio, pegs: [Peg], depth: Depth = 6, folds: Folds = 0) -> Bike {
-  var bike = bare_bike()
-  for peg in pegs { bike.clip(Card(peg, ace_of_spades, depth, folds)) }
-  bike.set_belt(ratio)
-  bike
-}
-
-fn pace(spokes_a_second: Int) -> Both<Drive> { only(:back, :pedal(spokes_a_second * 128)) }
-
-fn snaps_on(events: [Event], peg: Peg) -> Int {
-  events.count(event => event.peg == peg and event.what is :snap(_))
-}
-
-fn skips_on(events: [Event], peg: Peg) -> Int {
-  events.count(event => event.peg == peg and event.what is :skip(_))
-}
 
 fn speeds(bike: Bike) -> (Int, Int) { (bike.wheel(:back).speed(), bike.wheel(:front).speed()) }
 
@@ -46,27 +28,27 @@ test "at a pace of 8, the seat stay snaps 80 times in ten seconds, and the fork 
     (Ratio.one_to_one, 80),
     (Ratio.three_to_two, 120),
   )
-  var bike = belted(ratio, [:seat_stay, :fork])
+  var bike = bike_with([:seat_stay, :fork], belt: ratio)
   _ = bike.run(second, pace(8))
   events = bike.run(10 * second, pace(8))
-  expect snaps_on(events, :seat_stay) == 80 and snaps_on(events, :fork) == fork_snaps
+  expect snaps(events, peg: :seat_stay).size == 80 and snaps(events, peg: :fork).size == fork_snaps
 }
 
 test "at 3:2 the back goes no faster than 240, and only the fork's card skips" {
   set_time_limit(120s)
-  var bike = belted(:three_to_two, [:seat_stay, :fork])
+  var bike = bike_with([:seat_stay, :fork], belt: :three_to_two)
   _ = bike.run(4 * second, pace(360))
   while bike.cards.all(card => card.wear < worn_out / 5) {
     events = bike.run(second, pace(360))
     expect speeds(bike) == (240 * 128, 360 * 128)
-    expect snaps_on(events, :seat_stay) == 240 and skips_on(events, :seat_stay) == 0
-    expect snaps_on(events, :fork) == 180 and skips_on(events, :fork) == 180
+    expect snaps(events, peg: :seat_stay).size == 240 and skips(events, peg: :seat_stay).size == 0
+    expect snaps(events, peg: :fork).size == 180 and skips(events, peg: :fork).size == 180
   }
 }
 
 test "the pedals keep any pace against six stiff cards" {
   (ratio, rate) = (each(Ratio.all), each(1, 100, 360))
-  var bike = belted(ratio, Peg.all, depth: 10, folds: 3)
+  var bike = bike_with(Peg.all, depth: 10, folds: 3, belt: ratio)
   _ = bike.run(4 * second, pace(rate))
   before = bike.wheel(:back).travel
   _ = bike.run(second, pace(rate))
@@ -110,34 +92,27 @@ test "a belt that's put on or changed gives the speeds of the ticket's formula" 
 
 test "a hand on either tyre moves both wheels either way, and holds both" {
   (ratio, side, speed) = (each(Ratio.all), each(Side.all), each(1200, -1200))
-  var bike = belted(ratio, [:seat_stay, :fork])
+  var bike = bike_with([:seat_stay, :fork], belt: ratio)
   _ = bike.run(second / 2, only(side, :hand(speed)))
   back = if side == :back { F64(speed) } else { F64(speed) / decimal(ratio) }
   expect F64(speeds(bike).0).is_near(back, 1.01)
   expect F64(speeds(bike).1).is_near(back * decimal(ratio), 1.01)
 
   _ = bike.run(second / 10, only(side, :hand(0)))
-  held = for_both(either => bike.wheel(either).travel)
+  held = travels(bike)
   _ = bike.run(second / 2, only(side, :hand(0)))
-  expect speeds(bike) == (0, 0) and for_both(either => bike.wheel(either).travel) == held
-}
-
-fn distance_coasted(take bike: Bike) -> Int {
-  _ = bike.run(second, pace(12))
-  before = bike.wheel(:back).travel
-  _ = bike.run(2 * second, hands_off)
-  bike.wheel(:back).travel - before
+  expect speeds(bike) == (0, 0) and travels(bike) == held
 }
 
 test "a card on either wheel slows both" {
   ratio = each(Ratio.all)
-  expect distance_coasted(belted(ratio, [each(Peg.seat_stay, Peg.fork)]))
-    < distance_coasted(belted(ratio, [])) - 100
+  expect distance_coasted(bike_with([each(Peg.seat_stay, Peg.fork)], belt: ratio))
+    < distance_coasted(bike_with([], belt: ratio)) - 100
 }
 
 test "a card on either wheel rocks both back, wherever the belt has got to" {
   (ratio, peg, pause) = (each(Ratio.all), each(Peg.seat_stay, Peg.fork), each(0..4))
-  var bike = belted(ratio, [peg], depth: 10)
+  var bike = bike_with([peg], depth: 10, belt: ratio)
   _ = bike.run(second / 2, pace(4))
   while bike.cards[0].bend < 150 + pause
       or bike.cards[0].pose != :settled
@@ -146,7 +121,7 @@ test "a card on either wheel rocks both back, wherever the belt has got to" {
   }
 
   _ = bike.run(second / 10, only(:back, :hand(0)))
-  furthest = for_both(side => bike.wheel(side).travel)
+  furthest = travels(bike)
   _ = bike.run(second / 2, hands_off)
   for side in Side.all { expect bike.wheel(side).travel < furthest.on(side) - 20 }
 }
@@ -183,7 +158,7 @@ test "a card that was held by another moves the wheels once that one is taken of
 
 fn come_to_rest(edit bike: Bike) {
   loop {
-    before = for_both(side => bike.wheel(side).travel)
+    before = travels(bike)
     _ = bike.run(second / 10, hands_off)
     is_still = Side.all.all(
       side => bike.wheel(side).energy == 0 and bike.wheel(side).travel == before.on(side)

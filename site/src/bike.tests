@@ -1,29 +1,16 @@
 import ./deck { ace_of_spades }
-import ./helpers { bare_bike, only }
+import ./bike_helpers {
+  Tinkering, bare_bike, bike_with, distance_coasted, hands_off, only, pace, pace_on_both, second,
+  skips, snaps, tinker,
+}
 import ./sides { both }
 import ./wheel { Speed, full_lacing, notches_per_gap, ticks_per_second }
 
-const second = ticks_per_second
-const hands_off = both(Drive.coast)
-
-fn bike_with(depth: Depth, folds: Folds = 0, peg: Peg = :chain_stay, belt: Ratio? = none) -> Bike {
-  var bike = bare_bike()
-  bike.clip(Card(peg, ace_of_spades, depth, folds))
-  bike.set_belt(belt)
-  bike
-}
-
-fn spokes_a_second(rate: Int) -> Drive { :pedal(rate * notches_per_gap) }
-
-fn snaps(events: [Event]) -> List<Event> { events.filter(event => event.what is :snap(_)) }
-
-fn skips(events: [Event]) -> Int { events.count(event => event.what is :skip(_)) }
-
 test "each spoke snaps each card once in a turn" {
-  var bike = bike_with(each(1, 6, 10))
+  var bike = bike_with([:chain_stay], depth: each(1, 6, 10))
   bike.clip(Card(:rack_back, ace_of_spades, 10, 3))
-  _ = bike.run(second, only(:back, spokes_a_second(32)))
-  events = snaps(bike.run(second, only(:back, spokes_a_second(32))))
+  _ = bike.run(second, pace(32))
+  events = snaps(bike.run(second, pace(32)))
   expect events.size == 64
   for spoke in 0..32 {
     for peg in [Peg.chain_stay, Peg.rack_back] {
@@ -34,7 +21,7 @@ test "each spoke snaps each card once in a turn" {
 
 test "a hand that turns the wheel either way gets a snap from each spoke in turn" {
   way = each(1, -1)
-  var bike = bike_with(each(1, 6, 10))
+  var bike = bike_with([:chain_stay], depth: each(1, 6, 10))
   _ = bike.run(second, only(:back, :hand(way * 32 * notches_per_gap)))
   spokes = bike.run(2 * second, only(:back, :hand(way * 32 * notches_per_gap)))
     .filter_map(event => {
@@ -46,12 +33,12 @@ test "a hand that turns the wheel either way gets a snap from each spoke in turn
 }
 
 test "a missing spoke leaves a gap just as long as its turn" {
-  var bike = bike_with(each(1, 6, 10))
+  var bike = bike_with([:chain_stay], depth: each(1, 6, 10))
   var lacing = full_lacing
   for spoke in 0..32 by 4 { lacing[spoke] = false }
   bike.lace(:back, lacing)
-  _ = bike.run(second, only(:back, spokes_a_second(32)))
-  events = snaps(bike.run(second, only(:back, spokes_a_second(32))))
+  _ = bike.run(second, pace(32))
+  events = snaps(bike.run(second, pace(32)))
   expect events.size == 24
   for i in 1..events.size {
     :snap(spoke) = events[i].what else panic("these are all snaps")
@@ -60,15 +47,15 @@ test "a missing spoke leaves a gap just as long as its turn" {
 }
 
 test "a card that can't spring back in time skips every other spoke, until it's folded" {
-  var bike = bike_with(10)
-  _ = bike.run(3 * second, only(:back, spokes_a_second(300)))
-  flat = bike.run(second, only(:back, spokes_a_second(300)))
-  expect snaps(flat).size == 150 and skips(flat) == 150
+  var bike = bike_with([:chain_stay], depth: 10)
+  _ = bike.run(3 * second, pace(300))
+  flat = bike.run(second, pace(300))
+  expect snaps(flat).size == 150 and skips(flat).size == 150
 
   bike.adjust(:chain_stay, 10, 1)
-  _ = bike.run(second / 10, only(:back, spokes_a_second(300)))
-  folded = bike.run(second, only(:back, spokes_a_second(300)))
-  expect snaps(folded).size == 300 and skips(folded) == 0
+  _ = bike.run(second / 10, pace(300))
+  folded = bike.run(second, pace(300))
+  expect snaps(folded).size == 300 and skips(folded).size == 0
 }
 
 // The page shows 275 as this card's limit. The wheel is brought up to speed before it's pegged on,
@@ -76,29 +63,22 @@ test "a card that can't spring back in time skips every other spoke, until it's 
 test "a card begins to skip just above the rate that its recovery allows" {
   (rate, skips_any) = each((275, false), (277, true))
   var bike = bare_bike()
-  _ = bike.run(3 * second, only(:back, spokes_a_second(rate)))
+  _ = bike.run(3 * second, pace(rate))
   bike.clip(Card(:chain_stay, ace_of_spades, 10, 0))
-  expect (skips(bike.run(second / 10, only(:back, spokes_a_second(rate)))) > 0) == skips_any
-}
-
-fn distance_coasted(take bike: Bike) -> Int {
-  _ = bike.run(second, only(:back, spokes_a_second(12)))
-  before = bike.wheel(:back).travel
-  _ = bike.run(2 * second, hands_off)
-  bike.wheel(:back).travel - before
+  expect (skips(bike.run(second / 10, pace(rate))).size > 0) == skips_any
 }
 
 test "a card slows the wheel, and a deeper or stiffer one slows it more" {
   bare = distance_coasted(bare_bike())
-  shallow = distance_coasted(bike_with(2))
-  deep = distance_coasted(bike_with(6))
-  stiff = distance_coasted(bike_with(6, folds: 2))
+  shallow = distance_coasted(bike_with([:chain_stay], depth: 2))
+  deep = distance_coasted(bike_with([:chain_stay], depth: 6))
+  stiff = distance_coasted(bike_with([:chain_stay], depth: 6, folds: 2))
   expect bare > shallow > deep > stiff > 0
 }
 
 test "at the very end the card rocks the wheel backward, and then all is still" {
-  var bike = bike_with(6)
-  _ = bike.run(second, only(:back, spokes_a_second(8)))
+  var bike = bike_with([:chain_stay], depth: 6)
+  _ = bike.run(second, pace(8))
   while bike.wheel(:back).speed() >= 0 { _ = bike.run(100, hands_off) }
   furthest = bike.wheel(:back).travel
   expect snaps(bike.run(second / 2, hands_off)).is_empty()
@@ -111,7 +91,7 @@ test "at the very end the card rocks the wheel backward, and then all is still" 
 }
 
 test "a new card replaces the one on its peg" {
-  var bike = bike_with(6)
+  var bike = bike_with([:chain_stay], depth: 6)
   bike.clip(Card(:seat_stay, ace_of_spades, 1, 0))
   bike.clip(Card(:chain_stay, ace_of_spades, 2, 0))
   expect bike.cards.size == 2 and bike.card_at(:chain_stay)?.depth == 2
@@ -119,7 +99,7 @@ test "a new card replaces the one on its peg" {
   expect bike.cards.map(card => card.peg) == [:chain_stay]
 }
 
-type Legs = List<Speed> where it.size <= 4
+type Speeds = List<Speed> where it.size <= 4
 
 // This model only knows that a fully bent card's tip is a line on the frame, which spokes cross.
 test "each spoke that gets past a card is one snap or one skip" (
@@ -128,11 +108,11 @@ test "each spoke that gets past a card is one snap or one skip" (
   belt: Ratio?,
   depth: Depth,
   folds: Folds,
-  legs: Legs,
+  speeds: Speeds,
 ) {
-  var bike = bike_with(depth, folds: folds, peg: peg, belt: belt), events = List<Event>()
+  var bike = bike_with([peg], depth: depth, folds: folds, belt: belt), events = List<Event>()
   bike.lace(peg.side, lacing)
-  for speed in legs {
+  for speed in speeds {
     events.extend(bike.run(second / 4, both(Drive.pedal(max(speed.abs(), 1000)))))
   }
 
@@ -155,25 +135,15 @@ test "each spoke that gets past a card is one snap or one skip" (
   expect passed == expected
 }
 
-type Step =
-  | drive(Both<Drive>)
-  | belt(Ratio?)
-  | lace(Side, Lacing)
-  | clip(Peg, Depth)
-  | adjust(Peg, Depth, Folds)
-  | unclip(Peg)
-
-type Steps = List<Step> where it.size <= 12
+type Step = drive(Both<Drive>) | belt(Ratio?) | tinker(Tinkering)
+type Steps = List<Step> where it.size <= 24
 
 // Takes the step, and then runs for a twentieth of a second.
 fn follow(edit bike: Bike, edit drives: Both<Drive>, step: Step) -> List<Event> {
   match step {
     :drive(next) => drives = next
     :belt(ratio) => bike.set_belt(ratio)
-    :lace(side, lacing) => bike.lace(side, lacing)
-    :clip(peg, depth) => bike.clip(Card(peg, ace_of_spades, depth, 0))
-    :adjust(peg, depth, folds) => bike.adjust(peg, depth, folds)
-    :unclip(peg) => bike.unclip(peg)
+    :tinker(tinkering) => tinker(edit bike, tinkering)
   }
 
   bike.run(second / 20, drives)
@@ -181,7 +151,7 @@ fn follow(edit bike: Bike, edit drives: Both<Drive>, step: Step) -> List<Event> 
 
 // The claims say that no energy appears. This also sees that nothing panics or jams on the way.
 test "after any tinkering, slow wheels that are left alone come to rest" (steps: Steps) {
-  var bike = bike_with(10, folds: 3), drives = only(:back, :pedal(1000))
+  var bike = bike_with([:chain_stay], depth: 10, folds: 3), drives = only(:back, :pedal(1000))
   for step in steps { _ = follow(edit bike, edit drives, step) }
   _ = bike.run(second / 20, both(Drive.hand(200)))
   while Side.all.any(side => bike.wheel(side).energy > 0)
@@ -198,12 +168,14 @@ fn only_for(side: Side, step: Step) -> Step {
   match step {
     :drive(drives) => :drive(only(side, drives.on(side)))
     :belt(_) => nothing
-    :lace(laced, _) => if laced == side { step } else { nothing }
-    :clip(peg, _) | :adjust(peg, _, _) | :unclip(peg) => if peg.side == side {
-      step
-    } else {
-      nothing
-    }
+    :tinker(tinkering) => if side_of(tinkering) == side { step } else { nothing }
+  }
+}
+
+fn side_of(tinkering: Tinkering) -> Side {
+  match tinkering {
+    :lace(side, _) => side
+    :deal(peg, _, _) | :adjust(peg, _, _) | :take_off(peg) => peg.side
   }
 }
 
@@ -224,18 +196,18 @@ test "with the belt off, nothing that's done to one wheel affects the other" (
 
 test "a belted card snaps and skips just as it would on a lone wheel at that speed" {
   (peg, ratio, rate) = (each(Peg.chain_stay, Peg.mudguard), each(Ratio.all), each(24, 96, 240))
-  var belted = bike_with(10, peg: peg, belt: ratio), lone = bike_with(10, peg: peg)
-  drives = only(:back, spokes_a_second(rate))
+  var belted = bike_with([peg], depth: 10, belt: ratio), lone = bike_with([peg], depth: 10)
+  drives = pace(rate)
   own_rate = rate * ratio.turns(peg.side) / ratio.back_turns
   _ = belted.run(3 * second, drives)
-  _ = lone.run(3 * second, both(spokes_a_second(own_rate)))
+  _ = lone.run(3 * second, pace_on_both(own_rate))
   events = belted.run(second, drives)
-  expected = lone.run(second, both(spokes_a_second(own_rate)))
-  expect snaps(events).size == snaps(expected).size and skips(events) == skips(expected)
-  expect snaps(events).size + skips(events) == own_rate
+  expected = lone.run(second, pace_on_both(own_rate))
+  expect snaps(events).size == snaps(expected).size and skips(events).size == skips(expected).size
+  expect snaps(events).size + skips(events).size == own_rate
 }
 
-type Frames = List<u8> where it.size <= 40
+type FrameLengths = List<u8> where it.size <= 40
 
 test "how the time is cut into frames makes no difference" (
   peg: Peg,
@@ -243,9 +215,9 @@ test "how the time is cut into frames makes no difference" (
   depth: Depth,
   speed: Speed,
   drives: Both<Drive>,
-  frames: Frames,
+  frames: FrameLengths,
 ) {
-  var whole = bike_with(depth, peg: peg, belt: belt)
+  var whole = bike_with([peg], depth: depth, belt: belt)
   _ = whole.run(second / 2, only(peg.side, :hand(speed)))
   var cut = copy whole, events = List<Event>(), ticks = 0
   for frame in frames {
@@ -275,7 +247,7 @@ test "a wheel that's turned to and fro reports just the spokes that cross the ca
   depth: Depth,
   swings: Swings,
 ) {
-  var bike = bike_with(depth, peg: peg, belt: belt)
+  var bike = bike_with([peg], depth: depth, belt: belt)
   bike.lace(peg.side, lacing)
   for (speed, length) in swings {
     ticks = 8 * Int(length)

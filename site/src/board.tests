@@ -1,10 +1,8 @@
 import test_tabs { BrowserTab, css, wait }
-import ./helpers { flick, is_turning, open_page, peg_card, text_of }
+import ./bike_helpers { all_in, clave }
+import ./page_helpers { flick, is_turning, open_page, peg_card, text_of }
 
 with test_tabs
-
-const all_in = "xxxxxxxxxxxxxxxxxxxxxxxxxxxxxxxx"
-const clave = "x..x..x...x.x...x..x..x...x.x..."
 
 // An x for each spoke whose button has something that matches `selector`, and a dot for the rest.
 fn read_row(tab: BrowserTab, selector: Str) -> Text {
@@ -36,7 +34,7 @@ test "a spoke that's pulled out leaves the wheel and leaves a gap, until it's pu
 test "a pattern pulls its spokes and sets its pace" {
   tab = open_page()
   tab.click("Clave")
-  expect read_row(tab, "[aria-pressed=true]") == "x..x..x...x.x...x..x..x...x.x..."
+  expect read_row(tab, "[aria-pressed=true]") == clave
   expect tab.texts(css(".pace")) == ["8 spokes a second"]
   tab.click("Spoke 2")
   expect tab.count(css(".patterns [aria-pressed=true]")) == 0
@@ -77,7 +75,7 @@ test "a slow pattern after a fast one is soon at its own pace" {
 }
 
 test "each card has its own row, which lights the spoke that it met last" {
-  tab = open_page(address: "/?bike={"x".repeat(32)}_0.6.0_3.1.0")
+  tab = open_page(address: "/?bike={all_in}_0.6.0_3.1.0")
   tab.type("Steady pace", "3")
 
   // That's about 450 notches. The seat stay is just past spoke 22, and the rack is at spoke 29.

@@ -1,5 +1,5 @@
 import test_tabs { BrowserTab, becomes_true, css, wait }
-import ./helpers { choose_peg, is_turning, number_in, open_page, peg_card, text_of }
+import ./page_helpers { choose_peg, is_turning, number_in, open_page, peg_card, text_of }
 
 test "the page starts with a new ace of spades" with test_tabs {
   tab = open_page()

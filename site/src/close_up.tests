@@ -1,5 +1,5 @@
 import test_tabs { becomes_true, css, wait }
-import ./helpers { choose_peg, flick, open_page, peg_card, text_of, wheel_angle }
+import ./page_helpers { choose_peg, flick, open_page, peg_card, text_of, wheel_angle }
 
 with test_tabs
 

@@ -1,5 +1,5 @@
 import test_tabs { BrowserTab, becomes_true, css, wait }
-import ./helpers {
+import ./page_helpers {
   choose_peg, is_lining_up, notches_early, number_in, flick, hold_tyre, is_turning, open_page,
   peg_card, text_of, wheel_angle,
 }

@@ -1,6 +1,6 @@
 // The first press of a double click may move the controls, before the second lands.
 import test_tabs { BoundingBox, BrowserTab, css, wait }
-import ./helpers { bring_to_middle, choose_peg, open_page, open_phone, text_of, touch_at }
+import ./page_helpers { bring_to_middle, choose_peg, open_page, open_phone, text_of, touch_at }
 import ./layout { Point }
 
 with test_tabs

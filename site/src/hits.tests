@@ -1,7 +1,7 @@
 import ./bike { Happening }
 import ./card { worn_card }
 import ./deck { ace_of_spades }
-import ./helpers { bare_bike }
+import ./bike_helpers { bare_bike }
 import ./wheel { Spoke }
 
 fn hit_of(what: Happening, card: Card) -> Hit {

@@ -2,23 +2,13 @@
 import ./bike { Bike, Event }
 import ./card { Card, Depth, Folds }
 import ./deck { ace_of_spades }
-import ./helpers { only }
+import ./bike_helpers {
+  Tinkering, bike_with, hands_off, only, pace, second, snaps, tinker, travels,
+}
 import ./patterns { Pattern }
 import ./setup { Setup }
 import ./sides { Side, both, for_both }
 import ./wheel { Lacing, Notch, Speed, Spoke, full_lacing, ticks_per_second }
-
-const second = ticks_per_second
-const hands_off = both(Drive.coast)
-
-fn pace(spokes_a_second: Int) -> Both<Drive> { only(:back, :pedal(spokes_a_second * 128)) }
-
-fn belted(ratio: Ratio, front_at: Notch = 0) -> Bike {
-  var bike = Bike(both(full_lacing), front_at: front_at)
-  bike.set_belt(ratio)
-  bike.clip(Card(:seat_stay, ace_of_spades, 6, 0))
-  bike
-}
 
 fn is_gripping_at(bike: Bike, ratio: Ratio) -> Bool {
   bike.wheels.belt is :gripping(belt) and belt.ratio == ratio
@@ -26,8 +16,8 @@ fn is_gripping_at(bike: Bike, ratio: Ratio) -> Bool {
 
 // The ticks at which `spoke` snapped the card on `peg`, or any spoke did if that's none.
 fn snap_ticks(events: [Event], peg: Peg, spoke: Spoke? = none) -> List<Int> {
-  events
-    .filter(event => event.peg == peg and event.what is :snap(by) and (spoke else by) == by)
+  snaps(events, peg: peg)
+    .filter(event => event.what is :snap(by) and (spoke else by) == by)
     .map(event => event.tick)
 }
 
@@ -58,7 +48,7 @@ test "lined up at a pace of 8, the cards snap together as often as the ratio all
     (Ratio.three_to_four, 2, 16),
     (Ratio.one_to_two, 4, 8),
   )
-  var bike = belted(ratio)
+  var bike = bike_with([:seat_stay], belt: ratio)
   expect not sounds_in_step(bike)
   bike.line_up()
 
@@ -92,7 +82,7 @@ test "wheels that are within a twentieth of a gap are left alone, and others are
     (Ratio.three_to_two, 4096 - 1444),
   )
   (off_by, is_in_step) = each((-7, false), (-6, true), (0, true), (6, true), (7, false))
-  var bike = belted(ratio, front_at: in_step_at + off_by)
+  var bike = bike_with([:seat_stay], belt: ratio, front_at: in_step_at + off_by)
   expect sounds_in_step(bike) == is_in_step
   before = copy bike
   bike.line_up()
@@ -100,7 +90,7 @@ test "wheels that are within a twentieth of a gap are left alone, and others are
 }
 
 test "a second press changes nothing, and nor does one with the belt off" {
-  var bike = belted(each(Ratio.all))
+  var bike = bike_with([:seat_stay], belt: each(Ratio.all))
   bike.line_up()
   _ = bike.run(each(100, 2 * second), pace(8))
   if each(false, true) { bike.set_belt(none) }
@@ -111,7 +101,7 @@ test "a second press changes nothing, and nor does one with the belt off" {
 
 test "the back wheel keeps its pace all through, even at the most that the belt allows" {
   (ratio, rate, front_at) = (each(Ratio.all), each(1, 8, 360), each(100, 3000))
-  var bike = belted(ratio, front_at: front_at)
+  var bike = bike_with([:seat_stay], belt: ratio, front_at: front_at)
   _ = bike.run(3 * second, pace(rate))
   speed = bike.wheel(:back).speed()
   expect speed == 128 * if ratio == :three_to_two { min(rate, 240) } else { rate }
@@ -147,7 +137,7 @@ test "from any start and whatever the pedals do, the wheels are in step within t
   legs: Legs,
 ) {
   set_time_limit(120s)
-  var bike = belted(ratio, front_at: front_at)
+  var bike = bike_with([:seat_stay], belt: ratio, front_at: front_at)
   for side in Side.all { bike.lace(side, lacings.on(side)) }
   for (peg, depth, folds) in clippings { bike.clip(Card(peg, ace_of_spades, depth, folds)) }
   _ = bike.run(second / 5, only(:back, :hand(speed / (1 + Int(slowness)))))
@@ -158,7 +148,7 @@ test "from any start and whatever the pedals do, the wheels are in step within t
 
 test "a wheel that's just slow enough to be hurried catches up before it's at its top speed" {
   (ratio, front_at) = (each(Ratio.all), each(0..8) * 512 + 380)
-  var bike = belted(ratio, front_at: front_at)
+  var bike = bike_with([:seat_stay], belt: ratio, front_at: front_at)
   _ = bike.run(second / 5, only(:front, :hand(fastest_to_hurry)))
   bike.line_up()
   _ = bike.run(2 * second, pace(360))
@@ -171,7 +161,7 @@ test "until the belt grips again, the back wheel turns just as it would with the
   speed: Speed,
   pedals: Pedals,
 ) {
-  var bike = belted(ratio, front_at: front_at)
+  var bike = bike_with([:seat_stay], belt: ratio, front_at: front_at)
   bike.clip(Card(:fork, ace_of_spades, 10, 3))
   _ = bike.run(second / 5, only(:back, :hand(speed)))
   var loose = copy bike
@@ -187,7 +177,7 @@ test "until the belt grips again, the back wheel turns just as it would with the
 }
 
 test "another belt, Off or a stop ends it at once, and the belt that's on doesn't" {
-  var bike = belted(:one_to_one)
+  var bike = bike_with([:seat_stay], belt: :one_to_one)
   bike.line_up()
   _ = bike.run(second / 20, hands_off)
   places = travels(bike)
@@ -201,8 +191,6 @@ test "another belt, Off or a stop ends it at once, and the belt that's on doesn'
     == if choice is some(ratio) { :gripping(Belt { ratio, gripped_at: places }) } else { :off }
 }
 
-fn travels(bike: Bike) -> Both<Int> { for_both(side => bike.wheel(side).travel) }
-
 test "a still back wheel never moves, whatever is pegged on the front" (
   ratio: Ratio,
   front_at: Notch,
@@ -210,7 +198,7 @@ test "a still back wheel never moves, whatever is pegged on the front" (
   fork: (Depth, Folds),
   mudguard: (Depth, Folds)?,
 ) {
-  var bike = belted(ratio, front_at: front_at)
+  var bike = bike_with([:seat_stay], belt: ratio, front_at: front_at)
   bike.lace(:front, lacing else full_lacing)
   bike.clip(Card(:fork, ace_of_spades, fork.0, fork.1))
   if mudguard is some((depth, folds)) { bike.clip(Card(:mudguard, ace_of_spades, depth, folds)) }
@@ -222,19 +210,8 @@ test "a still back wheel never moves, whatever is pegged on the front" (
   expect sounds_in_step(bike)
 }
 
-type Tinkering = deal(Peg, Depth, Folds) | set(Peg, Depth, Folds) | take_off(Peg) | lace(Lacing)
-
 // Each comes after a wait of so many 4 ms.
 type Tinkerings = List<(u8, Tinkering)> where it.size <= 4
-
-fn tinker(edit bike: Bike, tinkering: Tinkering) {
-  match tinkering {
-    :deal(peg, depth, folds) => bike.clip(Card(peg, ace_of_spades, depth, folds))
-    :set(peg, depth, folds) => bike.adjust(peg, depth, folds)
-    :take_off(peg) => bike.unclip(peg)
-    :lace(lacing) => bike.lace(:front, lacing)
-  }
-}
 
 test "nor does it whatever is changed meanwhile, and two seconds later both wheels are still" (
   ratio: Ratio,
@@ -245,13 +222,16 @@ test "nor does it whatever is changed meanwhile, and two seconds later both whee
   tinkerings: Tinkerings,
 ) {
   set_time_limit(120s)
-  var bike = belted(ratio, front_at: front_at)
+  var bike = bike_with([:seat_stay], belt: ratio, front_at: front_at)
   if fork is some((depth, folds)) { tinker(edit bike, :deal(:fork, depth, folds)) }
   if mudguard is some((depth, folds)) { tinker(edit bike, :deal(:mudguard, depth, folds)) }
 
   // The wheels are stopped anywhere, and only the front cards are left leaning.
   _ = bike.run(Int(ridden) * 48, pace(8))
-  _ = bike.run(second / 20, both(Drive.brake))
+  while Side.all.any(side => bike.wheel(side).energy > 0) {
+    _ = bike.run(second / 20, both(Drive.brake))
+  }
+
   tinker(edit bike, :deal(:seat_stay, 6, 0))
   place = travels(bike).back
   bike.line_up()
@@ -259,6 +239,9 @@ test "nor does it whatever is changed meanwhile, and two seconds later both whee
   for (pause, tinkering) in tinkerings {
     _ = bike.run(Int(pause) * 4 * 48, hands_off)
     tinker(edit bike, tinkering)
+
+    // Only the front spokes can get in Line up's way, so they get every change of spokes.
+    if tinkering is :lace(_, lacing) { bike.lace(:front, lacing) }
   }
 
   _ = bike.run(2 * second, hands_off)
@@ -269,7 +252,7 @@ test "nor does it whatever is changed meanwhile, and two seconds later both whee
 // With the back wheel at notch 25, the front one's place is halfway between two notches, and a
 // spoke is just touching the fork's card there.
 test "at 1:2, Line up frees a card that a spoke is only just touching" {
-  var bike = belted(:one_to_two, front_at: each(1380, 2800))
+  var bike = bike_with([:seat_stay], belt: :one_to_two, front_at: each(1380, 2800))
   place = each(22..30)
   while travels(bike).back < place { _ = bike.run(1, only(:back, :hand(100))) }
   _ = bike.run(second / 10, both(Drive.brake))
@@ -282,7 +265,7 @@ test "at 1:2, Line up frees a card that a spoke is only just touching" {
 
 // This card is bent too little to move both wheels, but enough to move one.
 test "a card that's leaning on a still back wheel doesn't move it when the belt lets go" {
-  var bike = belted(:one_to_one)
+  var bike = bike_with([:seat_stay], belt: :one_to_one)
   while bike.cards[0].bend < 22 { _ = bike.run(1, only(:back, :hand(100))) }
   _ = bike.run(second / 10, only(:back, :hand(0)))
   place = travels(bike).back
@@ -297,7 +280,7 @@ test "a card that's leaning on a still back wheel doesn't move it when the belt 
 }
 
 test "a still back wheel can be pedalled off at once, and then coasts" {
-  var bike = belted(:one_to_one)
+  var bike = bike_with([:seat_stay], belt: :one_to_one)
   bike.line_up()
   _ = bike.run(second / 20, pace(8))
   _ = bike.run(second / 20, hands_off)
@@ -314,7 +297,7 @@ fn reopened(bike: Bike) -> Bike {
 }
 
 test "with Clave on both wheels, each snap is within 7 ms of its twin, here and from the link" {
-  var bike = belted(:one_to_one)
+  var bike = bike_with([:seat_stay], belt: :one_to_one)
   for side in Side.all { bike.lace(side, Pattern.clave.lacing()) }
   _ = bike.run(second / 3, pace(8))
   bike.line_up()
@@ -333,7 +316,7 @@ test "a link opens in step, even if it's copied while the wheels are being lined
   speed: Speed,
   hundredths: u8,
 ) {
-  var bike = belted(ratio, front_at: front_at)
+  var bike = bike_with([:seat_stay], belt: ratio, front_at: front_at)
   _ = bike.run(second / 5, only(:back, :hand(speed)))
   bike.line_up()
   _ = bike.run(Int(hundredths) * second / 100, hands_off)

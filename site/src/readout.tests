@@ -1,6 +1,7 @@
 import test_tabs { BrowserTab, becomes_true, css, wait }
+import ./bike_helpers { all_in, all_out }
 import ./layout { hubs }
-import ./helpers {
+import ./page_helpers {
   choose_peg, flick, is_turning, number_in, open_page, open_phone, peg_card, text_of, wheel_angle,
 }
 
@@ -54,7 +55,7 @@ test "a bike with no card says why it's silent" {
 }
 
 test "a wheel with no spokes says why it's silent, and leaves its card alone" {
-  tab = open_page(address: "/?bike={".".repeat(32)}_0.10.3")
+  tab = open_page(address: "/?bike={all_out}_0.10.3")
   tab.type("Steady pace", "11")
   wait(1500ms)
   expect text_of(tab, figures) == "Silent|7.6|0" and text_of(tab, ".taken") == "0.0 mJ"
@@ -91,7 +92,7 @@ test "a flicked front wheel snaps its card and runs down, and the back one feels
 }
 
 test "a back wheel with no card or no spokes doesn't make the front one silent" {
-  tab = open_page(address: "/?bike={each("x".repeat(32), ".".repeat(32) + "_0.6.0")}_5.6.0")
+  tab = open_page(address: "/?bike={each(all_in, all_out + "_0.6.0")}_5.6.0")
   tab.type("Steady pace", "5")
   wait(300ms)
   expect text_of(tab, ".mood") == "Silent"

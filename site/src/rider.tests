@@ -1,4 +1,4 @@
-import ./helpers { bare_bike }
+import ./bike_helpers { bare_bike }
 
 test "the quickest press is still a shove, and then the wheel coasts" {
   var rider = Rider()
@@ -116,11 +116,11 @@ test "whatever came before, nothing pushes a wheel that has been stopped and lef
 test "whatever came before, the wheel feels a press that's over before the next frame" (
   moves: List<Move>,
 ) {
-  hands_off: List<Move> = [:pedal_key(false), :brake_key(false), :release]
-  var braker = rider_after(moves + hands_off + [:brake_key(true), :brake_key(false)])
+  let_go: List<Move> = [:pedal_key(false), :brake_key(false), :release]
+  var braker = rider_after(moves + let_go + [:brake_key(true), :brake_key(false)])
   expect braker.drive(10_000, 1.0 / 60.0) == both(Drive.brake)
 
-  var pedaller = rider_after(moves + hands_off + [:pedal_key(true), :pedal_key(false)])
+  var pedaller = rider_after(moves + let_go + [:pedal_key(true), :pedal_key(false)])
   expect pedaller.drive(10_000, 1.0 / 60.0).back is :pedal(speed) and speed > 10_000
 }
 

@@ -1,7 +1,5 @@
-import ./helpers { bare_bike, only }
+import ./bike_helpers { all_in, bare_bike, only }
 import ./wheel { Drive, Speed }
-
-const all_in = "xxxxxxxxxxxxxxxxxxxxxxxxxxxxxxxx"
 
 expect first_setup.code() == "{all_in}_0.6.0"
 

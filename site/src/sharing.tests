@@ -1,9 +1,8 @@
 import test_tabs { BrowserTab, css, wait }
-import ./helpers { choose_peg, notches_early, open_page, peg_card, text_of, wheel_angle }
+import ./bike_helpers { all_in, clave }
+import ./page_helpers { choose_peg, notches_early, open_page, peg_card, text_of, wheel_angle }
 
 with test_tabs
-
-const clave = "x..x..x...x.x...x..x..x...x.x..."
 
 test "the spokes and the cards last through a reload" {
   tab = open_page()
@@ -32,7 +31,6 @@ test "a link opens with its own spokes and cards" {
 }
 
 test "a link's first card is the chosen one and the ace, and the address is tidied" {
-  all_in = "x".repeat(32)
   tab = open_page(address: "/?bike={all_in}-{all_in}_4.9.1_0.6.0_b0.2180")
   expect text_of(tab, "[aria-selected=true] .peg-name") == "Fork"
   expect tab.name_of(css("[aria-selected=true] .mini")) == "ace of spades"
@@ -115,7 +113,7 @@ test "the front spokes and cards and the belt last through a reload" {
   tab.type("Fold it stiffer", "2")
   wait(400ms)
   tab.reload()
-  expect tab.address() == "/?bike={"x".repeat(32)}-{clave}_0.6.0_5.6.2_b3.0"
+  expect tab.address() == "/?bike={all_in}-{clave}_0.6.0_5.6.2_b3.0"
   tab.click("Front")
   choose_peg(tab, "Mudguard")
   expect text_of(tab, ".belt-choice [aria-pressed=true], .count, .folds") == "3:2|10 of 32|2 folds"

@@ -1,6 +1,6 @@
 import math { tau }
 import test_tabs { BrowserTab, css, wait }
-import ./helpers { flick, is_turning, open_page, rotation, six_cards, text_of, wheel_angle }
+import ./page_helpers { flick, is_turning, open_page, rotation, six_cards, text_of, wheel_angle }
 
 with test_tabs
 

@@ -1,20 +1,13 @@
 // These run the real bike into the real synth, and listen to the samples.
 import ./bike { Bike }
 import ./card { Card, Depth, Folds }
-import ./deck { ace_of_spades }
-import ./helpers { bare_bike }
+import ./bike_helpers { bare_bike, bike_with, pace_on_both }
 import ./hits { clip_of }
 import ./sides { Side, both }
 import ./unsent { Unsent }
 import ./wheel { Drive, Lacing, full_lacing }
 
 const rate = 48_000
-
-fn bike_with(lacing: Lacing, depth: Depth, folds: Folds = 0, peg: Peg = :seat_stay) -> Bike {
-  var bike = Bike(both(lacing))
-  bike.clip(Card(peg, ace_of_spades, depth, folds))
-  bike
-}
 
 // The left channel, for `count` samples.
 fn listen(edit synth: Synth, count: Int) -> List<F64> {
@@ -26,7 +19,7 @@ fn listen(edit synth: Synth, count: Int) -> List<F64> {
 // One second of a steady pace on both wheels, or on the back one if they're belted. It reaches the
 // synth in frames of uneven length.
 fn record(take bike: Bike, spokes_a_second: Int) -> List<F64> {
-  drives = both(Drive.pedal(spokes_a_second * 128))
+  drives = pace_on_both(spokes_a_second)
   _ = bike.run(3 * rate, drives)
   var synth = Synth(F64(rate)), samples = List<F64>()
   for frame in 0..90 {
@@ -63,23 +56,18 @@ fn likeness(samples: [F64], period: Int) -> F64 {
 }
 
 test "a slow wheel is one tick for each spoke, evenly spaced though the frames aren't" {
-  ticks = onsets(record(bike_with(full_lacing, each(1, 6, 10)), 16))
+  ticks = onsets(record(bike_with([:seat_stay], depth: each(1, 6, 10)), 16))
   expect ticks.size == 16
   for i in 1..ticks.size { expect (ticks[i] - ticks[i - 1] - 3000).abs() <= 2 }
 }
 
 test "a card is heard on any peg" {
-  expect onsets(record(bike_with(full_lacing, 6, peg: each(Peg.all)), 16)).size == 16
+  expect onsets(record(bike_with([each(Peg.all)]), 16)).size == 16
 }
 
 test "a wheel's cards of one depth take turns, and each makes a tick for each spoke" {
   (side, cards) = each((Side.back, 4), (Side.front, 2))
-  var bike = bare_bike()
-  for peg in Peg.all {
-    if peg.side == side { bike.clip(Card(peg, ace_of_spades, 6, 0)) }
-  }
-
-  ticks = onsets(record(bike, 8))
+  ticks = onsets(record(bike_with(Peg.all.filter(peg => peg.side == side)), 8))
   expect ticks.size == 8 * cards
   for i in 1..ticks.size { expect (ticks[i] - ticks[i - 1] - 6000 / cards).abs() <= 4 }
 }
@@ -102,37 +90,34 @@ test "each front card is heard further to the left than any back one" {
 test "missing spokes are heard as gaps" {
   var lacing = full_lacing
   for spoke in 8..16 { lacing[spoke] = false }
-  ticks = onsets(record(bike_with(lacing, 6), 32))
+  ticks = onsets(record(bike_with([:seat_stay], lacing: lacing), 32))
   expect ticks.size == 24
   gaps = List.filled_by(23, i => ticks[i + 1] - ticks[i])
   expect gaps.count(gap => (gap - 9 * 1500).abs() <= 2) == 1
 }
 
 test "a wheel with no spokes is silent" {
-  expect record(bike_with([false; 32], 10), 100).all(sample => sample == 0.0)
+  expect record(bike_with([:seat_stay], depth: 10, lacing: [false; 32]), 100)
+    .all(sample => sample == 0.0)
 }
 
 test "a fast wheel buzzes at the rate of its spokes, or an octave lower if the card skips" {
-  keeping_up = record(bike_with(full_lacing, 10, folds: 2), 300)
+  keeping_up = record(bike_with([:seat_stay], depth: 10, folds: 2), 300)
   expect likeness(keeping_up, rate / 300) > 0.95
   expect (keeping_up.sum() / F64(rate)).abs() < 0.02
 
-  skipping = record(bike_with(full_lacing, 10), 300)
+  skipping = record(bike_with([:seat_stay], depth: 10), 300)
   expect likeness(skipping, rate / 150) > 0.95 and likeness(skipping, rate / 300) < 0.6
 }
 
 test "at 3:2 and a pace of 100, the two wheels buzz a fifth apart" {
   (peg, rate_heard, other_rate) = each((Peg.seat_stay, 100, 150), (Peg.fork, 150, 100))
-  var bike = bike_with(full_lacing, 6, peg: peg)
-  bike.set_belt(:three_to_two)
-  samples = record(bike, 100)
+  samples = record(bike_with([peg], belt: :three_to_two), 100)
   expect likeness(samples, rate / rate_heard) > 0.95 and likeness(samples, rate / other_rate) < 0.6
 }
 
 test "six stiff cards at top speed stay within the speaker's range" {
-  var bike = bare_bike()
-  for peg in Peg.all { bike.clip(Card(peg, ace_of_spades, 10, 3)) }
-  samples = record(bike, 360)
+  samples = record(bike_with(Peg.all, depth: 10, folds: 3), 360)
   expect samples.all(sample => sample.abs() <= 1.0) and samples.any(sample => sample.abs() > 0.3)
 }
 

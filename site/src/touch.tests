@@ -1,6 +1,6 @@
 // On a phone, a finger may mean to work a control, or only to scroll the page.
 import test_tabs { BrowserTab, becomes_true, css, wait }
-import ./helpers {
+import ./page_helpers {
   bring_to_middle, is_lining_up, is_turning, notches_early, number_in, open_page, open_phone,
   scrolled_by, slide_to, text_of, touch_at, wheel_angle,
 }

@@ -2,7 +2,7 @@
 import ./bike { Event, Happening }
 import ./card { Card, worn_card, worn_out }
 import ./deck { ace_of_spades }
-import ./helpers { bare_bike }
+import ./bike_helpers { bare_bike }
 import ./hits { clip_of }
 
 fn sound_of(what: Happening, card: Card, sample_rate: Int = 48_000) -> List<F64> {

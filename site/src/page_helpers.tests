@@ -1,21 +1,11 @@
-// What the tests share: ways to set up and drive a bike, and to read the picture back.
+// What the tests of the page share: ways to open it, work it and read it back.
 import test_tabs { BrowserTab, css, open_blank_tab, open_tab, wait }
-import ./bike { Bike }
+import ./bike_helpers { all_in }
 import ./layout { Point, hubs }
-import ./sides { Both, Side, both }
-import ./wheel { Drive, full_lacing }
-
-pub fn bare_bike() -> Bike { Bike(both(full_lacing)) }
-
-// Does this to one wheel, and leaves the other alone.
-pub fn only(side: Side, drive: Drive) -> Both<Drive> {
-  var drives = both(Drive.coast)
-  drives.on(side) = drive
-  drives
-}
+import ./sides { Side }
 
 // A link to a bike with a card on each peg, 10 mm deep, which is where one is drawn longest.
-pub const six_cards = "/?bike={"x".repeat(32)}_0.10.0_1.10.0_2.10.0_3.10.0_4.10.0_5.10.0"
+pub const six_cards = "/?bike={all_in}_0.10.0_1.10.0_2.10.0_3.10.0_4.10.0_5.10.0"
 
 pub fn open_page(address: Str = "/") -> BrowserTab {
   tab = open_tab(address)
