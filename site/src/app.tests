@@ -1,14 +1,14 @@
 import test_tabs { css, wait }
-import ./page_helpers { is_turning, open_page, rotation, six_cards, text_of, wheel_angle }
+import ./page_helpers {
+  is_turning, open_page, pedal_button, rotation, set_pace, six_cards, text_of, wheel_angle,
+}
 
 with test_tabs
-
-const pedal_button = ".controls .primary"
 
 test "one click on the pedal spins the wheel, and the card stops it again" {
   tab = open_page()
   expect not is_turning(tab)
-  tab.click(css(pedal_button))
+  tab.click(pedal_button)
   wait(1s)
   expect is_turning(tab)
   wait(12s)
@@ -17,7 +17,7 @@ test "one click on the pedal spins the wheel, and the card stops it again" {
 
 test "at 8 spokes a second the wheel makes a quarter turn, and the pedals a sixteenth" {
   tab = open_page()
-  tab.type("Steady pace", "5")
+  set_pace(tab, 8)
   expect tab.texts(css(".pace")) == ["8 spokes a second"]
   wait(1s)
   (wheel, crank) = (wheel_angle(tab), rotation(tab, ".near .arm"))
@@ -46,7 +46,7 @@ test "Ctrl+P doesn't pedal" {
 
 test "a held button lets go when the focus moves on" {
   tab = open_page()
-  tab.focus(css(pedal_button))
+  tab.focus(pedal_button)
   tab.key_down("space")
   expect tab.count(css(".held")) == 1
   tab.press("tab")
@@ -55,7 +55,7 @@ test "a held button lets go when the focus moves on" {
 
 test "a held button lets go when the pointer is lifted somewhere else" {
   tab = open_page()
-  tab.hover(css(pedal_button))
+  tab.hover(pedal_button)
   tab.pointer_down()
   tab.point_at(css("h1"), 5.0, 5.0)
   expect tab.count(css(".held")) == 1
@@ -106,7 +106,7 @@ test "a hidden tab pauses the wheel" {
 
 test "a tab that's shown again doesn't make up the time that it was hidden" {
   tab = open_page()
-  tab.type("Steady pace", "3")
+  set_pace(tab, 4)
   wait(500ms)
   before = wheel_angle(tab)
   tab.hide()

@@ -3,6 +3,7 @@ import ./belt { Ratio }
 import ./bike { Bike, Event }
 import ./card { Card, Depth, Folds, Peg }
 import ./deck { ace_of_spades }
+import ./rider { PaceStep }
 import ./sides { Both, Side, both, for_both }
 import ./wheel { Drive, Lacing, Notch, full_lacing, ticks_per_second }
 
@@ -57,6 +58,15 @@ pub fn only(side: Side, drive: Drive) -> Both<Drive> {
 
 // Pedals the back wheel, as Steady pace does.
 pub fn pace(spokes_a_second: Int) -> Both<Drive> { only(:back, :pedal(spokes_a_second * 128)) }
+
+// The slider's step for a pace. The paces are spelled out, so that a slip in rider.stet's list
+// shows.
+pub fn step_for(spokes_a_second: Int) -> PaceStep {
+  steps = [
+    0, 1, 2, 4, 6, 8, 10, 12, 16, 20, 24, 32, 40, 48, 64, 80, 100, 130, 160, 200, 250, 300, 360,
+  ]
+  steps.find(spokes_a_second) else panic("the slider has no such pace")
+}
 
 // Pedals both wheels, which only a test can do.
 pub fn pace_on_both(spokes_a_second: Int) -> Both<Drive> { both(pace(spokes_a_second).back) }

@@ -1,6 +1,6 @@
 import test_tabs { BrowserTab, css, wait }
 import ./bike_helpers { all_in, clave }
-import ./page_helpers { flick, is_turning, open_page, peg_card, text_of }
+import ./page_helpers { flick, is_turning, open_page, peg_card, set_pace, text_of }
 
 with test_tabs
 
@@ -19,7 +19,7 @@ test "a spoke that's pulled out leaves the wheel and leaves a gap, until it's pu
   tab.click("Spoke 6")
   expect tab.texts(css(".count")) == ["30 of 32"] and tab.count(css(".back-wheel .spoke")) == 30
   expect tab.count(css(".back-wheel > :is(:nth-child(1), :nth-child(6)) .spoke")) == 0
-  tab.type("Steady pace", "11")
+  set_pace(tab, 32)
   wait(1500ms)
   expect read_row(tab, " .snap") == ".xxxx.xxxxxxxxxxxxxxxxxxxxxxxxxx"
 
@@ -50,7 +50,7 @@ test "each pattern shows as the chosen one" {
 
 test "at top speed the first card skips every other spoke" {
   tab = open_page()
-  tab.type("Steady pace", "22")
+  set_pace(tab, 360)
   wait(3500ms)
   expect tab.count(css(".mark.snap")) == 16 and tab.count(css(".mark.skip")) == 16
   expect not read_row(tab, " .skip").contains("xx")
@@ -76,7 +76,7 @@ test "a slow pattern after a fast one is soon at its own pace" {
 
 test "each card has its own row, which lights the spoke that it met last" {
   tab = open_page(address: "/?bike={all_in}_0.6.0_3.1.0")
-  tab.type("Steady pace", "3")
+  set_pace(tab, 4)
 
   // That's about 450 notches. The seat stay is just past spoke 22, and the rack is at spoke 29.
   wait(900ms)
@@ -92,7 +92,7 @@ fn can_undo(tab: BrowserTab) -> Bool { tab.attribute("Undo", "aria-disabled") !=
 test "Undo takes back each pattern with its pace, and then a spoke without one" {
   tab = open_page()
   for spoke in [2, 3, 5, 9] { tab.click("Spoke {spoke}") }
-  tab.type("Steady pace", "5")
+  set_pace(tab, 8)
   tab.click("Gallop")
   tab.click("V-twin")
   tab.click("Undo")
@@ -108,7 +108,7 @@ test "Undo takes back each pattern with its pace, and then a spoke without one" 
 
 test "taking back a pattern doesn't start a wheel that has been braked" {
   tab = open_page()
-  tab.type("Steady pace", "3")
+  set_pace(tab, 4)
   tab.click("Clave")
   wait(500ms)
   tab.key_down("b")
@@ -125,7 +125,7 @@ test "taking back a pattern turns the pace off again, unless another has been ch
   tab.click("Undo")
   expect spokes_in(tab) == all_in and text_of(tab, ".pace") == "off"
   tab.click("Clave")
-  tab.type("Steady pace", "9")
+  set_pace(tab, 20)
   tab.click("Undo")
   expect spokes_in(tab) == all_in and text_of(tab, ".pace") == "20 spokes a second"
 }
@@ -152,7 +152,7 @@ test "Undo leaves a card's settings alone, and clears the dot of a spoke that it
   tab.type("Slide it deeper", "3")
   tab.type("Fold it stiffer", "2")
   tab.click("Fresh card")
-  tab.type("Steady pace", "11")
+  set_pace(tab, 32)
   wait(1500ms)
   expect read_row(tab, " .snap") == all_in
   tab.click("Undo")
@@ -279,7 +279,7 @@ test "each wheel has its own rows of dots, which the other's gaps don't clear" {
   tab = open_page()
   peg_card(tab, "Fork")
   peg_card(tab, "Mudguard")
-  tab.type("Steady pace", "11")
+  set_pace(tab, 32)
   wait(1500ms)
   tab.click("Front")
   expect tab.count(css(".mark")) == 64 and tab.count(css(".mark.snap")) == 0

@@ -1,5 +1,5 @@
 import test_tabs { BrowserTab, becomes_true, css, wait }
-import ./page_helpers { choose_peg, is_turning, number_in, open_page, peg_card, text_of }
+import ./page_helpers { choose_peg, is_turning, number_in, open_page, peg_card, set_pace, text_of }
 
 test "the page starts with a new ace of spades" with test_tabs {
   tab = open_page()
@@ -28,7 +28,7 @@ test "a card wears, and a fresh one keeps its settings but not its wear" with te
   set_time_limit(120s)
   tab = open_page()
   tab.type("Slide it deeper", "10")
-  tab.type("Steady pace", "16")
+  set_pace(tab, 100)
   expect text_of(tab, ".limit") == "275 spokes a second"
 
   // That's about 1,020 snaps of 200 notches each.
@@ -71,7 +71,7 @@ test "the press after the deck's last card opens a new deck" with test_tabs {
 test "one spoke is one snap, which flashes briefly and costs 14 mJ" with test_tabs {
   // This is the spoke that starts just behind the card. It slips off after 169 notches.
   tab = open_page(address: "/?bike={".".repeat(21)}x{".".repeat(10)}_0.6.0")
-  tab.type("Steady pace", "3")
+  set_pace(tab, 4)
   expect becomes_true(1s, () => tab.count(css(".burst")) == 1)
   wait(300ms)
   expect tab.count(css(".burst")) == 0
@@ -90,7 +90,7 @@ fn open_with_worn_card(peg: Str) -> BrowserTab {
   }
 
   tab.type("Slide it deeper", "10")
-  tab.type("Steady pace", "16")
+  set_pace(tab, 100)
   wait(10500ms)
   tab.key_down("b")
   wait(1s)

@@ -1,3 +1,4 @@
+import ./bike_helpers { step_for }
 import ./wheel { full_lacing }
 
 // A different lacing for each number.
@@ -34,7 +35,7 @@ test "a press that changes no spoke isn't kept, and doesn't push an old change o
   }
 
   kept = changes.list
-  pace_change = PaceChange { before: 0, after: 5 }
+  pace_change = PaceChange { before: 0, after: step_for(8) }
   changes.record(Change { side: :back, before: numbered(100), pace_change }, numbered(100))
   expect changes.list == kept
 }
@@ -43,10 +44,11 @@ test "only a pace that's still the pattern's goes back, even to off" {
   pattern = Change {
     side: :back,
     before: full_lacing,
-    pace_change: PaceChange { before: 0, after: 5 },
+    pace_change: PaceChange { before: 0, after: step_for(8) },
   }
 
-  expect pattern.pace_to_restore(5) == 0
-  expect pattern.pace_to_restore(each(0, 4, 6)) is none
-  expect Change { side: :back, before: full_lacing, pace_change: none }.pace_to_restore(5) is none
+  expect pattern.pace_to_restore(step_for(8)) == 0
+  expect pattern.pace_to_restore(step_for(each(0, 6, 10))) is none
+  expect Change { side: :back, before: full_lacing, pace_change: none }.pace_to_restore(step_for(8))
+    is none
 }

@@ -1,5 +1,5 @@
 import test_tabs { becomes_true, css, wait }
-import ./page_helpers { choose_peg, flick, open_page, peg_card, text_of, wheel_angle }
+import ./page_helpers { choose_peg, flick, open_page, peg_card, set_pace, text_of, wheel_angle }
 
 with test_tabs
 
@@ -54,7 +54,7 @@ test "slow motion slows the front wheel too" {
 
 test "slow motion is forty times slower" {
   tab = open_page()
-  tab.type("Steady pace", "11")
+  set_pace(tab, 32)
   wait(1s)
   tab.click("Slow motion")
   wait(100ms)
@@ -78,7 +78,7 @@ test "pedalling in slow motion speeds the wheel up on a fast screen too" {
 test "slow motion keeps the same time on any screen" {
   set_time_limit(120s)
   tab = open_page()
-  tab.type("Steady pace", "11")
+  set_pace(tab, 32)
   wait(1s)
   tab.click("Slow motion")
   tab.set_frame_rate(each(75, 144, 165, 240))

@@ -1,13 +1,11 @@
 import test_tabs { BrowserTab, becomes_true, css, wait }
 import ./page_helpers {
-  choose_peg, is_lining_up, notches_early, number_in, flick, hold_tyre, is_turning, open_page,
-  peg_card, text_of, wheel_angle,
+  belt_of, choose_peg, flick, hold_tyre, is_lining_up, is_turning, notches_early, number_in,
+  open_page, peg_card, set_pace, text_of, wheel_angle,
 }
 import ./sides { Side }
 
 with test_tabs
-
-fn belt_of(tab: BrowserTab) -> Text { text_of(tab, ".belt-choice [aria-pressed=true]") }
 
 // In spokes a second. The wheel has to make less than a turn in a tenth of a second.
 fn speed_of(tab: BrowserTab, side: Side) -> F64 {
@@ -42,10 +40,10 @@ test "at 3:2 the snaps of both wheels are counted, and the back tops out at 56.7
   tab = open_page()
   peg_card(tab, "Fork")
   tab.click("3:2")
-  for (step, figures) in [
-    (5, "Fluttering|1.9|20"), (16, "Buzzing|23.6|250"), (22, "Skipping|56.7|420"),
+  for (pace, figures) in [
+    (8, "Fluttering|1.9|20"), (100, "Buzzing|23.6|250"), (360, "Skipping|56.7|420"),
   ] {
-    tab.type("Steady pace", "{step}")
+    set_pace(tab, pace)
     wait(3500ms)
     expect text_of(tab, ".mood, .road-speed, .snap-rate") == figures
   }
@@ -60,9 +58,9 @@ test "a belt shares out a coasting wheel's speed, and moves neither wheel as it 
     each(("1:1", "15.4", 65.0), ("1:2", "24.6", 52.0), ("3:2", "9.5", 60.0))
   tab = open_page()
   tab.click("Take it off")
-  tab.type("Steady pace", "17")
+  set_pace(tab, 130)
   wait(2s)
-  tab.type("Steady pace", "0")
+  set_pace(tab, 0)
   angle = wheel_angle(tab)
   tab.click(belt)
   tab.click("Off")
@@ -98,7 +96,7 @@ test "the front tyre holds both belted wheels, and its card rocks both back" {
   peg_card(tab, "Fork")
   tab.type("Slide it deeper", "10")
   tab.click("1:1")
-  tab.type("Steady pace", "5")
+  set_pace(tab, 8)
   wait(500ms)
   hold_tyre(tab, :front)
   wait(200ms)
@@ -107,7 +105,7 @@ test "the front tyre holds both belted wheels, and its card rocks both back" {
   wait(500ms)
   expect speed_of(tab, :back).is_near(8.0, 0.1) and speed_of(tab, :front).is_near(8.0, 0.1)
 
-  tab.type("Steady pace", "0")
+  set_pace(tab, 0)
   expect becomes_true(20s, () => text_of(tab, ".mood") == "Rocking back")
   furthest = wheel_angle(tab)
   wait(300ms)
@@ -115,7 +113,7 @@ test "the front tyre holds both belted wheels, and its card rocks both back" {
   expect wheel_angle(tab, side: :front) == wheel_angle(tab)
 
   tab.click("Off")
-  tab.type("Steady pace", "5")
+  set_pace(tab, 8)
   hold_tyre(tab, :front)
   wait(500ms)
   expect speed_of(tab, :back).is_near(8.0, 0.1) and not is_turning(tab, side: :front)
@@ -137,7 +135,7 @@ test "a brake that's held stops both wheels from speed, with the belt off" {
   tab = open_page()
   peg_card(tab, "Fork")
   tab.click("1:1")
-  tab.type("Steady pace", "19")
+  set_pace(tab, 200)
   wait(2500ms)
   expect text_of(tab, ".road-speed, .snap-rate") == "47.3|400"
   tab.click("Off")
@@ -162,7 +160,7 @@ test "Line up turns only the front of a still bike, and a second press moves not
   tab.click("Line up")
   expect not is_lining_up(tab) and not is_turning(tab, side: :front) and wheel_angle(tab) == 0.0
   peg_card(tab, "Fork")
-  tab.type("Steady pace", "5")
+  set_pace(tab, 8)
   wait(4500ms)
   expect text_of(tab, ".snap-rate") == "16" and notches_early(tab, 1.0, 1.0).is_near(0.0, 0.01)
 }
@@ -184,7 +182,7 @@ test "at 3:2 and full speed, the back wheel keeps to 56.7 km/h while the front l
   set_time_limit(120s)
   tab = open_page()
   tab.click("3:2")
-  tab.type("Steady pace", "22")
+  set_pace(tab, 360)
   expect becomes_true(5s, () => text_of(tab, ".road-speed") == "56.7")
   tab.click("Line up")
   expect is_lining_up(tab)
@@ -193,7 +191,7 @@ test "at 3:2 and full speed, the back wheel keeps to 56.7 km/h while the front l
     expect number_in(tab, ".road-speed").is_near(56.7, 0.15) and belt_of(tab) == "3:2"
   }
 
-  tab.type("Steady pace", "5")
+  set_pace(tab, 8)
   expect becomes_true(5s, () => text_of(tab, ".road-speed") == "1.9")
   peg_card(tab, "Fork")
   wait(1500ms)
@@ -209,7 +207,7 @@ test "Line up needs a belt, and Off ends it for good" {
   expect is_lining_up(tab)
   for target in ["Off", "Slow motion"] { tab.click(target) }
   expect becomes_true(30s, () => not is_turning(tab, side: :front))
-  tab.type("Steady pace", "5")
+  set_pace(tab, 8)
   wait(500ms)
   expect belt_of(tab) == "Off" and tab.is_disabled("Line up")
   expect is_turning(tab) and not is_turning(tab, side: :front)
@@ -235,7 +233,7 @@ test "another belt, the brake or a hand on a tyre ends Line up, however quick it
   expect not is_lining_up(tab)
   (belt, back_turns) = if interruption == :other_belt { ("1:2", 2.0) } else { ("1:1", 1.0) }
   early = notches_early(tab, 1.0, back_turns)
-  tab.type("Steady pace", "5")
+  set_pace(tab, 8)
   wait(2s)
   expect belt_of(tab) == belt and early.abs() > 100.0
   expect notches_early(tab, 1.0, back_turns).is_near(early, 1.0)
@@ -288,7 +286,7 @@ test "a card that's pegged on the fork during Line up leaves a still back wheel 
   wait(3s)
   expect not is_turning(tab) and not is_turning(tab, side: :front) and wheel_angle(tab) == 0.0
   expect not is_lining_up(tab) and notches_early(tab, 3.0, 2.0).abs() < 1.0
-  tab.type("Steady pace", "5")
+  set_pace(tab, 8)
   wait(2s)
   expect text_of(tab, ".snap-rate") == "20"
 }

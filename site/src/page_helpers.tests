@@ -1,11 +1,13 @@
 // What the tests of the page share: ways to open it, work it and read it back.
 import test_tabs { BrowserTab, css, open_blank_tab, open_tab, wait }
-import ./bike_helpers { all_in }
+import ./bike_helpers { all_in, step_for }
 import ./layout { Point, hubs }
 import ./sides { Side }
 
 // A link to a bike with a card on each peg, 10 mm deep, which is where one is drawn longest.
 pub const six_cards = "/?bike={all_in}_0.10.0_1.10.0_2.10.0_3.10.0_4.10.0_5.10.0"
+
+pub const pedal_button = css(".controls .primary")
 
 pub fn open_page(address: Str = "/") -> BrowserTab {
   tab = open_tab(address)
@@ -39,15 +41,26 @@ pub fn number_in(tab: BrowserTab, selector: Str) -> F64 {
   number.to_float() else panic("the text doesn't begin with a number")
 }
 
+pub fn belt_of(tab: BrowserTab) -> Text { text_of(tab, ".belt-choice [aria-pressed=true]") }
+
 // Whether the belt is drawn as having let go.
 pub fn is_lining_up(tab: BrowserTab) -> Bool { tab.count(css(".belt.slack")) == 1 }
+
+// How far each wheel has turned when its first spoke snaps a 6 mm card, which bends 136 notches.
+// The pegs' places are spelled out, so that a slip in line_up.stet can't move these too.
+const fork_snaps_at = 784.0 + 136.0
+const seat_stay_snaps_at = 1440.0 + 136.0
 
 // How many notches early the front wheel's first spoke is at the fork, when the back one's is at
 // the seat stay, on the turn where they're nearest. A twentieth of a gap is 6.4 notches.
 pub fn notches_early(tab: BrowserTab, front_turns: F64, back_turns: F64) -> F64 {
-  front = wheel_angle(tab, side: :front) / 360.0 * 4096.0 - 920.0
-  back = wheel_angle(tab) / 360.0 * 4096.0 - 1576.0
+  front = wheel_angle(tab, side: :front) / 360.0 * 4096.0 - fork_snaps_at
+  back = wheel_angle(tab) / 360.0 * 4096.0 - seat_stay_snaps_at
   ((front * back_turns - back * front_turns + 2048.0).floor_mod(4096.0) - 2048.0) / back_turns
+}
+
+pub fn set_pace(tab: BrowserTab, spokes_a_second: Int) {
+  tab.type("Steady pace", "{step_for(spokes_a_second)}")
 }
 
 pub fn choose_peg(tab: BrowserTab, name: Str) { tab.click(css(".peg-name", text: name)) }

@@ -2,7 +2,8 @@ import test_tabs { BrowserTab, becomes_true, css, wait }
 import ./bike_helpers { all_in, all_out }
 import ./layout { hubs }
 import ./page_helpers {
-  choose_peg, flick, is_turning, number_in, open_page, open_phone, peg_card, text_of, wheel_angle,
+  choose_peg, flick, is_turning, number_in, open_page, open_phone, pedal_button, peg_card, set_pace,
+  text_of, wheel_angle,
 }
 
 with test_tabs
@@ -12,7 +13,7 @@ const figures = ".mood, .road-speed, .snap-rate"
 test "one turn a second is 7.6 km/h, and a snap for each spoke on each card" {
   tab = open_page()
   expect text_of(tab, figures) == "Still|0.0|0"
-  tab.type("Steady pace", "11")
+  set_pace(tab, 32)
   wait(2s)
   expect text_of(tab, figures) == "Fluttering|7.6|32"
 
@@ -26,7 +27,7 @@ test "one turn a second is 7.6 km/h, and a snap for each spoke on each card" {
 test "a card that's skipping says so, and folding it does what the page says" {
   tab = open_page()
   tab.type("Slide it deeper", "10")
-  tab.type("Steady pace", "21")
+  set_pace(tab, 300)
   wait(3500ms)
   expect text_of(tab, figures) == "Skipping|70.9|150"
   tab.type("Fold it stiffer", "1")
@@ -48,7 +49,7 @@ test "a buzz that's left alone slows into ticks, rocks back and stops" {
 test "a bike with no card says why it's silent" {
   tab = open_page()
   tab.click("Take it off")
-  tab.type("Steady pace", "11")
+  set_pace(tab, 32)
   wait(2s)
   expect text_of(tab, figures) == "Silent|7.6|0"
   expect tab.is_visible(css(".remark", text: "Peg a card on, to hear it."))
@@ -56,7 +57,7 @@ test "a bike with no card says why it's silent" {
 
 test "a wheel with no spokes says why it's silent, and leaves its card alone" {
   tab = open_page(address: "/?bike={all_out}_0.10.3")
-  tab.type("Steady pace", "11")
+  set_pace(tab, 32)
   wait(1500ms)
   expect text_of(tab, figures) == "Silent|7.6|0" and text_of(tab, ".taken") == "0.0 mJ"
   expect tab.is_visible(css(".remark", text: "Put a spoke back, to hear it."))
@@ -93,7 +94,7 @@ test "a flicked front wheel snaps its card and runs down, and the back one feels
 
 test "a back wheel with no card or no spokes doesn't make the front one silent" {
   tab = open_page(address: "/?bike={each(all_in, all_out + "_0.6.0")}_5.6.0")
-  tab.type("Steady pace", "5")
+  set_pace(tab, 8)
   wait(300ms)
   expect text_of(tab, ".mood") == "Silent"
   flick(tab, :front)
@@ -111,7 +112,7 @@ test "a bare wheel that's turning says why it's silent" {
 test "a front wheel that rocks doesn't hide the back one's buzz" {
   tab = open_page()
   peg_card(tab, "Fork")
-  tab.type("Steady pace", "16")
+  set_pace(tab, 100)
   tab.point_at(css(".close-up"), -80.0, 128.0)
   tab.pointer_down()
   tab.point_at(css(".close-up"), -10.0, 128.0)
@@ -121,7 +122,6 @@ test "a front wheel that rocks doesn't hide the back one's buzz" {
 }
 
 const lift_your_finger = "Lift your finger to start the sound."
-const pedal_button = css(".controls .primary")
 
 test "a first touch that holds the pedal button says why it's silent, until it's lifted" {
   set_time_limit(120s)

@@ -1,4 +1,4 @@
-import ./bike_helpers { bare_bike }
+import ./bike_helpers { bare_bike, step_for }
 
 test "the quickest press is still a shove, and then the wheel coasts" {
   var rider = Rider()
@@ -16,7 +16,7 @@ test "pedalling never asks for more than the top speed" {
 }
 
 test "a pace that's chosen while the brake is on waits until it's off" {
-  var rider = Rider { pace_step: 11, is_braking: true, crank: 0.0 }
+  var rider = Rider { pace_step: step_for(32), is_braking: true, crank: 0.0 }
   expect rider.drive(4096, 1.0).back == :brake and rider.crank == 0.0
   rider.let_go()
   expect rider.drive(4096, 1.0).back == :pedal(4096) and rider.crank == 0.25
@@ -47,7 +47,7 @@ test "pedalling backward freewheels" {
 }
 
 test "a hand on the tyre wins over a steady pace" {
-  var rider = Rider { pace_step: 11 }
+  var rider = Rider { pace_step: step_for(32) }
   rider.grab(1, :tyre(:back))
   expect rider.drive(4096, 0.1).back == :hand(0)
 }
@@ -65,7 +65,7 @@ test "a second pointer can't take, move or release what the first is holding" {
 
 test "a slower pace is braked down to, but a later burst of speed is left to run down" {
   var rider = Rider()
-  rider.set_pace(11)
+  rider.set_pace(step_for(32))
   expect rider.drive(20_000, 0.1).back == :brake
   expect rider.drive(4000, 0.1).back == :pedal(4096)
   expect rider.drive(20_000, 0.1).back == :pedal(4096)
@@ -174,7 +174,7 @@ test "whatever came before, a hand on the front tyre changes nothing for the bac
 
 test "neither the pedals nor a slower pace reach the front wheel" {
   var rider = Rider()
-  rider.set_pace(11)
+  rider.set_pace(step_for(32))
   expect rider.drive(20_000, 0.1) == Both { back: Drive.brake, front: Drive.coast }
   rider.set_braking(true)
   rider.set_braking(false)

@@ -1,6 +1,8 @@
 import test_tabs { BrowserTab, css, wait }
 import ./bike_helpers { all_in, clave }
-import ./page_helpers { choose_peg, notches_early, open_page, peg_card, text_of, wheel_angle }
+import ./page_helpers {
+  choose_peg, notches_early, open_page, peg_card, set_pace, text_of, wheel_angle,
+}
 
 with test_tabs
 
@@ -122,7 +124,7 @@ test "the front spokes and cards and the belt last through a reload" {
 // Rides at a pace of 8 for the four turns that 3:4 repeats in. Each time the back wheel passes its
 // start, this notes how many milliseconds the front one is past its own.
 fn groove(tab: BrowserTab) -> List<F64> {
-  tab.type("Steady pace", "5")
+  set_pace(tab, 8)
   wait(500ms)
   List
     .filled_by(4, _ => {
@@ -168,7 +170,7 @@ test "a link keeps lined-up wheels in step, from the moment of the press" {
   tab.close()
 
   friend = open_page(address: "/?bike={clave}-{clave}_0.6.0_4.6.0_b2.3440")
-  friend.type("Steady pace", "5")
+  set_pace(friend, 8)
   wait(1s)
   expect wheel_angle(friend) > 80.0 and notches_early(friend, 1.0, 1.0).is_near(0.0, 0.01)
 }

@@ -1,6 +1,8 @@
 import math { tau }
 import test_tabs { BrowserTab, css, wait }
-import ./page_helpers { flick, is_turning, open_page, rotation, six_cards, text_of, wheel_angle }
+import ./page_helpers {
+  flick, is_turning, open_page, rotation, set_pace, six_cards, text_of, wheel_angle,
+}
 
 with test_tabs
 
@@ -45,7 +47,7 @@ test "the wheel follows a hand that drags it, either way" {
 
 test "a finger stops the wheel until it's interrupted, whatever a second finger does" {
   tab = open_page()
-  tab.type("Steady pace", "5")
+  set_pace(tab, 8)
   tab.finger_down(picture, 1030.0, 225.0)
   tab.finger_down(picture, 544.0, 127.0, finger: 2)
   tab.finger_move(picture, 700.0, 100.0, finger: 2)
@@ -60,7 +62,7 @@ test "the card on the bike shows its folds, and a flash while it's snapping" {
   tab = open_page()
   tab.type("Fold it stiffer", "2")
   expect tab.count(css(".pegged .crease")) == 2 and tab.count(css(".pegged .sound")) == 0
-  tab.type("Steady pace", "11")
+  set_pace(tab, 32)
   wait(500ms)
   expect tab.count(css(".pegged .sound")) == 1
 }
@@ -85,7 +87,7 @@ test "the front wheel follows a hand that drags it, and the back one stays where
 
 test "a flicked front wheel runs on until the brake stops both" {
   tab = open_page()
-  tab.type("Steady pace", "5")
+  set_pace(tab, 8)
   wait(500ms)
   expect wheel_angle(tab, side: :front) == 0.0
   flick(tab, :front)

@@ -2,7 +2,7 @@
 import test_tabs { BrowserTab, becomes_true, css, wait }
 import ./page_helpers {
   bring_to_middle, is_lining_up, is_turning, notches_early, number_in, open_page, open_phone,
-  scrolled_by, slide_to, text_of, touch_at, wheel_angle,
+  scrolled_by, set_pace, slide_to, text_of, touch_at, wheel_angle,
 }
 import ./layout { Point }
 
@@ -33,9 +33,9 @@ fn swipe(tab: BrowserTab, target: Str, share: F64 = 0.5) {
 }
 
 fn coast_from_100(tab: BrowserTab) {
-  tab.type("Steady pace", "16")
+  set_pace(tab, 100)
   expect becomes_true(5s, () => text_of(tab, ".road-speed") == "23.6")
-  tab.type("Steady pace", "0")
+  set_pace(tab, 0)
 }
 
 test "a swipe from the close-up leaves the wheel coasting, and a still or sideways finger is a hand" {
@@ -110,7 +110,7 @@ test "a quick tap on the close-up doesn't end Line up, and a finger that rests t
 
 test "a finger on the close-up takes hold after 0.3 seconds, and then doesn't scroll" {
   tab = open_tapped_phone()
-  tab.type("Steady pace", "16")
+  set_pace(tab, 100)
   _ = bring_to_middle(tab, close_up)
   before = scrolled_by(tab)
 
