@@ -1,11 +1,11 @@
 // These run the whole bike, since the belt matters for what it does to wheels and cards.
-import ./bike { Bike, Event }
+import ./bike { Bike }
 import ./card { Card, Depth, Folds, Peg, worn_out }
 import ./deck { ace_of_spades }
 import ./bike_helpers {
   bare_bike, bike_with, distance_coasted, hands_off, only, pace, second, skips, snaps, travels,
 }
-import ./wheel { Speed, ticks_per_second, top_speed }
+import ./wheel { Speed, top_speed }
 
 fn speeds(bike: Bike) -> (Int, Int) { (bike.wheel(:back).speed(), bike.wheel(:front).speed()) }
 
@@ -73,7 +73,7 @@ test "a belt grips at once, and taking it off leaves each wheel at its speed" {
   expect speeds(bike) == (expected.0 * 128, expected.1 * 128)
 }
 
-test "a belt that's put on or changed gives the speeds of the ticket's formula" (
+test "a belt that's put on or changed keeps the wheels' momentum along it, up to the top speed" (
   back: Speed,
   front: Speed,
   first: Ratio,

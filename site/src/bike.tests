@@ -4,7 +4,7 @@ import ./bike_helpers {
   skips, snaps, tinker,
 }
 import ./sides { both }
-import ./wheel { Speed, full_lacing, notches_per_gap, ticks_per_second }
+import ./wheel { Speed, full_lacing, notches_per_gap }
 
 test "each spoke snaps each card once in a turn" {
   var bike = bike_with([:chain_stay], depth: each(1, 6, 10))

@@ -1,5 +1,5 @@
 import ./deck { ace_of_spades }
-import ./wheel { Drive, full_lacing }
+import ./wheel { Drive }
 
 pub fn worn_card(wear: Wear) -> Card { Card { ..Card(:seat_stay, ace_of_spades, 6, 0), wear } }
 

@@ -7,8 +7,8 @@ import ./bike_helpers {
 }
 import ./patterns { Pattern }
 import ./setup { Setup }
-import ./sides { Side, both, for_both }
-import ./wheel { Lacing, Notch, Speed, Spoke, full_lacing, ticks_per_second }
+import ./sides { Side, both }
+import ./wheel { Lacing, Notch, Speed, Spoke, full_lacing }
 
 fn is_gripping_at(bike: Bike, ratio: Ratio) -> Bool {
   bike.wheels.belt is :gripping(belt) and belt.ratio == ratio
@@ -74,7 +74,7 @@ test "lined up at a pace of 8, the cards snap together as often as the ratio all
 }
 
 // On a new page the front wheel is 656 notches early at 1:1, and a twentieth of a gap is 6.4.
-test "wheels that are within a twentieth of a gap are left alone, and others aren't" {
+test "Line up leaves wheels alone just if they're within a twentieth of a gap" {
   (ratio, in_step_at) = each(
     (Ratio.one_to_one, 4096 - 656),
     (Ratio.one_to_two, 132),
@@ -89,7 +89,7 @@ test "wheels that are within a twentieth of a gap are left alone, and others are
   expect (bike == before) == is_in_step
 }
 
-test "a second press changes nothing, and nor does one with the belt off" {
+test "Line up changes nothing at a second press, or with the belt off" {
   var bike = bike_with([:seat_stay], belt: each(Ratio.all))
   bike.line_up()
   _ = bike.run(each(100, 2 * second), pace(8))
@@ -99,7 +99,7 @@ test "a second press changes nothing, and nor does one with the belt off" {
   expect bike == before
 }
 
-test "the back wheel keeps its pace all through, even at the most that the belt allows" {
+test "the back wheel keeps its pace all through Line up, even at the most that the belt allows" {
   (ratio, rate, front_at) = (each(Ratio.all), each(1, 8, 360), each(100, 3000))
   var bike = bike_with([:seat_stay], belt: ratio, front_at: front_at)
   _ = bike.run(3 * second, pace(rate))
@@ -176,7 +176,7 @@ test "until the belt grips again, the back wheel turns just as it would with the
   }
 }
 
-test "another belt, Off or a stop ends it at once, and the belt that's on doesn't" {
+test "another belt, Off or a stop ends Line up at once, and the belt that's on doesn't" {
   var bike = bike_with([:seat_stay], belt: :one_to_one)
   bike.line_up()
   _ = bike.run(second / 20, hands_off)
@@ -191,7 +191,7 @@ test "another belt, Off or a stop ends it at once, and the belt that's on doesn'
     == if choice is some(ratio) { :gripping(Belt { ratio, gripped_at: places }) } else { :off }
 }
 
-test "a still back wheel never moves, whatever is pegged on the front" (
+test "Line up never moves a still back wheel, whatever is pegged on the front" (
   ratio: Ratio,
   front_at: Notch,
   lacing: Lacing?,
@@ -213,7 +213,7 @@ test "a still back wheel never moves, whatever is pegged on the front" (
 // Each comes after a wait of so many 4 ms.
 type Tinkerings = List<(u8, Tinkering)> where it.size <= 4
 
-test "nor does it whatever is changed meanwhile, and two seconds later both wheels are still" (
+test "no tinkering during Line up moves a still back wheel, and two seconds later both are still" (
   ratio: Ratio,
   front_at: Notch,
   ridden: u8,
@@ -279,7 +279,7 @@ test "a card that's leaning on a still back wheel doesn't move it when the belt 
   expect travels(bike).back == place and sounds_in_step(bike)
 }
 
-test "a still back wheel can be pedalled off at once, and then coasts" {
+test "during Line up a still back wheel can be pedalled off at once, and then coasts" {
   var bike = bike_with([:seat_stay], belt: :one_to_one)
   bike.line_up()
   _ = bike.run(second / 20, pace(8))

@@ -1,11 +1,10 @@
 // These run the real bike into the real synth, and listen to the samples.
 import ./bike { Bike }
-import ./card { Card, Depth, Folds }
-import ./bike_helpers { bare_bike, bike_with, pace_on_both }
+import ./bike_helpers { bike_with, pace_on_both }
 import ./hits { clip_of }
 import ./sides { Side, both }
 import ./unsent { Unsent }
-import ./wheel { Drive, Lacing, full_lacing }
+import ./wheel { full_lacing }
 
 const rate = 48_000
 

@@ -4,7 +4,7 @@
 // which have crossed. Each tick adds one snap or skip for each crossing, so a run reports them all.
 import ../bike { Bike, Event, are_on_own_pegs, event_for }
 import ../card { Card, Contact, Peg, notices_each_crossing }
-import ../sides { Both, Side }
+import ../sides { Both }
 import ../wheel { Lacing, Spoke }
 import ../wheels { Wheels }
 
