@@ -2,8 +2,9 @@
 import ./belt { Ratio }
 import ./bike { Bike, Event }
 import ./card { Card, Depth, Folds, Peg }
-import ./deck { ace_of_spades }
+import ./deck { Deck, ace_of_spades }
 import ./rider { PaceStep }
+import ./setup { Setup }
 import ./sides { Both, Side, both, for_both }
 import ./wheel { Drive, Lacing, Notch, full_lacing, ticks_per_second }
 
@@ -29,6 +30,13 @@ pub fn bike_with(
   for peg in pegs { bike.clip(Card(peg, ace_of_spades, depth, folds)) }
   bike.set_belt(belt)
   bike
+}
+
+// The bike that this one's link opens.
+pub fn reopened(bike: Bike) -> Bike {
+  setup = Setup.parse(Setup.of_bike(bike).code()) else panic("a link reads back")
+  var deck = Deck(0)
+  setup.to_bike(edit deck)
 }
 
 // What can be done to the cards and the spokes.

@@ -3,10 +3,9 @@ import ./bike { Bike, Event }
 import ./card { Card, Depth, Folds }
 import ./deck { ace_of_spades }
 import ./bike_helpers {
-  Tinkering, bike_with, hands_off, only, pace, second, snaps, tinker, travels,
+  Tinkering, bike_with, hands_off, only, pace, reopened, second, snaps, tinker, travels,
 }
 import ./patterns { Pattern }
-import ./setup { Setup }
 import ./sides { Side, both }
 import ./wheel { Lacing, Notch, Speed, Spoke, full_lacing }
 
@@ -285,15 +284,6 @@ test "during Line up a still back wheel can be pedalled off at once, and then co
   _ = bike.run(second / 20, pace(8))
   _ = bike.run(second / 20, hands_off)
   expect bike.wheels.is_lining_up() and bike.wheel(:back).speed() > 900
-}
-
-// The wheels and the belt of the bike that this one's link opens.
-fn reopened(bike: Bike) -> Bike {
-  setup = Setup.parse(Setup.of_bike(bike).code()) else panic("a link reads back")
-  belting = setup.belting else panic("the link has the belt")
-  var opened = Bike(setup.lacings, front_at: belting.front_at)
-  opened.set_belt(belting.ratio)
-  opened
 }
 
 test "with Clave on both wheels, each snap is within 7 ms of its twin, here and from the link" {

@@ -5,7 +5,8 @@
 // and how the wheels stand to each other, as in "_b1.700".
 import ./belt { Ratio }
 import ./bike { Bike }
-import ./card { Depth, Folds, Peg }
+import ./card { Card, Depth, Folds, Peg }
+import ./deck { Deck }
 import ./patterns { parse_lacing }
 import ./sides { Both, both }
 import ./wheel { Lacing, Notch, full_lacing }
@@ -22,6 +23,14 @@ pub data Setup { lacings: Both<Lacing>, clippings: List<Clipping>, belting: Belt
 pub const first_setup = Setup {
   lacings: both(full_lacing),
   clippings: [Clipping { peg: :seat_stay, depth: usual_depth, folds: 0 }],
+}
+
+// A still bike, whose cards are dealt from `deck` in the order that they're listed.
+pub fn Setup.to_bike(self, edit deck: Deck) -> Bike {
+  var bike = Bike(@lacings, front_at: @belting?.front_at else 0)
+  bike.set_belt(@belting?.ratio)
+  for it in @clippings { bike.clip(Card(it.peg, deck.draw(), it.depth, it.folds)) }
+  bike
 }
 
 pub fn Setup.of_bike(bike: Bike) -> Setup {

@@ -1,4 +1,4 @@
-import ./bike_helpers { all_in, bare_bike, only }
+import ./bike_helpers { all_in, bare_bike, only, reopened }
 import ./wheel { Drive, Speed }
 
 expect first_setup.code() == "{all_in}_0.6.0"
@@ -65,9 +65,8 @@ test "a link's wheels come to where the sender's gripped, and riding on doesn't 
   _ = bike.run(5000, only(:front, :hand(speeds.back)))
   expect Setup.of_bike(bike) == setup
 
-  var opened = Bike(setup.lacings, front_at: setup.belting?.front_at else panic("it has a belt"))
-  opened.set_belt(ratio)
-  expect Setup.of_bike(opened) == setup
+  opened = reopened(bike)
+  expect opened.wheels.ratio() == ratio and Setup.of_bike(opened) == setup
   expect places_visited(opened).any(place => {
     place.0 == back.floor_mod(4096) and (place.1 - front + 2).floor_mod(4096) <= 4
   })
