@@ -20,6 +20,9 @@ pub table Peg | label: Str   | side: Side | notch: Int {
 pub const max_depth_mm = 10
 pub const max_folds = 3
 
+// A card goes on an empty peg this many millimeters deep.
+pub const usual_depth = 6
+
 // Each snap wears a card by the number of notches that it was bent.
 pub const worn_out = 4_000_000
 
@@ -29,7 +32,7 @@ pub type Folds = Int where 0 <= it <= max_folds
 pub type Wear = Int where 0 <= it <= worn_out
 
 // The force of a new, flat card, for each notch that it's bent.
-const flat_stiffness = 1500
+pub const flat_stiffness = 1500
 
 // Card stock isn't a perfect spring, and gives back only this much of what it lets go of.
 const percent_returned = 70

@@ -4,14 +4,14 @@ part garage/frames, garage/riding, garage/spokes, garage/cards
 
 import ./belt { Ratio }
 import ./bike { Bike }
-import ./card { Card, Depth, Folds, Peg }
+import ./card { Card, Depth, Folds, Peg, usual_depth }
 import ./changes { Change, Changes, PaceChange }
 import ./claims/wear { are_same_cards, keep_wear }
 import ./deck { Deck }
 import ./hits { clip_of }
 import ./patterns { Pattern }
 import ./rider { PaceStep, Part, Rider, paces }
-import ./setup { Setup, usual_depth }
+import ./setup { Setup }
 import ./sides { Side, both, for_both }
 import ./speaker
 import ./tally { Tally }

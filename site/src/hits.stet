@@ -1,6 +1,6 @@
 // Decides what each thing that happens on the bike should sound like.
 import ./bike { Bike, Event }
-import ./card { Card, Peg, slip_bend, worn_out }
+import ./card { Card, Peg, flat_stiffness, slip_bend, usual_depth, worn_out }
 import ./claims/crossings { are_on }
 
 // One blow to a card. `at` is in seconds, `pitch` and `ping` are in hertz, and a `force` of 1 is a
@@ -36,8 +36,9 @@ fn hit_for(event: Event, card: Card, at: F64) -> Hit? {
       and identical(hit.at, at)
   }
 
-  stiffness = F64(card.stiffness()) / 1500.0
-  bend = F64(slip_bend(card.depth)) / 136.0
+  // Both of these are 1 for a new, flat card at the usual depth.
+  stiffness = F64(card.stiffness()) / F64(flat_stiffness)
+  bend = F64(slip_bend(card.depth)) / F64(slip_bend(usual_depth))
   force = stiffness.pow(0.3) * bend.pow(0.8)
 
   // A deep card has more of its length free, so it's lower. No two ranks are quite alike either.

@@ -5,14 +5,12 @@
 // and how the wheels stand to each other, as in "_b1.700".
 import ./belt { Ratio }
 import ./bike { Bike }
-import ./card { Card, Depth, Folds, Peg }
+import ./card { Card, Depth, Folds, Peg, usual_depth }
 import ./deck { Deck }
-import ./patterns { parse_lacing }
+import ./lacing_text { parse_lacing, write_lacing }
 import ./sides { Both, both }
 import ./wheel { Lacing, Notch, full_lacing }
 import ./wheels { Wheels }
-
-pub const usual_depth = 6
 
 pub data Clipping { peg: Peg, depth: Depth, folds: Folds }
 
@@ -48,15 +46,11 @@ fn belting_of(wheels: Wheels) -> Belting? {
 }
 
 pub fn Setup.code(self) -> Text {
-  var code = marks(@lacings.back)
-  if @lacings.front != full_lacing { code.add("-{marks(@lacings.front)}") }
+  var code = write_lacing(@lacings.back)
+  if @lacings.front != full_lacing { code.add("-{write_lacing(@lacings.front)}") }
   for it in @clippings { code.add("_{Int(it.peg)}.{it.depth}.{it.folds}") }
   if @belting is some(it) { code.add("_b{Int(it.ratio)}.{it.front_at}") }
   code
-}
-
-fn marks(lacing: Lacing) -> Text {
-  lacing.map(is_in => if is_in { "x" } else { "." }).join("")
 }
 
 pub fn Setup.parse(code: Str) -> Setup? {
