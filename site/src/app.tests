@@ -1,4 +1,4 @@
-import test_tabs { css, wait }
+import test_tabs { becomes_true, css, wait }
 import ./page_helpers {
   is_turning, open_page, pedal_button, rotation, set_pace, six_cards, text_of, wheel_angle,
 }
@@ -176,4 +176,26 @@ test "a pattern that's picked while B is held plays once B is let go" {
   expect text_of(tab, ".pace") == "16 spokes a second"
   wait(200ms)
   expect is_turning(tab)
+}
+
+test "the first ride in README.md goes as it says" {
+  set_time_limit(240s)
+  figures = ".mood, .road-speed, .snap-rate"
+  tab = open_page()
+  expect text_of(tab, ".pegged") == "A♠" and text_of(tab, figures) == "Still|0.0|0"
+  set_pace(tab, 8)
+  wait(2s)
+  expect text_of(tab, figures) == "Ticking|1.9|8" and tab.count(css(".mark.snap")) == 15
+
+  tab.click("Clave")
+  expect text_of(tab, ".pace, .count") == "8 spokes a second|10 of 32"
+  tab.click("All in")
+  set_pace(tab, 100)
+  wait(2s)
+  expect text_of(tab, figures) == "Buzzing|23.6|100"
+
+  set_pace(tab, 0)
+  for word in ["Fluttering", "Ticking", "Rocking back", "Still"] {
+    expect becomes_true(7s, () => text_of(tab, ".mood") == word)
+  }
 }
