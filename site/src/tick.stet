@@ -30,9 +30,10 @@ pub fn Bike.run(edit self, ticks: Size, drives: Both<Drive>) -> List<Event> {
 
   var events = List<Event>()
   for tick in 0..ticks {
+    // These rules hold of the run so far.
     invariant crossings.reports_each(events, old self, self) and crossings.are_on(events, @cards)
     invariant timing.keep_time(events, old @cards, @cards, tick)
-    invariant timing.are_in_order(events, tick)
+      and timing.are_in_order(events, tick)
     invariant stillness.stays_put(old self, self, drives)
 
     spec (before, was) = (events, self)
